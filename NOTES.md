@@ -1,0 +1,20 @@
+# Notes
+
+## Open questions
+- **Which rule is best when several fit?** The spec doesn't say. We take the shortest, and not the
+  first family that fits, since counts over a large neighborhood can fit by memorizing.
+- **What is a "fully observed transition"?** We take it cell by cell: the cell is known in the after
+  grid, and its whole largest neighborhood is known in the before grid. So one unknown cell doesn't
+  throw a whole pair of grids away.
+- **What lies beyond a grid's edge?** The spec doesn't say, and a default would be a guess, so the
+  caller has to.
+
+## Rules that must always hold
+1. The rule that I get back reproduces every fully observed transition that I drew.
+2. The rule never contradicts a cell that I drew, even one with unknown cells near it.
+3. I'm only told that no rule fits if I drew two identical neighborhoods with different outcomes,
+   and I'm shown both.
+4. No cell is guessed. A new cell has a value only if I drew its situation with that outcome, and
+   is otherwise marked unknown.
+5. The rule looks only at neighbors that I allowed, and keeps none that it could do without.
+6. I'm never asked to draw a situation that the rule already covers, or the same one twice.
