@@ -1,0 +1,83 @@
+// Rectangles of cells, some of which may be unknown.
+
+// A cell that's none is unknown. x counts from the left and y from the top, both from 0.
+pub type Grid<T: Key + Copy + Owned> { pub readonly width: Size, pub readonly rows: List<List<T?>> }
+  claim every row in @rows { row.size == @width }
+
+pub Grid is Equal
+
+// The row at y isn't as wide as the first one.
+pub data RaggedRow { y: Size, width: Size, expected_width: Size }
+
+RaggedRow is Shown {
+  fn text(self) -> Text {
+    "row {@y} is {@width} wide, but row 0 is {@expected_width} wide"
+  }
+}
+
+// What lies beyond a grid's edges: the opposite side, one value everywhere, or cells that nobody
+// has seen.
+pub type Edges<T: Key + Copy + Owned> = wrap | filled(T) | unknown
+
+pub fn Grid.of_rows(take rows: List<List<T?>>) -> Grid<T> fails RaggedRow {
+  width = rows.first()?.size else 0
+  if rows.find_where(row => row.size != width) is some(y) {
+    fail RaggedRow { y, width: rows[y].size, expected_width: width }
+  }
+
+  Grid { width, rows }
+}
+
+// Makes a grid from a function of x and y.
+pub fn Grid.filled_by(width: Size, height: Size, cell: pure fn(Int, Int) -> T?) -> Grid<T> {
+  Grid { width, rows: List.filled_by(height, y => List.filled_by(width, x => cell(x, y))) }
+}
+
+// Reads a grid with a line for each row and a character for each cell.
+pub fn parse(text: Str, unknown: Char = '?') -> Grid<Char> fails RaggedRow {
+  Grid<Char>.of_rows(text.lines().map(line => {
+    line.char_list().map(char => if char == unknown { none } else { some(char) })
+  }))
+}
+
+pub fn Grid.height(self) -> Size { @rows.size }
+
+pub fn Grid.contains(self, x: Int, y: Int) -> Bool { 0 <= x < @width and 0 <= y < @rows.size }
+
+// Returns none if the cell is unknown or outside the grid.
+pub fn Grid.get(self, x: Int, y: Int) -> T? {
+  if @contains(x, y) { @rows[y][x] } else { none }
+}
+
+pub fn Grid.set(edit self, x: Int, y: Int, take cell: T?) {
+  require @contains(x, y)
+
+  @rows[y][x] = cell
+}
+
+// Like get, but sees past the edges.
+pub fn Grid.look(self, x: Int, y: Int, edges: Edges<T>) -> T? {
+  if @contains(x, y) { return @get(x, y) }
+  match edges {
+    :wrap if @contains(0, 0) => @get(x.floor_mod(@width), y.floor_mod(@height()))
+    :filled(value) => value
+    :wrap | :unknown => none
+  }
+}
+
+// Writes a line for each row, with no newline after the last.
+pub fn Grid.draw(self, show: fn(T) -> Text, unknown: Str = "?") -> Text {
+  var text = ""
+  for y, row in @rows {
+    if y > 0 { text.add("\n") }
+    for cell in row {
+      if cell is some(value) { text.add(show(value)) } else { text.add(unknown) }
+    }
+  }
+
+  text
+}
+
+Grid<T: Key + Copy + Owned + Shown> is Shown {
+  fn text(self) -> Text { @draw(value => "{value}") }
+}

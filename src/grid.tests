@@ -1,0 +1,24 @@
+test "a grid reads back as it was written, unknown cells included" {
+  grid = parse("é?#\n..#")
+  expect grid.width == 3 and grid.height() == 2
+  expect grid.get(0, 0) == 'é' and grid.get(1, 0) is none and grid.get(2, 1) == '#'
+  expect "{grid}" == "é?#\n..#"
+}
+
+expect parse("?_", unknown: '_').rows == [[some('?'), none]]
+expect parse("").width == 0
+expect parse("..\n..\n...") fails RaggedRow { y: 2, width: 3, expected_width: 2 }
+
+test "cells can be of any type, and can be changed" {
+  var grid = Grid<Text>.filled_by(2, 2, (x, y) => "{x},{y}")
+  grid.set(0, 1, none)
+  expect grid.draw(name => "[{name}]", "[ ]") == "[0,0][1,0]\n[ ][1,1]"
+}
+
+test "the edges decide what is outside, and nothing that's inside" {
+  grid = parse("ab?\ndef")
+  expect grid.look(-1, -1, :wrap) == 'f' and grid.look(7, 2, :wrap) == 'b'
+  expect grid.look(3, 0, :filled('x')) == 'x' and grid.look(2, 0, :filled('x')) is none
+  expect grid.look(0, 2, :unknown) is none and grid.look(0, 1, :unknown) == 'd'
+  expect parse("").look(0, 0, :wrap) is none
+}
