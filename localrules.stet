@@ -3,10 +3,17 @@
 pub module
 
 import ./src/grid
+import ./src/neighborhood
+import ./src/symmetry
+
+pub type Distance = neighborhood.Distance
 
 pub type Grid<T: Key + Copy + Owned> = grid.Grid<T>
 pub type Edges<T: Key + Copy + Owned> = grid.Edges<T>
 pub type RaggedRow = grid.RaggedRow
+pub type Offset = neighborhood.Offset
+pub type Neighborhood = neighborhood.Neighborhood
+pub type Symmetry = symmetry.Symmetry
 
 // Reads a grid with a line for each row and a character for each cell.
 pub fn parse_grid(text: Str, unknown: Char = '?') -> Grid<Char> fails RaggedRow {

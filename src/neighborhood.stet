@@ -1,0 +1,93 @@
+// The cells that a rule may look at, relative to the cell that it decides.
+
+import ./grid { Edges, Grid }
+
+// No grid can be wider than a Size, and adding this to a position can't overflow.
+pub type Distance = Int where -(1 << 56) <= it <= 1 << 56
+
+// x grows to the right and y downward.
+pub data Offset { x: Distance, y: Distance }
+
+Offset is Shown {
+  fn text(self) -> Text { "({@x}, {@y})" }
+}
+
+pub const center = Offset { x: 0, y: 0 }
+
+// The offsets are distinct and nearest first, so the center is first if it's there at all. Every
+// list of neighbors' values is in the same order.
+pub type Neighborhood { pub readonly offsets: List<Offset> }
+
+pub Neighborhood is Equal
+
+// Takes any shape, in any order. A cell only sees itself if the shape includes (0, 0).
+pub fn Neighborhood.of(offsets: [Offset]) -> Neighborhood {
+  var sorted = offsets.sorted_by(offset => {
+    (across, down) = (offset.x.abs(), offset.y.abs())
+    (max(across, down), across + down, offset.y, offset.x)
+  })
+
+  sorted.dedup()
+  Neighborhood { offsets: sorted }
+}
+
+// The Moore neighborhood. A radius of 1 gives the cell and the eight around it.
+pub fn Neighborhood.square(radius: Size) -> Neighborhood {
+  var offsets = List<Offset>()
+  for y in -radius..=radius {
+    for x in -radius..=radius { offsets.push(Offset { x, y }) }
+  }
+
+  Neighborhood.of(offsets)
+}
+
+// The von Neumann neighborhood. A radius of 1 gives the cell and the four that share its sides.
+pub fn Neighborhood.diamond(radius: Size) -> Neighborhood {
+  Neighborhood.square(radius).filter(offset => offset.x.abs() + offset.y.abs() <= radius)
+}
+
+// The cell and those to its left and right, for one-dimensional patterns.
+pub fn Neighborhood.row(radius: Size) -> Neighborhood {
+  Neighborhood.of(List.filled_by(2 * radius + 1, i => Offset { x: i - radius, y: 0 }))
+}
+
+pub fn Neighborhood.filter(self, keep: pure fn(Offset) -> Bool) -> Neighborhood {
+  Neighborhood { offsets: @offsets.filter(keep) }
+}
+
+pub fn Neighborhood.has_center(self) -> Bool { @offsets.first() == center }
+
+// Returns the neighbors of the cell at (x, y), with none for each that's unknown.
+internal fn Neighborhood.around<T: Key + Copy + Owned>(
+  self,
+  grid: Grid<T>,
+  edges: Edges<T>,
+  x: Size,
+  y: Size,
+) -> List<T?> {
+  @offsets.map(offset => grid.look(x + offset.x, y + offset.y, edges))
+}
+
+// Lays out one value for each offset, with the center in the middle and every other cell unknown.
+pub fn Neighborhood.picture<T: Key + Copy + Owned>(self, neighbors: [T]) -> Grid<T> {
+  require neighbors.size == @offsets.size
+
+  across = @offsets.map(offset => offset.x.abs()).max() else 0
+  down = @offsets.map(offset => offset.y.abs()).max() else 0
+  var grid = Grid<T>.filled_by(2 * across + 1, 2 * down + 1, (_, _) => none)
+  for i, offset in @offsets { grid.set(across + offset.x, down + offset.y, neighbors[i]) }
+  grid
+}
+
+// Returns the cells' values, or none if any is unknown.
+pub fn all_known<T: Key + Copy + Owned>(cells: [T?]) -> List<T>? {
+  claim (result is none) == cells.any(cell => cell is none)
+  claim if result is some(values) {
+    values.size == cells.size and every i, cell in cells { cell == some(values[i]) }
+  }
+
+  var values = List<T>()
+  values.reserve(cells.size)
+  for cell in cells { values.push(try cell) }
+  values
+}
