@@ -2,6 +2,7 @@
 
 pub module
 
+import ./src/evidence
 import ./src/grid
 import ./src/neighborhood
 import ./src/symmetry
@@ -14,6 +15,11 @@ pub type RaggedRow = grid.RaggedRow
 pub type Offset = neighborhood.Offset
 pub type Neighborhood = neighborhood.Neighborhood
 pub type Symmetry = symmetry.Symmetry
+pub type Example<T: Key + Copy + Owned> = evidence.Example<T>
+pub type SizeMismatch = evidence.SizeMismatch
+pub type Place = evidence.Place
+pub type Transition<T: Key + Copy + Owned> = evidence.Transition<T>
+pub type Conflict<T: Key + Copy + Owned> = evidence.Conflict<T>
 
 // Reads a grid with a line for each row and a character for each cell.
 pub fn parse_grid(text: Str, unknown: Char = '?') -> Grid<Char> fails RaggedRow {

@@ -1,0 +1,156 @@
+// What the user drew, and the single-cell transitions that it shows.
+
+import ./grid { Edges, Grid }
+import ./neighborhood { Neighborhood, all_known }
+
+// A grid, and the same grid one generation later.
+pub type Example<T: Key + Copy + Owned> {
+  pub readonly before: Grid<T>,
+  pub readonly after: Grid<T>,
+}
+
+// An example's grids differ in size. Each size is a width and a height.
+pub data SizeMismatch { before: (Size, Size), after: (Size, Size) }
+
+SizeMismatch is Shown {
+  fn text(self) -> Text {
+    "a grid of {@before.0} by {@before.1} can't be followed by one of {@after.0} by {@after.1}"
+  }
+}
+
+// A cell of the example at this position in the list.
+pub data Place { example: Size, x: Size, y: Size }
+
+// A cell whose neighbors are all known, and what it became.
+pub data Transition<T: Key + Copy + Owned> { place: Place, neighbors: List<T>, outcome: T }
+
+// Two cells that have identical neighbors and different outcomes, so that no rule can fit both.
+pub data Conflict<T: Key + Copy + Owned> {
+  neighborhood: Neighborhood,
+  first: Transition<T>,
+  second: Transition<T>,
+}
+
+pub fn Example.new(take before: Grid<T>, take after: Grid<T>) -> Example<T> fails SizeMismatch {
+  before_size = (before.width, before.height())
+  after_size = (after.width, after.height())
+  if before_size != after_size { fail SizeMismatch { before: before_size, after: after_size } }
+  Example { before, after }
+}
+
+// Pairs each frame with the next.
+pub fn Example.of_frames(frames: [Grid<T>]) -> List<Example<T>> fails SizeMismatch {
+  var examples = List<Example<T>>()
+  for i in 1..frames.size { examples.push(Example.new(frames[i - 1], frames[i])) }
+  examples
+}
+
+// Lists every cell of every example, in reading order.
+pub fn places<T: Key + Copy + Owned>(examples: [Example<T>]) -> List<Place> {
+  claim every place: Place { result.has(place) == is_inside(examples, place) }
+
+  var all = List<Place>()
+  for example in 0..examples.size {
+    invariant every place: Place {
+      all.has(place) == (is_inside(examples, place) and place.example < example)
+    }
+
+    for y in 0..examples[example].after.height() {
+      invariant every place: Place {
+        all.has(place) == (is_inside(examples, place) and (place.example, place.y) < (example, y))
+      }
+
+      for x in 0..examples[example].after.width {
+        invariant every place: Place {
+          all.has(place)
+            == (is_inside(examples, place) and (place.example, place.y, place.x) < (example, y, x))
+        }
+
+        all.push(Place { example, x, y })
+      }
+    }
+  }
+
+  all
+}
+
+// Returns none if the cell's outcome or any of its neighbors is unknown.
+pub fn transition_at<T: Key + Copy + Owned>(
+  examples: [Example<T>],
+  neighborhood: Neighborhood,
+  edges: Edges<T>,
+  place: Place,
+) -> Transition<T>? {
+  example = try examples.get(place.example)
+  outcome = try example.after.get(place.x, place.y)
+  neighbors = try all_known(neighborhood.around(example.before, edges, place.x, place.y))
+  Transition { place, neighbors, outcome }
+}
+
+// Returns the first conflict in reading order, if there is one.
+pub fn find_conflict<T: Key + Copy + Owned>(
+  examples: [Example<T>],
+  neighborhood: Neighborhood,
+  edges: Edges<T>,
+) -> Conflict<T>? {
+  claim if result is some(conflict) { conflict.is_real(examples, neighborhood, edges) }
+
+  var seen = Map<List<T>, Transition<T>>()
+  for place in places(examples) {
+    invariant every neighbors, first in seen {
+      first.neighbors == neighbors and first.was_drawn(examples, neighborhood, edges)
+    }
+
+    second = transition_at(examples, neighborhood, edges, place) else continue
+    first = seen.get_or_insert(second.neighbors, second)
+    if first.outcome != second.outcome { return Conflict { neighborhood, first, second } }
+  }
+
+  none
+}
+
+// The neighbors that both cells have, with the cell itself in the middle.
+pub fn Conflict.picture(self) -> Grid<T> { @neighborhood.picture(@first.neighbors) }
+
+Place is Shown {
+  fn text(self) -> Text { "({@x}, {@y}) in example {@example}" }
+}
+
+Conflict<T: Key + Copy + Owned + Shown> is Shown {
+  fn text(self) -> Text {
+    "the middle cell of\n{@picture()}\nbecomes {@first.outcome} at {@first.place}, "
+      + "but {@second.outcome} at {@second.place}"
+  }
+}
+
+pub spec fn is_inside<T: Key + Copy + Owned>(examples: [Example<T>], place: Place) -> Bool {
+  place.example < examples.size and examples[place.example].after.contains(place.x, place.y)
+}
+
+// The examples really have these neighbors and this outcome at this place.
+pub spec fn Transition.was_drawn(
+  self,
+  examples: [Example<T>],
+  neighborhood: Neighborhood,
+  edges: Edges<T>,
+) -> Bool {
+  example = examples.get(@place.example) else return false
+  example.after.get(@place.x, @place.y) == some(@outcome)
+    and @neighbors.size == neighborhood.offsets.size
+    and every i, offset in neighborhood.offsets {
+      example.before.look(@place.x + offset.x, @place.y + offset.y, edges) == some(@neighbors[i])
+    }
+}
+
+pub spec fn Conflict.is_real(
+  self,
+  examples: [Example<T>],
+  neighborhood: Neighborhood,
+  edges: Edges<T>,
+) -> Bool {
+  @neighborhood == neighborhood
+    and @first.was_drawn(examples, neighborhood, edges)
+    and @second.was_drawn(examples, neighborhood, edges)
+    and @first.neighbors == @second.neighbors
+    and @first.outcome != @second.outcome
+}

@@ -1,0 +1,28 @@
+import ./drawings { frames }
+
+expect frames([]).size == 0 and frames(["a"]).size == 0 and frames(["a", "b", "c"]).size == 2
+expect frames(["ab", "a/b"]) fails SizeMismatch { before: (2, 1), after: (1, 2) }
+
+test "a conflict shows the neighborhood and both outcomes, even across examples" {
+  examples = frames([".#..", "..#.", "..#."])
+  conflict = find_conflict(examples, Neighborhood.row(1), :unknown) else panic("no conflict")
+  expect "{conflict}"
+    == "the middle cell of\n.#.\nbecomes . at (1, 0) in example 0, but # at (2, 0) in example 1"
+}
+
+test "a larger neighborhood can tell two cells apart" {
+  examples = frames(["#......", "..#...."])
+  expect find_conflict(examples, Neighborhood.row(1), :wrap) is not none
+  expect find_conflict(examples, Neighborhood.row(2), :wrap) is none
+}
+
+test "an unknown cell is identical to nothing, and an unknown outcome differs from nothing" {
+  expect find_conflict(frames(["?.?.", ".#.."]), Neighborhood.row(1), :wrap) is none
+  expect find_conflict(frames(["....", "#?#?"]), Neighborhood.row(1), :wrap) is none
+}
+
+test "the edges decide whether cells beside them conflict" {
+  examples = frames(["....", "#..."])
+  expect find_conflict(examples, Neighborhood.row(1), each(:wrap, :filled('.'))) is not none
+  expect find_conflict(examples, Neighborhood.row(1), each(:unknown, :filled('#'))) is none
+}
