@@ -3,6 +3,7 @@
 pub module
 
 import ./src/evidence
+import ./src/family
 import ./src/grid
 import ./src/neighborhood
 import ./src/symmetry
@@ -15,6 +16,7 @@ pub type RaggedRow = grid.RaggedRow
 pub type Offset = neighborhood.Offset
 pub type Neighborhood = neighborhood.Neighborhood
 pub type Symmetry = symmetry.Symmetry
+pub type Family<T: Key + Copy + Owned> = family.Family<T>
 pub type Example<T: Key + Copy + Owned> = evidence.Example<T>
 pub type SizeMismatch = evidence.SizeMismatch
 pub type Place = evidence.Place

@@ -1,0 +1,18 @@
+// Numbers the values of any cell type, so that they can be sorted and compared quickly.
+
+// A value's position in a palette. Negative codes stand for things that aren't values.
+pub type Code = Int
+
+pub type Palette<T: Key + Copy + Owned> { codes: Map<T, Code> }
+
+pub fn Palette.new() -> Palette<T> { Palette { codes: Map() } }
+
+pub fn Palette.size(self) -> Size { @codes.size }
+
+// Returns the value's code, giving it the next one if it's new.
+pub fn Palette.add(edit self, value: T) -> ignorable Code { @codes.get_or_insert(value, @size()) }
+
+// Every value that was never added gets the code after the last.
+pub fn Palette.code(self, value: T) -> Code { @codes.get(value) else @size() }
+
+pub fn Palette.encode(self, values: [T]) -> List<Code> { values.map(value => @code(value)) }
