@@ -6,6 +6,7 @@ import ./src/evidence
 import ./src/family
 import ./src/grid
 import ./src/neighborhood
+import ./src/rule
 import ./src/symmetry
 
 pub type Distance = neighborhood.Distance
@@ -22,8 +23,25 @@ pub type SizeMismatch = evidence.SizeMismatch
 pub type Place = evidence.Place
 pub type Transition<T: Key + Copy + Owned> = evidence.Transition<T>
 pub type Conflict<T: Key + Copy + Owned> = evidence.Conflict<T>
+pub type Rule<T: Key + Copy + Owned> = rule.Rule<T>
+
+pub type Answer<T: Key + Copy + Owned> = rule(Rule<T>) | conflict(Conflict<T>)
 
 // Reads a grid with a line for each row and a character for each cell.
 pub fn parse_grid(text: Str, unknown: Char = '?') -> Grid<Char> fails RaggedRow {
   grid.parse(text, unknown)
+}
+
+// Returns a rule that fits the examples and looks no further than `largest`, or else two cells that
+// show that there's no such rule.
+pub fn learn<T: Key + Copy + Owned>(
+  examples: [Example<T>],
+  largest: Neighborhood,
+  edges: Edges<T>,
+) -> Answer<T> {
+  if evidence.find_conflict(examples, largest, edges) is some(conflict) {
+    return :conflict(conflict)
+  }
+
+  :rule(rule.tabulate(examples, :lookup(:asymmetric), largest, edges))
 }

@@ -26,7 +26,7 @@ pub type Counting { start: Size, only: Code? = none, palette_size: Size }
 
 const not_counted: Code = -1
 
-pub fn lens<T: Key + Copy + Owned>(
+pub fn Lens.new<T: Key + Copy + Owned>(
   family: Family<T>,
   neighborhood: Neighborhood,
   palette: Palette<T>,

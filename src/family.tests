@@ -7,7 +7,7 @@ fn situation_of(family: Family<Char>, picture: Str) -> Situation {
   square = Neighborhood.square(1)
   cells = square.around(parse(picture.replace("/", "\n")), :unknown, 1, 1)
   neighbors = all_known(cells) else panic("the picture has an unknown cell")
-  lens(family, square, palette).situation(palette.encode(neighbors))
+  Lens.new(family, square, palette).situation(palette.encode(neighbors))
 }
 
 fn is_same(family: Family<Char>, one: Str, other: Str) -> Bool {

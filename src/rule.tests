@@ -1,0 +1,28 @@
+import ./drawings { frame, frames }
+
+fn spread() -> Rule<Char> {
+  tabulate(frames(["..#..", ".###."]), :lookup(:left_right), Neighborhood.row(1), :filled('.'))
+}
+
+test "a rule applies what was drawn to a grid of another size" {
+  expect spread().step(frame("#.....#../....#....")) == frame("##...###./...###...")
+  expect "{spread()}"
+    == "a lookup table with left-right mirror symmetry, over 3 cells, covering 3 situations"
+}
+
+test "an unseen situation, an unknown neighbor and a new value each leave a cell unknown" {
+  expect spread().step(frame("..##..")) == frame(".#??#.")
+  expect spread().step(frame(each("..?..", "..x.."))) == frame(".???.")
+}
+
+test "a cell is explained by the first place where its situation was drawn" {
+  rule = spread()
+  expect rule.explain(frame("#."), 1, 0)?.place == Place { example: 0, x: 1, y: 0 }
+  expect rule.explain(frame("##"), 1, 0) is none
+  expect rule.transitions().map(row => row.place.x) == [0, 1, 2]
+}
+
+test "a value that was only drawn as an outcome isn't assumed to be a harmless neighbor" {
+  rule = tabulate(frames(["..#..", ".#o#."]), :center_and_count_of('#'), Neighborhood.row(1), :wrap)
+  expect rule.step(frame("..o..")) == frame(".???.")
+}
