@@ -16,5 +16,14 @@
    and I'm shown both.
 4. No cell is guessed. A new cell has a value only if I drew its situation with that outcome, and
    is otherwise marked unknown.
-5. The rule looks only at neighbors that I allowed, and keeps none that it could do without.
+5. The rule looks only at neighbors that I allowed, and keeps none that it could do without. A
+   symmetric rule keeps or drops a neighbor together with its mirror images and turns.
 6. I'm never asked to draw a situation that the rule already covers, or the same one twice.
+
+## Other rules
+- A rule's length is its situations, plus its neighbors (a symmetric set counts once), plus the
+  distinct drawn cells that it can't decide because it looks at an unknown one. Ties go to fewer
+  cells, then the simpler family, then less symmetry.
+- A cell with unknown neighbors is evidence for any rule that doesn't look at those neighbors.
+- The conflict that's shown is the first in reading order. Examples and positions count from 0.
+- A value that no example shows among the rule's neighbors makes each cell that looks at it unknown.

@@ -7,6 +7,7 @@ import ./src/family
 import ./src/grid
 import ./src/neighborhood
 import ./src/rule
+import ./src/search
 import ./src/symmetry
 
 pub type Distance = neighborhood.Distance
@@ -24,6 +25,7 @@ pub type Place = evidence.Place
 pub type Transition<T: Key + Copy + Owned> = evidence.Transition<T>
 pub type Conflict<T: Key + Copy + Owned> = evidence.Conflict<T>
 pub type Rule<T: Key + Copy + Owned> = rule.Rule<T>
+pub type Effort = search.Effort
 
 pub type Answer<T: Key + Copy + Owned> = rule(Rule<T>) | conflict(Conflict<T>)
 
@@ -34,14 +36,20 @@ pub fn parse_grid(text: Str, unknown: Char = '?') -> Grid<Char> fails RaggedRow 
 
 // Returns a rule that fits the examples and looks no further than `largest`, or else two cells that
 // show that there's no such rule.
+//
+// The default effort tries every shape within ten cells, and every pair of cells in a 5 by 5
+// square. More may find a shorter rule, but never changes whether one is found.
 pub fn learn<T: Key + Copy + Owned>(
   examples: [Example<T>],
   largest: Neighborhood,
   edges: Edges<T>,
+  effort: Effort = 300,
 ) -> Answer<T> {
   if evidence.find_conflict(examples, largest, edges) is some(conflict) {
     return :conflict(conflict)
   }
 
-  :rule(rule.tabulate(examples, :lookup(:asymmetric), largest, edges))
+  design = search.shortest_design(examples, largest, edges, effort)
+  kept = largest.filter(offset => design.offsets.has(offset))
+  :rule(rule.tabulate(examples, design.family, kept, edges))
 }

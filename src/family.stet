@@ -1,7 +1,7 @@
 // The families of rules, each of which treats certain neighborhoods as the same situation.
 
 import ./neighborhood { Neighborhood }
-import ./palette { Code, Palette }
+import ./palette { Code, Palette, uncounted_code }
 import ./symmetry { Symmetry }
 
 // What a rule notices about a neighborhood.
@@ -23,8 +23,6 @@ pub type Lens = count(Counting) | orient(List<List<Size>>)
 
 // Cells before `start` keep their places, and the rest are counted.
 pub type Counting { start: Size, only: Code? = none, palette_size: Size }
-
-const not_counted: Code = -1
 
 pub fn Lens.new<T: Key + Copy + Owned>(
   family: Family<T>,
@@ -54,7 +52,7 @@ fn Counting.situation(self, take codes: List<Code>) -> Situation {
   if @only is some(counted) {
     // A value outside the palette stays distinct, since no example shows that it doesn't matter.
     for edit code in codes[@start..] {
-      if code != counted and 0 <= code < @palette_size { code = not_counted }
+      if code != counted and 0 <= code < @palette_size { code = uncounted_code }
     }
   }
 

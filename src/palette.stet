@@ -3,6 +3,11 @@
 // A value's position in a palette. Negative codes stand for things that aren't values.
 pub type Code = Int
 
+pub const unknown_code: Code = -1
+
+// Stands for any of the values that a family doesn't count.
+pub const uncounted_code: Code = -2
+
 pub type Palette<T: Key + Copy + Owned> { codes: Map<T, Code> }
 
 pub fn Palette.new() -> Palette<T> { Palette { codes: Map() } }
@@ -16,3 +21,5 @@ pub fn Palette.add(edit self, value: T) -> ignorable Code { @codes.get_or_insert
 pub fn Palette.code(self, value: T) -> Code { @codes.get(value) else @size() }
 
 pub fn Palette.encode(self, values: [T]) -> List<Code> { values.map(value => @code(value)) }
+
+pub fn Palette.value(self, code: Code) -> T { @codes.key_at(code) }
