@@ -4,6 +4,7 @@ pub module
 
 import ./src/evidence
 import ./src/family
+import ./src/forecast as forecasting
 import ./src/grid
 import ./src/neighborhood
 import ./src/rule
@@ -26,6 +27,9 @@ pub type Transition<T: Key + Copy + Owned> = evidence.Transition<T>
 pub type Conflict<T: Key + Copy + Owned> = evidence.Conflict<T>
 pub type Rule<T: Key + Copy + Owned> = rule.Rule<T>
 pub type Effort = search.Effort
+pub type Forecast<T: Key + Copy + Owned> = forecasting.Forecast<T>
+pub type Suggestion<T: Key + Copy + Owned> = forecasting.Suggestion<T>
+pub type ForecastCell = forecasting.ForecastCell
 
 pub type Answer<T: Key + Copy + Owned> = rule(Rule<T>) | conflict(Conflict<T>)
 
@@ -52,4 +56,15 @@ pub fn learn<T: Key + Copy + Owned>(
   design = search.shortest_design(examples, largest, edges, effort)
   kept = largest.filter(offset => design.offsets.has(offset))
   :rule(rule.tabulate(examples, design.family, kept, edges))
+}
+
+// Continues the pattern from `start`, and suggests situations to draw next. Those that block the
+// most cells come first, earliest first among equals, and then ones that the pattern didn't meet.
+pub fn forecast<T: Key + Copy + Owned>(
+  learned: Rule<T>,
+  start: Grid<T>,
+  generations: Size,
+  max_suggestions: Size = 5,
+) -> Forecast<T> {
+  forecasting.forecast(learned, start, generations, max_suggestions)
 }

@@ -70,10 +70,20 @@ internal fn Neighborhood.around<T: Key + Copy + Owned>(
 
 // Lays out one value for each offset, with the center in the middle and every other cell unknown.
 pub fn Neighborhood.picture<T: Key + Copy + Owned>(self, neighbors: [T]) -> Grid<T> {
+  @picture_with_room(neighbors, self)
+}
+
+// Like picture, but large enough to hold another neighborhood too.
+internal fn Neighborhood.picture_with_room<T: Key + Copy + Owned>(
+  self,
+  neighbors: [T],
+  other: Neighborhood,
+) -> Grid<T> {
   require neighbors.size == @offsets.size
 
-  across = @offsets.map(offset => offset.x.abs()).max() else 0
-  down = @offsets.map(offset => offset.y.abs()).max() else 0
+  both = @offsets + other.offsets
+  across = both.map(offset => offset.x.abs()).max() else 0
+  down = both.map(offset => offset.y.abs()).max() else 0
   var grid = Grid<T>.filled_by(2 * across + 1, 2 * down + 1, (_, _) => none)
   for i, offset in @offsets { grid.set(across + offset.x, down + offset.y, neighbors[i]) }
   grid

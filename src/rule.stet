@@ -10,8 +10,8 @@ pub type Rule<T: Key + Copy + Owned> {
   pub readonly family: Family<T>,
   pub readonly neighborhood: Neighborhood,
   pub readonly edges: Edges<T>,
-  palette: Palette<T>,
-  lens: Lens,
+  internal readonly palette: Palette<T>,
+  internal readonly lens: Lens,
   rows: Map<Situation, Transition<T>>,
 }
 
