@@ -60,11 +60,13 @@ pub fn learn<T: Key + Copy + Owned>(
 
 // Continues the pattern from `start`, and suggests situations to draw next. Those that block the
 // most cells come first, earliest first among equals, and then ones that the pattern didn't meet.
+// Rule.step describes `unknown_is_one_of`.
 pub fn forecast<T: Key + Copy + Owned>(
   learned: Rule<T>,
   start: Grid<T>,
   generations: Size,
   max_suggestions: Size = 5,
+  unknown_is_one_of: [T] = [],
 ) -> Forecast<T> {
-  forecasting.forecast(learned, start, generations, max_suggestions)
+  forecasting.forecast(learned, start, generations, max_suggestions, unknown_is_one_of)
 }

@@ -33,11 +33,12 @@ pub fn forecast<T: Key + Copy + Owned>(
   start: Grid<T>,
   generation_count: Size,
   max_suggestions: Size,
+  unknown_is_one_of: [T] = [],
 ) -> Forecast<T> {
   var generations = List<Grid<T>>(), gaps = Gaps<T> { palette: rule.palette, found: Map() }
   for generation in 0..generation_count {
     before = generations.last() else start
-    after = rule.step(before)
+    after = rule.step(before, unknown_is_one_of)
     gaps.add_blocked(rule, before, after, generation)
     generations.push(after)
   }

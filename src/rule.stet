@@ -4,7 +4,7 @@ import ./evidence { Example, Place, Transition, places, transition_at }
 import ./family { Family, Lens, Situation }
 import ./grid { Edges, Grid }
 import ./neighborhood { Neighborhood, all_known }
-import ./palette { Palette }
+import ./palette { Code, Palette, unknown_code }
 
 pub type Rule<T: Key + Copy + Owned> {
   pub readonly family: Family<T>,
@@ -71,8 +71,41 @@ pub fn Rule.explain(self, grid: Grid<T>, x: Size, y: Size) -> read Transition<T>
 
 // Returns the next generation. A cell is unknown if the rule doesn't cover its situation, or if a
 // neighbor that the rule looks at is unknown.
-pub fn Rule.step(self, grid: Grid<T>) -> Grid<T> {
-  Grid<T>.filled_by(grid.width, grid.height(), (x, y) => @explain(grid, x, y)?.outcome)
+//
+// An unknown cell could be anything, unless `unknown_is_one_of` lists what it can be. Then a cell
+// with unknown neighbors is still decided if the rule covers every possibility and they all agree.
+pub fn Rule.step(self, grid: Grid<T>, unknown_is_one_of: [T] = []) -> Grid<T> {
+  Grid<T>.filled_by(grid.width, grid.height(), (x, y) => @next_cell(grid, x, y, unknown_is_one_of))
+}
+
+fn Rule.next_cell(self, grid: Grid<T>, x: Size, y: Size, unknown_is_one_of: [T]) -> T? {
+  if @explain(grid, x, y) is some(drawn) { return some(drawn.outcome) }
+  if unknown_is_one_of.is_empty() { return none }
+  @agreed_outcome(@neighborhood.around(grid, @edges, x, y), @palette.encode(unknown_is_one_of))
+}
+
+// Fills in the unknown cells one at a time. Fillings that are the same situation are merged, and
+// the first uncovered one ends the search, so the table's size bounds the work.
+fn Rule.agreed_outcome(self, cells: [T?], choices: [Code]) -> T? {
+  codes = cells.map(cell => cell.map(value => @palette.code(value)) else unknown_code)
+  var pending: List<Situation> = [@lens.situation(codes)]
+  var seen = Set<Situation>(), agreed: T? = none
+  while pending.pop() is some(situation) {
+    if situation.find(unknown_code) is some(hole) {
+      for choice in choices {
+        var filled = situation
+        filled[hole] = choice
+        next = @lens.situation(filled)
+        if seen.add(next) { pending.push(next) }
+      }
+    } else {
+      drawn = try @rows.get(situation)
+      if agreed is some(outcome) and outcome != drawn.outcome { return none }
+      agreed = some(drawn.outcome)
+    }
+  }
+
+  agreed
 }
 
 Rule<T: Key + Copy + Owned + Shown> is Shown {

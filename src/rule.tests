@@ -26,3 +26,21 @@ test "a value that was only drawn as an outcome isn't assumed to be a harmless n
   rule = tabulate(frames(["..#..", ".#o#."]), :center_and_count_of('#'), Neighborhood.row(1), :wrap)
   expect rule.step(frame("..o..")) == frame(".???.")
 }
+
+test "a cell beside an unknown one is decided if all the listed possibilities agree" {
+  examples = frames(["...#.###", "#.######"])
+  rule = tabulate(examples, each(:counts, :lookup(:left_right)), Neighborhood.row(1), :wrap)
+  expect rule.step(frame("..#?..."), ['.', '#']) == frame(".###?..")
+  expect rule.step(frame("..#?..."), ['.', '#', 'x']) == frame(".#???..")
+  expect rule.step(frame("..#?...")) == frame(".#???..")
+}
+
+test "one uncovered possibility leaves a cell unknown" {
+  expect spread().step(frame("..#?..."), ['.', '#']) == frame(".#???..")
+}
+
+test "a count with 41 unknown neighbors doesn't try each of their fillings" {
+  examples = frames([".".repeat(41) + "#".repeat(41), "o".repeat(82)])
+  rule = tabulate(examples, :counts, Neighborhood.row(20), :wrap)
+  expect rule.step(frame("?"), ['.', '#']) == frame("o")
+}
