@@ -1,0 +1,264 @@
+// Checks the rules in NOTES.md on generated examples, against a slow model. The model reads the
+// package's values, but calls none of its logic.
+
+import localrules { Edges, Example, Family, Grid, Neighborhood, Offset, Rule, Symmetry }
+import random
+
+type Ink = Int where 0 <= it <= 2
+
+data Drawn { example: Int, x: Int, y: Int, neighbors: List<Ink>, outcome: Ink }
+
+data Puzzle {
+  examples: List<Example<Ink>>,
+  largest: Neighborhood,
+  edges: Edges<Ink>,
+  start: Grid<Ink>,
+}
+
+const inks: List<Ink> = [0, 1, 2]
+
+fn cell_at(grid: Grid<Ink>, edges: Edges<Ink>, x: Int, y: Int) -> Ink? {
+  is_inside = 0 <= x < grid.width and 0 <= y < grid.rows.size
+  if is_inside or edges is :wrap {
+    return grid.rows[y.floor_mod(grid.rows.size)][x.floor_mod(grid.width)]
+  }
+
+  if edges is :filled(ink) { ink } else { none }
+}
+
+// Lists a cell's possible neighbors, if each unknown one is among the choices.
+fn fillings(
+  grid: Grid<Ink>,
+  edges: Edges<Ink>,
+  offsets: [Offset],
+  x: Int,
+  y: Int,
+  choices: [Ink],
+) -> List<List<Ink>> {
+  var all: List<List<Ink>> = [[]]
+  for offset in offsets {
+    cell = cell_at(grid, edges, x + offset.x, y + offset.y)
+    possible = inks.filter(ink => cell == ink or (cell is none and choices.has(ink)))
+    all = all.flat_map(start => possible.map(ink => start + [ink]))
+  }
+
+  all
+}
+
+fn Puzzle.drawn(self, offsets: [Offset]) -> List<Drawn> {
+  var all = List<Drawn>()
+  for example, pair in @examples {
+    for y, row in pair.after.rows {
+      for x, cell in row {
+        outcome = cell else continue
+        for neighbors in fillings(pair.before, @edges, offsets, x, y, []) {
+          all.push(Drawn { example, x, y, neighbors, outcome })
+        }
+      }
+    }
+  }
+
+  all
+}
+
+fn images(symmetry: Symmetry, offset: Offset) -> List<Offset> {
+  (x, y) = (Int(offset.x), Int(offset.y))
+  pairs: List<(Int, Int)> = match symmetry {
+    :asymmetric => [(x, y)]
+    :left_right => [(x, y), (-x, y)]
+    :top_bottom => [(x, y), (x, -y)]
+    :diagonal => [(x, y), (y, x)]
+    :antidiagonal => [(x, y), (-y, -x)]
+    :half_turn => [(x, y), (-x, -y)]
+    :both_axes => [(x, y), (-x, y), (x, -y), (-x, -y)]
+    :both_diagonals => [(x, y), (y, x), (-y, -x), (-x, -y)]
+    :quarter_turns => [(x, y), (-y, x), (-x, -y), (y, -x)]
+    :full => [(x, y), (-y, x), (-x, -y), (y, -x), (-x, y), (x, -y), (y, x), (-y, -x)]
+  }
+
+  pairs.map(pair => Offset { x: pair.0, y: pair.1 })
+}
+
+fn is_same(family: Family<Ink>, offsets: [Offset], one: [Ink], other: [Ink]) -> Bool {
+  is_center_same = offsets.find(Offset { x: 0, y: 0 }).map(i => one[i] == other[i]) else true
+  match family {
+    :counts => one.sorted() == other.sorted()
+    :center_and_counts => is_center_same and one.sorted() == other.sorted()
+    :center_and_count_of(counted) => {
+      is_center_same and one.count(ink => ink == counted) == other.count(ink => ink == counted)
+    }
+    :lookup(symmetry) => {
+      moved = offsets.map(offset => {
+        images(symmetry, offset).map(image => one[offsets.find(image) else panic("not symmetric")])
+      })
+
+      motions = images(symmetry, Offset { x: 0, y: 0 }).size
+      List
+        .filled_by(motions, motion => moved.map(cell => cell[motion]))
+        .any(cells => cells == other)
+    }
+  }
+}
+
+fn Puzzle.fits(self, family: Family<Ink>, offsets: [Offset]) -> Bool {
+  drawn = @drawn(offsets)
+  drawn.all(one => drawn.all(other => {
+    one.outcome >= other.outcome or not is_same(family, offsets, one.neighbors, other.neighbors)
+  }))
+}
+
+// What the drawn cells say about a situation. They say nothing about a value that they don't show.
+fn outcome_of(rule: Rule<Ink>, drawn: [Drawn], neighbors: [Ink]) -> Ink? {
+  if not neighbors.all(ink => drawn.any(cell => cell.neighbors.has(ink))) { return none }
+  offsets = rule.neighborhood.offsets
+  drawn.first_where(cell => is_same(rule.family, offsets, cell.neighbors, neighbors))?.outcome
+}
+
+fn Puzzle.step(self, rule: Rule<Ink>, grid: Grid<Ink>, choices: [Ink]) -> List<List<Ink?>> {
+  drawn = @drawn(rule.neighborhood.offsets)
+  List.filled_by(grid.rows.size, y => List.filled_by(grid.width, x => {
+    possible = fillings(grid, @edges, rule.neighborhood.offsets, x, y, choices)
+    first = try outcome_of(rule, drawn, try possible.first())
+    if possible.all(cells => outcome_of(rule, drawn, cells) == first) { some(first) } else { none }
+  }))
+}
+
+fn random_grid(edit rng: random.Rng, ink_count: Int) -> Grid<Ink> {
+  var grid = Grid<Ink>.filled_by(1 + rng.below(6), 1 + rng.below(6), (_, _) => none)
+  unknown_percent = 6 * rng.below(3)
+  for y in 0..grid.height() {
+    for x in 0..grid.width {
+      if rng.below(100) >= unknown_percent { grid.set(x, y, rng.below(ink_count)) }
+    }
+  }
+
+  grid
+}
+
+// Each outcome is a function of a weighted sum of neighbors, so that every family gets its turn. A
+// few are then erased or replaced by noise.
+fn random_puzzle(seed: Int) -> Puzzle {
+  var rng = random.new(seed), examples = List<Example<Ink>>()
+  ink_count = 2 + rng.below(2)
+  edges = [Edges<Ink>.wrap, :unknown, :filled(rng.below(3))][rng.below(3)]
+  scattered = List.filled_by(5, _ => Offset { x: rng.below(5) - 2, y: rng.below(3) - 1 })
+  shapes = [
+    Neighborhood.square(1),
+    Neighborhood.diamond(1),
+    Neighborhood.row(2),
+    Neighborhood.of(scattered),
+  ]
+  largest = shapes[rng.below(4)]
+  terms = largest.offsets.map(offset => (offset, rng.below(3)))
+  scores = [0, 1, rng.below(3)]
+  for _ in 0..1 + rng.below(2) {
+    before = random_grid(edit rng, ink_count)
+    var after = before
+    for y in 0..before.height() {
+      for x in 0..before.width {
+        sum = terms.sum(
+          ((to, weight)) => weight * scores[cell_at(before, edges, x + to.x, y + to.y) else 0]
+        )
+        after.set(x, y, match rng.below(60) {
+          0 => rng.below(3)
+          1..=3 => none
+          else => sum % ink_count
+        })
+      }
+    }
+
+    examples.push(Example.new(before, after))
+  }
+
+  start_inks = ink_count + rng.below(4 - ink_count)
+  Puzzle { examples, largest, edges, start: random_grid(edit rng, start_inks) }
+}
+
+fn Puzzle.rule(self) -> Rule<Ink>? {
+  if localrules.learn(@examples, @largest, @edges) is :rule(rule) { rule } else { none }
+}
+
+test "a conflict is reported exactly when there is one, and it was really drawn" (seed: Int) {
+  puzzle = random_puzzle(seed)
+  match localrules.learn(puzzle.examples, puzzle.largest, puzzle.edges, effort: 1) {
+    :rule(_) => expect puzzle.fits(:lookup(:asymmetric), puzzle.largest.offsets)
+    :conflict(conflict) => {
+      expect conflict.first.neighbors == conflict.second.neighbors
+      expect conflict.first.outcome != conflict.second.outcome
+      for shown in [conflict.first, conflict.second] {
+        (example, x, y) = (shown.place.example, shown.place.x, shown.place.y)
+        cell = Drawn { example, x, y, neighbors: shown.neighbors, outcome: shown.outcome }
+        expect puzzle.drawn(puzzle.largest.offsets).has(cell)
+      }
+    }
+  }
+}
+
+test "a rule reproduces what was fully observed, and contradicts nothing" (seed: Int) {
+  puzzle = random_puzzle(seed)
+  rule = puzzle.rule() else return
+  replayed = puzzle.examples.map(example => rule.step(example.before).rows)
+  for cell in puzzle.drawn(puzzle.largest.offsets) {
+    expect replayed[cell.example][cell.y][cell.x] == cell.outcome
+  }
+
+  for cell in puzzle.drawn([]) {
+    if replayed[cell.example][cell.y][cell.x] is some(ink) { expect ink == cell.outcome }
+  }
+}
+
+test "a cell gets a value exactly when the drawn cells decide it" (seed: Int) {
+  puzzle = random_puzzle(seed)
+  rule = puzzle.rule() else return
+  expect rule.step(puzzle.start).rows == puzzle.step(rule, puzzle.start, [])
+  expect rule.step(puzzle.start, [0, 1]).rows == puzzle.step(rule, puzzle.start, [0, 1])
+}
+
+test "a rule keeps only allowed neighbors, and needs each symmetric set of them" (seed: Int) {
+  puzzle = random_puzzle(seed)
+  rule = puzzle.rule() else return
+  kept = rule.neighborhood.offsets
+  expect kept.all(offset => puzzle.largest.offsets.has(offset))
+  expect Symmetry.all.any(symmetry => {
+    if rule.family is :lookup(own) and own != symmetry { return false }
+    kept.all(offset => {
+      orbit = images(symmetry, offset)
+      orbit.all(image => kept.has(image))
+        and not puzzle.fits(rule.family, kept.filter(other => not orbit.has(other)))
+    })
+  })
+}
+
+test "suggestions are unseen, distinct and ranked, and account for each blocked cell" (seed: Int) {
+  puzzle = random_puzzle(seed)
+  rule = puzzle.rule() else return
+  kept = rule.neighborhood.offsets
+  drawn = puzzle.drawn(kept)
+  forecast = localrules.forecast(rule, puzzle.start, 2, max_suggestions: 75)
+  var blocked = List<List<Ink>>()
+  for grid in [puzzle.start, forecast.generations[0]] {
+    for y in 0..grid.rows.size {
+      for x in 0..grid.width { blocked.append(fillings(grid, puzzle.edges, kept, x, y, [])) }
+    }
+  }
+
+  blocked.retain(cells => outcome_of(rule, drawn, cells) is none)
+  suggestions = forecast.suggestions
+  expect suggestions.sum(each => each.blocked_cells) == blocked.size
+  expect suggestions.map(each => -each.blocked_cells).is_sorted()
+  for i, suggestion in suggestions {
+    asked = suggestion.neighbors
+    expect outcome_of(rule, drawn, asked) is none
+    expect not suggestions[..i].any(earlier => is_same(rule.family, kept, earlier.neighbors, asked))
+    expect suggestion.blocked_cells
+      == blocked.count(cells => is_same(rule.family, kept, cells, asked))
+  }
+}
+
+test "the puzzles reach a conflict and every family" {
+  families = List.filled_by(100, seed => random_puzzle(seed).rule().map(rule => rule.family))
+  expect families.has(none) and families.has(:counts) and families.has(:center_and_counts)
+  expect families.any(family => family is some(:center_and_count_of(_)))
+  expect families.has(:lookup(:asymmetric))
+  expect families.any(family => family is some(:lookup(symmetry)) and symmetry != :asymmetric)
+}
