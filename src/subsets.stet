@@ -14,7 +14,7 @@ pub fn minimal_subsets(count: Size, per_size: Size, fits: fn([Size]) -> Bool) ->
     for _ in 0..per_size {
       members = BitSet.of(subset)
       if not found.any(smaller => members.has_all(smaller)) and fits(subset) {
-        found.push_unique(BitSet.of(shrink(subset, fits)))
+        found.push_unique(BitSet.of(shrink(copy subset, fits)))
       }
 
       if not advance(edit subset, count) { break }

@@ -1,0 +1,46 @@
+// Times the package on far more than an artist would draw, and on noise, which is its worst case.
+
+import localrules { Example, Grid, Neighborhood, forecast, learn }
+import random
+
+fn noise(side: Size, colors: Size, seed: Int) -> Grid<Int> {
+  var rng = random.new(seed), grid = Grid<Int>.filled_by(side, side, (_, _) => none)
+  for y in 0..side {
+    for x in 0..side { grid.set(x, y, rng.below(colors)) }
+  }
+
+  grid
+}
+
+fn life(side: Size) -> Example<Int> {
+  before = noise(side, 2, 1)
+  block = Neighborhood.square(1).offsets
+  after = Grid<Int>.filled_by(side, side, (x, y) => {
+    alive = block.count(offset => before.look(x + offset.x, y + offset.y, :wrap) == 1)
+    Int(alive == 3 or (alive == 4 and before.get(x, y) == 1))
+  })
+
+  Example.new(before, after)
+}
+
+fn unrelated(side: Size, colors: Size) -> Example<Int> {
+  Example.new(noise(side, colors, 1), noise(side, colors, 2))
+}
+
+fn measure(name: Str, example: Example<Int>, radius: Size) {
+  started = Clock.monotonic()
+  :rule(rule) = learn([example], Neighborhood.square(radius), :wrap) else panic("no rule fits")
+  learned = Clock.monotonic()
+  gaps = forecast(rule, example.after, 10).suggestions.size
+  Console.print("{name}, side {example.before.width}, radius {radius}: {rule}")
+  Console.print("  learned in {learned - started}")
+  Console.print("  10 generations and {gaps} suggestions in {Clock.monotonic() - learned}")
+}
+
+fn main() {
+  for radius in [1, 2, 3, 5] { measure("Life", life(32), radius) }
+  measure("Life", life(1000), 2)
+  for colors in [2, 1000] {
+    measure("Noise in {colors} colors", unrelated(64, colors), 3)
+  }
+}
