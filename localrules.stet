@@ -49,6 +49,14 @@ pub fn learn<T: Key + Copy + Owned>(
   edges: Edges<T>,
   effort: Effort = 300,
 ) -> Answer<T> {
+  claim if result is :conflict(shown) { shown.is_real(examples, largest, edges) }
+  claim if result is :rule(found) {
+    found.edges == edges
+      and found.comes_from(examples)
+      and found.covers(examples)
+      and every offset in found.neighborhood.offsets { largest.offsets.has(offset) }
+  }
+
   if evidence.find_conflict(examples, largest, edges) is some(conflict) {
     return :conflict(conflict)
   }

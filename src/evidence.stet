@@ -8,6 +8,7 @@ pub type Example<T: Key + Copy + Owned> {
   pub readonly before: Grid<T>,
   pub readonly after: Grid<T>,
 }
+  claim @before.width == @after.width and @before.height() == @after.height()
 
 // An example's grids differ in size. Each size is a width and a height.
 pub data SizeMismatch { before: (Size, Size), after: (Size, Size) }

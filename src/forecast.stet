@@ -3,7 +3,7 @@
 import ./evidence { Example }
 import ./family { Situation }
 import ./grid { Grid }
-import ./neighborhood { Neighborhood, all_known }
+import ./neighborhood { Neighborhood }
 import ./palette { Palette }
 import ./rule { Rule }
 
@@ -35,8 +35,18 @@ pub fn forecast<T: Key + Copy + Owned>(
   max_suggestions: Size,
   unknown_is_one_of: [T] = [],
 ) -> Forecast<T> {
+  claim result.generations.size == generation_count
+  claim every i, grid in result.generations {
+    grid == rule.step(result.generations.get(i - 1) else start, unknown_is_one_of)
+  }
+
   var generations = List<Grid<T>>(), gaps = Gaps<T> { palette: rule.palette, found: Map() }
   for generation in 0..generation_count {
+    invariant generations.size == generation
+    invariant every i, grid in generations {
+      grid == rule.step(generations.get(i - 1) else start, unknown_is_one_of)
+    }
+
     before = generations.last() else start
     after = rule.step(before, unknown_is_one_of)
     gaps.add_blocked(rule, before, after, generation)
@@ -55,7 +65,7 @@ fn Gaps.add_blocked(edit self, rule: Rule<T>, before: Grid<T>, after: Grid<T>, g
   for y, row in after.rows {
     for x, cell in row {
       if cell is not none { continue }
-      neighbors = all_known(rule.neighborhood.around(before, rule.edges, x, y)) else continue
+      neighbors = rule.neighbors(before, x, y) else continue
       edit suggestion = @suggestion_for(rule, neighbors)
       suggestion.blocked_cells += 1
       suggestion.first_blocked = suggestion.first_blocked else ForecastCell { generation, x, y }

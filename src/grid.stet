@@ -30,6 +30,11 @@ pub fn Grid.of_rows(take rows: List<List<T?>>) -> Grid<T> fails RaggedRow {
 
 // Makes a grid from a function of x and y.
 pub fn Grid.filled_by(width: Size, height: Size, cell: pure fn(Int, Int) -> T?) -> Grid<T> {
+  claim result.width == width and result.height() == height
+  claim every y in 0..height {
+    every x in 0..width { result.get(x, y) == cell(x, y) }
+  }
+
   Grid { width, rows: List.filled_by(height, y => List.filled_by(width, x => cell(x, y))) }
 }
 

@@ -23,10 +23,25 @@ pub fn tabulate<T: Key + Copy + Owned>(
   neighborhood: Neighborhood,
   edges: Edges<T>,
 ) -> Rule<T> {
+  claim result.neighborhood == neighborhood and result.edges == edges
+  claim result.comes_from(examples) and result.covers(examples)
+
   palette = observed_palette(examples, neighborhood, edges)
   lens = Lens.new(family, neighborhood, palette)
   var rows = Map<Situation, Transition<T>>()
-  for place in places(examples) {
+  cells = places(examples)
+  for done, place in cells {
+    invariant every situation, row in rows {
+      row.was_drawn(examples, neighborhood, edges)
+        and lens.situation(palette.encode(row.neighbors)) == situation
+    }
+
+    invariant every earlier in cells[..done] {
+      if transition_at(examples, neighborhood, edges, earlier) is some(drawn) {
+        rows.get(lens.situation(palette.encode(drawn.neighbors)))?.outcome == some(drawn.outcome)
+      }
+    }
+
     drawn = transition_at(examples, neighborhood, edges, place) else continue
     row = rows.get_or_insert(lens.situation(palette.encode(drawn.neighbors)), drawn)
     if row.outcome != drawn.outcome { panic("the chosen family doesn't fit the examples") }
@@ -59,14 +74,34 @@ pub fn Rule.find(self, neighbors: [T]) -> read Transition<T>? {
   from self
   require neighbors.size == @neighborhood.offsets.size
 
-  @rows.get(@lens.situation(@palette.encode(neighbors)))
+  @rows.get(@situation(neighbors))
 }
+
+// Whether the rule's family treats these two lists of neighbors alike.
+pub fn Rule.is_same_situation(self, one: [T], other: [T]) -> Bool {
+  require one.size == other.size == @neighborhood.offsets.size
+
+  @situation(one) == @situation(other)
+}
+
+fn Rule.situation(self, neighbors: [T]) -> Situation { @lens.situation(@palette.encode(neighbors)) }
 
 // Returns the drawn transition that decides the cell at (x, y), if there is one.
 pub fn Rule.explain(self, grid: Grid<T>, x: Size, y: Size) -> read Transition<T>? {
   from self
 
-  @find(try all_known(@neighborhood.around(grid, @edges, x, y)))
+  @find(try @neighbors(grid, x, y))
+}
+
+// Returns the values that the rule looks at for the cell at (x, y), or none if any is unknown.
+pub fn Rule.neighbors(self, grid: Grid<T>, x: Size, y: Size) -> List<T>? {
+  claim if result is some(values) {
+    values.size == @neighborhood.offsets.size and every i, offset in @neighborhood.offsets {
+      grid.look(x + offset.x, y + offset.y, @edges) == some(values[i])
+    }
+  }
+
+  all_known(@neighborhood.around(grid, @edges, x, y))
 }
 
 // Returns the next generation. A cell is unknown if the rule doesn't cover its situation, or if a
@@ -75,6 +110,13 @@ pub fn Rule.explain(self, grid: Grid<T>, x: Size, y: Size) -> read Transition<T>
 // An unknown cell could be anything, unless `unknown_is_one_of` lists what it can be. Then a cell
 // with unknown neighbors is still decided if the rule covers every possibility and they all agree.
 pub fn Rule.step(self, grid: Grid<T>, unknown_is_one_of: [T] = []) -> Grid<T> {
+  claim result.width == grid.width and result.height() == grid.height()
+  claim if unknown_is_one_of.is_empty() {
+    every y in 0..grid.height() {
+      every x in 0..grid.width { result.get(x, y) == @explain(grid, x, y)?.outcome }
+    }
+  }
+
   Grid<T>.filled_by(grid.width, grid.height(), (x, y) => @next_cell(grid, x, y, unknown_is_one_of))
 }
 
@@ -112,5 +154,40 @@ Rule<T: Key + Copy + Owned + Shown> is Shown {
   fn text(self) -> Text {
     cells = @neighborhood.offsets.size.with_noun("cell", "cells")
     "{@family}, over {cells}, covering {@rows.size.with_noun("situation", "situations")}"
+  }
+}
+
+// Every row was drawn, and is filed under its own situation.
+pub spec fn Rule.comes_from(self, examples: [Example<T>]) -> Bool {
+  every situation, row in @rows {
+    row.was_drawn(examples, @neighborhood, @edges) and @situation(row.neighbors) == situation
+  }
+}
+
+// Every transition that's fully observed in the rule's neighborhood has a row with its outcome.
+pub spec fn Rule.covers(self, examples: [Example<T>]) -> Bool {
+  every place: Place {
+    if transition_at(examples, @neighborhood, @edges, place) is some(drawn) {
+      @rows.get(@situation(drawn.neighbors))?.outcome == some(drawn.outcome)
+    }
+  }
+}
+
+pub proof fn replays_known_cell<T: Key + Copy + Owned>(
+  rule: Rule<T>,
+  examples: [Example<T>],
+  place: Place,
+) {
+  require rule.covers(examples), place.example < examples.size
+
+  spec example = examples[place.example]
+
+  claim if example.after.get(place.x, place.y) is some(outcome)
+      and rule.neighbors(example.before, place.x, place.y) is not none
+      and rule.explain(example.before, place.x, place.y) returns reason {
+    reason?.outcome == some(outcome)
+  } by {
+    prove transition_at(examples, rule.neighborhood, rule.edges, place) is some(drawn)
+      and rule.neighbors(example.before, place.x, place.y) == some(drawn.neighbors)
   }
 }

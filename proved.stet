@@ -1,0 +1,63 @@
+// The package's promises, stated for a call of `learn` followed by a call of `step`. This file is
+// only here for its proofs.
+
+import ./localrules { Edges, Effort, Example, Grid, Neighborhood, Rule, Transition, learn }
+import ./src/evidence { Place }
+import ./src/rule as rules
+
+pub data Lesson {
+  examples: List<Example<Int>>,
+  largest: Neighborhood,
+  edges: Edges<Int>,
+  effort: Effort,
+}
+
+fn Lesson.rule(self) -> Rule<Int>? {
+  if learn(@examples, @largest, @edges, @effort) is :rule(rule) { rule } else { none }
+}
+
+pub proof fn fully_observed_transitions_are_reproduced(lesson: Lesson, drawn: Transition<Int>) {
+  require drawn.was_drawn(lesson.examples, lesson.largest, lesson.edges)
+
+  claim if lesson.rule() is some(rule)
+      and rule.step(lesson.examples[drawn.place.example].before) returns next {
+    next.get(drawn.place.x, drawn.place.y) == drawn.outcome
+  }
+
+  if lesson.rule() is some(rule) {
+    kept_neighbors_are_known(lesson, rule, drawn)
+    rules.replays_known_cell(rule, lesson.examples, drawn.place)
+  }
+}
+
+pub proof fn no_drawn_cell_is_contradicted(lesson: Lesson, example: Size, x: Size, y: Size) {
+  require example < lesson.examples.size
+
+  claim if lesson.rule() is some(rule)
+      and lesson.examples[example].after.get(x, y) is some(drawn)
+      and rule.step(lesson.examples[example].before).get(x, y) is some(value) {
+    value == drawn
+  }
+
+  if lesson.rule() is some(rule) {
+    rules.replays_known_cell(rule, lesson.examples, Place { example, x, y })
+  }
+}
+
+pub proof fn no_cell_is_guessed(lesson: Lesson, grid: Grid<Int>, x: Size, y: Size) {
+  claim if lesson.rule() is some(rule) and rule.step(grid).get(x, y) is some(value) {
+    rule.explain(grid, x, y) is some(drawn)
+      and drawn.was_drawn(lesson.examples, rule.neighborhood, lesson.edges)
+      and drawn.outcome == value
+      and rule.neighbors(grid, x, y) is some(neighbors)
+      and rule.is_same_situation(neighbors, drawn.neighbors)
+  }
+}
+
+proof fn kept_neighbors_are_known(lesson: Lesson, rule: Rule<Int>, drawn: Transition<Int>) {
+  require drawn.was_drawn(lesson.examples, lesson.largest, lesson.edges), rule.edges == lesson.edges
+  require every offset in rule.neighborhood.offsets { lesson.largest.offsets.has(offset) }
+
+  claim rule.neighbors(lesson.examples[drawn.place.example].before, drawn.place.x, drawn.place.y)
+    is not none
+}
