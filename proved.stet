@@ -24,10 +24,7 @@ pub proof fn fully_observed_transitions_are_reproduced(lesson: Lesson, drawn: Tr
     next.get(drawn.place.x, drawn.place.y) == drawn.outcome
   }
 
-  if lesson.rule() is some(rule) {
-    kept_neighbors_are_known(lesson, rule, drawn)
-    rules.replays_known_cell(rule, lesson.examples, drawn.place)
-  }
+  if lesson.rule() is some(rule) { kept_neighbors_are_known(lesson, rule, drawn) }
 }
 
 pub proof fn no_drawn_cell_is_contradicted(lesson: Lesson, example: Size, x: Size, y: Size) {

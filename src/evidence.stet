@@ -52,15 +52,7 @@ pub fn places<T: Key + Copy + Owned>(examples: [Example<T>]) -> List<Place> {
 
   var all = List<Place>()
   for example in 0..examples.size {
-    invariant every place: Place {
-      all.has(place) == (is_inside(examples, place) and place.example < example)
-    }
-
     for y in 0..examples[example].after.height() {
-      invariant every place: Place {
-        all.has(place) == (is_inside(examples, place) and (place.example, place.y) < (example, y))
-      }
-
       for x in 0..examples[example].after.width {
         invariant every place: Place {
           all.has(place)

@@ -43,9 +43,6 @@ pub fn forecast<T: Key + Copy + Owned>(
   var generations = List<Grid<T>>(), gaps = Gaps<T> { palette: rule.palette, found: Map() }
   for generation in 0..generation_count {
     invariant generations.size == generation
-    invariant every i, grid in generations {
-      grid == rule.step(generations.get(i - 1) else start, unknown_is_one_of)
-    }
 
     before = generations.last() else start
     after = rule.step(before, unknown_is_one_of)

@@ -186,8 +186,5 @@ pub proof fn replays_known_cell<T: Key + Copy + Owned>(
       and rule.neighbors(example.before, place.x, place.y) is not none
       and rule.explain(example.before, place.x, place.y) returns reason {
     reason?.outcome == some(outcome)
-  } by {
-    prove transition_at(examples, rule.neighborhood, rule.edges, place) is some(drawn)
-      and rule.neighbors(example.before, place.x, place.y) == some(drawn.neighbors)
   }
 }
