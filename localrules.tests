@@ -28,3 +28,24 @@ test "with no evidence, every cell is unknown" {
   expect learned([".#", "??"], Neighborhood.square(1), :wrap).step(frame(".#")) == frame("??")
   expect learned(["", ""], Neighborhood.square(1), :wrap).step(frame(".#")) == frame("??")
 }
+
+test "an optional cell that holds none is known" {
+  empty: Int? = none
+  before = Grid<Int?>.of_rows([[some(empty), some(some(1)), none]])
+  after = Grid<Int?>.of_rows([[some(some(1)), some(empty), none]])
+  answer = learn([Example.new(before, after)], Neighborhood.square(1), :wrap)
+  expect answer is :rule(found) and found.step(before) == after
+}
+
+test "the most distant offset works, and so does a neighborhood without its center" {
+  // 2^56 leaves 1 when it's divided by 3.
+  distant = Neighborhood.of([Offset { x: 1 << 56, y: -(1 << 56) }])
+  shift = learned(["abc", "bca"], distant, :wrap)
+  expect forecast(shift, frame("bca"), 2).generations == [frame("cab"), frame("abc")]
+}
+
+test "with no neighbors at all, only a constant fits" {
+  expect learned(["ab", "cc"], Neighborhood.of([]), :wrap).step(frame("x?")) == frame("cc")
+  answer = learn(frames(["ab", "cd"]), Neighborhood.of([]), :wrap)
+  expect answer is :conflict(conflict) and conflict.picture() == frame("?")
+}

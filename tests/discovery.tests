@@ -1,6 +1,6 @@
 // The search should find the rule that really made the examples.
 
-import localrules { Example, Grid, Neighborhood, Offset, Symmetry, learn }
+import localrules { Example, Grid, Neighborhood, Offset, Symmetry, forecast, learn }
 import ./automata { Wire, evolve, life, rediscover, soup, wireworld }
 
 test "Life is found inside a larger neighborhood, and carries over to another grid" {
@@ -84,4 +84,12 @@ test "one distant cell is preferred to near ones that only memorize a small exam
   after = Grid<Char>.filled_by(6, 6, (x, y) => before.get((x + 2) % 6, (y + 2) % 6))
   answer = learn([Example.new(before, after)], Neighborhood.square(2), :wrap)
   expect answer is :rule(rule) and rule.neighborhood.offsets == [Offset { x: 2, y: 2 }]
+}
+
+test "three frames of a glider are enough to fly it" {
+  cells = [(3, 2), (4, 3), (2, 4), (3, 4), (4, 4)]
+  var frames: List<Grid<Bool>> = [Grid<Bool>.filled_by(9, 9, (x, y) => cells.has((x, y)))]
+  for i in 0..20 { frames.push(evolve(frames[i], life)) }
+  answer = learn(Example.of_frames(frames[..3]), Neighborhood.square(1), :wrap)
+  expect answer is :rule(rule) and forecast(rule, frames[2], 18).generations == frames[3..]
 }
