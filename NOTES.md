@@ -27,3 +27,5 @@
 - A cell with unknown neighbors is evidence for any rule that doesn't look at those neighbors.
 - The conflict that's shown is the first in reading order. Examples and positions count from 0.
 - A value that no example shows among the rule's neighbors makes each cell that looks at it unknown.
+- A suggestion counts only the cells that it blocks directly, and not those that become unknown
+  because of them. Ties go to the one that the forecast met first.
