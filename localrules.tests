@@ -49,3 +49,35 @@ test "with no neighbors at all, only a constant fits" {
   answer = learn(frames(["ab", "cd"]), Neighborhood.of([]), :wrap)
   expect answer is :conflict(conflict) and conflict.picture() == frame("?")
 }
+
+fn on_ring(before: Str, after: Str) -> Rule<Char> {
+  learned([before, after], Neighborhood.row(1), :wrap)
+}
+
+const dot_or_hash: List<Char> = ['.', '#']
+
+test "listing what unknown cells can be doesn't overwrite a drawn cell" {
+  expect on_ring(".#.#?.", "####..").step(frame(".#.#?."), dot_or_hash) == frame("####??")
+  expect on_ring("..###?", "#.###.").step(frame("..###?"), dot_or_hash) == frame("?.###?")
+}
+
+test "nor does it overwrite a drawn cell that was itself unknown before" {
+  before = "..#./.#../..?./.#.#"
+  rule = learned([before, "..../..../..#./...."], Neighborhood.square(1), :filled('.'))
+  expect rule.step(frame(before), dot_or_hash) == frame("..../..../..?./....")
+}
+
+test "a cell drawn beside an unknown one withholds a value in a forecast from another grid" {
+  result = forecast(on_ring(".#.#?.", "####.."), frame("?..#.."), 1, unknown_is_one_of: dot_or_hash)
+  expect result.generations == [frame("??####")]
+}
+
+test "it withholds a value wherever the rule counts the situation as the same" {
+  // The rule counts a cell and its left neighbor, so #? and ?# are one situation.
+  expect on_ring("..###?", "#.###.").step(frame("#?#..."), dot_or_hash) == frame("#??#..")
+}
+
+test "it never supplies a value, and withholds none if it agrees or its outcome is unknown" {
+  rule = on_ring("..###?", each("#.####", "#.###?"))
+  expect rule.step(frame("..###?"), dot_or_hash) == frame("?.####")
+}
