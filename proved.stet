@@ -27,17 +27,36 @@ pub proof fn fully_observed_transitions_are_reproduced(lesson: Lesson, drawn: Tr
   if lesson.rule() is some(rule) { kept_neighbors_are_known(lesson, rule, drawn) }
 }
 
-pub proof fn no_drawn_cell_is_contradicted(lesson: Lesson, example: Size, x: Size, y: Size) {
+pub proof fn no_drawn_cell_is_contradicted(
+  lesson: Lesson,
+  example: Size,
+  x: Size,
+  y: Size,
+  unknown_is_one_of: [Int],
+) {
   require example < lesson.examples.size
 
   claim if lesson.rule() is some(rule)
       and lesson.examples[example].after.get(x, y) is some(drawn)
-      and rule.step(lesson.examples[example].before).get(x, y) is some(value) {
+      and rule.step(lesson.examples[example].before, unknown_is_one_of).get(x, y) is some(value) {
     value == drawn
   }
 
   if lesson.rule() is some(rule) {
     rules.replays_known_cell(rule, lesson.examples, Place { example, x, y })
+  }
+}
+
+pub proof fn a_list_changes_no_decided_cell(
+  rule: Rule<Int>,
+  grid: Grid<Int>,
+  x: Size,
+  y: Size,
+  unknown_is_one_of: [Int],
+) {
+  claim if rule.step(grid).get(x, y) is some(value)
+      and rule.step(grid, unknown_is_one_of) returns next {
+    next.get(x, y) == value
   }
 }
 

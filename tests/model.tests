@@ -45,6 +45,16 @@ fn fillings(
   all
 }
 
+fn cells_around(
+  grid: Grid<Ink>,
+  edges: Edges<Ink>,
+  offsets: [Offset],
+  x: Int,
+  y: Int,
+) -> List<Ink?> {
+  offsets.map(offset => cell_at(grid, edges, x + offset.x, y + offset.y))
+}
+
 fn Puzzle.drawn(self, offsets: [Offset]) -> List<Drawn> {
   var all = List<Drawn>()
   for example, pair in @examples {
@@ -80,12 +90,17 @@ fn images(symmetry: Symmetry, offset: Offset) -> List<Offset> {
 }
 
 fn is_same(family: Family<Ink>, offsets: [Offset], one: [Ink], other: [Ink]) -> Bool {
+  is_alike(family, offsets, one.map(ink => some(ink)), other.map(ink => some(ink)))
+}
+
+// Like is_same, but a cell may be unknown, and then matches only another unknown one.
+fn is_alike(family: Family<Ink>, offsets: [Offset], one: [Ink?], other: [Ink?]) -> Bool {
   is_center_same = offsets.find(Offset { x: 0, y: 0 }).map(i => one[i] == other[i]) else true
   match family {
-    :counts => one.sorted() == other.sorted()
-    :center_and_counts => is_center_same and one.sorted() == other.sorted()
+    :counts => inks.all(ink => have_as_many(one, other, ink))
+    :center_and_counts => is_center_same and inks.all(ink => have_as_many(one, other, ink))
     :center_and_count_of(counted) => {
-      is_center_same and one.count(ink => ink == counted) == other.count(ink => ink == counted)
+      is_center_same and have_as_many(one, other, counted) and have_as_many(one, other, none)
     }
     :lookup(symmetry) => {
       moved = offsets.map(offset => {
@@ -100,6 +115,10 @@ fn is_same(family: Family<Ink>, offsets: [Offset], one: [Ink], other: [Ink]) -> 
   }
 }
 
+fn have_as_many(one: [Ink?], other: [Ink?], wanted: Ink?) -> Bool {
+  one.count(cell => cell == wanted) == other.count(cell => cell == wanted)
+}
+
 fn Puzzle.fits(self, family: Family<Ink>, offsets: [Offset]) -> Bool {
   drawn = @drawn(offsets)
   drawn.all(one => drawn.all(other => {
@@ -107,11 +126,25 @@ fn Puzzle.fits(self, family: Family<Ink>, offsets: [Offset]) -> Bool {
   }))
 }
 
+fn shows(drawn: [Drawn], ink: Ink) -> Bool { drawn.any(cell => cell.neighbors.has(ink)) }
+
 // What the drawn cells say about a situation. They say nothing about a value that they don't show.
 fn outcome_of(rule: Rule<Ink>, drawn: [Drawn], neighbors: [Ink]) -> Ink? {
-  if not neighbors.all(ink => drawn.any(cell => cell.neighbors.has(ink))) { return none }
+  if not neighbors.all(ink => shows(drawn, ink)) { return none }
   offsets = rule.neighborhood.offsets
   drawn.first_where(cell => is_same(rule.family, offsets, cell.neighbors, neighbors))?.outcome
+}
+
+// Whether any example has a cell in the same situation as these cells, with another outcome. A rule
+// doesn't count a value that it was never shown as the same as one that it was.
+fn Puzzle.disputes(self, rule: Rule<Ink>, drawn: [Drawn], cells: [Ink?], outcome: Ink) -> Bool {
+  offsets = rule.neighborhood.offsets
+  @drawn([]).any(other => {
+    around = cells_around(@examples[other.example].before, @edges, offsets, other.x, other.y)
+    other.outcome != outcome
+      and is_alike(rule.family, offsets, around, cells)
+      and around.all(cell => cell.map(ink => shows(drawn, ink)) else true)
+  })
 }
 
 fn Puzzle.step(self, rule: Rule<Ink>, grid: Grid<Ink>, choices: [Ink]) -> List<List<Ink?>> {
@@ -119,7 +152,9 @@ fn Puzzle.step(self, rule: Rule<Ink>, grid: Grid<Ink>, choices: [Ink]) -> List<L
   List.filled_by(grid.rows.size, y => List.filled_by(grid.width, x => {
     possible = fillings(grid, @edges, rule.neighborhood.offsets, x, y, choices)
     first = try outcome_of(rule, drawn, try possible.first())
-    if possible.all(cells => outcome_of(rule, drawn, cells) == first) { some(first) } else { none }
+    if possible.any(cells => outcome_of(rule, drawn, cells) != first) { return none }
+    around = cells_around(grid, @edges, rule.neighborhood.offsets, x, y)
+    if around.has(none) and @disputes(rule, drawn, around, first) { none } else { some(first) }
   }))
 }
 
@@ -212,6 +247,36 @@ test "a cell gets a value exactly when the drawn cells decide it" (seed: Int) {
   rule = puzzle.rule() else return
   expect rule.step(puzzle.start).rows == puzzle.step(rule, puzzle.start, [])
   expect rule.step(puzzle.start, [0, 1]).rows == puzzle.step(rule, puzzle.start, [0, 1])
+}
+
+// What unknown cells can be: each set of inks, and a list that repeats one.
+const lists: List<List<Ink>> = [[0], [1], [2], [0, 1], [2, 0], [1, 2], [0, 1, 2], [1, 0, 1]]
+
+test "no list contradicts a drawn cell, or changes one that's decided without it" (seed: Int) {
+  puzzle = random_puzzle(seed)
+  rule = puzzle.rule() else return
+  for example in puzzle.examples {
+    plain = rule.step(example.before)
+    for choices in lists {
+      for y, row in rule.step(example.before, choices).rows {
+        for x, cell in row {
+          if plain.rows[y][x] is some(ink) { expect cell == ink }
+          if example.after.rows[y][x] is some(ink) { expect cell is none or cell == ink }
+        }
+      }
+    }
+  }
+}
+
+test "with a list, each generation has just the cells that the drawn ones decide" (seed: Int) {
+  puzzle = random_puzzle(seed)
+  rule = puzzle.rule() else return
+  choices = lists[seed.floor_mod(lists.size)]
+  for start in [puzzle.start, puzzle.examples[0].before] {
+    generations = localrules.forecast(rule, start, 2, unknown_is_one_of: choices).generations
+    expect generations[0].rows == puzzle.step(rule, start, choices)
+    expect generations[1].rows == puzzle.step(rule, generations[0], choices)
+  }
 }
 
 test "a rule keeps only allowed neighbors, and needs each symmetric set of them" (seed: Int) {
