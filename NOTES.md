@@ -11,7 +11,9 @@
 
 ## Rules that must always hold
 1. The rule that I get back reproduces every fully observed transition that I drew.
-2. The rule never contradicts a cell that I drew, even one with unknown cells near it.
+2. The rule never contradicts a cell that I drew, even one with unknown cells near it. Stepping a
+   before grid that I drew gives each drawn cell its drawn value or unknown, whatever I say the
+   unknown cells can be.
 3. I'm only told that no rule fits if I drew two identical neighborhoods with different outcomes,
    and I'm shown both.
 4. No cell is guessed. A new cell has a value only if I drew its situation with that outcome, and
@@ -19,6 +21,7 @@
 5. The rule looks only at neighbors that I allowed, and keeps none that it could do without. A
    symmetric rule keeps or drops a neighbor together with its mirror images and turns.
 6. I'm never asked to draw a situation that the rule already covers, or the same one twice.
+7. Saying what the unknown cells can be never changes a cell that's decided without it.
 
 ## Other rules
 - A rule's length is its situations, plus its neighbors (a symmetric set counts once), plus the
@@ -27,5 +30,7 @@
 - A cell with unknown neighbors is evidence for any rule that doesn't look at those neighbors.
 - The conflict that's shown is the first in reading order. Examples and positions count from 0.
 - A value that no example shows among the rule's neighbors makes each cell that looks at it unknown.
+  A value that's only drawn among neighbors that include an unknown cell isn't shown in this sense.
+  So a cell that's drawn beside it withholds nothing, even if the rule counts just one other value.
 - A suggestion counts only the cells that it blocks directly, and not those that become unknown
   because of them. Ties go to the one that the forecast met first.

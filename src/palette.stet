@@ -22,4 +22,8 @@ pub fn Palette.code(self, value: T) -> Code { @codes.get(value) else @size() }
 
 pub fn Palette.encode(self, values: [T]) -> List<Code> { values.map(value => @code(value)) }
 
+pub fn Palette.encode_cells(self, cells: [T?]) -> List<Code> {
+  cells.map(cell => cell.map(value => @code(value)) else unknown_code)
+}
+
 pub fn Palette.value(self, code: Code) -> T { @codes.key_at(code) }

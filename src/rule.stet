@@ -13,10 +13,13 @@ pub type Rule<T: Key + Copy + Owned> {
   internal readonly palette: Palette<T>,
   internal readonly lens: Lens,
   rows: Map<Situation, Transition<T>>,
+  // The outcomes that were drawn for each situation that has unknown cells in it. These only ever
+  // withhold a value.
+  partly_observed: Map<Situation, Set<T>>,
 }
 
 // Fills in a family's table from every transition that's fully observed in this neighborhood. The
-// family has to fit them.
+// family has to fit them. It needn't fit the other drawn cells, which are kept apart.
 pub fn tabulate<T: Key + Copy + Owned>(
   examples: [Example<T>],
   family: Family<T>,
@@ -28,7 +31,7 @@ pub fn tabulate<T: Key + Copy + Owned>(
 
   palette = observed_palette(examples, neighborhood, edges)
   lens = Lens.new(family, neighborhood, palette)
-  var rows = Map<Situation, Transition<T>>()
+  var rows = Map<Situation, Transition<T>>(), partly_observed = Map<Situation, Set<T>>()
   cells = places(examples)
   for done, place in cells {
     invariant every situation, row in rows {
@@ -37,17 +40,26 @@ pub fn tabulate<T: Key + Copy + Owned>(
     }
 
     invariant every earlier in cells[..done] {
+      pair = examples[earlier.example]
       if transition_at(examples, neighborhood, edges, earlier) is some(drawn) {
         rows.get(lens.situation(palette.encode(drawn.neighbors)))?.outcome == some(drawn.outcome)
+      } else if pair.after.get(earlier.x, earlier.y) is some(outcome) {
+        codes = palette.encode_cells(neighborhood.around(pair.before, edges, earlier.x, earlier.y))
+        partly_observed.get(lens.situation(codes)) is some(outcomes) and outcomes.has(outcome)
       }
     }
 
-    drawn = transition_at(examples, neighborhood, edges, place) else continue
-    row = rows.get_or_insert(lens.situation(palette.encode(drawn.neighbors)), drawn)
-    if row.outcome != drawn.outcome { panic("the chosen family doesn't fit the examples") }
+    example = examples[place.example]
+    if transition_at(examples, neighborhood, edges, place) is some(drawn) {
+      row = rows.get_or_insert(lens.situation(palette.encode(drawn.neighbors)), drawn)
+      if row.outcome != drawn.outcome { panic("the chosen family doesn't fit the examples") }
+    } else if example.after.get(place.x, place.y) is some(outcome) {
+      codes = palette.encode_cells(neighborhood.around(example.before, edges, place.x, place.y))
+      partly_observed.get_or_insert(lens.situation(codes), Set()).add(outcome)
+    }
   }
 
-  Rule { family, neighborhood, edges, palette, lens, rows }
+  Rule { family, neighborhood, edges, palette, lens, rows, partly_observed }
 }
 
 // This leaves out a value that's only ever an outcome, since nothing shows how that one behaves.
@@ -86,6 +98,11 @@ pub fn Rule.is_same_situation(self, one: [T], other: [T]) -> Bool {
 
 fn Rule.situation(self, neighbors: [T]) -> Situation { @lens.situation(@palette.encode(neighbors)) }
 
+// The situation of the cell at (x, y), in which an unknown cell matches only another unknown one.
+fn Rule.situation_at(self, grid: Grid<T>, x: Size, y: Size) -> Situation {
+  @lens.situation(@palette.encode_cells(@neighborhood.around(grid, @edges, x, y)))
+}
+
 // Returns the drawn transition that decides the cell at (x, y), if there is one.
 pub fn Rule.explain(self, grid: Grid<T>, x: Size, y: Size) -> read Transition<T>? {
   from self
@@ -108,7 +125,8 @@ pub fn Rule.neighbors(self, grid: Grid<T>, x: Size, y: Size) -> List<T>? {
 // neighbor that the rule looks at is unknown.
 //
 // An unknown cell could be anything, unless `unknown_is_one_of` lists what it can be. Then a cell
-// with unknown neighbors is still decided if the rule covers every possibility and they all agree.
+// with unknown neighbors is still decided if the rule covers every possibility and they all agree,
+// unless a cell in the same situation, unknown cells included, was drawn with another outcome.
 pub fn Rule.step(self, grid: Grid<T>, unknown_is_one_of: [T] = []) -> Grid<T> {
   claim result.width == grid.width and result.height() == grid.height()
   claim if unknown_is_one_of.is_empty() {
@@ -123,14 +141,19 @@ pub fn Rule.step(self, grid: Grid<T>, unknown_is_one_of: [T] = []) -> Grid<T> {
 fn Rule.next_cell(self, grid: Grid<T>, x: Size, y: Size, unknown_is_one_of: [T]) -> T? {
   if @explain(grid, x, y) is some(drawn) { return some(drawn.outcome) }
   if unknown_is_one_of.is_empty() { return none }
-  @agreed_outcome(@neighborhood.around(grid, @edges, x, y), @palette.encode(unknown_is_one_of))
+  situation = @situation_at(grid, x, y)
+  agreed = try @agreed_outcome(situation, @palette.encode(unknown_is_one_of))
+  if @partly_observed.get(situation) is some(drawn) and drawn.any(outcome => outcome != agreed) {
+    return none
+  }
+
+  some(agreed)
 }
 
 // Fills in the unknown cells one at a time. Fillings that are the same situation are merged, and
 // the first uncovered one ends the search, so the table's size bounds the work.
-fn Rule.agreed_outcome(self, cells: [T?], choices: [Code]) -> T? {
-  codes = cells.map(cell => cell.map(value => @palette.code(value)) else unknown_code)
-  var pending: List<Situation> = [@lens.situation(codes)]
+fn Rule.agreed_outcome(self, start: Situation, choices: [Code]) -> T? {
+  var pending: List<Situation> = [start]
   var seen = Set<Situation>(), agreed: T? = none
   while pending.pop() is some(situation) {
     if situation.find(unknown_code) is some(hole) {
@@ -164,11 +187,16 @@ pub spec fn Rule.comes_from(self, examples: [Example<T>]) -> Bool {
   }
 }
 
-// Every transition that's fully observed in the rule's neighborhood has a row with its outcome.
+// Every transition that's fully observed in the rule's neighborhood has a row with its outcome, and
+// the outcome of every other drawn cell is among the partly observed.
 pub spec fn Rule.covers(self, examples: [Example<T>]) -> Bool {
   every place: Place {
     if transition_at(examples, @neighborhood, @edges, place) is some(drawn) {
       @rows.get(@situation(drawn.neighbors))?.outcome == some(drawn.outcome)
+    } else if examples.get(place.example) is some(example)
+        and example.after.get(place.x, place.y) is some(outcome) {
+      @partly_observed.get(@situation_at(example.before, place.x, place.y)) is some(outcomes)
+        and outcomes.has(outcome)
     }
   }
 }

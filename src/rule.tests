@@ -44,3 +44,32 @@ test "a count with 41 unknown neighbors doesn't try each of their fillings" {
   rule = tabulate(examples, :counts, Neighborhood.row(20), :wrap)
   expect rule.step(frame("?"), ['.', '#']) == frame("o")
 }
+
+test "one drawn cell that disagrees withholds a value, wherever it is among those that agree" {
+  examples = frames([".#???", each("..#..", "...#.", "....#")])
+  rule = tabulate(examples, :counts, Neighborhood.row(0), :wrap)
+  expect rule.step(frame("#?"), ['.', '#']) == frame(".?")
+}
+
+test "a drawn cell withholds a value from its mirror image only if the rule has that symmetry" {
+  examples = frames(["...#.###", "........"]) + frames(["#.?", "?#?"])
+  start = frame("#.?.#")
+  expect tabulate(examples, :lookup(:asymmetric), Neighborhood.row(1), :wrap).step(start, ['#'])
+    == frame(".?...")
+  expect tabulate(examples, :lookup(:left_right), Neighborhood.row(1), :wrap).step(start, ['#'])
+    == frame(".?.?.")
+}
+
+test "a cell that's unknown past an edge matches an unknown one inside a grid" {
+  rule = tabulate(frames(["....#", "#...."]), :counts, Neighborhood.row(1), :unknown)
+  expect rule.step(frame("#.?..."), ['.']) == frame("..??.?")
+}
+
+test "counting one value merges the others beside an unknown cell, but not one that's never shown" {
+  examples = frames(["...o..#..", "........."])
+  for (drawn, expected) in [("o.?", "??."), ("x.?", "...")] {
+    all = examples + frames([drawn, "?#?"])
+    rule = tabulate(all, :center_and_count_of('#'), Neighborhood.row(1), :wrap)
+    expect rule.step(frame("..?"), ['.', '#']) == frame(expected)
+  }
+}
