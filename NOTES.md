@@ -1,14 +1,5 @@
 # Notes
 
-## Open questions
-- **Which rule is best when several fit?** The spec doesn't say. We take the shortest, and not the
-  first family that fits, since counts over a large neighborhood can fit by memorizing.
-- **What is a "fully observed transition"?** We take it cell by cell: the cell is known in the after
-  grid, and its whole largest neighborhood is known in the before grid. So one unknown cell doesn't
-  throw a whole pair of grids away.
-- **What lies beyond a grid's edge?** The spec doesn't say, and a default would be a guess, so the
-  caller has to.
-
 ## Rules that must always hold
 1. The rule that I get back reproduces every fully observed transition that I drew.
 2. The rule never contradicts a cell that I drew, even one with unknown cells near it. Stepping a
@@ -24,9 +15,14 @@
 7. Saying what the unknown cells can be never changes a cell that's decided without it.
 
 ## Other rules
+- When several rules fit, the shortest wins, and not the first family that fits, since counts over a
+  large neighborhood can fit by memorizing.
 - A rule's length is its situations, plus its neighbors (a symmetric set counts once), plus the
   distinct drawn cells that it can't decide because it looks at an unknown one. Ties go to fewer
   cells, then the simpler family, then less symmetry.
+- "Fully observed" is taken cell by cell: the cell is known in the after grid, and its whole largest
+  neighborhood is known in the before grid. So one unknown cell doesn't throw a pair of grids away.
+- The caller says what lies past a grid's edges. There's no default, since that would be a guess.
 - A cell with unknown neighbors is evidence for any rule that doesn't look at those neighbors.
 - The conflict that's shown is the first in reading order. Examples and positions count from 0.
 - A value that no example shows among the rule's neighbors makes each cell that looks at it unknown.
