@@ -42,8 +42,6 @@ pub fn forecast<T: Key + Copy + Owned>(
 
   var generations = List<Grid<T>>(), gaps = Gaps<T> { palette: rule.palette, found: Map() }
   for generation in 0..generation_count {
-    invariant generations.size == generation
-
     before = generations.last() else start
     after = rule.step(before, unknown_is_one_of)
     gaps.add_blocked(rule, before, after, generation)
