@@ -81,3 +81,16 @@ test "it never supplies a value, and withholds none if it agrees or its outcome 
   rule = on_ring("..###?", each("#.####", "#.###?"))
   expect rule.step(frame("..###?"), dot_or_hash) == frame("?.####")
 }
+
+test "one value's count can be shorter than a center that decides the outcome alone" {
+  rule = on_ring("#o.", ".##")
+  expect rule.family == :center_and_count_of('.')
+  expect rule.neighborhood.offsets == [Offset { x: -1, y: 0 }]
+}
+
+test "the counted value needn't be near two cells that the rule can't decide" {
+  left = Neighborhood.of([Offset { x: -1, y: 0 }])
+  examples = frames(["?a?a", "?.?#"]) + frames(["a?b?c?d?", "?.?.?.?#"])
+  answer = learn(examples, left, :wrap)
+  expect answer is :rule(rule) and rule.family == :center_and_count_of('d')
+}

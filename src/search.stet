@@ -9,7 +9,8 @@ import ./palette { Code, Palette, unknown_code }
 import ./subsets { minimal_subsets }
 import ./symmetry { Symmetry }
 
-// How many neighborhoods of each size are tried for each family and symmetry, nearest first.
+// How many neighborhoods of each size are tried for each family and symmetry, nearest first. It
+// also limits the values that are tried as the counted one, where the examples don't narrow them.
 pub type Effort = Size where it >= 1
 
 // A family and a neighborhood that fit the examples. NOTES.md defines the length.
@@ -33,7 +34,7 @@ pub fn shortest_design<T: Key + Copy + Owned>(
 ) -> Design<T> {
   samples = Samples.new(examples, largest, edges)
   var designs = List<Design<T>>()
-  for family in samples.counting_families() {
+  for family in samples.counting_families(effort) {
     for symmetry in Symmetry.all { designs.append(samples.designs(family, symmetry, effort)) }
   }
 
@@ -62,12 +63,12 @@ fn Samples.new(examples: [Example<T>], largest: Neighborhood, edges: Edges<T>) -
   Samples { largest, palette, distinct }
 }
 
-fn Samples.counting_families(self) -> List<Family<T>> {
+fn Samples.counting_families(self, effort: Effort) -> List<Family<T>> {
   var families: List<Family<T>> = [:counts, :center_and_counts]
 
   // With two values, counting one is the same as counting both.
   if @palette.size() > 2 {
-    for code in @codes_worth_counting() {
+    for code in @codes_worth_counting(effort) {
       families.push(:center_and_count_of(@palette.value(code)))
     }
   }
@@ -75,19 +76,34 @@ fn Samples.counting_families(self) -> List<Family<T>> {
   families
 }
 
-// If two cells start alike and end differently, the counted value has to be near one of them. That
-// leaves few values to try, even in a picture with thousands of colors.
-fn Samples.codes_worth_counting(self) -> List<Code> {
+// A rule has to tell two cells that end differently apart, so the counted value is near one of them
+// unless their centers do that. That leaves few values to try, even among thousands of colors.
+fn Samples.codes_worth_counting(self, effort: Effort) -> List<Code> {
+  // If no two such cells start alike, the center fits alone. A rule that keeps it then needs no
+  // count, and one that drops it can't tell any two cells apart by it.
   centers = if @largest.has_center() { 1 } else { 0 }
-  var first_with_center = Map<List<Code>, Size>()
-  for i, sample in @distinct {
-    first = @distinct[first_with_center.get_or_insert(sample.neighbors[..centers], i)]
-    if first.outcome != sample.outcome {
-      return Set.of(first.neighbors + sample.neighbors).keys().filter(code => code != unknown_code)
-    }
+  near = @near_a_disagreement(centers) else @near_a_disagreement(0) else return []
+  var codes = Set.of(near.filter(code => code != unknown_code))
+
+  // A rule that looks at an unknown cell needn't tell these two apart, so it could count anything.
+  // Each value takes a whole search, so a larger neighborhood gets fewer of them.
+  if near.has(unknown_code) {
+    for code in 0..min(@palette.size(), effort / @largest.offsets.size) { codes.add(code) }
   }
 
-  []
+  codes.keys()
+}
+
+// Returns the neighbors of the first two samples that end differently, although their first
+// `shared` neighbors are the same.
+fn Samples.near_a_disagreement(self, shared: Size) -> List<Code>? {
+  var firsts = Map<List<Code>, Size>()
+  for i, sample in @distinct {
+    first = @distinct[firsts.get_or_insert(sample.neighbors[..shared], i)]
+    if first.outcome != sample.outcome { return first.neighbors + sample.neighbors }
+  }
+
+  none
 }
 
 // Returns the family's smallest neighborhoods that have this symmetry and fit.

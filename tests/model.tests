@@ -4,18 +4,18 @@
 import localrules { Edges, Example, Family, Grid, Neighborhood, Offset, Rule, Symmetry }
 import random
 
-type Ink = Int where 0 <= it <= 2
+pub type Ink = Int where 0 <= it <= 4
 
-data Drawn { example: Int, x: Int, y: Int, neighbors: List<Ink>, outcome: Ink }
+pub data Drawn { example: Int, x: Int, y: Int, neighbors: List<Ink>, outcome: Ink }
 
-data Puzzle {
+pub data Puzzle {
   examples: List<Example<Ink>>,
   largest: Neighborhood,
   edges: Edges<Ink>,
   start: Grid<Ink>,
 }
 
-const inks: List<Ink> = [0, 1, 2]
+pub const inks: List<Ink> = [0, 1, 2, 3, 4]
 
 fn cell_at(grid: Grid<Ink>, edges: Edges<Ink>, x: Int, y: Int) -> Ink? {
   is_inside = 0 <= x < grid.width and 0 <= y < grid.rows.size
@@ -45,7 +45,7 @@ fn fillings(
   all
 }
 
-fn cells_around(
+pub fn cells_around(
   grid: Grid<Ink>,
   edges: Edges<Ink>,
   offsets: [Offset],
@@ -55,7 +55,7 @@ fn cells_around(
   offsets.map(offset => cell_at(grid, edges, x + offset.x, y + offset.y))
 }
 
-fn Puzzle.drawn(self, offsets: [Offset]) -> List<Drawn> {
+pub fn Puzzle.drawn(self, offsets: [Offset]) -> List<Drawn> {
   var all = List<Drawn>()
   for example, pair in @examples {
     for y, row in pair.after.rows {
@@ -71,7 +71,7 @@ fn Puzzle.drawn(self, offsets: [Offset]) -> List<Drawn> {
   all
 }
 
-fn images(symmetry: Symmetry, offset: Offset) -> List<Offset> {
+pub fn images(symmetry: Symmetry, offset: Offset) -> List<Offset> {
   (x, y) = (Int(offset.x), Int(offset.y))
   pairs: List<(Int, Int)> = match symmetry {
     :asymmetric => [(x, y)]
@@ -89,7 +89,7 @@ fn images(symmetry: Symmetry, offset: Offset) -> List<Offset> {
   pairs.map(pair => Offset { x: pair.0, y: pair.1 })
 }
 
-fn is_same(family: Family<Ink>, offsets: [Offset], one: [Ink], other: [Ink]) -> Bool {
+pub fn is_same(family: Family<Ink>, offsets: [Offset], one: [Ink], other: [Ink]) -> Bool {
   is_alike(family, offsets, one.map(ink => some(ink)), other.map(ink => some(ink)))
 }
 
@@ -119,7 +119,7 @@ fn have_as_many(one: [Ink?], other: [Ink?], wanted: Ink?) -> Bool {
   one.count(cell => cell == wanted) == other.count(cell => cell == wanted)
 }
 
-fn Puzzle.fits(self, family: Family<Ink>, offsets: [Offset]) -> Bool {
+pub fn Puzzle.fits(self, family: Family<Ink>, offsets: [Offset]) -> Bool {
   drawn = @drawn(offsets)
   drawn.all(one => drawn.all(other => {
     one.outcome >= other.outcome or not is_same(family, offsets, one.neighbors, other.neighbors)
@@ -172,7 +172,7 @@ fn random_grid(edit rng: random.Rng, ink_count: Int) -> Grid<Ink> {
 
 // Each outcome is a function of a weighted sum of neighbors, so that every family gets its turn. A
 // few are then erased or replaced by noise.
-fn random_puzzle(seed: Int) -> Puzzle {
+pub fn random_puzzle(seed: Int) -> Puzzle {
   var rng = random.new(seed), examples = List<Example<Ink>>()
   ink_count = 2 + rng.below(2)
   edges = [Edges<Ink>.wrap, :unknown, :filled(rng.below(3))][rng.below(3)]
@@ -209,7 +209,7 @@ fn random_puzzle(seed: Int) -> Puzzle {
   Puzzle { examples, largest, edges, start: random_grid(edit rng, start_inks) }
 }
 
-fn Puzzle.rule(self) -> Rule<Ink>? {
+pub fn Puzzle.rule(self) -> Rule<Ink>? {
   if localrules.learn(@examples, @largest, @edges) is :rule(rule) { rule } else { none }
 }
 

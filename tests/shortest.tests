@@ -1,0 +1,131 @@
+// Checks that the shortest rule wins, by measuring every rule as NOTES.md says to.
+
+import localrules { Edges, Example, Family, Grid, Neighborhood, Offset, Symmetry }
+import random
+import ./model { Ink, Puzzle, cells_around, images, inks, is_same, random_puzzle }
+
+// The length, the number of cells, how complex the family is and how many motions the symmetry has.
+type Rank = (Int, Int, Int, Int)
+
+data Candidate { family: Family<Ink>, offsets: List<Offset>, rank: Rank }
+
+// Lists the parts of a neighborhood that have this symmetry, each after all the parts inside it.
+fn shapes(largest: [Offset], symmetry: Symmetry) -> List<List<Offset>> {
+  var all: List<List<Offset>> = [[]]
+  for offset in largest { all += all.map(shape => shape + [offset]) }
+  all.filter(shape => shape.all(offset => images(symmetry, offset).all(image => shape.has(image))))
+}
+
+// The different drawn cells, each as its allowed neighbors and its outcome.
+fn distinct_cells(puzzle: Puzzle) -> Set<(List<Ink?>, Ink)> {
+  Set.of(puzzle.drawn([]).map(cell => {
+    before = puzzle.examples[cell.example].before
+    (cells_around(before, puzzle.edges, puzzle.largest.offsets, cell.x, cell.y), cell.outcome)
+  }))
+}
+
+fn rank(puzzle: Puzzle, family: Family<Ink>, symmetry: Symmetry, offsets: [Offset]) -> Rank {
+  var situations = List<List<Ink>>(), sets = List<Offset>()
+  for cell in puzzle.drawn(offsets) {
+    if not situations.any(seen => is_same(family, offsets, seen, cell.neighbors)) {
+      situations.push(cell.neighbors)
+    }
+  }
+
+  for offset in offsets {
+    if not images(symmetry, offset).any(image => sets.has(image)) { sets.push(offset) }
+  }
+
+  undecided = distinct_cells(puzzle).count(((cells, _)) => {
+    offsets.any(
+      offset => cells[puzzle.largest.offsets.find(offset) else panic("not allowed")] is none
+    )
+  })
+
+  complexity = match family {
+    :counts => 0
+    :center_and_counts => 1
+    :center_and_count_of(_) => 2
+    :lookup(_) => 3
+  }
+
+  motions = images(symmetry, Offset { x: 0, y: 0 }).size
+  (situations.size + sets.size + undecided, offsets.size, complexity, motions)
+}
+
+// Lists every rule that fits, and has no neighbors that it could do without.
+fn candidates(puzzle: Puzzle) -> List<Candidate> {
+  cells = distinct_cells(puzzle)
+  drawn_inks =
+    inks.filter(ink => cells.any(((around, outcome)) => outcome == ink or around.has(ink)))
+  var all = List<Candidate>()
+  for symmetry in Symmetry.all {
+    var families: List<Family<Ink>> = [:counts, :center_and_counts, :lookup(symmetry)]
+    for ink in drawn_inks { families.push(:center_and_count_of(ink)) }
+    symmetric = shapes(puzzle.largest.offsets, symmetry)
+    for family in families {
+      var fitting = List<List<Offset>>()
+      for offsets in symmetric {
+        if fitting.any(part => part.all(offset => offsets.has(offset))) { continue }
+        if not puzzle.fits(family, offsets) { continue }
+        fitting.push(offsets)
+        all.push(Candidate { family, offsets, rank: rank(puzzle, family, symmetry, offsets) })
+      }
+    }
+  }
+
+  all
+}
+
+fn is_shortest(puzzle: Puzzle) -> Bool {
+  all = candidates(puzzle)
+  rule = puzzle.rule() else return all.is_empty()
+  best = all.map(candidate => candidate.rank).min() else return false
+  all.any(candidate => {
+    candidate.family == rule.family
+      and candidate.offsets == rule.neighborhood.offsets
+      and candidate.rank.0 == best.0
+  })
+}
+
+// A few cells with no rule behind them, so that many rules fit and often tie.
+fn scribble(seed: Int) -> Puzzle {
+  var rng = random.new(seed)
+  ink_count = 2 + rng.below(4)
+  (width, height) = (2 + rng.below(5), 1 + rng.below(2))
+  var grids = List<Grid<Ink>>()
+  for count in [ink_count, 2 + rng.below(2)] {
+    var grid = Grid<Ink>.filled_by(width, height, (_, _) => none)
+    unknown_percent = 20 * rng.below(2)
+    for y in 0..height {
+      for x in 0..width {
+        if rng.below(100) >= unknown_percent { grid.set(x, y, rng.below(count)) }
+      }
+    }
+
+    grids.push(grid)
+  }
+
+  scattered = List.filled_by(4, _ => Offset { x: rng.below(3) - 1, y: rng.below(3) - 1 })
+  neighborhoods = [
+    Neighborhood.row(1),
+    Neighborhood.row(2),
+    Neighborhood.diamond(1),
+    Neighborhood.of(scattered),
+  ]
+
+  Puzzle {
+    examples: Example.of_frames(grids),
+    largest: neighborhoods[rng.below(4)],
+    edges: [Edges<Ink>.wrap, :unknown, :filled(rng.below(ink_count))][rng.below(3)],
+    start: grids[1],
+  }
+}
+
+test "no rule is shorter than the one that's learned from a scribble" (seed: Int) {
+  expect is_shortest(scribble(seed))
+}
+
+test "nor is one shorter when the drawing has a rule behind it" (seed: Int) {
+  expect is_shortest(random_puzzle(seed))
+}
