@@ -1,5 +1,11 @@
 # Notes
 
+## Open question
+Should a shorter rule win even if it has a neighbor that it could do without? Rule 5 and "the
+shortest wins" can disagree. Take `ab` over `cd` becoming `..` over `##`, with a row of radius 1 and
+a fifth value past the edges. Counting the whole row has length 4, but fits without its center too.
+Every rule with no spare neighbor has length 5 or more. For now rule 5 comes first.
+
 ## Rules that must always hold
 1. The rule that I get back reproduces every fully observed transition that I drew.
 2. The rule never contradicts a cell that I drew, even one with unknown cells near it. Stepping a
@@ -16,10 +22,13 @@
 
 ## Other rules
 - When several rules fit, the shortest wins, and not the first family that fits, since counts over a
-  large neighborhood can fit by memorizing.
+  large neighborhood can fit by memorizing. A rule is left out if its family also fits some part of
+  its neighborhood that has the same symmetry. README.md says when the search may miss the shortest.
 - A rule's length is its situations, plus its neighbors (a symmetric set counts once), plus the
   distinct drawn cells that it can't decide because it looks at an unknown one. Ties go to fewer
-  cells, then the simpler family, then less symmetry.
+  cells, then the simpler family, then less symmetry. Two drawn cells are distinct if they differ in
+  their outcome or anywhere in the largest neighborhood.
+- A rule that counts one value counts one that I drew, as an outcome or an allowed neighbor.
 - "Fully observed" is taken cell by cell: the cell is known in the after grid, and its whole largest
   neighborhood is known in the before grid. So one unknown cell doesn't throw a pair of grids away.
 - The caller says what lies past a grid's edges. There's no default, since that would be a guess.

@@ -14,7 +14,12 @@ import ./symmetry { Symmetry }
 pub type Effort = Size where it >= 1
 
 // A family and a neighborhood that fit the examples. NOTES.md defines the length.
-pub data Design<T: Key + Copy + Owned> { family: Family<T>, offsets: List<Offset>, length: Int }
+pub data Design<T: Key + Copy + Owned> {
+  family: Family<T>,
+  symmetry: Symmetry,
+  offsets: List<Offset>,
+  length: Int,
+}
 
 // A cell whose outcome is known, with a code for each offset of the largest neighborhood.
 data Sample { neighbors: List<Code>, outcome: Code }
@@ -42,8 +47,20 @@ pub fn shortest_design<T: Key + Copy + Owned>(
     designs.append(samples.designs(:lookup(symmetry), symmetry, effort))
   }
 
-  designs.min_by(design => (design.length, design.offsets.size))
+  designs.min_by(design => design.rank())
     else panic("without a conflict, the full lookup table fits")
+}
+
+// The shortest is first, and ties go to fewer cells, then the simpler family, then less symmetry.
+fn Design.rank(self) -> (Int, Int, Int, Int) {
+  complexity = match @family {
+    :counts => 0
+    :center_and_counts => 1
+    :center_and_count_of(_) => 2
+    :lookup(_) => 3
+  }
+
+  (@length, @offsets.size, complexity, Int(@symmetry))
 }
 
 fn Samples.new(examples: [Example<T>], largest: Neighborhood, edges: Edges<T>) -> Samples<T> {
@@ -109,12 +126,22 @@ fn Samples.near_a_disagreement(self, shared: Size) -> List<Code>? {
 // Returns the family's smallest neighborhoods that have this symmetry and fit.
 fn Samples.designs(self, family: Family<T>, symmetry: Symmetry, effort: Effort) -> List<Design<T>> {
   orbits = symmetry.orbits(@largest)
-  minimal = minimal_subsets(orbits.size, effort, kept => @design(family, orbits, kept) is not none)
-  minimal.filter_map(kept => @design(family, orbits, kept))
+  minimal = minimal_subsets(
+    orbits.size,
+    effort,
+    kept => @design(family, symmetry, orbits, kept) is not none,
+  )
+  minimal.filter_map(kept => @design(family, symmetry, orbits, kept))
 }
 
 // Tries a family on some of the orbits. Returns none if a situation would have two outcomes.
-fn Samples.design(self, family: Family<T>, orbits: [List<Size>], kept: [Size]) -> Design<T>? {
+fn Samples.design(
+  self,
+  family: Family<T>,
+  symmetry: Symmetry,
+  orbits: [List<Size>],
+  kept: [Size],
+) -> Design<T>? {
   positions = kept.flat_map(i => orbits[i]).sorted()
   offsets = positions.map(position => @largest.offsets[position])
   lens = Lens.new(family, Neighborhood.of(offsets), @palette)
@@ -129,5 +156,5 @@ fn Samples.design(self, family: Family<T>, orbits: [List<Size>], kept: [Size]) -
     }
   }
 
-  Design { family, offsets, length: outcomes.size + kept.size + undecided }
+  Design { family, symmetry, offsets, length: outcomes.size + kept.size + undecided }
 }

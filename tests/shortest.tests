@@ -1,4 +1,5 @@
-// Checks that the shortest rule wins, by measuring every rule as NOTES.md says to.
+// Checks that the shortest rule wins, and the order of ties, by measuring every rule as NOTES.md
+// says to.
 
 import localrules { Edges, Example, Family, Grid, Neighborhood, Offset, Symmetry }
 import random
@@ -81,11 +82,7 @@ fn is_shortest(puzzle: Puzzle) -> Bool {
   all = candidates(puzzle)
   rule = puzzle.rule() else return all.is_empty()
   best = all.map(candidate => candidate.rank).min() else return false
-  all.any(candidate => {
-    candidate.family == rule.family
-      and candidate.offsets == rule.neighborhood.offsets
-      and candidate.rank.0 == best.0
-  })
+  all.has(Candidate { family: rule.family, offsets: rule.neighborhood.offsets, rank: best })
 }
 
 // A few cells with no rule behind them, so that many rules fit and often tie.
@@ -128,4 +125,32 @@ test "no rule is shorter than the one that's learned from a scribble" (seed: Int
 
 test "nor is one shorter when the drawing has a rule behind it" (seed: Int) {
   expect is_shortest(random_puzzle(seed))
+}
+
+fn on_row(before: [Ink], after: [Ink], radius: Size, edges: Edges<Ink>) -> Puzzle {
+  grids = [before, after].map(row => Grid<Ink>.filled_by(row.size, 1, (x, _) => row[x]))
+  largest = Neighborhood.row(radius)
+  Puzzle { examples: Example.of_frames(grids), largest, edges, start: grids[1] }
+}
+
+// Only about one scribble in a thousand has such a tie.
+test "between the counts of two values, a tie goes to less symmetry" {
+  expect is_shortest(on_row([2, 2, 2, 0, 3], [1, 0, 1, 1, 0], 2, :filled(3)))
+  expect is_shortest(on_row([0, 3, 1, 3, 3, 2], [0, 0, 1, 1, 0, 0], 2, :unknown))
+}
+
+test "a shorter rule doesn't win if it has a neighbor that it could do without" {
+  // Counting whole rows takes 2 situations and 2 sets of neighbors, but doesn't need the center.
+  grids = [Grid<Ink>.of_rows([[0, 1], [2, 3]]), Grid<Ink>.of_rows([[0, 0], [1, 1]])]
+  row = Neighborhood.row(1)
+  puzzle = Puzzle {
+    examples: Example.of_frames(grids),
+    largest: row,
+    edges: :filled(4),
+    start: grids[1],
+  }
+
+  expect puzzle.fits(:counts, row.offsets) and puzzle.fits(:counts, row.offsets[1..])
+  expect rank(puzzle, :counts, :left_right, row.offsets).0 == 4
+  expect candidates(puzzle).all(candidate => candidate.rank.0 >= 5) and is_shortest(puzzle)
 }
