@@ -51,6 +51,8 @@ pub fn Grid.contains(self, x: Int, y: Int) -> Bool { 0 <= x < @width and 0 <= y 
 
 // Returns none if the cell is unknown or outside the grid.
 pub fn Grid.get(self, x: Int, y: Int) -> T? {
+  claim result == if 0 <= x < @width and 0 <= y < @rows.size { @rows[y][x] } else { none }
+
   if @contains(x, y) { @rows[y][x] } else { none }
 }
 
@@ -62,6 +64,18 @@ pub fn Grid.set(edit self, x: Int, y: Int, take cell: T?) {
 
 // Like get, but sees past the edges.
 pub fn Grid.look(self, x: Int, y: Int, edges: Edges<T>) -> T? {
+  // Other claims read grids through this, so it's stated here from the rows alone.
+  claim result
+    == if 0 <= x < @width and 0 <= y < @rows.size {
+      @rows[y][x]
+    } else if edges is :filled(value) {
+      some(value)
+    } else if edges is :wrap and @width > 0 and @rows.size > 0 {
+      @rows[y.floor_mod(@rows.size)][x.floor_mod(@width)]
+    } else {
+      none
+    }
+
   if @contains(x, y) { return @get(x, y) }
   match edges {
     :wrap if @contains(0, 0) => @get(x.floor_mod(@width), y.floor_mod(@height()))

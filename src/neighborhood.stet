@@ -17,18 +17,22 @@ pub const center = Offset { x: 0, y: 0 }
 // The offsets are distinct and nearest first, so the center is first if it's there at all. Every
 // list of neighbors' values is in the same order.
 pub type Neighborhood { pub readonly offsets: List<Offset> }
+  claim is_nearest_first(@offsets)
 
 pub Neighborhood is Equal
 
 // Takes any shape, in any order. A cell only sees itself if the shape includes (0, 0).
 pub fn Neighborhood.of(offsets: [Offset]) -> Neighborhood {
-  var sorted = offsets.sorted_by(offset => {
-    (across, down) = (offset.x.abs(), offset.y.abs())
-    (max(across, down), across + down, offset.y, offset.x)
-  })
+  claim every offset: Offset { result.offsets.has(offset) == offsets.has(offset) }
 
+  var sorted = offsets.sorted_by(offset => offset.rank())
   sorted.dedup()
   Neighborhood { offsets: sorted }
+}
+
+fn Offset.rank(self) -> (Int, Int, Int, Int) {
+  (across, down) = (@x.abs(), @y.abs())
+  (max(across, down), across + down, @y, @x)
 }
 
 // The Moore neighborhood. A radius of 1 gives the cell and the eight around it.
@@ -100,4 +104,22 @@ pub fn all_known<T: Key + Copy + Owned>(cells: [T?]) -> List<T>? {
   values.reserve(cells.size)
   for cell in cells { values.push(try cell) }
   values
+}
+
+spec fn is_nearest_first(offsets: [Offset]) -> Bool {
+  opaque
+
+  offsets.strictly_sorted((one, other) => one.rank() < other.rank())
+}
+
+pub proof fn offsets_are_distinct(neighborhood: Neighborhood) {
+  spec offsets = neighborhood.offsets
+
+  claim every i, one in offsets {
+    every j, other in offsets { (one == other) == (i == j) }
+  }
+
+  claim every i, offset in offsets {
+    if offset == center { i == 0 }
+  }
 }

@@ -3,18 +3,20 @@
 import ./neighborhood { Neighborhood, Offset }
 
 // The eight motions that leave a square in place.
-table Motion        | swaps_axes: Bool | negates_x: Bool | negates_y: Bool {
-  stay              | false            | false           | false
-  flip_left_right   | false            | true            | false
-  flip_top_bottom   | false            | false           | true
-  turn_half         | false            | true            | true
-  flip_diagonal     | true             | false           | false
-  turn_right        | true             | true            | false
-  turn_left         | true             | false           | true
-  flip_antidiagonal | true             | true            | true
+internal table Motion | swaps_axes: Bool | negates_x: Bool | negates_y: Bool {
+  stay                | false            | false           | false
+  flip_left_right     | false            | true            | false
+  flip_top_bottom     | false            | false           | true
+  turn_half           | false            | true            | true
+  flip_diagonal       | true             | false           | false
+  turn_right          | true             | true            | false
+  turn_left           | true             | false           | true
+  flip_antidiagonal   | true             | true            | true
 }
 
 fn Motion.apply(self, offset: Offset) -> Offset {
+  claim result == @image(offset)
+
   (x, y) = if @swaps_axes { (offset.y, offset.x) } else { (offset.x, offset.y) }
   Offset { x: if @negates_x { -x } else { x }, y: if @negates_y { -y } else { y } }
 }
@@ -34,6 +36,8 @@ pub table Symmetry | description: Str {
 }
 
 fn Symmetry.motions(self) -> List<Motion> {
+  claim every motion: Motion { result.has(motion) == @includes(motion) }
+
   match self {
     :asymmetric => [:stay]
     :left_right => [:stay, :flip_left_right]
@@ -65,6 +69,8 @@ internal fn Symmetry.orbits(self, neighborhood: Neighborhood) -> List<List<Size>
 
 // Returns where each motion takes each position. The neighborhood has to have this symmetry.
 internal fn Symmetry.permutations(self, neighborhood: Neighborhood) -> List<List<Size>> {
+  claim @has_orders(neighborhood.offsets, result)
+
   @motions().map(motion => {
     images = neighborhood.offsets.map(offset => motion.apply(offset))
     positions(images, neighborhood) else panic("the neighborhood lacks the rule's symmetry")
@@ -72,7 +78,60 @@ internal fn Symmetry.permutations(self, neighborhood: Neighborhood) -> List<List
 }
 
 fn positions(offsets: [Offset], neighborhood: Neighborhood) -> List<Size>? {
+  claim (result is not none) == every offset in offsets { neighborhood.offsets.has(offset) }
+  claim if result is some(found) {
+    found.size == offsets.size and every i, position in found {
+      position < neighborhood.offsets.size and neighborhood.offsets[position] == offsets[i]
+    }
+  }
+
   var found = List<Size>()
   for offset in offsets { found.push(try neighborhood.offsets.find(offset)) }
   found
+}
+
+// The claims use this and `includes` in place of the tables above, so a slip there is caught.
+internal spec fn Motion.image(self, offset: Offset) -> Offset {
+  (x, y) = (offset.x, offset.y)
+  match self {
+    :stay => Offset { x, y }
+    :flip_left_right => Offset { x: -x, y }
+    :flip_top_bottom => Offset { x, y: -y }
+    :turn_half => Offset { x: -x, y: -y }
+    :flip_diagonal => Offset { x: y, y: x }
+    :turn_right => Offset { x: -y, y: x }
+    :turn_left => Offset { x: y, y: -x }
+    :flip_antidiagonal => Offset { x: -y, y: -x }
+  }
+}
+
+internal spec fn Symmetry.includes(self, motion: Motion) -> Bool {
+  self is :full or match motion {
+    :stay => true
+    :flip_left_right => self is :left_right | :both_axes
+    :flip_top_bottom => self is :top_bottom | :both_axes
+    :turn_half => self is :half_turn | :both_axes | :both_diagonals | :quarter_turns
+    :flip_diagonal => self is :diagonal | :both_diagonals
+    :flip_antidiagonal => self is :antidiagonal | :both_diagonals
+    :turn_right | :turn_left => self is :quarter_turns
+  }
+}
+
+// The order gives the position that the motion takes each offset to.
+internal spec fn Motion.has_order(self, offsets: [Offset], order: [Size]) -> Bool {
+  order.size == offsets.size and every i, position in order {
+    0 <= position < offsets.size and offsets[position] == @image(offsets[i])
+  }
+}
+
+// There's an order for each of the symmetry's motions, and no other.
+internal spec fn Symmetry.has_orders(self, offsets: [Offset], orders: [List<Size>]) -> Bool {
+  (every order in orders {
+    any motion: Motion { @includes(motion) and motion.has_order(offsets, order) }
+  })
+    and every motion: Motion {
+      if @includes(motion) {
+        any order in orders { motion.has_order(offsets, order) }
+      }
+    }
 }
