@@ -1,8 +1,10 @@
 // The families of rules, each of which treats certain neighborhoods as the same situation.
 
-import ./neighborhood { Neighborhood }
+part proofs/family
+
+import ./neighborhood { Neighborhood, Offset, center, offsets_are_distinct }
 import ./palette { Code, Palette, uncounted_code }
-import ./symmetry { Symmetry }
+import ./symmetry { Motion, Symmetry }
 
 // What a rule notices about a neighborhood.
 pub type Family<T: Key + Copy + Owned> =
@@ -14,6 +16,26 @@ pub type Family<T: Key + Copy + Owned> =
   | center_and_count_of(T)
   // Which value is where, apart from the turns and flips of this symmetry.
   | lookup(Symmetry)
+
+// What it means for two cells to be in the same situation, given their neighbors at these offsets.
+// The package's promises are stated with this, which knows nothing of codes or lenses.
+pub spec fn Family.treats_alike(self, offsets: [Offset], one: [T], other: [T]) -> Bool {
+  if one.size != offsets.size or other.size != offsets.size { return false }
+  has_same_center = every i, offset in offsets {
+    if offset == center { one[i] == other[i] }
+  }
+
+  match self {
+    :counts => is_permutation(one, other)
+    :center_and_counts => has_same_center and is_permutation(one, other)
+    :center_and_count_of(value) => has_same_center and one.count_of(value) == other.count_of(value)
+    :lookup(symmetry) => any motion: Motion {
+      symmetry.includes(motion) and every i, offset in offsets {
+        any j, image in offsets { image == motion.image(offset) and one[j] == other[i] }
+      }
+    }
+  }
+}
 
 // Two neighborhoods have equal Situations exactly when the family can't tell them apart.
 pub type Situation = List<Code>
@@ -29,6 +51,8 @@ pub fn Lens.new<T: Key + Copy + Owned>(
   neighborhood: Neighborhood,
   palette: Palette<T>,
 ) -> Lens {
+  claim result.is_for(family, neighborhood, palette)
+
   start = if neighborhood.has_center() { 1 } else { 0 }
   palette_size = palette.size()
   match family {
@@ -42,6 +66,8 @@ pub fn Lens.new<T: Key + Copy + Owned>(
 }
 
 pub fn Lens.situation(self, take codes: List<Code>) -> Situation {
+  claim if @suits(old codes.size) { result == @key(old codes) }
+
   match self {
     :count(counting) => counting.situation(codes)
     :orient(orders) => least_arrangement(codes, orders)
@@ -49,6 +75,8 @@ pub fn Lens.situation(self, take codes: List<Code>) -> Situation {
 }
 
 fn Counting.situation(self, take codes: List<Code>) -> Situation {
+  claim result == @key(old codes)
+
   if @only is some(counted) {
     // A value outside the palette stays distinct, since no example shows that it doesn't matter.
     for edit code in codes[@start..] {
@@ -61,16 +89,27 @@ fn Counting.situation(self, take codes: List<Code>) -> Situation {
 }
 
 fn least_arrangement(codes: [Code], orders: [List<Size>]) -> List<Code> {
-  var least = 0
+  claim if are_orders(orders, codes.size) { result == least(codes, orders) }
+
+  var best = 0
   for i in 1..orders.size {
-    if is_less(codes, orders[i], orders[least]) { least = i }
+    invariant 0 <= best < i
+    invariant if are_orders(orders, codes.size) {
+      arranged(codes, orders[best]) == least(codes, orders[..i])
+    }
+
+    if is_less(codes, orders[i], orders[best]) { best = i }
   }
 
-  orders[least].map(position => codes[position])
+  orders[best].map(position => codes[position])
 }
 
 // Compares two arrangements of the codes without building them.
 fn is_less(codes: [Code], order: [Size], other: [Size]) -> Bool {
+  claim if is_order(order, codes.size) and is_order(other, codes.size) {
+    result == (arranged(codes, order) < arranged(codes, other))
+  }
+
   for i, position in order {
     if codes[position] != codes[other[i]] { return codes[position] < codes[other[i]] }
   }

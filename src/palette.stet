@@ -9,21 +9,50 @@ pub const unknown_code: Code = -1
 pub const uncounted_code: Code = -2
 
 pub type Palette<T: Key + Copy + Owned> { codes: Map<T, Code> }
+  claim every i, entry in @codes.entry_list() { entry.value == i }
 
 pub fn Palette.new() -> Palette<T> { Palette { codes: Map() } }
 
 pub fn Palette.size(self) -> Size { @codes.size }
 
 // Returns the value's code, giving it the next one if it's new.
-pub fn Palette.add(edit self, value: T) -> ignorable Code { @codes.get_or_insert(value, @size()) }
+pub fn Palette.add(edit self, value: T) -> ignorable Code {
+  claim @extends(old self) and @has(value) and result == @code(value)
+  claim every other: T { @has(other) == (other == value or (old self).has(other)) }
+
+  @codes.get_or_insert(value, @size())
+}
 
 // Every value that was never added gets the code after the last.
 pub fn Palette.code(self, value: T) -> Code { @codes.get(value) else @size() }
 
-pub fn Palette.encode(self, values: [T]) -> List<Code> { values.map(value => @code(value)) }
+pub fn Palette.encode(self, values: [T]) -> List<Code> {
+  claim result == @codes_of(values)
+
+  values.map(value => @code(value))
+}
 
 pub fn Palette.encode_cells(self, cells: [T?]) -> List<Code> {
   cells.map(cell => cell.map(value => @code(value)) else unknown_code)
 }
 
 pub fn Palette.value(self, code: Code) -> T { @codes.key_at(code) }
+
+pub spec fn Palette.has(self, value: T) -> Bool { @codes.has(value) }
+
+pub spec fn Palette.has_all(self, values: [T]) -> Bool {
+  every value in values { @has(value) }
+}
+
+pub spec fn Palette.codes_of(self, values: [T]) -> [Int] { values.map(value => @code(value)) }
+
+// The earlier palette's values keep their codes, and any others come after them.
+pub spec fn Palette.extends(self, earlier: Palette<T>) -> Bool {
+  @size() >= earlier.size() and every value: T {
+    if earlier.has(value) {
+      @has(value) and @code(value) == earlier.code(value)
+    } else {
+      @code(value) >= earlier.size()
+    }
+  }
+}

@@ -1,0 +1,414 @@
+// Shows that a lens gives two lists of neighbors the same Situation exactly when its family treats
+// them alike. The first half is about codes alone, and the second ties the codes to values.
+
+part of family
+
+// This is the lens that Lens.new makes.
+pub spec fn Lens.is_for<T: Key + Copy + Owned>(
+  self,
+  family: Family<T>,
+  neighborhood: Neighborhood,
+  palette: Palette<T>,
+) -> Bool {
+  if family is :lookup(symmetry) {
+    return self is :orient(orders) and symmetry.has_orders(neighborhood.offsets, orders)
+  }
+
+  self is :count(counting)
+    and counting.start == Int(family is not :counts and neighborhood.has_center())
+    and counting.palette_size == palette.size()
+    and if family is :center_and_count_of(value) {
+      counting.only == some(palette.code(value))
+    } else {
+      counting.only is none
+    }
+}
+
+// The lens can be given this many codes.
+pub spec fn Lens.suits(self, size: Int) -> Bool {
+  match self {
+    :count(counting) => counting.start <= size
+    :orient(orders) => are_orders(orders, size) and is_group(orders, size)
+  }
+}
+
+// The Situation that the lens gives these codes.
+pub spec fn Lens.key(self, codes: [Int]) -> [Int] {
+  opaque
+
+  match self {
+    :count(counting) => counting.key(codes)
+    :orient(orders) => least(codes, orders)
+  }
+}
+
+spec fn Counting.key(self, codes: [Int]) -> [Int] {
+  codes.first_items(@start) + ascending(@counted(codes))
+}
+
+spec fn ascending(codes: [Int]) -> [Int] {
+  claim is_permutation(result, codes) and result.size == codes.size
+  claim result.sorted((one, other) => one < other)
+
+  last = codes.last() else return []
+  earlier = ascending(codes[..codes.size - 1])
+  at = earlier.find_where(code => code > last) else earlier.size
+  earlier[..at] + [last] + earlier[at..]
+}
+
+spec fn Counting.counted(self, codes: [Int]) -> [Int] {
+  codes[min(@start, codes.size)..].map(code => @blur(code))
+}
+
+spec fn Counting.blur(self, code: Int) -> Int {
+  if @only is some(only) and code != only and 0 <= code < @palette_size {
+    uncounted_code
+  } else {
+    code
+  }
+}
+
+spec fn arranged(codes: [Int], order: [Size]) -> [Int] {
+  order.map(position => codes.get(position) else 0)
+}
+
+spec fn least(codes: [Int], orders: [List<Size>]) -> [Int] {
+  claim orders.size == 0 or any order in orders { result == arranged(codes, order) }
+  claim every order in orders { not (arranged(codes, order) < result) }
+
+  if orders.size == 0 { return [] }
+  last = arranged(codes, orders[orders.size - 1])
+  earlier = least(codes, orders[..orders.size - 1])
+  if orders.size == 1 or last < earlier { last } else { earlier }
+}
+
+spec fn is_order(order: [Size], size: Int) -> Bool {
+  order.size == size and every i, position in order {
+    0 <= position < size and every j in 0..i { order[j] != position }
+  }
+}
+
+spec fn are_orders(orders: [List<Size>], size: Int) -> Bool {
+  orders.size > 0 and every order in orders { is_order(order, size) }
+}
+
+// One order moves nothing, and each order can be reached from each other one.
+spec fn is_group(orders: [List<Size>], size: Int) -> Bool {
+  opaque
+
+  (any order in orders {
+    every i in 0..size { order.get(i) == i }
+  })
+    and every from in orders {
+      every to in orders {
+        any step in orders { leads(from, step, to) }
+      }
+    }
+}
+
+spec fn leads(from: [Size], step: [Size], to: [Size]) -> Bool {
+  every i, position in step { from.get(position) == to.get(i) }
+}
+
+// The lens can't tell these codes apart.
+spec fn Lens.merges(self, one: [Int], other: [Int]) -> Bool {
+  one.size == other.size and match self {
+    :count(counting) => {
+      one.first_items(counting.start) == other.first_items(counting.start)
+        and is_permutation(counting.counted(one), counting.counted(other))
+    }
+    :orient(orders) => any order in orders { other == arranged(one, order) }
+  }
+}
+
+pub proof fn lens_suits_its_neighborhood<T: Key + Copy + Owned>(
+  lens: Lens,
+  family: Family<T>,
+  neighborhood: Neighborhood,
+  palette: Palette<T>,
+) {
+  require lens.is_for(family, neighborhood, palette)
+
+  claim lens.suits(neighborhood.offsets.size)
+
+  if family is :lookup(symmetry) and lens is :orient(orders) {
+    orders_are_a_group(symmetry, neighborhood, orders)
+  }
+}
+
+proof fn orders_are_a_group(symmetry: Symmetry, neighborhood: Neighborhood, orders: [List<Size>]) {
+  spec offsets = neighborhood.offsets
+
+  require symmetry.has_orders(offsets, orders)
+
+  claim are_orders(orders, offsets.size) and is_group(orders, offsets.size)
+
+  offsets_are_distinct(neighborhood)
+  prove symmetry.includes(:stay)
+  prove any order in orders { Motion.stay.has_order(offsets, order) }
+  prove any order in orders {
+    every i in 0..offsets.size { order.get(i) == i }
+  }
+
+  prove every from in orders {
+    every to in orders {
+      any step in orders { leads(from, step, to) }
+    }
+  } by {
+    prove every one: Motion {
+      every other: Motion {
+        if symmetry.includes(one)
+            and symmetry.includes(other)
+            and one.has_order(offsets, from)
+            and other.has_order(offsets, to) {
+          any step in orders { leads(from, step, to) }
+        }
+      }
+    } by {
+      a_motion_leads_there(symmetry, one, other)
+      spec between = toward(one, other)
+      prove every step in orders {
+        if between.has_order(offsets, step) { leads(from, step, to) }
+      }
+    }
+  }
+}
+
+// The motion that has to come before the one, for the two to equal the other. No motion but
+// staying put leaves a knight's move in place, so that one offset identifies it.
+spec fn toward(one: Motion, other: Motion) -> Motion {
+  knight = Offset { x: 1, y: 2 }
+  Motion.all.first_where(step => one.image(step.image(knight)) == other.image(knight)) else :stay
+}
+
+proof fn a_motion_leads_there(symmetry: Symmetry, one: Motion, other: Motion) {
+  require symmetry.includes(one), symmetry.includes(other)
+
+  claim symmetry.includes(toward(one, other))
+  claim every offset: Offset {
+    one.image(toward(one, other).image(offset)) == other.image(offset)
+  }
+}
+
+proof fn key_is_merged(lens: Lens, codes: [Int]) {
+  require lens.suits(codes.size)
+
+  claim lens.merges(codes, lens.key(codes))
+
+  if lens is :count(counting) {
+    spec sorted = ascending(counting.counted(codes))
+    permutation_has_same_items(sorted, counting.counted(codes))
+    prove every code in sorted { counting.blur(code) == code }
+    prove counting.counted(counting.key(codes)) == sorted
+  }
+}
+
+proof fn keys_agree(lens: Lens, one: [Int], other: [Int]) {
+  require lens.suits(one.size), one.size == other.size
+
+  claim (lens.key(one) == lens.key(other)) == lens.merges(one, other)
+
+  if lens is :orient(orders) {
+    key_is_merged(lens, one)
+    key_is_merged(lens, other)
+    if lens.key(one) == lens.key(other) {
+      spec key = lens.key(one)
+      arrangements_are_shared(orders, one, key, one)
+      arrangements_are_shared(orders, other, key, other)
+      arrangements_are_shared(orders, key, one, other)
+    } else if lens.merges(one, other) {
+      arrangements_are_shared(orders, one, other, one)
+      arrangements_are_shared(orders, one, other, lens.key(one))
+      arrangements_are_shared(orders, other, one, lens.key(other))
+    }
+  }
+}
+
+spec fn is_arrangement(orders: [List<Size>], codes: [Int], other: [Int]) -> Bool {
+  any order in orders { other == arranged(codes, order) }
+}
+
+proof fn arrangements_are_shared(orders: [List<Size>], codes: [Int], one: [Int], other: [Int]) {
+  require are_orders(orders, codes.size), is_group(orders, codes.size)
+
+  claim is_arrangement(orders, codes, codes)
+  claim if is_arrangement(orders, codes, one) and is_arrangement(orders, codes, other) {
+    is_arrangement(orders, one, other)
+  }
+
+  prove every from in orders {
+    every to in orders {
+      is_arrangement(orders, arranged(codes, from), arranged(codes, to))
+    }
+  } by {
+    prove every step in orders {
+      if leads(from, step, to) { arranged(codes, to) == arranged(arranged(codes, from), step) }
+    }
+  }
+}
+
+// The lens merges just the neighbors that its family treats alike, except that it counts each value
+// that it wasn't made for. It was made for `base`, and `palette` may have more values.
+pub proof fn keys_follow_the_family<T: Key + Copy + Owned>(
+  lens: Lens,
+  family: Family<T>,
+  neighborhood: Neighborhood,
+  base: Palette<T>,
+  palette: Palette<T>,
+  one: [T],
+  other: [T],
+) {
+  require lens.is_for(family, neighborhood, base), palette.extends(base)
+  require one.size == other.size == neighborhood.offsets.size
+  require palette.has_all(one), palette.has_all(other)
+
+  spec codes = palette.codes_of(one)
+  spec other_codes = palette.codes_of(other)
+
+  claim if lens.key(codes) == lens.key(other_codes) {
+    family.treats_alike(neighborhood.offsets, one, other)
+  }
+
+  claim if family.treats_alike(neighborhood.offsets, one, other) and every value in one + other {
+    base.has(value) or one.count_of(value) == other.count_of(value)
+  } {
+    lens.key(codes) == lens.key(other_codes)
+  }
+
+  lens_suits_its_neighborhood(lens, family, neighborhood, base)
+  keys_agree(lens, codes, other_codes)
+  if family is :lookup(symmetry) {
+    lookups_agree(lens, symmetry, neighborhood, palette, one, other)
+  } else if lens is :count(counting) {
+    counts_agree(counting, palette, one, other)
+    offsets_are_distinct(neighborhood)
+    if family is :center_and_count_of(counted) {
+      count_of_positive(one, counted)
+      count_of_positive(other, counted)
+    }
+  }
+}
+
+proof fn lookups_agree<T: Key + Copy + Owned>(
+  lens: Lens,
+  symmetry: Symmetry,
+  neighborhood: Neighborhood,
+  palette: Palette<T>,
+  one: [T],
+  other: [T],
+) {
+  spec offsets = neighborhood.offsets
+
+  require lens is :orient(orders) and symmetry.has_orders(offsets, orders)
+  require one.size == other.size == offsets.size, palette.has_all(one), palette.has_all(other)
+
+  claim lens.merges(palette.codes_of(one), palette.codes_of(other))
+    == Family<T>.lookup(symmetry).treats_alike(offsets, one, other)
+
+  offsets_are_distinct(neighborhood)
+  if lens is :orient(orders) {
+    prove every order in orders {
+      (palette.codes_of(other) == arranged(palette.codes_of(one), order))
+        == every i, j in order { one[j] == other[i] }
+    }
+  }
+}
+
+proof fn counts_agree<T: Key + Copy + Owned>(
+  counting: Counting,
+  palette: Palette<T>,
+  one: [T],
+  other: [T],
+) {
+  require counting.start <= one.size == other.size, palette.has_all(one), palette.has_all(other)
+
+  spec start = counting.start
+  spec codes = palette.codes_of(one)
+  spec other_codes = palette.codes_of(other)
+
+  claim Lens.count(counting).merges(codes, other_codes)
+    == (one[..start] == other[..start] and every value in one + other {
+      counting.blur(palette.code(value)) == uncounted_code
+        or one.count_of(value) == other.count_of(value)
+    })
+
+  blurred_counts_agree(counting, palette, one[start..], other[start..])
+  prove counting.counted(codes) == blurred(counting, palette, one[start..])
+  prove counting.counted(other_codes) == blurred(counting, palette, other[start..])
+  prove (codes.first_items(start) == other_codes.first_items(start))
+    == (one[..start] == other[..start])
+  prove every value in one + other {
+    if one[..start] == other[..start] {
+      (one.count_of(value) == other.count_of(value))
+        == (one[start..].count_of(value) == other[start..].count_of(value))
+    }
+  } by {
+    count_of_concat(one[..start], one[start..], value)
+    count_of_concat(other[..start], other[start..], value)
+  }
+}
+
+spec fn blurred<T: Key + Copy + Owned>(
+  counting: Counting,
+  palette: Palette<T>,
+  values: [T],
+) -> [Int] {
+  values.map(value => counting.blur(palette.code(value)))
+}
+
+proof fn blurred_counts_agree<T: Key + Copy + Owned>(
+  counting: Counting,
+  palette: Palette<T>,
+  one: [T],
+  other: [T],
+) {
+  require one.size == other.size, palette.has_all(one), palette.has_all(other)
+
+  spec codes = blurred(counting, palette, one)
+  spec other_codes = blurred(counting, palette, other)
+
+  claim is_permutation(codes, other_codes) == every value in one + other {
+    counting.blur(palette.code(value)) == uncounted_code
+      or one.count_of(value) == other.count_of(value)
+  }
+
+  prove every value in one + other {
+    if counting.blur(palette.code(value)) != uncounted_code {
+      codes.count_of(palette.code(value)) == one.count_of(value)
+        and other_codes.count_of(palette.code(value)) == other.count_of(value)
+    }
+  } by {
+    code_counts_its_value(counting, palette, one, value)
+    code_counts_its_value(counting, palette, other, value)
+  }
+
+  one_count_follows(codes, other_codes, uncounted_code)
+}
+
+proof fn code_counts_its_value<T: Key + Copy + Owned>(
+  counting: Counting,
+  palette: Palette<T>,
+  values: [T],
+  value: T,
+) {
+  require palette.has(value), counting.blur(palette.code(value)) != uncounted_code
+
+  claim blurred(counting, palette, values).count_of(palette.code(value)) == values.count_of(value)
+}
+
+proof fn one_count_follows(one: [Int], other: [Int], rest: Int) {
+  require one.size == other.size
+
+  claim if every code in one + other {
+    code == rest or one.count_of(code) == other.count_of(code)
+  } {
+    is_permutation(one, other)
+  }
+
+  if every code in one + other { code == rest or one.count_of(code) == other.count_of(code) } {
+    prove is_permutation(one.filter(code => code != rest), other.filter(code => code != rest))
+    permutation_size(one.filter(code => code != rest), other.filter(code => code != rest))
+    prove one.filter(code => code != rest).size + one.count_of(rest) == one.size
+    prove other.filter(code => code != rest).size + other.count_of(rest) == other.size
+  }
+}
