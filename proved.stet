@@ -67,6 +67,11 @@ pub proof fn no_cell_is_guessed(lesson: Lesson, grid: Grid<Int>, x: Size, y: Siz
       and drawn.outcome == value
       and rule.neighbors(grid, x, y) is some(neighbors)
       and rule.is_same_situation(neighbors, drawn.neighbors)
+      and rule.family.treats_alike(rule.neighborhood.offsets, neighbors, drawn.neighbors)
+  }
+
+  if lesson.rule() is some(rule) and rule.neighbors(grid, x, y) is some(neighbors) {
+    rules.a_row_was_drawn_alike(rule, lesson.examples, neighbors)
   }
 }
 

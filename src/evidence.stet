@@ -74,6 +74,14 @@ pub fn transition_at<T: Key + Copy + Owned>(
   edges: Edges<T>,
   place: Place,
 ) -> Transition<T>? {
+  claim if result is some(drawn) {
+    drawn.place == place and drawn.was_drawn(examples, neighborhood, edges)
+  }
+
+  claim every drawn: Transition<T> {
+    if drawn.place == place and drawn.was_drawn(examples, neighborhood, edges) { result == drawn }
+  }
+
   example = try examples.get(place.example)
   outcome = try example.after.get(place.x, place.y)
   neighbors = try all_known(neighborhood.around(example.before, edges, place.x, place.y))
@@ -133,6 +141,18 @@ pub spec fn Transition.was_drawn(
     and every i, offset in neighborhood.offsets {
       example.before.look(@place.x + offset.x, @place.y + offset.y, edges) == some(@neighbors[i])
     }
+}
+
+// The value is among the neighbors of some cell that's fully observed in this neighborhood.
+pub spec fn is_shown<T: Key + Copy + Owned>(
+  value: T,
+  examples: [Example<T>],
+  neighborhood: Neighborhood,
+  edges: Edges<T>,
+) -> Bool {
+  any drawn: Transition<T> {
+    drawn.was_drawn(examples, neighborhood, edges) and drawn.neighbors.has(value)
+  }
 }
 
 pub spec fn Conflict.is_real(

@@ -23,6 +23,24 @@ pub fn Palette.add(edit self, value: T) -> ignorable Code {
   @codes.get_or_insert(value, @size())
 }
 
+// Adds each value, and returns their codes.
+pub fn Palette.add_all(edit self, values: [T]) -> ignorable List<Code> {
+  claim @extends(old self) and @has_all(values) and result == @codes_of(values)
+  claim every other: T { @has(other) == (values.has(other) or (old self).has(other)) }
+
+  var codes = List<Code>()
+  for done, value in values {
+    invariant @extends(old self) and @has_all(values[..done]) and codes == @codes_of(values[..done])
+    invariant every other: T {
+      @has(other) == (values[..done].has(other) or (old self).has(other))
+    }
+
+    codes.push(@add(value))
+  }
+
+  codes
+}
+
 // Every value that was never added gets the code after the last.
 pub fn Palette.code(self, value: T) -> Code { @codes.get(value) else @size() }
 

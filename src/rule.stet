@@ -1,7 +1,9 @@
 // A learned rule: a table with one drawn transition for each situation that it covers.
 
-import ./evidence { Example, Place, Transition, places, transition_at }
-import ./family { Family, Lens, Situation }
+import ./evidence { Example, Place, Transition, is_shown, places, transition_at }
+import ./family {
+  Family, Lens, Situation, key_keeps_code, keys_follow_the_family, lens_suits_its_neighborhood,
+}
 import ./grid { Edges, Grid }
 import ./neighborhood { Neighborhood, all_known }
 import ./palette { Code, Palette, unknown_code }
@@ -17,6 +19,12 @@ pub type Rule<T: Key + Copy + Owned> {
   // withhold a value.
   partly_observed: Map<Situation, Set<T>>,
 }
+  claim @lens.is_for(@family, @neighborhood, @palette) and @lens.suits(@neighborhood.offsets.size)
+  claim every situation, row in @rows {
+    row.neighbors.size == @neighborhood.offsets.size
+      and @palette.has_all(row.neighbors)
+      and situation == @lens.key(@palette.codes_of(row.neighbors))
+  }
 
 // Fills in a family's table from every transition that's fully observed in this neighborhood. The
 // family has to fit them. It needn't fit the other drawn cells, which are kept apart.
@@ -26,17 +34,18 @@ pub fn tabulate<T: Key + Copy + Owned>(
   neighborhood: Neighborhood,
   edges: Edges<T>,
 ) -> Rule<T> {
-  claim result.neighborhood == neighborhood and result.edges == edges
+  claim result.family == family and result.neighborhood == neighborhood and result.edges == edges
   claim result.comes_from(examples) and result.covers(examples)
 
   palette = observed_palette(examples, neighborhood, edges)
   lens = Lens.new(family, neighborhood, palette)
+  proof lens_suits_its_neighborhood(lens, family, neighborhood, palette)
   var rows = Map<Situation, Transition<T>>(), partly_observed = Map<Situation, Set<T>>()
   cells = places(examples)
   for done, place in cells {
     invariant every situation, row in rows {
       row.was_drawn(examples, neighborhood, edges)
-        and lens.situation(palette.encode(row.neighbors)) == situation
+        and situation == lens.key(palette.codes_of(row.neighbors))
     }
 
     invariant every earlier in cells[..done] {
@@ -68,10 +77,25 @@ fn observed_palette<T: Key + Copy + Owned>(
   neighborhood: Neighborhood,
   edges: Edges<T>,
 ) -> Palette<T> {
+  claim every value: T {
+    result.has(value) == is_shown(value, examples, neighborhood, edges)
+  }
+
   var palette = Palette<T>.new()
-  for place in places(examples) {
+  cells = places(examples)
+  for done, place in cells {
+    invariant every value: T {
+      if palette.has(value) { is_shown(value, examples, neighborhood, edges) }
+    }
+
+    invariant every drawn: Transition<T> {
+      if drawn.was_drawn(examples, neighborhood, edges) and cells[..done].has(drawn.place) {
+        palette.has_all(drawn.neighbors)
+      }
+    }
+
     drawn = transition_at(examples, neighborhood, edges, place) else continue
-    for value in drawn.neighbors { palette.add(value) }
+    palette.add_all(drawn.neighbors)
   }
 
   palette
@@ -85,6 +109,7 @@ pub fn Rule.transitions(self) -> List<Transition<T>> { @rows.values() }
 pub fn Rule.find(self, neighbors: [T]) -> read Transition<T>? {
   from self
   require neighbors.size == @neighborhood.offsets.size
+  claim result == @row_for(neighbors)
 
   @rows.get(@situation(neighbors))
 }
@@ -96,7 +121,13 @@ pub fn Rule.is_same_situation(self, one: [T], other: [T]) -> Bool {
   @situation(one) == @situation(other)
 }
 
-fn Rule.situation(self, neighbors: [T]) -> Situation { @lens.situation(@palette.encode(neighbors)) }
+fn Rule.situation(self, neighbors: [T]) -> Situation {
+  claim if neighbors.size == @neighborhood.offsets.size {
+    result == @lens.key(@palette.codes_of(neighbors))
+  }
+
+  @lens.situation(@palette.encode(neighbors))
+}
 
 // The situation of the cell at (x, y), in which an unknown cell matches only another unknown one.
 fn Rule.situation_at(self, grid: Grid<T>, x: Size, y: Size) -> Situation {
@@ -180,11 +211,15 @@ Rule<T: Key + Copy + Owned + Shown> is Shown {
   }
 }
 
-// Every row was drawn, and is filed under its own situation.
+// Every row was drawn, and the palette has just the values that were drawn as neighbors.
 pub spec fn Rule.comes_from(self, examples: [Example<T>]) -> Bool {
-  every situation, row in @rows {
-    row.was_drawn(examples, @neighborhood, @edges) and @situation(row.neighbors) == situation
+  (every _, row in @rows { row.was_drawn(examples, @neighborhood, @edges) }) and every value: T {
+    @palette.has(value) == is_shown(value, examples, @neighborhood, @edges)
   }
+}
+
+pub spec fn Rule.row_for(self, neighbors: [T]) -> Transition<T>? {
+  @rows.get(@lens.key(@palette.codes_of(neighbors)))
 }
 
 // Every transition that's fully observed in the rule's neighborhood has a row with its outcome, and
@@ -214,5 +249,31 @@ pub proof fn replays_known_cell<T: Key + Copy + Owned>(
       and rule.neighbors(example.before, place.x, place.y) is not none
       and rule.explain(example.before, place.x, place.y) returns reason {
     reason?.outcome == some(outcome)
+  }
+}
+
+pub proof fn a_row_was_drawn_alike<T: Key + Copy + Owned>(
+  rule: Rule<T>,
+  examples: [Example<T>],
+  neighbors: [T],
+) {
+  spec offsets = rule.neighborhood.offsets
+
+  require rule.comes_from(examples), neighbors.size == offsets.size
+
+  claim if rule.row_for(neighbors) is some(row) {
+    row.was_drawn(examples, rule.neighborhood, rule.edges)
+      and rule.family.treats_alike(offsets, neighbors, row.neighbors)
+      and every value in neighbors { is_shown(value, examples, rule.neighborhood, rule.edges) }
+  }
+
+  if rule.row_for(neighbors) is some(row) {
+    spec palette = rule.palette
+    key_keeps_code(rule.lens, palette.codes_of(neighbors), palette.size())
+    key_keeps_code(rule.lens, palette.codes_of(row.neighbors), palette.size())
+    prove palette.has_all(neighbors)
+    keys_follow_the_family(
+      rule.lens, rule.family, rule.neighborhood, palette, palette, neighbors, row.neighbors,
+    )
   }
 }

@@ -224,6 +224,25 @@ proof fn keys_agree(lens: Lens, one: [Int], other: [Int]) {
   }
 }
 
+// A code that's outside the lens's palette is never merged with another.
+pub proof fn key_keeps_code(lens: Lens, codes: [Int], code: Int) {
+  require lens.suits(codes.size), code != uncounted_code
+  require if lens is :count(counting) { not (0 <= code < counting.palette_size) }
+
+  claim lens.key(codes).size == codes.size and lens.key(codes).has(code) == codes.has(code)
+
+  key_is_merged(lens, codes)
+  spec key = lens.key(codes)
+  match lens {
+    :count(counting) => {
+      permutation_has_same_items(counting.counted(codes), counting.counted(key))
+      prove counting.counted(codes).has(code) == codes[counting.start..].has(code)
+      prove counting.counted(key).has(code) == key[counting.start..].has(code)
+    }
+    :orient(orders) => arrangements_are_shared(orders, codes, key, codes)
+  }
+}
+
 spec fn is_arrangement(orders: [List<Size>], codes: [Int], other: [Int]) -> Bool {
   any order in orders { other == arranged(codes, order) }
 }
