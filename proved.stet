@@ -66,8 +66,8 @@ pub proof fn no_cell_is_guessed(lesson: Lesson, grid: Grid<Int>, x: Size, y: Siz
       and drawn.was_drawn(lesson.examples, rule.neighborhood, lesson.edges)
       and drawn.outcome == value
       and rule.neighbors(grid, x, y) is some(neighbors)
-      and rule.is_same_situation(neighbors, drawn.neighbors)
       and rule.family.treats_alike(rule.neighborhood.offsets, neighbors, drawn.neighbors)
+      and if rule.is_same_situation(neighbors, drawn.neighbors) returns is_same { is_same }
   }
 
   if lesson.rule() is some(rule) and rule.neighbors(grid, x, y) is some(neighbors) {

@@ -118,7 +118,17 @@ pub fn Rule.find(self, neighbors: [T]) -> read Transition<T>? {
 pub fn Rule.is_same_situation(self, one: [T], other: [T]) -> Bool {
   require one.size == other.size == @neighborhood.offsets.size
 
-  @situation(one) == @situation(other)
+  spec are_alike = @family.treats_alike(@neighborhood.offsets, one, other)
+
+  claim if result { are_alike }
+  claim if are_alike and @palette.has_all(one) and @palette.has_all(other) { result }
+
+  // The rule's own palette gives every new value the same code.
+  var palette = copy @palette
+  palette.add_all(one)
+  palette.add_all(other)
+  proof keys_follow_the_family(@lens, @family, @neighborhood, @palette, palette, one, other)
+  @lens.situation(palette.encode(one)) == @lens.situation(palette.encode(other))
 }
 
 fn Rule.situation(self, neighbors: [T]) -> Situation {

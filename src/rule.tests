@@ -73,3 +73,8 @@ test "counting one value merges the others beside an unknown cell, but not one t
     expect rule.step(frame("..?"), ['.', '#']) == frame(expected)
   }
 }
+
+test "two values that were never drawn aren't the same situation" {
+  expect not spread().is_same_situation(['.', 'x', '.'], ['.', 'y', '.'])
+  expect spread().is_same_situation(['.', 'x', 'y'], ['.', 'y', 'x'])
+}
