@@ -2,7 +2,7 @@
 // only here for its proofs.
 
 import ./localrules { Edges, Effort, Example, Grid, Neighborhood, Rule, Transition, learn }
-import ./src/evidence { Place }
+import ./src/evidence { Place, is_shown }
 import ./src/rule as rules
 
 pub data Lesson {
@@ -71,6 +71,34 @@ pub proof fn no_cell_is_guessed(lesson: Lesson, grid: Grid<Int>, x: Size, y: Siz
   }
 
   if lesson.rule() is some(rule) and rule.neighbors(grid, x, y) is some(neighbors) {
+    rules.a_row_was_drawn_alike(rule, lesson.examples, neighbors)
+  }
+}
+
+// With a list, a cell gets a value only if that was drawn for everything that its neighbors could
+// be.
+pub proof fn no_cell_is_guessed_from_a_list(
+  lesson: Lesson,
+  grid: Grid<Int>,
+  x: Size,
+  y: Size,
+  unknown_is_one_of: [Int],
+  neighbors: List<Int>,
+) {
+  claim if lesson.rule() is some(rule)
+      and rule.step(grid, unknown_is_one_of).get(x, y) is some(value)
+      and rule.neighborhood.could_hold(neighbors, grid, lesson.edges, x, y, unknown_is_one_of) {
+    (any drawn: Transition<Int> {
+      drawn.was_drawn(lesson.examples, rule.neighborhood, lesson.edges)
+        and drawn.outcome == value
+        and rule.family.treats_alike(rule.neighborhood.offsets, neighbors, drawn.neighbors)
+    })
+      and every neighbor in neighbors {
+        is_shown(neighbor, lesson.examples, rule.neighborhood, lesson.edges)
+      }
+  }
+
+  if lesson.rule() is some(rule) and neighbors.size == rule.neighborhood.offsets.size {
     rules.a_row_was_drawn_alike(rule, lesson.examples, neighbors)
   }
 }

@@ -3,7 +3,7 @@
 part proofs/family
 
 import ./neighborhood { Neighborhood, Offset, center, offsets_are_distinct }
-import ./palette { Code, Palette, uncounted_code }
+import ./palette { Code, Palette, uncounted_code, unknown_code }
 import ./symmetry { Motion, Symmetry }
 
 // What a rule notices about a neighborhood.
@@ -66,7 +66,7 @@ pub fn Lens.new<T: Key + Copy + Owned>(
 }
 
 pub fn Lens.situation(self, take codes: List<Code>) -> Situation {
-  claim if @suits(old codes.size) { result == @key(old codes) }
+  claim if @suits(old codes.size) { result == @key(old codes) and result.size == old codes.size }
 
   match self {
     :count(counting) => counting.situation(codes)

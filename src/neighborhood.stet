@@ -106,6 +106,25 @@ pub fn all_known<T: Key + Copy + Owned>(cells: [T?]) -> List<T>? {
   values
 }
 
+// These could be the neighbors of the cell at (x, y), if each unknown one is among the choices.
+pub spec fn Neighborhood.could_hold<T: Key + Copy + Owned>(
+  self,
+  neighbors: [T],
+  grid: Grid<T>,
+  edges: Edges<T>,
+  x: Size,
+  y: Size,
+  choices: [T],
+) -> Bool {
+  neighbors.size == @offsets.size and every i, offset in @offsets {
+    if grid.look(x + offset.x, y + offset.y, edges) is some(value) {
+      neighbors[i] == value
+    } else {
+      choices.has(neighbors[i])
+    }
+  }
+}
+
 spec fn is_nearest_first(offsets: [Offset]) -> Bool {
   opaque
 

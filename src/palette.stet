@@ -1,7 +1,7 @@
 // Numbers the values of any cell type, so that they can be sorted and compared quickly.
 
 // A value's position in a palette. Negative codes stand for things that aren't values.
-pub type Code = Int
+pub type Code = Int where -2 <= it <= 1 << 56
 
 pub const unknown_code: Code = -1
 
@@ -62,7 +62,7 @@ pub spec fn Palette.has_all(self, values: [T]) -> Bool {
   every value in values { @has(value) }
 }
 
-pub spec fn Palette.codes_of(self, values: [T]) -> [Int] { values.map(value => @code(value)) }
+pub spec fn Palette.codes_of(self, values: [T]) -> [Code] { values.map(value => @code(value)) }
 
 // The earlier palette's values keep their codes, and any others come after them.
 pub spec fn Palette.extends(self, earlier: Palette<T>) -> Bool {

@@ -1,8 +1,11 @@
 // A learned rule: a table with one drawn transition for each situation that it covers.
 
+part proofs/rule
+
 import ./evidence { Example, Place, Transition, is_shown, places, transition_at }
 import ./family {
-  Family, Lens, Situation, key_keeps_code, keys_follow_the_family, lens_suits_its_neighborhood,
+  Family, Lens, Situation, hole_has_a_source, is_source, key_keeps_code, keys_follow_the_family,
+  lens_suits_its_neighborhood,
 }
 import ./grid { Edges, Grid }
 import ./neighborhood { Neighborhood, all_known }
@@ -141,6 +144,8 @@ fn Rule.situation(self, neighbors: [T]) -> Situation {
 
 // The situation of the cell at (x, y), in which an unknown cell matches only another unknown one.
 fn Rule.situation_at(self, grid: Grid<T>, x: Size, y: Size) -> Situation {
+  claim result == @lens.key(@codes_at(grid, x, y)) and result.size == @neighborhood.offsets.size
+
   @lens.situation(@palette.encode_cells(@neighborhood.around(grid, @edges, x, y)))
 }
 
@@ -176,10 +181,18 @@ pub fn Rule.step(self, grid: Grid<T>, unknown_is_one_of: [T] = []) -> Grid<T> {
     }
   }
 
+  claim every y in 0..grid.height() {
+    every x in 0..grid.width {
+      if result.get(x, y) is some(outcome) { @always_gives(outcome, grid, x, y, unknown_is_one_of) }
+    }
+  }
+
   Grid<T>.filled_by(grid.width, grid.height(), (x, y) => @next_cell(grid, x, y, unknown_is_one_of))
 }
 
 fn Rule.next_cell(self, grid: Grid<T>, x: Size, y: Size, unknown_is_one_of: [T]) -> T? {
+  claim if result is some(outcome) { @always_gives(outcome, grid, x, y, unknown_is_one_of) }
+
   if @explain(grid, x, y) is some(drawn) { return some(drawn.outcome) }
   if unknown_is_one_of.is_empty() { return none }
   situation = @situation_at(grid, x, y)
@@ -188,17 +201,35 @@ fn Rule.next_cell(self, grid: Grid<T>, x: Size, y: Size, unknown_is_one_of: [T])
     return none
   }
 
+  proof values_fill_codes(self, agreed, grid, x, y, unknown_is_one_of)
   some(agreed)
 }
 
 // Fills in the unknown cells one at a time. Fillings that are the same situation are merged, and
 // the first uncovered one ends the search, so the table's size bounds the work.
 fn Rule.agreed_outcome(self, start: Situation, choices: [Code]) -> T? {
+  proved require start.size == @neighborhood.offsets.size, not choices.has(unknown_code)
+  claim if result is some(outcome) { @settles(start, choices, outcome) }
+
   var pending: List<Situation> = [start]
-  var seen = Set<Situation>(), agreed: T? = none
+  var seen = Set.of(pending), agreed: T? = none
   while pending.pop() is some(situation) {
+    invariant seen.has(start) and every waiting in pending { waiting.size == start.size }
+    invariant every each in seen {
+      pending.has(each) or @is_explored(each, seen, choices, agreed)
+    }
+
     if situation.find(unknown_code) is some(hole) {
-      for choice in choices {
+      for done, choice in choices {
+        invariant seen.has(start) and every waiting in pending { waiting.size == start.size }
+        invariant every each in seen {
+          each == situation or pending.has(each) or @is_explored(each, seen, choices, agreed)
+        }
+
+        invariant every earlier in choices[..done] {
+          seen.has(@lens.key(situation.with_item_at(hole, earlier)))
+        }
+
         var filled = situation
         filled[hole] = choice
         next = @lens.situation(filled)
@@ -211,7 +242,9 @@ fn Rule.agreed_outcome(self, start: Situation, choices: [Code]) -> T? {
     }
   }
 
-  agreed
+  outcome = try agreed
+  proof exploring_settles(self, seen, start, choices, outcome)
+  some(outcome)
 }
 
 Rule<T: Key + Copy + Owned + Shown> is Shown {
@@ -232,6 +265,24 @@ pub spec fn Rule.row_for(self, neighbors: [T]) -> Transition<T>? {
   @rows.get(@lens.key(@palette.codes_of(neighbors)))
 }
 
+// Whatever the cell's unknown neighbors are among the choices, a row has this outcome.
+pub spec fn Rule.always_gives(
+  self,
+  outcome: T,
+  grid: Grid<T>,
+  x: Size,
+  y: Size,
+  choices: [T],
+) -> Bool {
+  opaque
+
+  every neighbors: List<T> {
+    if @neighborhood.could_hold(neighbors, grid, @edges, x, y, choices) {
+      @row_for(neighbors)?.outcome == some(outcome)
+    }
+  }
+}
+
 // Every transition that's fully observed in the rule's neighborhood has a row with its outcome, and
 // the outcome of every other drawn cell is among the partly observed.
 pub spec fn Rule.covers(self, examples: [Example<T>]) -> Bool {
@@ -243,47 +294,5 @@ pub spec fn Rule.covers(self, examples: [Example<T>]) -> Bool {
       @partly_observed.get(@situation_at(example.before, place.x, place.y)) is some(outcomes)
         and outcomes.has(outcome)
     }
-  }
-}
-
-pub proof fn replays_known_cell<T: Key + Copy + Owned>(
-  rule: Rule<T>,
-  examples: [Example<T>],
-  place: Place,
-) {
-  require rule.covers(examples), place.example < examples.size
-
-  spec example = examples[place.example]
-
-  claim if example.after.get(place.x, place.y) is some(outcome)
-      and rule.neighbors(example.before, place.x, place.y) is not none
-      and rule.explain(example.before, place.x, place.y) returns reason {
-    reason?.outcome == some(outcome)
-  }
-}
-
-pub proof fn a_row_was_drawn_alike<T: Key + Copy + Owned>(
-  rule: Rule<T>,
-  examples: [Example<T>],
-  neighbors: [T],
-) {
-  spec offsets = rule.neighborhood.offsets
-
-  require rule.comes_from(examples), neighbors.size == offsets.size
-
-  claim if rule.row_for(neighbors) is some(row) {
-    row.was_drawn(examples, rule.neighborhood, rule.edges)
-      and rule.family.treats_alike(offsets, neighbors, row.neighbors)
-      and every value in neighbors { is_shown(value, examples, rule.neighborhood, rule.edges) }
-  }
-
-  if rule.row_for(neighbors) is some(row) {
-    spec palette = rule.palette
-    key_keeps_code(rule.lens, palette.codes_of(neighbors), palette.size())
-    key_keeps_code(rule.lens, palette.codes_of(row.neighbors), palette.size())
-    prove palette.has_all(neighbors)
-    keys_follow_the_family(
-      rule.lens, rule.family, rule.neighborhood, palette, palette, neighbors, row.neighbors,
-    )
   }
 }

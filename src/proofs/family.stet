@@ -33,7 +33,7 @@ pub spec fn Lens.suits(self, size: Int) -> Bool {
 }
 
 // The Situation that the lens gives these codes.
-pub spec fn Lens.key(self, codes: [Int]) -> [Int] {
+pub spec fn Lens.key(self, codes: [Code]) -> [Code] {
   opaque
 
   match self {
@@ -42,11 +42,11 @@ pub spec fn Lens.key(self, codes: [Int]) -> [Int] {
   }
 }
 
-spec fn Counting.key(self, codes: [Int]) -> [Int] {
+spec fn Counting.key(self, codes: [Code]) -> [Code] {
   codes.first_items(@start) + ascending(@counted(codes))
 }
 
-spec fn ascending(codes: [Int]) -> [Int] {
+spec fn ascending(codes: [Code]) -> [Code] {
   claim is_permutation(result, codes) and result.size == codes.size
   claim result.sorted((one, other) => one < other)
 
@@ -56,11 +56,11 @@ spec fn ascending(codes: [Int]) -> [Int] {
   earlier[..at] + [last] + earlier[at..]
 }
 
-spec fn Counting.counted(self, codes: [Int]) -> [Int] {
+spec fn Counting.counted(self, codes: [Code]) -> [Code] {
   codes[min(@start, codes.size)..].map(code => @blur(code))
 }
 
-spec fn Counting.blur(self, code: Int) -> Int {
+spec fn Counting.blur(self, code: Code) -> Code {
   if @only is some(only) and code != only and 0 <= code < @palette_size {
     uncounted_code
   } else {
@@ -68,11 +68,11 @@ spec fn Counting.blur(self, code: Int) -> Int {
   }
 }
 
-spec fn arranged(codes: [Int], order: [Size]) -> [Int] {
+spec fn arranged(codes: [Code], order: [Size]) -> [Code] {
   order.map(position => codes.get(position) else 0)
 }
 
-spec fn least(codes: [Int], orders: [List<Size>]) -> [Int] {
+spec fn least(codes: [Code], orders: [List<Size>]) -> [Code] {
   claim orders.size == 0 or any order in orders { result == arranged(codes, order) }
   claim every order in orders { not (arranged(codes, order) < result) }
 
@@ -111,7 +111,7 @@ spec fn leads(from: [Size], step: [Size], to: [Size]) -> Bool {
 }
 
 // The lens can't tell these codes apart.
-spec fn Lens.merges(self, one: [Int], other: [Int]) -> Bool {
+spec fn Lens.merges(self, one: [Code], other: [Code]) -> Bool {
   one.size == other.size and match self {
     :count(counting) => {
       one.first_items(counting.start) == other.first_items(counting.start)
@@ -190,7 +190,7 @@ proof fn a_motion_leads_there(symmetry: Symmetry, one: Motion, other: Motion) {
   }
 }
 
-proof fn key_is_merged(lens: Lens, codes: [Int]) {
+proof fn key_is_merged(lens: Lens, codes: [Code]) {
   require lens.suits(codes.size)
 
   claim lens.merges(codes, lens.key(codes))
@@ -203,7 +203,7 @@ proof fn key_is_merged(lens: Lens, codes: [Int]) {
   }
 }
 
-proof fn keys_agree(lens: Lens, one: [Int], other: [Int]) {
+proof fn keys_agree(lens: Lens, one: [Code], other: [Code]) {
   require lens.suits(one.size), one.size == other.size
 
   claim (lens.key(one) == lens.key(other)) == lens.merges(one, other)
@@ -220,12 +220,17 @@ proof fn keys_agree(lens: Lens, one: [Int], other: [Int]) {
       arrangements_are_shared(orders, one, other, one)
       arrangements_are_shared(orders, one, other, lens.key(one))
       arrangements_are_shared(orders, other, one, lens.key(other))
+
+      // Each key is an arrangement of both lists, and neither is less than the other.
+      prove is_arrangement(orders, other, lens.key(one))
+        and is_arrangement(orders, one, lens.key(other))
+      prove not (lens.key(one) < lens.key(other)) and not (lens.key(other) < lens.key(one))
     }
   }
 }
 
 // A code that's outside the lens's palette is never merged with another.
-pub proof fn key_keeps_code(lens: Lens, codes: [Int], code: Int) {
+pub proof fn key_keeps_code(lens: Lens, codes: [Code], code: Code) {
   require lens.suits(codes.size), code != uncounted_code
   require if lens is :count(counting) { not (0 <= code < counting.palette_size) }
 
@@ -243,11 +248,91 @@ pub proof fn key_keeps_code(lens: Lens, codes: [Int], code: Int) {
   }
 }
 
-spec fn is_arrangement(orders: [List<Size>], codes: [Int], other: [Int]) -> Bool {
+// An unknown cell of the key is some unknown cell of the codes, so filling either one in gives the
+// same situation.
+pub proof fn hole_has_a_source(lens: Lens, codes: [Code], hole: Int) {
+  spec key = lens.key(codes)
+
+  require lens.suits(codes.size), key.get(hole) == unknown_code
+
+  claim any at in 0..codes.size { is_source(lens, codes, hole, at) }
+
+  key_is_merged(lens, codes)
+  prove every at in 0..codes.size {
+    if codes[at] == unknown_code and lines_up(lens, codes, hole, at) {
+      is_source(lens, codes, hole, at)
+    }
+  } by {
+    prove every choice: Code {
+      lens.key(codes.with_item_at(at, choice)) == lens.key(key.with_item_at(hole, choice))
+    } by {
+      fillings_are_merged(lens, codes, hole, at, choice)
+      keys_agree(lens, codes.with_item_at(at, choice), key.with_item_at(hole, choice))
+    }
+  }
+
+  if lens is :count(counting) and hole >= counting.start {
+    permutation_has_same_items(counting.counted(codes), counting.counted(key))
+    prove counting.counted(key)[hole - counting.start] == unknown_code
+    prove codes[counting.start..].has(unknown_code)
+  }
+
+  prove any at in 0..codes.size {
+    codes[at] == unknown_code and lines_up(lens, codes, hole, at)
+  }
+}
+
+pub spec fn is_source(lens: Lens, codes: [Code], hole: Int, at: Int) -> Bool {
+  0 <= hole < lens.key(codes).size and codes.get(at) == unknown_code and every choice: Code {
+    lens.key(codes.with_item_at(at, choice)) == lens.key(lens.key(codes).with_item_at(hole, choice))
+  }
+}
+
+spec fn lines_up(lens: Lens, codes: [Code], hole: Int, at: Int) -> Bool {
+  match lens {
+    :count(counting) => at == hole or min(at, hole) >= counting.start
+    :orient(orders) => any order in orders {
+      lens.key(codes) == arranged(codes, order) and order.get(hole) == at
+    }
+  }
+}
+
+proof fn fillings_are_merged(lens: Lens, codes: [Code], hole: Int, at: Int, choice: Code) {
+  spec key = lens.key(codes)
+
+  require lens.suits(codes.size), lens.merges(codes, key), lines_up(lens, codes, hole, at)
+  require key.get(hole) == unknown_code, codes.get(at) == unknown_code
+
+  spec filled = codes.with_item_at(at, choice)
+  spec filled_key = key.with_item_at(hole, choice)
+
+  claim lens.merges(filled, filled_key)
+
+  match lens {
+    :count(counting) => if hole >= counting.start {
+      prove counting.counted(filled)
+        == counting.counted(codes).with_item_at(at - counting.start, counting.blur(choice))
+      prove counting.counted(filled_key)
+        == counting.counted(key).with_item_at(hole - counting.start, counting.blur(choice))
+    } else {
+      prove counting.counted(filled) == counting.counted(codes)
+      prove counting.counted(filled_key) == counting.counted(key)
+    }
+    :orient(orders) => {
+      prove every order in orders {
+        if key == arranged(codes, order) and order.get(hole) == at {
+          filled_key == arranged(filled, order)
+        }
+      }
+    }
+  }
+}
+
+spec fn is_arrangement(orders: [List<Size>], codes: [Code], other: [Code]) -> Bool {
   any order in orders { other == arranged(codes, order) }
 }
 
-proof fn arrangements_are_shared(orders: [List<Size>], codes: [Int], one: [Int], other: [Int]) {
+proof fn arrangements_are_shared(orders: [List<Size>], codes: [Code], one: [Code], other: [Code]) {
   require are_orders(orders, codes.size), is_group(orders, codes.size)
 
   claim is_arrangement(orders, codes, codes)
@@ -371,7 +456,7 @@ spec fn blurred<T: Key + Copy + Owned>(
   counting: Counting,
   palette: Palette<T>,
   values: [T],
-) -> [Int] {
+) -> [Code] {
   values.map(value => counting.blur(palette.code(value)))
 }
 
@@ -415,7 +500,7 @@ proof fn code_counts_its_value<T: Key + Copy + Owned>(
   claim blurred(counting, palette, values).count_of(palette.code(value)) == values.count_of(value)
 }
 
-proof fn one_count_follows(one: [Int], other: [Int], rest: Int) {
+proof fn one_count_follows(one: [Code], other: [Code], rest: Code) {
   require one.size == other.size
 
   claim if every code in one + other {

@@ -1,0 +1,167 @@
+// Lemmas about a rule's table.
+
+part of rule
+
+pub proof fn replays_known_cell<T: Key + Copy + Owned>(
+  rule: Rule<T>,
+  examples: [Example<T>],
+  place: Place,
+) {
+  require rule.covers(examples), place.example < examples.size
+
+  spec example = examples[place.example]
+
+  claim if example.after.get(place.x, place.y) is some(outcome)
+      and rule.neighbors(example.before, place.x, place.y) is not none
+      and rule.explain(example.before, place.x, place.y) returns reason {
+    reason?.outcome == some(outcome)
+  }
+}
+
+pub proof fn a_row_was_drawn_alike<T: Key + Copy + Owned>(
+  rule: Rule<T>,
+  examples: [Example<T>],
+  neighbors: [T],
+) {
+  spec offsets = rule.neighborhood.offsets
+
+  require rule.comes_from(examples), neighbors.size == offsets.size
+
+  claim if rule.row_for(neighbors) is some(row) {
+    row.was_drawn(examples, rule.neighborhood, rule.edges)
+      and rule.family.treats_alike(offsets, neighbors, row.neighbors)
+      and every value in neighbors { is_shown(value, examples, rule.neighborhood, rule.edges) }
+  }
+
+  if rule.row_for(neighbors) is some(row) {
+    spec palette = rule.palette
+    key_keeps_code(rule.lens, palette.codes_of(neighbors), palette.size())
+    key_keeps_code(rule.lens, palette.codes_of(row.neighbors), palette.size())
+    prove palette.has_all(neighbors)
+    keys_follow_the_family(
+      rule.lens, rule.family, rule.neighborhood, palette, palette, neighbors, row.neighbors,
+    )
+  }
+}
+
+// The situation's first unknown cell has been filled in with each choice, or else it has none and
+// its row agrees with the others.
+spec fn Rule.is_explored(
+  self,
+  situation: Situation,
+  seen: Set<Situation>,
+  choices: [Code],
+  agreed: T?,
+) -> Bool {
+  if situation.find(unknown_code) is some(hole) {
+    every choice in choices { seen.has(@lens.key(situation.with_item_at(hole, choice))) }
+  } else {
+    @rows.get(situation) is some(row) and agreed == some(row.outcome)
+  }
+}
+
+spec fn fills(filling: [Code], codes: [Code], choices: [Code]) -> Bool {
+  filling.size == codes.size and every i, code in codes {
+    if code == unknown_code { choices.has(filling[i]) } else { filling[i] == code }
+  }
+}
+
+// Each way to fill in codes that are this situation has a row with the outcome.
+spec fn Rule.settles(self, situation: [Code], choices: [Code], outcome: T) -> Bool {
+  opaque
+
+  every codes: List<Code> {
+    every filling: List<Code> {
+      if codes.size == @neighborhood.offsets.size
+          and @lens.key(codes) == situation
+          and fills(filling, codes, choices) {
+        @rows.get(@lens.key(filling))?.outcome == some(outcome)
+      }
+    }
+  }
+}
+
+proof fn exploring_settles<T: Key + Copy + Owned>(
+  rule: Rule<T>,
+  seen: Set<Situation>,
+  start: Situation,
+  choices: [Code],
+  outcome: T,
+) {
+  require every each in seen { rule.is_explored(each, seen, choices, some(outcome)) }
+  require seen.has(start), not choices.has(unknown_code)
+
+  claim rule.settles(start, choices, outcome)
+
+  prove every codes: List<Code> {
+    every filling: List<Code> {
+      if codes.size == rule.neighborhood.offsets.size
+          and rule.lens.key(codes) == start
+          and fills(filling, codes, choices) {
+        rule.rows.get(rule.lens.key(filling))?.outcome == some(outcome)
+      }
+    }
+  } by {
+    filling_is_reached(rule, seen, choices, outcome, codes, filling)
+  }
+}
+
+proof fn filling_is_reached<T: Key + Copy + Owned>(
+  rule: Rule<T>,
+  seen: Set<Situation>,
+  choices: [Code],
+  outcome: T,
+  codes: [Code],
+  filling: List<Code>,
+) {
+  spec key = rule.lens.key(codes)
+
+  require every each in seen { rule.is_explored(each, seen, choices, some(outcome)) }
+  require codes.size == rule.neighborhood.offsets.size, seen.has(key)
+  require fills(filling, codes, choices), not choices.has(unknown_code)
+  decreases codes.count_of(unknown_code)
+
+  claim rule.rows.get(rule.lens.key(filling))?.outcome == some(outcome)
+
+  key_keeps_code(rule.lens, codes, unknown_code)
+  if key.find(unknown_code) is some(hole) {
+    hole_has_a_source(rule.lens, codes, hole)
+    if range_list(0, codes.size).first_where(at => is_source(rule.lens, codes, hole, at))
+        is some(at) {
+      filling_is_reached(rule, seen, choices, outcome, codes.with_item_at(at, filling[at]), filling)
+    }
+  } else {
+    prove filling == codes
+  }
+}
+
+proof fn values_fill_codes<T: Key + Copy + Owned>(
+  rule: Rule<T>,
+  outcome: T,
+  grid: Grid<T>,
+  x: Size,
+  y: Size,
+  choices: [T],
+) {
+  spec codes = rule.codes_at(grid, x, y)
+
+  require rule.settles(rule.lens.key(codes), rule.palette.codes_of(choices), outcome)
+
+  claim rule.always_gives(outcome, grid, x, y, choices)
+
+  prove every neighbors: List<T> {
+    if rule.neighborhood.could_hold(neighbors, grid, rule.edges, x, y, choices) {
+      fills(rule.palette.codes_of(neighbors), codes, rule.palette.codes_of(choices))
+    }
+  }
+}
+
+spec fn Rule.codes_at(self, grid: Grid<T>, x: Size, y: Size) -> [Code] {
+  @neighborhood.offsets.map(offset => {
+    if grid.look(x + offset.x, y + offset.y, @edges) is some(value) {
+      @palette.code(value)
+    } else {
+      unknown_code
+    }
+  })
+}
