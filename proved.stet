@@ -1,7 +1,9 @@
 // The package's promises, stated for a call of `learn` followed by a call of `step`. This file is
 // only here for its proofs.
 
-import ./localrules { Edges, Effort, Example, Grid, Neighborhood, Rule, Transition, learn }
+import ./localrules {
+  Edges, Effort, Example, Grid, Neighborhood, Rule, Suggestion, Transition, forecast, learn,
+}
 import ./src/evidence { Place, is_shown }
 import ./src/rule as rules
 
@@ -14,6 +16,29 @@ pub data Lesson {
 
 fn Lesson.rule(self) -> Rule<Int>? {
   if learn(@examples, @largest, @edges, @effort) is :rule(rule) { rule } else { none }
+}
+
+spec fn Lesson.shows(self, rule: Rule<Int>, value: Int) -> Bool {
+  is_shown(value, @examples, rule.neighborhood, @edges)
+}
+
+// The transition was drawn in the same situation as these neighbors, and none of them is a new
+// value.
+spec fn Lesson.teaches(self, rule: Rule<Int>, drawn: Transition<Int>, neighbors: [Int]) -> Bool {
+  drawn.was_drawn(@examples, rule.neighborhood, @edges)
+    and rule.family.treats_alike(rule.neighborhood.offsets, neighbors, drawn.neighbors)
+    and every value in neighbors { @shows(rule, value) }
+}
+
+pub data Request {
+  start: Grid<Int>,
+  generations: Size,
+  max_suggestions: Size,
+  unknown_is_one_of: List<Int>,
+}
+
+fn Request.suggestions(self, rule: Rule<Int>) -> List<Suggestion<Int>> {
+  forecast(rule, @start, @generations, @max_suggestions, @unknown_is_one_of).suggestions
 }
 
 pub proof fn fully_observed_transitions_are_reproduced(lesson: Lesson, drawn: Transition<Int>) {
@@ -88,18 +113,72 @@ pub proof fn no_cell_is_guessed_from_a_list(
   claim if lesson.rule() is some(rule)
       and rule.step(grid, unknown_is_one_of).get(x, y) is some(value)
       and rule.neighborhood.could_hold(neighbors, grid, lesson.edges, x, y, unknown_is_one_of) {
-    (any drawn: Transition<Int> {
-      drawn.was_drawn(lesson.examples, rule.neighborhood, lesson.edges)
-        and drawn.outcome == value
-        and rule.family.treats_alike(rule.neighborhood.offsets, neighbors, drawn.neighbors)
-    })
-      and every neighbor in neighbors {
-        is_shown(neighbor, lesson.examples, rule.neighborhood, lesson.edges)
-      }
+    any drawn: Transition<Int> {
+      lesson.teaches(rule, drawn, neighbors) and drawn.outcome == value
+    }
   }
 
   if lesson.rule() is some(rule) and neighbors.size == rule.neighborhood.offsets.size {
     rules.a_row_was_drawn_alike(rule, lesson.examples, neighbors)
+  }
+}
+
+// A rule that left every new cell unknown would meet the two claims above, and not this one.
+pub proof fn a_drawn_situation_is_decided(
+  lesson: Lesson,
+  grid: Grid<Int>,
+  x: Size,
+  y: Size,
+  drawn: Transition<Int>,
+) {
+  require grid.contains(x, y)
+
+  claim if lesson.rule() is some(rule)
+      and rule.neighbors(grid, x, y) is some(neighbors)
+      and lesson.teaches(rule, drawn, neighbors)
+      and rule.step(grid) returns next {
+    next.get(x, y) == drawn.outcome
+  }
+
+  if lesson.rule() is some(rule) and rule.neighbors(grid, x, y) is some(neighbors) {
+    rules.a_drawn_situation_has_a_row(rule, lesson.examples, drawn, neighbors)
+  }
+}
+
+pub proof fn no_suggestion_is_covered(
+  lesson: Lesson,
+  request: Request,
+  i: Size,
+  drawn: Transition<Int>,
+) {
+  claim if lesson.rule() is some(rule) and request.suggestions(rule).get(i) is some(asked) {
+    asked.neighborhood == rule.neighborhood
+      and rule.find(asked.neighbors) is none
+      and not lesson.teaches(rule, drawn, asked.neighbors)
+  }
+
+  if lesson.rule() is some(rule) and request.suggestions(rule).get(i) is some(asked) {
+    rules.a_drawn_situation_has_a_row(rule, lesson.examples, drawn, asked.neighbors)
+  }
+}
+
+// Two suggestions differ in something that the family notices, or in a value that was never shown.
+pub proof fn no_suggestion_is_repeated(lesson: Lesson, request: Request, i: Size, j: Size) {
+  require i < j
+
+  claim if lesson.rule() is some(rule)
+      and request.suggestions(rule).get(i)?.neighbors is some(one)
+      and request.suggestions(rule).get(j)?.neighbors is some(other) {
+    not rule.family.treats_alike(rule.neighborhood.offsets, one, other)
+      or any value in one + other {
+        not lesson.shows(rule, value) and one.count_of(value) != other.count_of(value)
+      }
+  }
+
+  if lesson.rule() is some(rule)
+      and request.suggestions(rule).get(i)?.neighbors is some(one)
+      and request.suggestions(rule).get(j)?.neighbors is some(other) {
+    rules.new_values_were_never_shown(rule, lesson.examples, one, other)
   }
 }
 

@@ -1,7 +1,7 @@
 // Continues a pattern, and works out which unseen situations are most worth drawing next.
 
 import ./evidence { Example }
-import ./family { Situation }
+import ./family { Situation, keys_follow_the_family }
 import ./grid { Grid }
 import ./neighborhood { Neighborhood }
 import ./palette { Palette }
@@ -40,8 +40,17 @@ pub fn forecast<T: Key + Copy + Owned>(
     grid == rule.step(result.generations.get(i - 1) else start, unknown_is_one_of)
   }
 
+  claim every suggestion in result.suggestions { suggestion.is_uncovered(rule) }
+  claim every i, suggestion in result.suggestions {
+    every earlier in result.suggestions[..i] {
+      not rule.merges(earlier.neighbors, suggestion.neighbors)
+    }
+  }
+
   var generations = List<Grid<T>>(), gaps = Gaps<T> { palette: rule.palette, found: Map() }
   for generation in 0..generation_count {
+    invariant gaps.belong_to(rule)
+
     before = generations.last() else start
     after = rule.step(before, unknown_is_one_of)
     gaps.add_blocked(rule, before, after, generation)
@@ -50,6 +59,7 @@ pub fn forecast<T: Key + Copy + Owned>(
 
   gaps.add_near_misses(rule, max_suggestions)
   var suggestions = gaps.found.values()
+  proof gaps_are_distinct(gaps, rule)
   suggestions.sort_by_int(suggestion => -suggestion.blocked_cells)
   suggestions.truncate(max_suggestions)
   Forecast { generations, suggestions }
@@ -57,13 +67,24 @@ pub fn forecast<T: Key + Copy + Owned>(
 
 // Counts the cells that became unknown although all their neighbors were known.
 fn Gaps.add_blocked(edit self, rule: Rule<T>, before: Grid<T>, after: Grid<T>, generation: Size) {
+  proved require @belong_to(rule)
+  proved require every y in 0..after.height() {
+    every x in 0..after.width {
+      if after.get(x, y) is none { rule.leaves_open(before, x, y) }
+    }
+  }
+
+  claim @belong_to(rule)
+
   for y, row in after.rows {
+    invariant @belong_to(rule)
+
     for x, cell in row {
+      invariant @belong_to(rule)
+
       if cell is not none { continue }
       neighbors = rule.neighbors(before, x, y) else continue
-      edit suggestion = @suggestion_for(rule, neighbors)
-      suggestion.blocked_cells += 1
-      suggestion.first_blocked = suggestion.first_blocked else ForecastCell { generation, x, y }
+      @add(rule, neighbors, ForecastCell { generation, x, y })
     }
   }
 }
@@ -71,26 +92,48 @@ fn Gaps.add_blocked(edit self, rule: Rule<T>, before: Grid<T>, after: Grid<T>, g
 // Adds unseen situations that differ from a drawn one in a single cell, until there are enough.
 // Such changes lead from any situation to any other, so if one is unseen, this finds one.
 fn Gaps.add_near_misses(edit self, rule: Rule<T>, enough: Size) {
+  proved require @belong_to(rule)
+  claim @belong_to(rule)
+
   transitions = rule.transitions()
-  for drawn in transitions { @palette.add(drawn.outcome) }
+  @palette.add_all(transitions.map(drawn => drawn.outcome))
   for drawn in transitions {
+    invariant @belong_to(rule)
+
     for position in 0..drawn.neighbors.size {
+      invariant @belong_to(rule)
+
       for code in 0..@palette.size() {
+        invariant @belong_to(rule)
+
         if @found.size >= enough { return }
         var neighbors = drawn.neighbors
         neighbors[position] = @palette.value(code)
-        if rule.find(neighbors) is none { _ = @suggestion_for(rule, neighbors) }
+        if rule.find(neighbors) is none { @add(rule, neighbors, none) }
       }
     }
   }
 }
 
-fn Gaps.suggestion_for(edit self, rule: Rule<T>, take neighbors: List<T>) -> edit Suggestion<T> {
-  situation = rule.lens.situation(neighbors.map(value => @palette.add(value)))
-  @found.get_or_insert_by(situation, () => Suggestion {
+// Adds the situation if it's new, and counts the cell that it blocks, if there is one.
+fn Gaps.add(edit self, rule: Rule<T>, take neighbors: List<T>, blocked: ForecastCell?) {
+  proved require @belong_to(rule), neighbors.size == rule.neighborhood.offsets.size
+  proved require rule.row_for(neighbors) is none
+  claim @belong_to(rule)
+
+  situation = rule.lens.situation(@palette.add_all(neighbors))
+  prove every _, each in @found {
+    @palette.codes_of(each.neighbors) == (old @palette).codes_of(each.neighbors)
+  }
+
+  edit suggestion = @found.get_or_insert_by(situation, () => Suggestion {
     neighborhood: rule.neighborhood,
     neighbors,
   })
+
+  if blocked is none { return }
+  suggestion.blocked_cells += 1
+  suggestion.first_blocked = suggestion.first_blocked else blocked
 }
 
 // The cell in question is in the middle, and cells that the rule ignores are unknown.
@@ -103,4 +146,36 @@ pub fn Suggestion.answer(self, outcome: T, largest: Neighborhood) -> Example<T> 
   var after = Grid<T>.filled_by(before.width, before.height(), (_, _) => none)
   after.set(before.width / 2, before.height() / 2, some(outcome))
   Example.new(before, after) catch _ { panic("the grids are the same size") }
+}
+
+pub spec fn Suggestion.is_uncovered(self, rule: Rule<T>) -> Bool {
+  @neighborhood == rule.neighborhood
+    and @neighbors.size == @neighborhood.offsets.size
+    and rule.row_for(@neighbors) is none
+}
+
+// Each suggestion is uncovered, and is filed under its own situation.
+spec fn Gaps.belong_to(self, rule: Rule<T>) -> Bool {
+  @palette.extends(rule.palette) and every situation, suggestion in @found {
+    suggestion.is_uncovered(rule)
+      and @palette.has_all(suggestion.neighbors)
+      and situation == rule.lens.key(@palette.codes_of(suggestion.neighbors))
+  }
+}
+
+proof fn gaps_are_distinct<T: Key + Copy + Owned>(gaps: Gaps<T>, rule: Rule<T>) {
+  require gaps.belong_to(rule)
+
+  spec entries = gaps.found.entry_list()
+
+  claim every i, one in entries {
+    every j, other in entries {
+      i == j or not rule.merges(one.value.neighbors, other.value.neighbors)
+    }
+  } by {
+    keys_follow_the_family(
+      rule.lens, rule.family, rule.neighborhood, rule.palette, gaps.palette, one.value.neighbors,
+      other.value.neighbors,
+    )
+  }
 }

@@ -54,7 +54,7 @@ pub fn tabulate<T: Key + Copy + Owned>(
     invariant every earlier in cells[..done] {
       pair = examples[earlier.example]
       if transition_at(examples, neighborhood, edges, earlier) is some(drawn) {
-        rows.get(lens.situation(palette.encode(drawn.neighbors)))?.outcome == some(drawn.outcome)
+        rows.get(lens.key(palette.codes_of(drawn.neighbors)))?.outcome == some(drawn.outcome)
       } else if pair.after.get(earlier.x, earlier.y) is some(outcome) {
         codes = palette.encode_cells(neighborhood.around(pair.before, edges, earlier.x, earlier.y))
         partly_observed.get(lens.situation(codes)) is some(outcomes) and outcomes.has(outcome)
@@ -187,11 +187,19 @@ pub fn Rule.step(self, grid: Grid<T>, unknown_is_one_of: [T] = []) -> Grid<T> {
     }
   }
 
+  claim every y in 0..grid.height() {
+    every x in 0..grid.width {
+      if result.get(x, y) is none { @leaves_open(grid, x, y) }
+    }
+  }
+
   Grid<T>.filled_by(grid.width, grid.height(), (x, y) => @next_cell(grid, x, y, unknown_is_one_of))
 }
 
 fn Rule.next_cell(self, grid: Grid<T>, x: Size, y: Size, unknown_is_one_of: [T]) -> T? {
   claim if result is some(outcome) { @always_gives(outcome, grid, x, y, unknown_is_one_of) }
+
+  claim if result is none { @leaves_open(grid, x, y) }
 
   if @explain(grid, x, y) is some(drawn) { return some(drawn.outcome) }
   if unknown_is_one_of.is_empty() { return none }
@@ -265,6 +273,25 @@ pub spec fn Rule.row_for(self, neighbors: [T]) -> Transition<T>? {
   @rows.get(@lens.key(@palette.codes_of(neighbors)))
 }
 
+// The family treats these neighbors alike, and they have as many of each value that's new to the
+// rule.
+pub spec fn Rule.merges(self, one: [T], other: [T]) -> Bool {
+  opaque
+
+  @family.treats_alike(@neighborhood.offsets, one, other) and every value in one + other {
+    @palette.has(value) or one.count_of(value) == other.count_of(value)
+  }
+}
+
+// The cell has an unknown neighbor, or else no row.
+pub spec fn Rule.leaves_open(self, grid: Grid<T>, x: Size, y: Size) -> Bool {
+  opaque
+
+  every neighbors: List<T> {
+    if @neighborhood.could_hold(neighbors, grid, @edges, x, y, []) { @row_for(neighbors) is none }
+  }
+}
+
 // Whatever the cell's unknown neighbors are among the choices, a row has this outcome.
 pub spec fn Rule.always_gives(
   self,
@@ -288,7 +315,7 @@ pub spec fn Rule.always_gives(
 pub spec fn Rule.covers(self, examples: [Example<T>]) -> Bool {
   every place: Place {
     if transition_at(examples, @neighborhood, @edges, place) is some(drawn) {
-      @rows.get(@situation(drawn.neighbors))?.outcome == some(drawn.outcome)
+      @row_for(drawn.neighbors)?.outcome == some(drawn.outcome)
     } else if examples.get(place.example) is some(example)
         and example.after.get(place.x, place.y) is some(outcome) {
       @partly_observed.get(@situation_at(example.before, place.x, place.y)) is some(outcomes)

@@ -44,6 +44,43 @@ pub proof fn a_row_was_drawn_alike<T: Key + Copy + Owned>(
   }
 }
 
+pub proof fn a_drawn_situation_has_a_row<T: Key + Copy + Owned>(
+  rule: Rule<T>,
+  examples: [Example<T>],
+  drawn: Transition<T>,
+  neighbors: [T],
+) {
+  require rule.comes_from(examples), rule.covers(examples)
+
+  claim if drawn.was_drawn(examples, rule.neighborhood, rule.edges)
+      and rule.family.treats_alike(rule.neighborhood.offsets, neighbors, drawn.neighbors)
+      and every value in neighbors { is_shown(value, examples, rule.neighborhood, rule.edges) } {
+    rule.row_for(neighbors)?.outcome == some(drawn.outcome)
+  } by {
+    prove transition_at(examples, rule.neighborhood, rule.edges, drawn.place) == drawn
+    keys_follow_the_family(
+      rule.lens, rule.family, rule.neighborhood, rule.palette, rule.palette, neighbors,
+      drawn.neighbors,
+    )
+  }
+}
+
+pub proof fn new_values_were_never_shown<T: Key + Copy + Owned>(
+  rule: Rule<T>,
+  examples: [Example<T>],
+  one: [T],
+  other: [T],
+) {
+  require rule.comes_from(examples)
+
+  claim rule.merges(one, other)
+    == (rule.family.treats_alike(rule.neighborhood.offsets, one, other)
+      and every value in one + other {
+        is_shown(value, examples, rule.neighborhood, rule.edges)
+          or one.count_of(value) == other.count_of(value)
+      })
+}
+
 // The situation's first unknown cell has been filled in with each choice, or else it has none and
 // its row agrees with the others.
 spec fn Rule.is_explored(
