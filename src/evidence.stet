@@ -1,5 +1,6 @@
 // What the user drew, and the single-cell transitions that it shows.
 
+import ./family { Family }
 import ./grid { Edges, Grid }
 import ./neighborhood { Neighborhood, all_known }
 
@@ -95,9 +96,17 @@ pub fn find_conflict<T: Key + Copy + Owned>(
   edges: Edges<T>,
 ) -> Conflict<T>? {
   claim if result is some(conflict) { conflict.is_real(examples, neighborhood, edges) }
+  claim if result is none { have_no_conflict(examples, neighborhood, edges) }
 
   var seen = Map<List<T>, Transition<T>>()
-  for place in places(examples) {
+  cells = places(examples)
+  for done, place in cells {
+    invariant every drawn: Transition<T> {
+      if drawn.was_drawn(examples, neighborhood, edges) and cells[..done].has(drawn.place) {
+        seen.get(drawn.neighbors)?.outcome == some(drawn.outcome)
+      }
+    }
+
     invariant every neighbors, first in seen {
       first.neighbors == neighbors and first.was_drawn(examples, neighborhood, edges)
     }
@@ -166,4 +175,40 @@ pub spec fn Conflict.is_real(
     and @second.was_drawn(examples, neighborhood, edges)
     and @first.neighbors == @second.neighbors
     and @first.outcome != @second.outcome
+}
+
+pub spec fn have_no_conflict<T: Key + Copy + Owned>(
+  examples: [Example<T>],
+  neighborhood: Neighborhood,
+  edges: Edges<T>,
+) -> Bool {
+  every one: Transition<T> {
+    every other: Transition<T> {
+      if one.was_drawn(examples, neighborhood, edges)
+          and other.was_drawn(examples, neighborhood, edges)
+          and one.neighbors == other.neighbors {
+        one.outcome == other.outcome
+      }
+    }
+  }
+}
+
+// No two cells that were drawn in the same situation have different outcomes.
+pub spec fn fits<T: Key + Copy + Owned>(
+  family: Family<T>,
+  examples: [Example<T>],
+  neighborhood: Neighborhood,
+  edges: Edges<T>,
+) -> Bool {
+  opaque
+
+  every one: Transition<T> {
+    every other: Transition<T> {
+      if one.was_drawn(examples, neighborhood, edges)
+          and other.was_drawn(examples, neighborhood, edges)
+          and family.treats_alike(neighborhood.offsets, one.neighbors, other.neighbors) {
+        one.outcome == other.outcome
+      }
+    }
+  }
 }

@@ -59,6 +59,14 @@ pub fn Neighborhood.filter(self, keep: pure fn(Offset) -> Bool) -> Neighborhood 
   Neighborhood { offsets: @offsets.filter(keep) }
 }
 
+// Keeps the offsets at these positions.
+internal fn Neighborhood.select(self, positions: [Size]) -> Neighborhood {
+  proved require @has_positions(positions)
+  claim result.offsets == positions.map(position => @offsets[position])
+
+  Neighborhood { offsets: positions.map(position => @offsets[position]) }
+}
+
 pub fn Neighborhood.has_center(self) -> Bool { @offsets.first() == center }
 
 // Returns the neighbors of the cell at (x, y), with none for each that's unknown.
@@ -122,6 +130,12 @@ pub spec fn Neighborhood.could_hold<T: Key + Copy + Owned>(
     } else {
       choices.has(neighbors[i])
     }
+  }
+}
+
+internal spec fn Neighborhood.has_positions(self, positions: [Size]) -> Bool {
+  every i, position in positions {
+    position < @offsets.size and every j in 0..i { positions[j] < position }
   }
 }
 

@@ -41,6 +41,23 @@ pub fn Palette.add_all(edit self, values: [T]) -> ignorable List<Code> {
   codes
 }
 
+// Like add_all, but an unknown cell gets its own code.
+pub fn Palette.add_cells(edit self, cells: [T?]) -> List<Code> {
+  claim @extends(old self) and result.size == cells.size
+  claim every i, cell in cells { @stands_for(result[i], cell) }
+
+  var codes = List<Code>()
+  codes.reserve(cells.size)
+  for done, cell in cells {
+    invariant @extends(old self) and codes.size == done
+    invariant every i, code in codes { @stands_for(code, cells[i]) }
+
+    codes.push(if cell is some(value) { @add(value) } else { unknown_code })
+  }
+
+  codes
+}
+
 // Every value that was never added gets the code after the last.
 pub fn Palette.code(self, value: T) -> Code { @codes.get(value) else @size() }
 
@@ -63,6 +80,10 @@ pub spec fn Palette.has_all(self, values: [T]) -> Bool {
 }
 
 pub spec fn Palette.codes_of(self, values: [T]) -> [Code] { values.map(value => @code(value)) }
+
+pub spec fn Palette.stands_for(self, code: Code, cell: T?) -> Bool {
+  if cell is some(value) { @has(value) and code == @code(value) } else { code == unknown_code }
+}
 
 // The earlier palette's values keep their codes, and any others come after them.
 pub spec fn Palette.extends(self, earlier: Palette<T>) -> Bool {
