@@ -57,13 +57,18 @@ pub fn learn<T: Key + Copy + Owned>(
       and every offset in found.neighborhood.offsets { largest.offsets.has(offset) }
   }
 
+  claim if result is :rule(found) {
+    any symmetry: Symmetry {
+      search.is_minimal(found.family, symmetry, found.neighborhood, examples, edges)
+    }
+  }
+
   if evidence.find_conflict(examples, largest, edges) is some(conflict) {
     return :conflict(conflict)
   }
 
   design = search.shortest_design(examples, largest, edges, effort)
-  kept = largest.filter(offset => design.offsets.has(offset))
-  :rule(rule.tabulate(examples, design.family, kept, edges))
+  :rule(rule.tabulate(examples, design.family, design.neighborhood, edges))
 }
 
 // Continues the pattern from `start`, and suggests situations to draw next. Those that block the

@@ -2,10 +2,12 @@
 // only here for its proofs.
 
 import ./localrules {
-  Edges, Effort, Example, Grid, Neighborhood, Rule, Suggestion, Transition, forecast, learn,
+  Edges, Effort, Example, Grid, Neighborhood, Rule, Suggestion, Symmetry, Transition, forecast,
+  learn,
 }
-import ./src/evidence { Place, is_shown }
+import ./src/evidence { Place, fits, is_shown }
 import ./src/rule as rules
+import ./src/search { is_rest }
 
 pub data Lesson {
   examples: List<Example<Int>>,
@@ -142,6 +144,23 @@ pub proof fn a_drawn_situation_is_decided(
 
   if lesson.rule() is some(rule) and rule.neighbors(grid, x, y) is some(neighbors) {
     rules.a_drawn_situation_has_a_row(rule, lesson.examples, drawn, neighbors)
+  }
+}
+
+// The rule keeps its neighbors in symmetric sets, and its family doesn't fit without any one set.
+pub proof fn no_neighbor_is_spare(lesson: Lesson) {
+  claim if lesson.rule() is some(rule) {
+    any symmetry: Symmetry {
+      symmetry.preserves(rule.neighborhood.offsets)
+        and (if rule.family is :lookup(own) { own == symmetry })
+        and every offset in rule.neighborhood.offsets {
+          every rest: Neighborhood {
+            if is_rest(rest, rule.neighborhood, symmetry, offset) {
+              not fits(rule.family, lesson.examples, rest, lesson.edges)
+            }
+          }
+        }
+    }
   }
 }
 

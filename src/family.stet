@@ -37,6 +37,11 @@ pub spec fn Family.treats_alike(self, offsets: [Offset], one: [T], other: [T]) -
   }
 }
 
+// A lookup table needs a neighborhood that has its symmetry.
+pub spec fn Family.suits(self, neighborhood: Neighborhood) -> Bool {
+  if self is :lookup(symmetry) { symmetry.preserves(neighborhood.offsets) }
+}
+
 // Two neighborhoods have equal Situations exactly when the family can't tell them apart.
 pub type Situation = List<Code>
 
@@ -51,6 +56,8 @@ pub fn Lens.new<T: Key + Copy + Owned>(
   neighborhood: Neighborhood,
   palette: Palette<T>,
 ) -> Lens {
+  proved require family.suits(neighborhood)
+  claim never panics
   claim result.is_for(family, neighborhood, palette)
 
   start = if neighborhood.has_center() { 1 } else { 0 }
@@ -66,7 +73,9 @@ pub fn Lens.new<T: Key + Copy + Owned>(
 }
 
 pub fn Lens.situation(self, take codes: List<Code>) -> Situation {
-  claim if @suits(old codes.size) { result == @key(old codes) and result.size == old codes.size }
+  proved require @suits(codes.size)
+  claim never panics
+  claim result == @key(old codes) and result.size == old codes.size
 
   match self {
     :count(counting) => counting.situation(codes)

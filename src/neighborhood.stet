@@ -156,3 +156,11 @@ pub proof fn offsets_are_distinct(neighborhood: Neighborhood) {
     if offset == center { i == 0 }
   }
 }
+
+pub proof fn same_offsets_are_equal(one: Neighborhood, other: Neighborhood) {
+  require every offset: Offset { one.offsets.has(offset) == other.offsets.has(offset) }
+
+  claim one == other
+
+  same_members_sorted(one.offsets, other.offsets, (a, b) => a.rank() < b.rank())
+}

@@ -37,6 +37,7 @@ pub fn tabulate<T: Key + Copy + Owned>(
   neighborhood: Neighborhood,
   edges: Edges<T>,
 ) -> Rule<T> {
+  proved require family.suits(neighborhood)
   claim result.family == family and result.neighborhood == neighborhood and result.edges == edges
   claim result.comes_from(examples) and result.covers(examples)
 
@@ -135,9 +136,8 @@ pub fn Rule.is_same_situation(self, one: [T], other: [T]) -> Bool {
 }
 
 fn Rule.situation(self, neighbors: [T]) -> Situation {
-  claim if neighbors.size == @neighborhood.offsets.size {
-    result == @lens.key(@palette.codes_of(neighbors))
-  }
+  proved require neighbors.size == @neighborhood.offsets.size
+  claim result == @lens.key(@palette.codes_of(neighbors))
 
   @lens.situation(@palette.encode(neighbors))
 }

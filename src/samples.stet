@@ -51,17 +51,26 @@ pub fn Samples.new(examples: [Example<T>], largest: Neighborhood, edges: Edges<T
   Samples { examples, largest, edges, palette, distinct }
 }
 
-// Tries a family on these positions of the largest neighborhood. Returns how many situations it has
-// and samples it can't decide, or none if a situation would have two outcomes.
-pub fn Samples.cost(self, family: Family<T>, positions: [Size]) -> Int? {
-  proved require @largest.has_positions(positions)
-  claim (result is not none) == fits(family, @examples, @largest.select(positions), @edges)
+// Tries a family on a neighborhood, whose offsets are at these positions of the largest. Returns
+// its situations plus the samples that it can't decide, or none if a situation would have two
+// outcomes.
+pub fn Samples.cost(
+  self,
+  family: Family<T>,
+  positions: [Size],
+  neighborhood: Neighborhood,
+) -> Int? {
+  proved require @selects(positions, neighborhood), family.suits(neighborhood)
+  claim never panics
+  claim terminates
+  claim if result is some(cost) { 0 <= cost <= @distinct.size }
+  claim (result is not none) == fits(family, @examples, neighborhood, @edges)
 
-  neighborhood = @largest.select(positions)
   lens = Lens.new(family, neighborhood, @palette)
   proof lens_suits_its_neighborhood(lens, family, neighborhood, @palette)
   var outcomes = Map<Situation, Code>(), undecided = 0
   for done, sample in @distinct {
+    invariant 0 <= undecided and outcomes.size + undecided <= done
     invariant every situation, outcome in outcomes {
       any earlier in @distinct {
         earlier.outcome == outcome

@@ -1,13 +1,15 @@
 // Chooses a family and a neighborhood. This only proposes them: rule.stet builds the table from the
 // examples themselves, so a mistake here can't give a rule that contradicts them.
 
-import ./evidence { Example }
+part proofs/search
+
+import ./evidence { Example, fits, have_no_conflict }
 import ./family { Family }
 import ./grid { Edges }
-import ./neighborhood { Neighborhood, Offset }
+import ./neighborhood { Neighborhood, Offset, offsets_are_distinct, same_offsets_are_equal }
 import ./palette { Code, unknown_code }
 import ./samples { Samples }
-import ./subsets { minimal_subsets }
+import ./subsets { minimal_subsets, without }
 import ./symmetry { Symmetry }
 
 // How many neighborhoods of each size are tried for each family and symmetry, nearest first. It
@@ -18,9 +20,19 @@ pub type Effort = Size where it >= 1
 pub data Design<T: Key + Copy + Owned> {
   family: Family<T>,
   symmetry: Symmetry,
-  offsets: List<Offset>,
+  neighborhood: Neighborhood,
   length: Int,
 }
+
+// A family to try on the sets of neighbors that a symmetry keeps or drops together.
+type Trial<T: Key + Copy + Owned> {
+  samples: read Samples<T>,
+  family: Family<T>,
+  symmetry: Symmetry,
+  orbits: List<List<Size>>,
+}
+  claim @symmetry.has_orbits(@samples.largest.offsets, @orbits)
+  claim if @family is :lookup(symmetry) { symmetry == @symmetry }
 
 // The examples must have no conflict in the largest neighborhood.
 pub fn shortest_design<T: Key + Copy + Owned>(
@@ -29,6 +41,8 @@ pub fn shortest_design<T: Key + Copy + Owned>(
   edges: Edges<T>,
   effort: Effort,
 ) -> Design<T> {
+  claim result.is_sound(examples, largest, edges)
+
   samples = Samples.new(examples, largest, edges)
   var designs = List<Design<T>>()
   for family in counting_families(samples, effort) {
@@ -54,13 +68,15 @@ fn Design.rank(self) -> (Int, Int, Int, Int) {
     :lookup(_) => 3
   }
 
-  (@length, @offsets.size, complexity, Int(@symmetry))
+  (@length, @neighborhood.offsets.size, complexity, Int(@symmetry))
 }
 
 fn counting_families<T: Key + Copy + Owned>(
   samples: Samples<T>,
   effort: Effort,
 ) -> List<Family<T>> {
+  claim every family in result { family is not :lookup(_) }
+
   var families: List<Family<T>> = [:counts, :center_and_counts]
 
   // With two values, counting one is the same as counting both.
@@ -112,35 +128,104 @@ fn designs_of<T: Key + Copy + Owned>(
   symmetry: Symmetry,
   effort: Effort,
 ) -> List<Design<T>> {
-  orbits = symmetry.orbits(samples.largest)
-  minimal = minimal_subsets(
-    orbits.size,
-    effort,
-    kept => try_design(samples, family, symmetry, orbits, kept) is not none,
-  )
-  minimal.filter_map(kept => try_design(samples, family, symmetry, orbits, kept))
+  proved require if family is :lookup(own) { own == symmetry }
+  claim every design in result {
+    design.is_sound(samples.examples, samples.largest, samples.edges)
+  }
+
+  trial = Trial { samples, family, symmetry, orbits: symmetry.orbits(samples.largest) }
+  minimal = minimal_subsets(trial.orbits.size, effort, kept => trial.design(kept) is not none)
+  prove every kept in minimal {
+    if trial.design(kept) is some(design) {
+      design.is_sound(samples.examples, samples.largest, samples.edges)
+    }
+  } by {
+    if trial.design(kept) is some(found) { no_orbit_is_spare(trial, kept, found) }
+  }
+
+  minimal.filter_map(kept => trial.design(kept))
 }
 
 // Tries a family on some of the orbits. Returns none if a situation would have two outcomes.
-fn try_design<T: Key + Copy + Owned>(
-  samples: Samples<T>,
-  family: Family<T>,
-  symmetry: Symmetry,
-  orbits: [List<Size>],
-  kept: [Size],
-) -> Design<T>? {
-  require every i in kept {
-    i < orbits.size and every position in orbits[i] { position < samples.largest.offsets.size }
+fn Trial.design(self, kept: [Size]) -> Design<T>? {
+  require every i in kept { i < @orbits.size }
+  claim never panics
+  claim terminates
+  claim every neighborhood: Neighborhood {
+    if @spans(kept, neighborhood) {
+      (result is not none) == fits(@family, @samples.examples, neighborhood, @samples.edges)
+    }
   }
 
-  var positions = kept.flat_map(i => orbits[i])
+  claim if result is some(design) {
+    design.family == @family and design.symmetry == @symmetry and @spans(kept, design.neighborhood)
+  }
+
+  positions = @positions(kept)
+  neighborhood = @samples.largest.select(positions)
+  prove @spans(kept, neighborhood)
+  prove every other: Neighborhood {
+    if @spans(kept, other) { other == neighborhood }
+  } by {
+    same_offsets_are_equal(other, neighborhood)
+  }
+
+  proof kept_orbits_are_symmetric(self, kept, neighborhood)
+  cost = try @samples.cost(@family, positions, neighborhood)
+  Design { family: @family, symmetry: @symmetry, neighborhood, length: cost + kept.size }
+}
+
+fn Trial.positions(self, kept: [Size]) -> List<Size> {
+  proved require every i in kept { i < @orbits.size }
+  claim never panics
+  claim @samples.largest.has_positions(result)
+  claim every position: Size {
+    result.has(position) == any i in kept { @orbits[i].has(position) }
+  }
+
+  var positions = kept.flat_map(i => @orbits[i])
   positions.sort()
   positions.dedup()
-  cost = try samples.cost(family, positions)
-  Design {
-    family,
-    symmetry,
-    offsets: samples.largest.select(positions).offsets,
-    length: cost + kept.size,
+  positions
+}
+
+pub spec fn Design.is_sound(
+  self,
+  examples: [Example<T>],
+  largest: Neighborhood,
+  edges: Edges<T>,
+) -> Bool {
+  is_minimal(@family, @symmetry, @neighborhood, examples, edges)
+    and every offset in @neighborhood.offsets { largest.offsets.has(offset) }
+}
+
+// The family fits this neighborhood, which has this symmetry, and a lookup table has the same one.
+// It doesn't fit without any one neighbor and that neighbor's turns and mirror images.
+pub spec fn is_minimal<T: Key + Copy + Owned>(
+  family: Family<T>,
+  symmetry: Symmetry,
+  neighborhood: Neighborhood,
+  examples: [Example<T>],
+  edges: Edges<T>,
+) -> Bool {
+  fits(family, examples, neighborhood, edges)
+    and symmetry.preserves(neighborhood.offsets)
+    and (if family is :lookup(own) { own == symmetry })
+    and every offset in neighborhood.offsets {
+      every rest: Neighborhood {
+        if is_rest(rest, neighborhood, symmetry, offset) { not fits(family, examples, rest, edges) }
+      }
+    }
+}
+
+// This is what's left of the whole without an offset, its turns and its mirror images.
+pub spec fn is_rest(
+  rest: Neighborhood,
+  whole: Neighborhood,
+  symmetry: Symmetry,
+  offset: Offset,
+) -> Bool {
+  every other: Offset {
+    rest.offsets.has(other) == (whole.offsets.has(other) and not symmetry.links(offset, other))
   }
 }

@@ -8,35 +8,79 @@ import bitset { BitSet }
 //
 // It can't just shrink the whole set, since a count can fit a subset and not the sets around it.
 pub fn minimal_subsets(count: Size, per_size: Size, fits: fn([Size]) -> Bool) -> List<List<Size>> {
-  var found = List<BitSet>()
+  claim every subset in result { is_below(subset, count) and is_minimal(subset, fits) }
+
+  claim per_size == 0
+    or result.size > 0
+    or verdict(List.filled_by(count, i => i), fits) == some(false)
+
+  var found = List<List<Size>>()
   for size in 0..=count {
+    invariant every subset in found { is_below(subset, count) and is_minimal(subset, fits) }
+
     var subset: List<Size> = List.filled_by(size, i => i)
-    for _ in 0..per_size {
-      members = BitSet.of(subset)
-      if not found.any(smaller => members.has_all(smaller)) and fits(subset) {
-        found.push_unique(BitSet.of(shrink(copy subset, fits)))
+    for tries in 0..per_size {
+      invariant subset.size == size and is_below(subset, count)
+      invariant every each in found { is_below(each, count) and is_minimal(each, fits) }
+
+      invariant if tries == 0 {
+        subset == List.filled_by(size, i => i)
+      } else {
+        found.size > 0 or verdict(List.filled_by(size, i => i), fits) == some(false)
       }
 
+      members = BitSet.of(subset)
+      is_new = not found.any(smaller => smaller.all(member => members.has(member)))
+      if is_new and fits(subset) { found.push_unique(shrink(copy subset, fits)) }
       if not advance(edit subset, count) { break }
     }
   }
 
-  found.map(members => members.list())
+  found
 }
 
 // Drops members, highest first, for as long as the rest still fit.
 fn shrink(take subset: List<Size>, fits: fn([Size]) -> Bool) -> List<Size> {
+  claim every member in result { (old subset).has(member) }
+  claim if verdict(old subset, fits) == some(true) { is_minimal(result, fits) }
+
   loop {
     decreases subset.size
+    invariant every member in subset { (old subset).has(member) }
+    invariant if verdict(old subset, fits) == some(true) { verdict(subset, fits) == some(true) }
 
-    spare = subset.find_last_where(member => fits(subset.filter(other => other != member)))
-    _ = subset.remove(spare else return subset)
+    subset = without_a_spare(subset, fits) else return subset
   }
+}
+
+fn without_a_spare(subset: [Size], fits: fn([Size]) -> Bool) -> List<Size>? {
+  claim if result is some(rest) {
+    verdict(rest, fits) == some(true)
+      and rest.size < subset.size
+      and every member in rest { subset.has(member) }
+  } else {
+    every member in subset { verdict(without(subset, member), fits) == some(false) }
+  }
+
+  for i, member in reverse subset {
+    invariant every later in subset[i..] { verdict(without(subset, later), fits) == some(false) }
+
+    rest = without(subset, member)
+    if fits(rest) { return rest }
+  }
+
+  none
+}
+
+pub fn without(subset: [Size], member: Size) -> List<Size> {
+  subset.filter(other => other != member)
 }
 
 // Moves to the next subset of the same size in colexicographic order, which uses a higher member
 // only when the lower ones are exhausted. Returns false after the last.
 fn advance(edit subset: [Size], count: Size) -> Bool {
+  claim if subset.size <= count and is_below(old subset, count) { is_below(subset, count) }
+
   for i in 0..subset.size {
     ceiling = subset.get(i + 1) else count
     if subset[i] + 1 < ceiling {
@@ -48,3 +92,16 @@ fn advance(edit subset: [Size], count: Size) -> Bool {
 
   false
 }
+
+pub spec fn is_below(subset: [Size], count: Size) -> Bool {
+  every member in subset { member < count }
+}
+
+pub spec fn is_minimal(subset: [Size], fits: fn([Size]) -> Bool) -> Bool {
+  verdict(subset, fits) == some(true)
+    and every member in subset { verdict(without(subset, member), fits) == some(false) }
+}
+
+// To a proof this is none if the test never returns, which keeps that apart from a subset that
+// fails.
+pub fn verdict(subset: [Size], fits: fn([Size]) -> Bool) -> Bool? { some(fits(subset)) }

@@ -1,6 +1,6 @@
 // The ways in which a rule can look the same after the grid is turned or flipped.
 
-import ./neighborhood { Neighborhood, Offset }
+import ./neighborhood { Neighborhood, Offset, offsets_are_distinct }
 
 // The eight motions that leave a square in place.
 internal table Motion | swaps_axes: Bool | negates_x: Bool | negates_y: Bool {
@@ -55,20 +55,68 @@ fn Symmetry.motions(self) -> List<Motion> {
 // Groups a neighborhood's positions into sets whose members move onto each other. An offset that
 // can move out of the neighborhood is in no set.
 internal fn Symmetry.orbits(self, neighborhood: Neighborhood) -> List<List<Size>> {
+  claim @has_orbits(neighborhood.offsets, result)
+  claim if self is :asymmetric {
+    every position in 0..neighborhood.offsets.size {
+      any orbit in result { orbit.has(position) }
+    }
+  }
+
+  proof offsets_are_distinct(neighborhood)
   var orbits = List<List<Size>>()
   for position, offset in neighborhood.offsets {
-    images = @motions().map(motion => motion.apply(offset))
-    var orbit = positions(images, neighborhood) else continue
-    orbit.sort()
-    orbit.dedup()
+    invariant @has_orbits(neighborhood.offsets, orbits)
+    invariant every orbit in orbits {
+      orbit[0] < position and every member in orbit { orbit[0] <= member }
+    }
+
+    invariant if self is :asymmetric {
+      every earlier in 0..position {
+        any orbit in orbits { orbit.has(earlier) }
+      }
+    }
+
+    orbit = @orbit(neighborhood, offset) else continue
+    prove every earlier in orbits {
+      every member in orbit {
+        if earlier.has(member) { earlier[0] == orbit[0] }
+      }
+    } by {
+      meeting_orbits_are_one(self, neighborhood, earlier, orbit, member)
+    }
+
     if orbit[0] == position { orbits.push(orbit) }
   }
 
   orbits
 }
 
+// Returns the positions that the offset can move to, in order, or none if it can move outside.
+fn Symmetry.orbit(self, neighborhood: Neighborhood, offset: Offset) -> List<Size>? {
+  claim if self is :asymmetric and neighborhood.offsets.has(offset) { result is not none }
+  claim if result is some(orbit) {
+    @is_orbit(neighborhood.offsets, orbit)
+      and (any member in orbit { neighborhood.offsets[member] == offset })
+      and every member in orbit { orbit[0] <= member }
+  }
+
+  images = @motions().map(motion => motion.apply(offset))
+  prove every image: Offset { images.has(image) == @links(offset, image) }
+  var orbit = try positions(images, neighborhood)
+  orbit.sort()
+  orbit.dedup()
+  prove every image: Offset {
+    images.has(image) == any member in orbit { neighborhood.offsets[member] == image }
+  }
+
+  proof links_are_shared(self, offset)
+  orbit
+}
+
 // Returns where each motion takes each position. The neighborhood has to have this symmetry.
 internal fn Symmetry.permutations(self, neighborhood: Neighborhood) -> List<List<Size>> {
+  proved require @preserves(neighborhood.offsets)
+  claim never panics
   claim @has_orders(neighborhood.offsets, result)
 
   @motions().map(motion => {
@@ -115,6 +163,72 @@ internal spec fn Symmetry.includes(self, motion: Motion) -> Bool {
     :flip_antidiagonal => self is :antidiagonal | :both_diagonals
     :turn_right | :turn_left => self is :quarter_turns
   }
+}
+
+// One of the symmetry's motions takes the one offset to the other.
+pub spec fn Symmetry.links(self, one: Offset, other: Offset) -> Bool {
+  opaque
+
+  any motion: Motion { @includes(motion) and motion.image(one) == other }
+}
+
+// The shape has every turn and mirror image of each of its offsets.
+pub spec fn Symmetry.preserves(self, offsets: [Offset]) -> Bool {
+  every offset in offsets {
+    every image: Offset {
+      if @links(offset, image) { offsets.has(image) }
+    }
+  }
+}
+
+// These are the positions of an offset, its turns and its mirror images.
+internal spec fn Symmetry.is_orbit(self, offsets: [Offset], orbit: [Size]) -> Bool {
+  orbit.size > 0 and (every member in orbit { member < offsets.size }) and every member in orbit {
+    every image: Offset {
+      @links(offsets[member], image) == any other in orbit { offsets[other] == image }
+    }
+  }
+}
+
+internal spec fn Symmetry.has_orbits(self, offsets: [Offset], orbits: [List<Size>]) -> Bool {
+  every i, orbit in orbits {
+    @is_orbit(offsets, orbit) and every j in 0..i {
+      every member in orbit { not orbits[j].has(member) }
+    }
+  }
+}
+
+proof fn links_are_shared(symmetry: Symmetry, offset: Offset) {
+  claim symmetry.links(offset, offset)
+  claim every one: Offset {
+    every other: Offset {
+      if symmetry.links(offset, one) { symmetry.links(one, other) == symmetry.links(offset, other) }
+    }
+  }
+
+  prove every one: Offset {
+    symmetry.links(offset, one)
+      == Motion.all.any(motion => symmetry.includes(motion) and motion.image(offset) == one)
+  }
+}
+
+proof fn meeting_orbits_are_one(
+  symmetry: Symmetry,
+  neighborhood: Neighborhood,
+  one: [Size],
+  other: [Size],
+  shared_member: Size,
+) {
+  require symmetry.is_orbit(neighborhood.offsets, one),
+    symmetry.is_orbit(neighborhood.offsets, other)
+  require one.has(shared_member), other.has(shared_member)
+
+  claim one.has(other[0]) and other.has(one[0])
+
+  offsets_are_distinct(neighborhood)
+  spec offsets = neighborhood.offsets
+  prove symmetry.links(offsets[shared_member], offsets[one[0]])
+  prove symmetry.links(offsets[shared_member], offsets[other[0]])
 }
 
 // The order gives the position that the motion takes each offset to.

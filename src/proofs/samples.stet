@@ -79,7 +79,7 @@ spec fn clash(lens: Lens, positions: [Size], one: Sample, other: Sample) -> Bool
     and one.key(lens, positions) == other.key(lens, positions)
 }
 
-spec fn Samples.selects(self, positions: [Size], neighborhood: Neighborhood) -> Bool {
+pub spec fn Samples.selects(self, positions: [Size], neighborhood: Neighborhood) -> Bool {
   positions.size == neighborhood.offsets.size
     and every i, position in positions { @largest.offsets.get(position) == neighborhood.offsets[i] }
 }

@@ -1,0 +1,84 @@
+// Carries what's known about subsets of orbits over to neighborhoods.
+
+part of search
+
+spec fn Trial.keeps(self, kept: [Size], offset: Offset) -> Bool {
+  any i in kept {
+    i < @orbits.size and any position in @orbits[i] { @samples.largest.offsets[position] == offset }
+  }
+}
+
+spec fn Trial.spans(self, kept: [Size], neighborhood: Neighborhood) -> Bool {
+  every offset: Offset { neighborhood.offsets.has(offset) == @keeps(kept, offset) }
+}
+
+proof fn no_orbit_is_spare<T: Key + Copy + Owned>(
+  trial: Trial<T>,
+  kept: List<Size>,
+  design: Design<T>,
+) {
+  require every i in kept {
+    i < trial.orbits.size
+      and trial.design(without(kept, i)) returns _
+      and trial.design(without(kept, i)) is none
+  }
+
+  require trial.design(kept) == design
+
+  spec samples = trial.samples
+  spec whole = design.neighborhood
+
+  claim design.is_sound(samples.examples, samples.largest, samples.edges)
+
+  prove every offset in whole.offsets {
+    (every image: Offset {
+      if trial.symmetry.links(offset, image) { whole.offsets.has(image) }
+    })
+      and every rest: Neighborhood {
+        if is_rest(rest, whole, trial.symmetry, offset) {
+          not fits(trial.family, samples.examples, rest, samples.edges)
+        }
+      }
+  } by {
+    if kept.first_where(i => trial.keeps([i], offset)) is some(i) {
+      dropping_an_orbit(trial, kept, i, offset)
+      prove trial.design(without(kept, i)) is none
+      prove every rest: Neighborhood {
+        if is_rest(rest, whole, trial.symmetry, offset) { trial.spans(without(kept, i), rest) }
+      }
+    }
+  }
+}
+
+proof fn dropping_an_orbit<T: Key + Copy + Owned>(
+  trial: Trial<T>,
+  kept: List<Size>,
+  i: Size,
+  offset: Offset,
+) {
+  require trial.keeps([i], offset)
+
+  claim every other: Offset {
+    trial.keeps(without(kept, i), other)
+      == (trial.keeps(kept, other) and not trial.symmetry.links(offset, other))
+  }
+
+  claim every other: Offset {
+    trial.symmetry.links(offset, other) == trial.keeps([i], other)
+  }
+
+  offsets_are_distinct(trial.samples.largest)
+  prove every other: Offset {
+    trial.symmetry.links(offset, other) == trial.keeps([i], other)
+  }
+}
+
+proof fn kept_orbits_are_symmetric<T: Key + Copy + Owned>(
+  trial: Trial<T>,
+  kept: [Size],
+  neighborhood: Neighborhood,
+) {
+  require trial.spans(kept, neighborhood)
+
+  claim trial.symmetry.preserves(neighborhood.offsets)
+}
