@@ -49,6 +49,9 @@ pub fn learn<T: Key + Copy + Owned>(
   edges: Edges<T>,
   effort: Effort = 300,
 ) -> Answer<T> {
+  claim never panics
+  claim terminates
+  claim (result is :rule(_)) == evidence.have_no_conflict(examples, largest, edges)
   claim if result is :conflict(shown) { shown.is_real(examples, largest, edges) }
   claim if result is :rule(found) {
     found.edges == edges

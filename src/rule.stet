@@ -2,7 +2,7 @@
 
 part proofs/rule
 
-import ./evidence { Example, Place, Transition, is_shown, places, transition_at }
+import ./evidence { Example, Place, Transition, fits, is_shown, places, transition_at }
 import ./family {
   Family, Lens, Situation, hole_has_a_source, is_source, key_keeps_code, keys_follow_the_family,
   lens_suits_its_neighborhood,
@@ -30,14 +30,16 @@ pub type Rule<T: Key + Copy + Owned> {
   }
 
 // Fills in a family's table from every transition that's fully observed in this neighborhood. The
-// family has to fit them. It needn't fit the other drawn cells, which are kept apart.
+// family has to fit them, so the panic below is proved never to happen. It needn't fit the other
+// drawn cells, which are kept apart.
 pub fn tabulate<T: Key + Copy + Owned>(
   examples: [Example<T>],
   family: Family<T>,
   neighborhood: Neighborhood,
   edges: Edges<T>,
 ) -> Rule<T> {
-  proved require family.suits(neighborhood)
+  proved require family.suits(neighborhood), fits(family, examples, neighborhood, edges)
+  claim never panics
   claim result.family == family and result.neighborhood == neighborhood and result.edges == edges
   claim result.comes_from(examples) and result.covers(examples)
 
@@ -65,6 +67,9 @@ pub fn tabulate<T: Key + Copy + Owned>(
     example = examples[place.example]
     if transition_at(examples, neighborhood, edges, place) is some(drawn) {
       row = rows.get_or_insert(lens.situation(palette.encode(drawn.neighbors)), drawn)
+      proof keys_follow_the_family(
+        lens, family, neighborhood, palette, palette, row.neighbors, drawn.neighbors,
+      )
       if row.outcome != drawn.outcome { panic("the chosen family doesn't fit the examples") }
     } else if example.after.get(place.x, place.y) is some(outcome) {
       codes = palette.encode_cells(neighborhood.around(example.before, edges, place.x, place.y))
@@ -174,6 +179,7 @@ pub fn Rule.neighbors(self, grid: Grid<T>, x: Size, y: Size) -> List<T>? {
 // with unknown neighbors is still decided if the rule covers every possibility and they all agree,
 // unless a cell in the same situation, unknown cells included, was drawn with another outcome.
 pub fn Rule.step(self, grid: Grid<T>, unknown_is_one_of: [T] = []) -> Grid<T> {
+  claim never panics
   claim result.width == grid.width and result.height() == grid.height()
   claim if unknown_is_one_of.is_empty() {
     every y in 0..grid.height() {

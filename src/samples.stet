@@ -18,8 +18,17 @@ pub type Samples<T: Key + Copy + Owned> {
   pub readonly palette: Palette<T>,
   pub readonly distinct: List<Sample>,  // Those with the fewest unknown neighbors come first.
 }
-  claim every sample in @distinct { sample.neighbors.size == @largest.offsets.size }
+  claim every sample in @distinct { sample.is_well_formed(@largest, @palette) }
   claim are_the_drawn_cells(@distinct, @examples, @largest, @edges, @palette)
+
+pub spec fn Sample.is_well_formed<T: Key + Copy + Owned>(
+  self,
+  largest: Neighborhood,
+  palette: Palette<T>,
+) -> Bool {
+  @neighbors.size == largest.offsets.size
+    and every code in @neighbors { unknown_code <= code < palette.size() }
+}
 
 pub fn Samples.new(examples: [Example<T>], largest: Neighborhood, edges: Edges<T>) -> Samples<T> {
   claim identical(result.examples, examples) and result.largest == largest and result.edges == edges
@@ -27,6 +36,7 @@ pub fn Samples.new(examples: [Example<T>], largest: Neighborhood, edges: Edges<T
   var palette = Palette<T>.new(), seen = Set<Sample>()
   cells = places(examples)
   for done, place in cells {
+    invariant every sample in seen { sample.is_well_formed(largest, palette) }
     invariant every sample in seen {
       any source: Place { sample.is_at(source, examples, largest, edges, palette) }
     }

@@ -1,5 +1,5 @@
-// Chooses a family and a neighborhood. This only proposes them: rule.stet builds the table from the
-// examples themselves, so a mistake here can't give a rule that contradicts them.
+// Chooses a family and a neighborhood that fit the examples. rule.stet then builds the table from
+// the examples themselves.
 
 part proofs/search
 
@@ -34,16 +34,18 @@ type Trial<T: Key + Copy + Owned> {
   claim @symmetry.has_orbits(@samples.largest.offsets, @orbits)
   claim if @family is :lookup(symmetry) { symmetry == @symmetry }
 
-// The examples must have no conflict in the largest neighborhood.
 pub fn shortest_design<T: Key + Copy + Owned>(
   examples: [Example<T>],
   largest: Neighborhood,
   edges: Edges<T>,
   effort: Effort,
 ) -> Design<T> {
+  proved require have_no_conflict(examples, largest, edges)
+  claim never panics
   claim result.is_sound(examples, largest, edges)
 
   samples = Samples.new(examples, largest, edges)
+  proof the_full_table_fits(examples, largest, edges)
   var designs = List<Design<T>>()
   for family in counting_families(samples, effort) {
     for symmetry in Symmetry.all {
@@ -92,6 +94,9 @@ fn counting_families<T: Key + Copy + Owned>(
 // A rule has to tell two cells that end differently apart, so the counted value is near one of them
 // unless their centers do that. That leaves few values to try, even among thousands of colors.
 fn codes_worth_counting<T: Key + Copy + Owned>(samples: Samples<T>, effort: Effort) -> List<Code> {
+  claim never panics
+  claim every code in result { 0 <= code < samples.palette.size() }
+
   // If no two such cells start alike, the center fits alone. A rule that keeps it then needs no
   // count, and one that drops it can't tell any two cells apart by it.
   centers = if samples.largest.has_center() { 1 } else { 0 }
@@ -112,8 +117,17 @@ fn codes_worth_counting<T: Key + Copy + Owned>(samples: Samples<T>, effort: Effo
 // Returns the neighbors of the first two samples that end differently, although their first
 // `shared` neighbors are the same.
 fn near_a_disagreement<T: Key + Copy + Owned>(samples: Samples<T>, shared: Size) -> List<Code>? {
+  proved require shared <= samples.largest.offsets.size
+  claim never panics
+  claim if result is some(near) {
+    (near.size == 0 or samples.largest.offsets.size > 0)
+      and every code in near { unknown_code <= code < samples.palette.size() }
+  }
+
   var firsts = Map<List<Code>, Size>()
   for i, sample in samples.distinct {
+    invariant every _, earlier in firsts { earlier < i }
+
     first = samples.distinct[firsts.get_or_insert(sample.neighbors[..shared], i)]
     if first.outcome != sample.outcome { return first.neighbors + sample.neighbors }
   }
@@ -129,6 +143,12 @@ fn designs_of<T: Key + Copy + Owned>(
   effort: Effort,
 ) -> List<Design<T>> {
   proved require if family is :lookup(own) { own == symmetry }
+  claim never panics
+  claim if family == :lookup(:asymmetric)
+      and fits(family, samples.examples, samples.largest, samples.edges) {
+    result.size > 0
+  }
+
   claim every design in result {
     design.is_sound(samples.examples, samples.largest, samples.edges)
   }
@@ -141,6 +161,10 @@ fn designs_of<T: Key + Copy + Owned>(
     }
   } by {
     if trial.design(kept) is some(found) { no_orbit_is_spare(trial, kept, found) }
+  }
+
+  prove if symmetry is :asymmetric {
+    trial.spans(List.filled_by(trial.orbits.size, i => i), samples.largest)
   }
 
   minimal.filter_map(kept => trial.design(kept))

@@ -82,3 +82,20 @@ proof fn kept_orbits_are_symmetric<T: Key + Copy + Owned>(
 
   claim trial.symmetry.preserves(neighborhood.offsets)
 }
+
+proof fn the_full_table_fits<T: Key + Copy + Owned>(
+  examples: [Example<T>],
+  largest: Neighborhood,
+  edges: Edges<T>,
+) {
+  require have_no_conflict(examples, largest, edges)
+
+  claim fits(:lookup(:asymmetric), examples, largest, edges)
+
+  offsets_are_distinct(largest)
+  prove every one: List<T> {
+    every other: List<T> {
+      if Family<T>.lookup(:asymmetric).treats_alike(largest.offsets, one, other) { one == other }
+    }
+  }
+}
