@@ -6,6 +6,7 @@ import ./src/evidence
 import ./src/family
 import ./src/forecast as forecasting
 import ./src/grid
+import ./src/learning
 import ./src/neighborhood
 import ./src/rule
 import ./src/search
@@ -31,7 +32,7 @@ pub type Forecast<T: Key + Copy + Owned> = forecasting.Forecast<T>
 pub type Suggestion<T: Key + Copy + Owned> = forecasting.Suggestion<T>
 pub type ForecastCell = forecasting.ForecastCell
 
-pub type Answer<T: Key + Copy + Owned> = rule(Rule<T>) | conflict(Conflict<T>)
+pub type Answer<T: Key + Copy + Owned> = learning.Answer<T>
 
 // Reads a grid with a line for each row and a character for each cell.
 pub fn parse_grid(text: Str, unknown: Char = '?') -> Grid<Char> fails RaggedRow {
@@ -66,12 +67,7 @@ pub fn learn<T: Key + Copy + Owned>(
     }
   }
 
-  if evidence.find_conflict(examples, largest, edges) is some(conflict) {
-    return :conflict(conflict)
-  }
-
-  design = search.shortest_design(examples, largest, edges, effort)
-  :rule(rule.tabulate(examples, design.family, design.neighborhood, edges))
+  learning.learn(examples, largest, edges, effort)
 }
 
 // Continues the pattern from `start`, and suggests situations to draw next. Those that block the

@@ -51,7 +51,7 @@ pub type Lens = count(Counting) | orient(List<List<Size>>)
 // Cells before `start` keep their places, and the rest are counted.
 pub type Counting { start: Size, only: Code? = none, palette_size: Size }
 
-pub fn Lens.new<T: Key + Copy + Owned>(
+internal fn Lens.new<T: Key + Copy + Owned>(
   family: Family<T>,
   neighborhood: Neighborhood,
   palette: Palette<T>,
@@ -72,7 +72,7 @@ pub fn Lens.new<T: Key + Copy + Owned>(
   }
 }
 
-pub fn Lens.situation(self, take codes: List<Code>) -> Situation {
+internal fn Lens.situation(self, take codes: List<Code>) -> Situation {
   proved require @suits(codes.size)
   claim never panics
   claim result == @key(old codes) and result.size == old codes.size

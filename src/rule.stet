@@ -32,7 +32,7 @@ pub type Rule<T: Key + Copy + Owned> {
 // Fills in a family's table from every transition that's fully observed in this neighborhood. The
 // family has to fit them, so the panic below is proved never to happen. It needn't fit the other
 // drawn cells, which are kept apart.
-pub fn tabulate<T: Key + Copy + Owned>(
+internal fn tabulate<T: Key + Copy + Owned>(
   examples: [Example<T>],
   family: Family<T>,
   neighborhood: Neighborhood,

@@ -64,7 +64,7 @@ pub fn Samples.new(examples: [Example<T>], largest: Neighborhood, edges: Edges<T
 // Tries a family on a neighborhood, whose offsets are at these positions of the largest. Returns
 // its situations plus the samples that it can't decide, or none if a situation would have two
 // outcomes.
-pub fn Samples.cost(
+internal fn Samples.cost(
   self,
   family: Family<T>,
   positions: [Size],

@@ -34,7 +34,7 @@ type Trial<T: Key + Copy + Owned> {
   claim @symmetry.has_orbits(@samples.largest.offsets, @orbits)
   claim if @family is :lookup(symmetry) { symmetry == @symmetry }
 
-pub fn shortest_design<T: Key + Copy + Owned>(
+internal fn shortest_design<T: Key + Copy + Owned>(
   examples: [Example<T>],
   largest: Neighborhood,
   edges: Edges<T>,

@@ -1,0 +1,23 @@
+// Puts the steps of learning together: look for a conflict, choose a design, and fill in its table.
+//
+// The last two steps have a `proved require`, so they're internal to this folder. If they were
+// public, each program that imports the package would have to run these proofs again.
+
+import ./evidence { Conflict, Example, find_conflict }
+import ./grid { Edges }
+import ./neighborhood { Neighborhood }
+import ./rule { Rule, tabulate }
+import ./search { Effort, shortest_design }
+
+pub type Answer<T: Key + Copy + Owned> = rule(Rule<T>) | conflict(Conflict<T>)
+
+pub fn learn<T: Key + Copy + Owned>(
+  examples: [Example<T>],
+  largest: Neighborhood,
+  edges: Edges<T>,
+  effort: Effort,
+) -> Answer<T> {
+  if find_conflict(examples, largest, edges) is some(conflict) { return :conflict(conflict) }
+  design = shortest_design(examples, largest, edges, effort)
+  :rule(tabulate(examples, design.family, design.neighborhood, edges))
+}
