@@ -226,6 +226,15 @@ proof fn keys_agree(lens: Lens, one: [Code], other: [Code]) {
         and is_arrangement(orders, one, lens.key(other))
       prove not (lens.key(one) < lens.key(other)) and not (lens.key(other) < lens.key(one))
     }
+  } else if lens is :count(counting) {
+    // A key is the cells that keep their places, and then the only ascending order of the rest.
+    spec rest = ascending(counting.counted(one))
+    spec other_rest = ascending(counting.counted(other))
+    prove lens.key(one)[..counting.start] == one.first_items(counting.start)
+      and lens.key(one)[counting.start..] == rest
+    prove lens.key(other)[..counting.start] == other.first_items(counting.start)
+      and lens.key(other)[counting.start..] == other_rest
+    prove (rest == other_rest) == is_permutation(counting.counted(one), counting.counted(other))
   }
 }
 
