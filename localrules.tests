@@ -91,6 +91,8 @@ test "one value's count can be shorter than a center that decides the outcome al
 test "the counted value needn't be near two cells that the rule can't decide" {
   left = Neighborhood.of([Offset { x: -1, y: 0 }])
   examples = frames(["?a?a", "?.?#"]) + frames(["a?b?c?d?", "?.?.?.?#"])
-  answer = learn(examples, left, :wrap)
+
+  // There are six values and one neighbor, so an effort of 6 is enough to try them all.
+  answer = learn(examples, left, :wrap, effort: each(6, 300))
   expect answer is :rule(rule) and rule.family == :center_and_count_of('d')
 }

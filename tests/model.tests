@@ -229,6 +229,24 @@ test "a conflict is reported exactly when there is one, and it was really drawn"
   }
 }
 
+test "the conflict that's shown is the first in reading order" (seed: Int) {
+  puzzle = random_puzzle(seed)
+  :conflict(conflict) =
+    localrules.learn(puzzle.examples, puzzle.largest, puzzle.edges, effort: 1) else return
+  drawn = puzzle.drawn(puzzle.largest.offsets)
+  var pairs = List<List<(Int, Int, Int)>>()
+  for i, second in drawn {
+    for first in drawn[..i] {
+      if first.neighbors == second.neighbors and first.outcome != second.outcome {
+        pairs.push([first, second].map(cell => (cell.example, cell.x, cell.y)))
+      }
+    }
+  }
+
+  shown = [conflict.first.place, conflict.second.place]
+  expect pairs.first() == shown.map(place => (Int(place.example), Int(place.x), Int(place.y)))
+}
+
 test "a rule reproduces what was fully observed, and contradicts nothing" (seed: Int) {
   puzzle = random_puzzle(seed)
   rule = puzzle.rule() else return

@@ -139,6 +139,12 @@ test "between the counts of two values, a tie goes to less symmetry" {
   expect is_shortest(on_row([0, 3, 1, 3, 3, 2], [0, 0, 1, 1, 0, 0], 2, :unknown))
 }
 
+// These are as rare.
+test "a tie between one value's count and a lookup table goes to the count" {
+  puzzle = on_row([2, 3, 2, 0, 2], [2, 1, 0, 2, 0], 2, :filled(2))
+  expect is_shortest(puzzle) and puzzle.rule()?.family is some(:center_and_count_of(_))
+}
+
 test "a shorter rule doesn't win if it has a neighbor that it could do without" {
   // Counting whole rows takes 2 situations and 2 sets of neighbors, but doesn't need the center.
   grids = [Grid<Ink>.of_rows([[0, 1], [2, 3]]), Grid<Ink>.of_rows([[0, 0], [1, 1]])]
