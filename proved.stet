@@ -1,5 +1,5 @@
-// The package's promises, stated for a call of `learn` followed by a call of `step`. This file is
-// only here for its proofs.
+// The package's promises, stated for a call of `learn` followed by a call of `step` or `forecast`.
+// This file is only here for its proofs.
 
 import ./localrules {
   Edges, Effort, Example, Grid, Neighborhood, Rule, Suggestion, Symmetry, Transition, forecast,
@@ -192,12 +192,6 @@ pub proof fn no_suggestion_is_repeated(lesson: Lesson, request: Request, i: Size
       or any value in one + other {
         not lesson.shows(rule, value) and one.count_of(value) != other.count_of(value)
       }
-  }
-
-  if lesson.rule() is some(rule)
-      and request.suggestions(rule).get(i)?.neighbors is some(one)
-      and request.suggestions(rule).get(j)?.neighbors is some(other) {
-    rules.new_values_were_never_shown(rule, lesson.examples, one, other)
   }
 }
 

@@ -102,11 +102,6 @@ fn least_arrangement(codes: [Code], orders: [List<Size>]) -> List<Code> {
 
   var best = 0
   for i in 1..orders.size {
-    invariant 0 <= best < i
-    invariant if are_orders(orders, codes.size) {
-      arranged(codes, orders[best]) == least(codes, orders[..i])
-    }
-
     if is_less(codes, orders[i], orders[best]) { best = i }
   }
 

@@ -49,8 +49,6 @@ pub fn forecast<T: Key + Copy + Owned>(
 
   var generations = List<Grid<T>>(), gaps = Gaps<T> { palette: rule.palette, found: Map() }
   for generation in 0..generation_count {
-    invariant gaps.belong_to(rule)
-
     before = generations.last() else start
     after = rule.step(before, unknown_is_one_of)
     gaps.add_blocked(rule, before, after, generation)
@@ -80,8 +78,6 @@ fn Gaps.add_blocked(edit self, rule: Rule<T>, before: Grid<T>, after: Grid<T>, g
     invariant @belong_to(rule)
 
     for x, cell in row {
-      invariant @belong_to(rule)
-
       if cell is not none { continue }
       neighbors = rule.neighbors(before, x, y) else continue
       @add(rule, neighbors, ForecastCell { generation, x, y })
@@ -101,11 +97,7 @@ fn Gaps.add_near_misses(edit self, rule: Rule<T>, enough: Size) {
     invariant @belong_to(rule)
 
     for position in 0..drawn.neighbors.size {
-      invariant @belong_to(rule)
-
       for code in 0..@palette.size() {
-        invariant @belong_to(rule)
-
         if @found.size >= enough { return }
         var neighbors = drawn.neighbors
         neighbors[position] = @palette.value(code)

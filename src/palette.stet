@@ -29,14 +29,7 @@ pub fn Palette.add_all(edit self, values: [T]) -> ignorable List<Code> {
   claim every other: T { @has(other) == (values.has(other) or (old self).has(other)) }
 
   var codes = List<Code>()
-  for done, value in values {
-    invariant @extends(old self) and @has_all(values[..done]) and codes == @codes_of(values[..done])
-    invariant every other: T {
-      @has(other) == (values[..done].has(other) or (old self).has(other))
-    }
-
-    codes.push(@add(value))
-  }
+  for value in values { codes.push(@add(value)) }
 
   codes
 }
@@ -50,7 +43,6 @@ pub fn Palette.add_cells(edit self, cells: [T?]) -> List<Code> {
   codes.reserve(cells.size)
   for done, cell in cells {
     invariant @extends(old self) and codes.size == done
-    invariant every i, code in codes { @stands_for(code, cells[i]) }
 
     codes.push(if cell is some(value) { @add(value) } else { unknown_code })
   }

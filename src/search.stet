@@ -44,8 +44,9 @@ internal fn shortest_design<T: Key + Copy + Owned>(
   claim never panics
   claim result.is_sound(examples, largest, edges)
 
-  samples = Samples.new(examples, largest, edges)
+  // The search always tries the full table, so it always finds something.
   proof the_full_table_fits(examples, largest, edges)
+  samples = Samples.new(examples, largest, edges)
   var designs = List<Design<T>>()
   for family in counting_families(samples, effort) {
     for symmetry in Symmetry.all {
@@ -194,7 +195,6 @@ fn Trial.design(self, kept: [Size]) -> Design<T>? {
     same_offsets_are_equal(other, neighborhood)
   }
 
-  proof kept_orbits_are_symmetric(self, kept, neighborhood)
   cost = try @samples.cost(@family, positions, neighborhood)
   Design { family: @family, symmetry: @symmetry, neighborhood, length: cost + kept.size }
 }

@@ -70,12 +70,6 @@ internal fn Symmetry.orbits(self, neighborhood: Neighborhood) -> List<List<Size>
       orbit[0] < position and every member in orbit { orbit[0] <= member }
     }
 
-    invariant if self is :asymmetric {
-      every earlier in 0..position {
-        any orbit in orbits { orbit.has(earlier) }
-      }
-    }
-
     orbit = @orbit(neighborhood, offset) else continue
     prove every earlier in orbits {
       every member in orbit {
@@ -226,9 +220,6 @@ proof fn meeting_orbits_are_one(
   claim one.has(other[0]) and other.has(one[0])
 
   offsets_are_distinct(neighborhood)
-  spec offsets = neighborhood.offsets
-  prove symmetry.links(offsets[shared_member], offsets[one[0]])
-  prove symmetry.links(offsets[shared_member], offsets[other[0]])
 }
 
 // The order gives the position that the motion takes each offset to.

@@ -144,11 +144,6 @@ proof fn orders_are_a_group(symmetry: Symmetry, neighborhood: Neighborhood, orde
   claim are_orders(orders, offsets.size) and is_group(orders, offsets.size)
 
   offsets_are_distinct(neighborhood)
-  prove symmetry.includes(:stay)
-  prove any order in orders { Motion.stay.has_order(offsets, order) }
-  prove any order in orders {
-    every i in 0..offsets.size { order.get(i) == i }
-  }
 
   prove every from in orders {
     every to in orders {
@@ -198,7 +193,6 @@ proof fn key_is_merged(lens: Lens, codes: [Code]) {
   if lens is :count(counting) {
     spec sorted = ascending(counting.counted(codes))
     permutation_has_same_items(sorted, counting.counted(codes))
-    prove every code in sorted { counting.blur(code) == code }
     prove counting.counted(counting.key(codes)) == sorted
   }
 }
@@ -209,6 +203,7 @@ proof fn keys_agree(lens: Lens, one: [Code], other: [Code]) {
   claim (lens.key(one) == lens.key(other)) == lens.merges(one, other)
 
   if lens is :orient(orders) {
+    // Each list's key is one of its arrangements.
     key_is_merged(lens, one)
     key_is_merged(lens, other)
     if lens.key(one) == lens.key(other) {
@@ -232,7 +227,7 @@ proof fn keys_agree(lens: Lens, one: [Code], other: [Code]) {
     spec other_rest = ascending(counting.counted(other))
     prove lens.key(one)[..counting.start] == one.first_items(counting.start)
       and lens.key(one)[counting.start..] == rest
-    prove lens.key(other)[..counting.start] == other.first_items(counting.start)
+      and lens.key(other)[..counting.start] == other.first_items(counting.start)
       and lens.key(other)[counting.start..] == other_rest
     prove (rest == other_rest) == is_permutation(counting.counted(one), counting.counted(other))
   }
@@ -246,14 +241,8 @@ pub proof fn key_keeps_code(lens: Lens, codes: [Code], code: Code) {
   claim lens.key(codes).size == codes.size and lens.key(codes).has(code) == codes.has(code)
 
   key_is_merged(lens, codes)
-  spec key = lens.key(codes)
-  match lens {
-    :count(counting) => {
-      permutation_has_same_items(counting.counted(codes), counting.counted(key))
-      prove counting.counted(codes).has(code) == codes[counting.start..].has(code)
-      prove counting.counted(key).has(code) == key[counting.start..].has(code)
-    }
-    :orient(orders) => arrangements_are_shared(orders, codes, key, codes)
+  if lens is :orient(orders) {
+    arrangements_are_shared(orders, codes, lens.key(codes), codes)
   }
 }
 
@@ -281,13 +270,7 @@ pub proof fn hole_has_a_source(lens: Lens, codes: [Code], hole: Int) {
   }
 
   if lens is :count(counting) and hole >= counting.start {
-    permutation_has_same_items(counting.counted(codes), counting.counted(key))
-    prove counting.counted(key)[hole - counting.start] == unknown_code
     prove codes[counting.start..].has(unknown_code)
-  }
-
-  prove any at in 0..codes.size {
-    codes[at] == unknown_code and lines_up(lens, codes, hole, at)
   }
 }
 
@@ -317,8 +300,8 @@ proof fn fillings_are_merged(lens: Lens, codes: [Code], hole: Int, at: Int, choi
 
   claim lens.merges(filled, filled_key)
 
-  match lens {
-    :count(counting) => if hole >= counting.start {
+  if lens is :count(counting) {
+    if hole >= counting.start {
       prove counting.counted(filled)
         == counting.counted(codes).with_item_at(at - counting.start, counting.blur(choice))
       prove counting.counted(filled_key)
@@ -326,13 +309,6 @@ proof fn fillings_are_merged(lens: Lens, codes: [Code], hole: Int, at: Int, choi
     } else {
       prove counting.counted(filled) == counting.counted(codes)
       prove counting.counted(filled_key) == counting.counted(key)
-    }
-    :orient(orders) => {
-      prove every order in orders {
-        if key == arranged(codes, order) and order.get(hole) == at {
-          filled_key == arranged(filled, order)
-        }
-      }
     }
   }
 }
@@ -491,6 +467,7 @@ proof fn blurred_counts_agree<T: Key + Copy + Owned>(
         and other_codes.count_of(palette.code(value)) == other.count_of(value)
     }
   } by {
+    // In either list, a code that isn't blurred stands for just one value.
     code_counts_its_value(counting, palette, one, value)
     code_counts_its_value(counting, palette, other, value)
   }
@@ -520,7 +497,6 @@ proof fn one_count_follows(one: [Code], other: [Code], rest: Code) {
 
   if every code in one + other { code == rest or one.count_of(code) == other.count_of(code) } {
     prove is_permutation(one.filter(code => code != rest), other.filter(code => code != rest))
-    permutation_size(one.filter(code => code != rest), other.filter(code => code != rest))
     prove one.filter(code => code != rest).size + one.count_of(rest) == one.size
     prove other.filter(code => code != rest).size + other.count_of(rest) == other.size
   }

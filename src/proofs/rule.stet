@@ -57,28 +57,11 @@ pub proof fn a_drawn_situation_has_a_row<T: Key + Copy + Owned>(
       and every value in neighbors { is_shown(value, examples, rule.neighborhood, rule.edges) } {
     rule.row_for(neighbors)?.outcome == some(drawn.outcome)
   } by {
-    prove transition_at(examples, rule.neighborhood, rule.edges, drawn.place) == drawn
     keys_follow_the_family(
       rule.lens, rule.family, rule.neighborhood, rule.palette, rule.palette, neighbors,
       drawn.neighbors,
     )
   }
-}
-
-pub proof fn new_values_were_never_shown<T: Key + Copy + Owned>(
-  rule: Rule<T>,
-  examples: [Example<T>],
-  one: [T],
-  other: [T],
-) {
-  require rule.comes_from(examples)
-
-  claim rule.merges(one, other)
-    == (rule.family.treats_alike(rule.neighborhood.offsets, one, other)
-      and every value in one + other {
-        is_shown(value, examples, rule.neighborhood, rule.edges)
-          or one.count_of(value) == other.count_of(value)
-      })
 }
 
 // The situation's first unknown cell has been filled in with each choice, or else it has none and
@@ -143,6 +126,7 @@ proof fn exploring_settles<T: Key + Copy + Owned>(
   }
 }
 
+// Fills in one unknown cell at a time, in step with the search, until it arrives at a row.
 proof fn filling_is_reached<T: Key + Copy + Owned>(
   rule: Rule<T>,
   seen: Set<Situation>,
@@ -167,8 +151,6 @@ proof fn filling_is_reached<T: Key + Copy + Owned>(
         is some(at) {
       filling_is_reached(rule, seen, choices, outcome, codes.with_item_at(at, filling[at]), filling)
     }
-  } else {
-    prove filling == codes
   }
 }
 

@@ -126,7 +126,6 @@ proof fn a_transition_has_a_sample<T: Key + Copy + Owned>(
 
   claim any sample in samples.distinct { samples.encodes(sample, positions, drawn) }
 
-  prove outcome_at(samples.examples, drawn.place) is not none
   prove every sample in samples.distinct {
     if sample.is_at(
       drawn.place, samples.examples, samples.largest, samples.edges, samples.palette,

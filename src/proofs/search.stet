@@ -43,9 +43,6 @@ proof fn no_orbit_is_spare<T: Key + Copy + Owned>(
     if kept.first_where(i => trial.keeps([i], offset)) is some(i) {
       dropping_an_orbit(trial, kept, i, offset)
       prove trial.design(without(kept, i)) is none
-      prove every rest: Neighborhood {
-        if is_rest(rest, whole, trial.symmetry, offset) { trial.spans(without(kept, i), rest) }
-      }
     }
   }
 }
@@ -68,21 +65,9 @@ proof fn dropping_an_orbit<T: Key + Copy + Owned>(
   }
 
   offsets_are_distinct(trial.samples.largest)
-  prove every other: Offset {
-    trial.symmetry.links(offset, other) == trial.keeps([i], other)
-  }
 }
 
-proof fn kept_orbits_are_symmetric<T: Key + Copy + Owned>(
-  trial: Trial<T>,
-  kept: [Size],
-  neighborhood: Neighborhood,
-) {
-  require trial.spans(kept, neighborhood)
-
-  claim trial.symmetry.preserves(neighborhood.offsets)
-}
-
+// This is why there's always a rule: a table with no symmetry only merges identical neighbors.
 proof fn the_full_table_fits<T: Key + Copy + Owned>(
   examples: [Example<T>],
   largest: Neighborhood,
@@ -91,11 +76,4 @@ proof fn the_full_table_fits<T: Key + Copy + Owned>(
   require have_no_conflict(examples, largest, edges)
 
   claim fits(:lookup(:asymmetric), examples, largest, edges)
-
-  offsets_are_distinct(largest)
-  prove every one: List<T> {
-    every other: List<T> {
-      if Family<T>.lookup(:asymmetric).treats_alike(largest.offsets, one, other) { one == other }
-    }
-  }
 }
