@@ -96,3 +96,17 @@ test "the counted value needn't be near two cells that the rule can't decide" {
   answer = learn(examples, left, :wrap, effort: each(6, 300))
   expect answer is :rule(rule) and rule.family == :center_and_count_of('d')
 }
+
+test "a rule that covers no situation says what to draw" {
+  above = Neighborhood.of([Offset { x: 0, y: -1 }])
+  result = forecast(learned(["..", ".#"], above, :unknown), frame(".#"), 1)
+  expect result.suggestions.map(each => each.picture()) == [frame("./?/?"), frame("#/?/?")]
+}
+
+test "a new value is suggested even if it's only listed, or only beside unknown cells" {
+  rule = on_ring("...#.###", "#.######")
+  (start, list) = each(("..#?#..", ".#x"), ("..#?x?#..", ".#"))
+  result = forecast(rule, frame(start), 1, unknown_is_one_of: list.char_list())
+  expect result.suggestions.map(each => each.neighbors.sorted()).sorted()
+    == ["##x", "#.x", "..x"].map(text => text.char_list())
+}
