@@ -126,10 +126,10 @@ pub fn Puzzle.fits(self, family: Family<Ink>, offsets: [Offset]) -> Bool {
   }))
 }
 
-fn shows(drawn: [Drawn], ink: Ink) -> Bool { drawn.any(cell => cell.neighbors.has(ink)) }
+pub fn shows(drawn: [Drawn], ink: Ink) -> Bool { drawn.any(cell => cell.neighbors.has(ink)) }
 
 // What the drawn cells say about a situation. They say nothing about a value that they don't show.
-fn outcome_of(rule: Rule<Ink>, drawn: [Drawn], neighbors: [Ink]) -> Ink? {
+pub fn outcome_of(rule: Rule<Ink>, drawn: [Drawn], neighbors: [Ink]) -> Ink? {
   if not neighbors.all(ink => shows(drawn, ink)) { return none }
   offsets = rule.neighborhood.offsets
   drawn.first_where(cell => is_same(rule.family, offsets, cell.neighbors, neighbors))?.outcome

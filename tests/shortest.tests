@@ -86,7 +86,7 @@ fn is_shortest(puzzle: Puzzle) -> Bool {
 }
 
 // A few cells with no rule behind them, so that many rules fit and often tie.
-fn scribble(seed: Int) -> Puzzle {
+pub fn scribble(seed: Int) -> Puzzle {
   var rng = random.new(seed)
   ink_count = 2 + rng.below(4)
   (width, height) = (2 + rng.below(5), 1 + rng.below(2))
