@@ -41,3 +41,6 @@ Every rule with no spare neighbor has length 5 or more. For now rule 5 comes fir
   situation, even if the rule counts just one other value.
 - A suggestion counts only the cells that it blocks directly, and not those that become unknown
   because of them. Ties go to the one that the forecast met first.
+- Suggestions that block no cell are one change away from a drawn situation, or from a plain one if
+  none was drawn. They use each value that the forecast could meet: in the rule's transitions, in
+  the starting grid, in `unknown_is_one_of`, or past the edges if the rule can see there.

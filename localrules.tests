@@ -101,6 +101,7 @@ test "a rule that covers no situation says what to draw" {
   above = Neighborhood.of([Offset { x: 0, y: -1 }])
   result = forecast(learned(["..", ".#"], above, :unknown), frame(".#"), 1)
   expect result.suggestions.map(each => each.picture()) == [frame("./?/?"), frame("#/?/?")]
+  expect forecast(learned([], above, :wrap), frame(".#"), 0).suggestions.size == 1
 }
 
 test "a new value is suggested even if it's only listed, or only beside unknown cells" {

@@ -3,7 +3,7 @@
 import ./evidence { Example }
 import ./family { Situation, keys_follow_the_family }
 import ./grid { Grid }
-import ./neighborhood { Neighborhood }
+import ./neighborhood { Neighborhood, center }
 import ./palette { Palette }
 import ./rule { Rule }
 
@@ -55,6 +55,7 @@ pub fn forecast<T: Key + Copy + Owned>(
     generations.push(after)
   }
 
+  gaps.add_values_in_play(rule, start, unknown_is_one_of)
   gaps.add_near_misses(rule, max_suggestions)
   var suggestions = gaps.found.values()
   proof gaps_are_distinct(gaps, rule)
@@ -85,26 +86,56 @@ fn Gaps.add_blocked(edit self, rule: Rule<T>, before: Grid<T>, after: Grid<T>, g
   }
 }
 
+// Extends the palette to every value that the pattern could meet.
+fn Gaps.add_values_in_play(edit self, rule: Rule<T>, start: Grid<T>, unknown_is_one_of: [T]) {
+  proved require @belong_to(rule)
+  claim @belong_to(rule)
+
+  var values = Set.of(rule.transitions().map(drawn => drawn.outcome))
+  for row in start.rows { values.extend(row.filter_map(cell => cell)) }
+  values.extend(unknown_is_one_of)
+  if rule.edges is :filled(value) and rule.neighborhood.offsets.any(offset => offset != center) {
+    values.add(value)
+  }
+
+  @palette.add_all(values.keys())
+}
+
 // Adds unseen situations that differ from a drawn one in a single cell, until there are enough.
 // Such changes lead from any situation to any other, so if one is unseen, this finds one.
 fn Gaps.add_near_misses(edit self, rule: Rule<T>, enough: Size) {
   proved require @belong_to(rule)
   claim @belong_to(rule)
 
-  transitions = rule.transitions()
-  @palette.add_all(transitions.map(drawn => drawn.outcome))
-  for drawn in transitions {
+  size = rule.neighborhood.offsets.size
+  var origins = rule.transitions().map(drawn => drawn.neighbors)
+
+  // If no situation was drawn, any will do to start from.
+  if origins.is_empty() and @palette.size() > 0 {
+    plain = List.filled(size, @palette.value(0))
+    @add_if_unseen(rule, plain)
+    origins.push(plain)
+  }
+
+  for origin in origins {
     invariant @belong_to(rule)
 
-    for position in 0..drawn.neighbors.size {
+    for position in 0..size {
       for code in 0..@palette.size() {
         if @found.size >= enough { return }
-        var neighbors = drawn.neighbors
+        var neighbors = origin
         neighbors[position] = @palette.value(code)
-        if rule.find(neighbors) is none { @add(rule, neighbors, none) }
+        @add_if_unseen(rule, neighbors)
       }
     }
   }
+}
+
+fn Gaps.add_if_unseen(edit self, rule: Rule<T>, take neighbors: List<T>) {
+  proved require @belong_to(rule)
+  claim @belong_to(rule)
+
+  if rule.find(neighbors) is none { @add(rule, neighbors, none) }
 }
 
 // Adds the situation if it's new, and counts the cell that it blocks, if there is one.
