@@ -111,3 +111,12 @@ test "a new value is suggested even if it's only listed, or only beside unknown 
   expect result.suggestions.map(each => each.neighbors.sorted()).sorted()
     == ["##x", "#.x", "..x"].map(text => text.char_list())
 }
+
+test "a scrolling picture with a color for each cell is forecast in good time" {
+  before = Grid<Int>.filled_by(200, 200, (x, y) => 200 * y + x)
+  after = Grid<Int>.filled_by(200, 200, (x, y) => before.look(x - 1, y, :wrap))
+  answer = learn([Example.new(before, after)], Neighborhood.of([Offset { x: -1, y: 0 }]), :wrap)
+  :rule(scroll) = answer else panic("no rule fits")
+  result = forecast(scroll, before, 1)
+  expect result.generations == [after] and result.suggestions.is_empty()
+}
