@@ -1,4 +1,6 @@
 import ./drawings { frame, frames }
+import ./family { Family }
+import ./neighborhood { Offset }
 import ./rule { tabulate }
 
 fn mirrored(examples: [Example<Char>]) -> Rule<Char> {
@@ -45,4 +47,23 @@ test "answering a suggestion settles its cells, and says nothing else" {
   answer = suggestion.answer('#', Neighborhood.row(2))
   expect answer.before == frame("?.##?") and answer.after == frame("??#??")
   expect mirrored(frames(["..#..", ".###."]) + [answer]).step(frame("..###..")) == frame(".##?##.")
+}
+
+// These are the kinds of rule that can cover everything with a few situations for each value. A
+// forecast that tried each value in each of those would run out of time.
+test "a complete rule over many values is forecast in good time" {
+  (family, xs) = each(
+    (Family<Int>.counts, List.filled(1, 0)),
+    (:center_and_counts, [-1]),
+    (:lookup(:asymmetric), [1]),
+    (:center_and_count_of(7), [0, 1]),
+    (:center_and_count_of(0), [-1, 0, 1]),
+  )
+
+  // Each value is drawn beside none, one and two of the counted one.
+  counted = if family is :center_and_count_of(value) { value } else { 0 }
+  before = Grid<Int>.filled_by(7, 20_000, (x, y) => [1, y, 1, y, counted, y, counted][x])
+  examples = [Example.new(before, Grid<Int>.filled_by(7, 20_000, (_, _) => 0))]
+  rule = tabulate(examples, family, Neighborhood.of(xs.map(x => Offset { x, y: 0 })), :wrap)
+  expect forecast(rule, before, 1, 5).suggestions.is_empty()
 }
