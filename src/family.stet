@@ -83,6 +83,19 @@ internal fn Lens.situation(self, take codes: List<Code>) -> Situation {
   }
 }
 
+// Lists the codes below `count` in order, with just the first of any that this position merges.
+internal fn Lens.codes_to_try(self, position: Size, count: Size) -> List<Code> {
+  if self is :count(counting) and counting.only is some(counted) and position >= counting.start {
+    uncounted = if counted == 0 { 1 } else { 0 }
+    var codes: List<Code> = [min(counted, uncounted), max(counted, uncounted)]
+    codes.retain(code => code < counting.palette_size)
+    for code in counting.palette_size..count { codes.push(code) }
+    return codes
+  }
+
+  List.filled_by(count, code => code)
+}
+
 fn Counting.situation(self, take codes: List<Code>) -> Situation {
   claim result == @key(old codes)
 

@@ -4,7 +4,7 @@ import ./evidence { Example }
 import ./family { Situation, keys_follow_the_family }
 import ./grid { Grid }
 import ./neighborhood { Neighborhood, center }
-import ./palette { Palette }
+import ./palette { Palette, unknown_code }
 import ./rule { Rule }
 
 // The generations follow the starting grid, which isn't among them. The best suggestion is first.
@@ -117,11 +117,16 @@ fn Gaps.add_near_misses(edit self, rule: Rule<T>, enough: Size) {
     origins.push(plain)
   }
 
+  var blanks = Set<Situation>()
   for origin in origins {
     invariant @belong_to(rule)
 
     for position in 0..size {
-      for code in 0..@palette.size() {
+      // Origins that are alike apart from this cell have the same near misses.
+      var codes = @palette.encode(origin)
+      codes[position] = unknown_code
+      if not blanks.add(rule.lens.situation(codes)) { continue }
+      for code in rule.lens.codes_to_try(position, @palette.size()) {
         if @found.size >= enough { return }
         var neighbors = origin
         neighbors[position] = @palette.value(code)
