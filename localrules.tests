@@ -120,3 +120,12 @@ test "a scrolling picture with a color for each cell is forecast in good time" {
   result = forecast(scroll, before, 1)
   expect result.generations == [after] and result.suggestions.is_empty()
 }
+
+test "a cell drawn beside an unknown one withholds a value, whatever uncounted value is there too" {
+  // A cell becomes # between two of them. No other cell is drawn beside an x.
+  pairs = frames(["...o.oo.#.o#o#.##.#o#.oo.o..#oo#..o.#", "............#.#..#.#................."])
+  answer = learn(pairs + frames([each("o.?", "x.?"), "?#?"]), Neighborhood.row(1), :wrap)
+  expect answer is :rule(rule)
+    and rule.family == :center_and_count_of('#')
+    and rule.step(frame("..?"), dot_or_hash) == frame("??.")
+}
