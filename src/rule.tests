@@ -65,12 +65,13 @@ test "a cell that's unknown past an edge matches an unknown one inside a grid" {
   expect rule.step(frame("#.?..."), ['.']) == frame("..??.?")
 }
 
-test "counting one value merges the others beside an unknown cell, but not one that's never shown" {
-  examples = frames(["...o..#..", "........."])
-  for (drawn, expected) in [("o.?", "??."), ("x.?", "...")] {
+test "counting one value merges just the others beside an unknown cell, shown or not" {
+  (before, listed) = each(("...o..#..", '#'), ("...o.....", 'o'))
+  examples = frames([before, "........."])
+  for (drawn, expected) in [("o.?", "??."), ("x.?", "??."), ("#.?", "..."), (".x?", "...")] {
     all = examples + frames([drawn, "?#?"])
     rule = tabulate(all, :center_and_count_of('#'), Neighborhood.row(1), :wrap)
-    expect rule.step(frame("..?"), ['.', '#']) == frame(expected)
+    expect rule.step(frame("..?"), ['.', listed]) == frame(expected)
   }
 }
 

@@ -3,6 +3,7 @@
 
 import localrules { Edges, Example, Family, Grid, Neighborhood, Offset, Rule, Symmetry }
 import random
+import ./automata { evolve, soup }
 
 pub type Ink = Int where 0 <= it <= 4
 
@@ -135,15 +136,12 @@ pub fn outcome_of(rule: Rule<Ink>, drawn: [Drawn], neighbors: [Ink]) -> Ink? {
   drawn.first_where(cell => is_same(rule.family, offsets, cell.neighbors, neighbors))?.outcome
 }
 
-// Whether any example has a cell in the same situation as these cells, with another outcome. A rule
-// doesn't count a value that it was never shown as the same as one that it was.
-fn Puzzle.disputes(self, rule: Rule<Ink>, drawn: [Drawn], cells: [Ink?], outcome: Ink) -> Bool {
+// Whether any example has a cell in the same situation as these cells, with another outcome.
+fn Puzzle.disputes(self, rule: Rule<Ink>, cells: [Ink?], outcome: Ink) -> Bool {
   offsets = rule.neighborhood.offsets
   @drawn([]).any(other => {
     around = cells_around(@examples[other.example].before, @edges, offsets, other.x, other.y)
-    other.outcome != outcome
-      and is_alike(rule.family, offsets, around, cells)
-      and around.all(cell => cell.map(ink => shows(drawn, ink)) else true)
+    other.outcome != outcome and is_alike(rule.family, offsets, around, cells)
   })
 }
 
@@ -154,7 +152,7 @@ fn Puzzle.step(self, rule: Rule<Ink>, grid: Grid<Ink>, choices: [Ink]) -> List<L
     first = try outcome_of(rule, drawn, try possible.first())
     if possible.any(cells => outcome_of(rule, drawn, cells) != first) { return none }
     around = cells_around(grid, @edges, rule.neighborhood.offsets, x, y)
-    if around.has(none) and @disputes(rule, drawn, around, first) { none } else { some(first) }
+    if around.has(none) and @disputes(rule, around, first) { none } else { some(first) }
   }))
 }
 
@@ -294,6 +292,29 @@ test "with a list, each generation has just the cells that the drawn ones decide
     generations = localrules.forecast(rule, start, 2, unknown_is_one_of: choices).generations
     expect generations[0].rows == puzzle.step(rule, start, choices)
     expect generations[1].rows == puzzle.step(rule, generations[0], choices)
+  }
+}
+
+// Random puzzles seldom have an ink that's only drawn beside unknown cells, as 3 and 4 are here.
+test "a smudged cell withholds a value from just its own situation, in any inks" (seed: Int) {
+  var rng = random.new(seed)
+  before = soup(12, inks[..3], seed)
+  scores = [0, rng.below(2), 3]
+  weights = [1, 1 + rng.below(2), 1, 1]
+  after = evolve(before, block => {
+    sum = [0, 1, 2, 3].sum(side => weights[side] * scores[block[2 * side + 1]])
+    inks[Int(sum >= 9)]
+  })
+
+  var smudged = soup(3, inks, seed)
+  smudged.set(1, 0, none)
+  drawn = Grid<Ink>.filled_by(3, 3, (x, y) => if (x, y) == (1, 1) { 2 } else { none })
+  start = Grid<Ink>.filled_by(3, 3, (x, y) => smudged.get(x, y).map(ink => inks[ink % 3]))
+  examples = [Example.new(before, after), Example.new(smudged, drawn)]
+  puzzle = Puzzle { examples, largest: Neighborhood.diamond(1), edges: :wrap, start }
+  rule = puzzle.rule() else panic("a rule made the drawing")
+  for grid in [start, smudged] {
+    expect rule.step(grid, [0, 1]).rows == puzzle.step(rule, grid, [0, 1])
   }
 }
 
