@@ -36,7 +36,7 @@ Every rule with no spare neighbor has length 5 or more. For now rule 5 comes fir
 - The conflict that's shown is the first in reading order. Examples and positions count from 0.
 - A value that no example shows among the rule's neighbors makes each cell that looks at it unknown.
   A value that's only drawn among neighbors that include an unknown cell isn't shown in this sense.
-  So a cell that's drawn beside it withholds nothing, even if the rule counts just one other value.
+  If the rule counts just one other value, a cell that's drawn beside it can still withhold a value.
 - Two suggestions that differ in how many cells hold a value that was never shown aren't the same
   situation, even if the rule counts just one other value.
 - A suggestion counts only the cells that it blocks directly, and not those that become unknown

@@ -8,8 +8,8 @@ import ./family {
   lens_suits_its_neighborhood,
 }
 import ./grid { Edges, Grid }
-import ./neighborhood { Neighborhood, all_known }
-import ./palette { Code, Palette, unknown_code }
+import ./neighborhood { Neighborhood, all_known, center }
+import ./palette { Code, Palette, uncounted_code, unknown_code }
 
 pub type Rule<T: Key + Copy + Owned> {
   pub readonly family: Family<T>,
@@ -59,8 +59,9 @@ internal fn tabulate<T: Key + Copy + Owned>(
       if transition_at(examples, neighborhood, edges, earlier) is some(drawn) {
         rows.get(lens.key(palette.codes_of(drawn.neighbors)))?.outcome == some(drawn.outcome)
       } else if pair.after.get(earlier.x, earlier.y) is some(outcome) {
-        codes = palette.encode_cells(neighborhood.around(pair.before, edges, earlier.x, earlier.y))
-        partly_observed.get(lens.situation(codes)) is some(outcomes) and outcomes.has(outcome)
+        around = neighborhood.around(pair.before, edges, earlier.x, earlier.y)
+        situation = partial_situation(around, family, neighborhood, palette, lens)
+        partly_observed.get(situation) is some(outcomes) and outcomes.has(outcome)
       }
     }
 
@@ -72,12 +73,37 @@ internal fn tabulate<T: Key + Copy + Owned>(
       )
       if row.outcome != drawn.outcome { panic("the chosen family doesn't fit the examples") }
     } else if example.after.get(place.x, place.y) is some(outcome) {
-      codes = palette.encode_cells(neighborhood.around(example.before, edges, place.x, place.y))
-      partly_observed.get_or_insert(lens.situation(codes), Set()).add(outcome)
+      around = neighborhood.around(example.before, edges, place.x, place.y)
+      situation = partial_situation(around, family, neighborhood, palette, lens)
+      partly_observed.get_or_insert(situation, Set()).add(outcome)
     }
   }
 
   Rule { family, neighborhood, edges, palette, lens, rows, partly_observed }
+}
+
+// The key for a partly observed cell. A count of one value merges all the others here, even one
+// that was never shown, since keeping it apart would show a disputed cell as certain.
+fn partial_situation<T: Key + Copy + Owned>(
+  cells: [T?],
+  family: Family<T>,
+  neighborhood: Neighborhood,
+  palette: Palette<T>,
+  lens: Lens,
+) -> Situation {
+  proved require cells.size == neighborhood.offsets.size, lens.suits(cells.size)
+  claim never panics
+
+  var codes = palette.encode_cells(cells)
+  if family is :center_and_count_of(counted) {
+    for i, offset in neighborhood.offsets {
+      if offset != center and cells[i] is some(value) and value != counted {
+        codes[i] = uncounted_code
+      }
+    }
+  }
+
+  lens.situation(codes)
 }
 
 // This leaves out a value that's only ever an outcome, since nothing shows how that one behaves.
@@ -154,6 +180,11 @@ fn Rule.situation_at(self, grid: Grid<T>, x: Size, y: Size) -> Situation {
   @lens.situation(@palette.encode_cells(@neighborhood.around(grid, @edges, x, y)))
 }
 
+fn Rule.partial_situation_at(self, grid: Grid<T>, x: Size, y: Size) -> Situation {
+  around = @neighborhood.around(grid, @edges, x, y)
+  partial_situation(around, @family, @neighborhood, @palette, @lens)
+}
+
 // Returns the drawn transition that decides the cell at (x, y), if there is one.
 pub fn Rule.explain(self, grid: Grid<T>, x: Size, y: Size) -> read Transition<T>? {
   from self
@@ -209,8 +240,8 @@ fn Rule.next_cell(self, grid: Grid<T>, x: Size, y: Size, unknown_is_one_of: [T])
 
   if @explain(grid, x, y) is some(drawn) { return some(drawn.outcome) }
   if unknown_is_one_of.is_empty() { return none }
-  situation = @situation_at(grid, x, y)
-  agreed = try @agreed_outcome(situation, @palette.encode(unknown_is_one_of))
+  agreed = try @agreed_outcome(@situation_at(grid, x, y), @palette.encode(unknown_is_one_of))
+  situation = @partial_situation_at(grid, x, y)
   if @partly_observed.get(situation) is some(drawn) and drawn.any(outcome => outcome != agreed) {
     return none
   }
@@ -324,7 +355,8 @@ pub spec fn Rule.covers(self, examples: [Example<T>]) -> Bool {
       @row_for(drawn.neighbors)?.outcome == some(drawn.outcome)
     } else if examples.get(place.example) is some(example)
         and example.after.get(place.x, place.y) is some(outcome) {
-      @partly_observed.get(@situation_at(example.before, place.x, place.y)) is some(outcomes)
+      @partly_observed.get(@partial_situation_at(example.before, place.x, place.y))
+          is some(outcomes)
         and outcomes.has(outcome)
     }
   }
