@@ -26,3 +26,10 @@ test "the edges decide whether cells beside them conflict" {
   expect find_conflict(examples, Neighborhood.row(1), each(:wrap, :filled('.'))) is not none
   expect find_conflict(examples, Neighborhood.row(1), each(:unknown, :filled('#'))) is none
 }
+
+test "a conflict between numbers keeps its cells apart" {
+  before = Grid<Int>.of_rows([[1, 11, 2, 1, 11, 2]])
+  examples = [Example.new(before, Grid<Int>.of_rows([[0, 0, 0, 0, 1, 0]]))]
+  conflict = find_conflict(examples, Neighborhood.diamond(1), :wrap) else panic("no conflict")
+  expect "{conflict}".lines()[1..4] == ["?  11  ?", "1  11  2", "?  11  ?"]
+}
