@@ -44,3 +44,5 @@ Every rule with no spare neighbor has length 5 or more. For now rule 5 comes fir
 - Suggestions that block no cell are one change away from a drawn situation, or from a plain one if
   none was drawn. They use each value that the forecast could meet: in the rule's transitions, in
   the starting grid, in `unknown_is_one_of`, or past the edges if the rule can see there.
+- A grid prints in columns, unless every cell prints as one character. An unknown cell prints as `?`,
+  so use `draw` if that's also a value.

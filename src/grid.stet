@@ -1,5 +1,7 @@
 // Rectangles of cells, some of which may be unknown.
 
+import unicode
+
 // A cell that's none is unknown. x counts from the left and y from the top, both from 0.
 pub type Grid<T: Key + Copy + Owned> { pub readonly width: Size, pub readonly rows: List<List<T?>> }
   claim every row in @rows { row.size == @width }
@@ -97,6 +99,14 @@ pub fn Grid.draw(self, show: fn(T) -> Text, unknown: Str = "?") -> Text {
   text
 }
 
+// Cells go in columns unless each is one character, or 1 beside 11 would look like 11 beside 1.
 Grid<T: Key + Copy + Owned + Shown> is Shown {
-  fn text(self) -> Text { @draw(value => "{value}") }
+  fn text(self) -> Text {
+    texts = @rows.map(row => row.map(cell => cell.map(value => "{value}") else "?"))
+    if texts.all(row => row.all(text => text.char_count() == 1)) {
+      @draw(value => "{value}")
+    } else {
+      unicode.format_table(texts, []).trim_suffix("\n")
+    }
+  }
 }

@@ -22,3 +22,8 @@ test "the edges decide what is outside, and nothing that's inside" {
   expect grid.look(0, 2, :unknown) is none and grid.look(0, 1, :unknown) == 'd'
   expect parse("").look(0, 0, :wrap) is none
 }
+
+test "a printed grid of numbers can be read back" (cells: [Int?; 5]) {
+  grid = Grid<Int>.filled_by(3, 2, (x, y) => cells.get(3 * y + x) else some(10))
+  expect "{grid}".split('\n').map(line => line.words().map(word => word.to_int())) == grid.rows
+}
