@@ -129,3 +129,12 @@ test "a cell drawn beside an unknown one withholds a value, whatever uncounted v
     and rule.family == :center_and_count_of('#')
     and rule.step(frame("..?"), dot_or_hash) == frame("??.")
 }
+
+test "a conflict can be printed however far its neighbor is" {
+  distant = Neighborhood.of([Offset { x: 1 << 56, y: 0 }])
+  expect learn(frames(["aa", "ab"]), distant, :wrap) is :conflict(conflict)
+    and "{conflict}".lines() == [
+      "a cell with a at (72057594037927936, 0) from it",
+      "becomes a at (0, 0) in example 0, but b at (1, 0) in example 0",
+    ]
+}
