@@ -1,4 +1,5 @@
 import ./drawings { frames }
+import ./neighborhood { Offset }
 
 expect frames([]).size == 0 and frames(["a"]).size == 0 and frames(["a", "b", "c"]).size == 2
 expect frames(["ab", "a/b"]) fails SizeMismatch { before: (2, 1), after: (1, 2) }
@@ -32,4 +33,12 @@ test "a conflict between numbers keeps its cells apart" {
   examples = [Example.new(before, Grid<Int>.of_rows([[0, 0, 0, 0, 1, 0]]))]
   conflict = find_conflict(examples, Neighborhood.diamond(1), :wrap) else panic("no conflict")
   expect "{conflict}".lines()[1..4] == ["?  11  ?", "1  11  2", "?  11  ?"]
+}
+
+test "a conflict shows every neighbor, in room that follows their number" (offsets: List<Offset>) {
+  neighborhood = Neighborhood.of(offsets)
+  conflict = find_conflict(frames(["##", "ab"]), neighborhood, :wrap) else panic("no conflict")
+  text = "{conflict}"
+  expect text.count("#") == neighborhood.offsets.size
+  expect text.size <= 200 * (offsets.size + 2)
 }
