@@ -46,3 +46,4 @@ Every rule with no spare neighbor has length 5 or more. For now rule 5 comes fir
   the starting grid, in `unknown_is_one_of`, or past the edges if the rule can see there.
 - A grid prints in columns, unless every cell prints as one character. An unknown cell prints as `?`,
   so use `draw` if that's also a value.
+- A printed conflict lists its neighbors by offset if they'd fill less than about 1% of a picture.

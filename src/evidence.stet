@@ -128,8 +128,15 @@ Place is Shown {
 
 Conflict<T: Key + Copy + Owned + Shown> is Shown {
   fn text(self) -> Text {
-    "the middle cell of\n{@picture()}\nbecomes {@first.outcome} at {@first.place}, "
-      + "but {@second.outcome} at {@second.place}"
+    cell = if @neighborhood.is_sparse() {
+      offsets = @neighborhood.offsets
+      neighbors = List.filled_by(offsets.size, i => "{@first.neighbors[i]} at {offsets[i]}")
+      "a cell with {neighbors.join(", ")} from it"
+    } else {
+      "the middle cell of\n{@picture()}"
+    }
+
+    "{cell}\nbecomes {@first.outcome} at {@first.place}, but {@second.outcome} at {@second.place}"
   }
 }
 

@@ -93,12 +93,24 @@ internal fn Neighborhood.picture_with_room<T: Key + Copy + Owned>(
 ) -> Grid<T> {
   require neighbors.size == @offsets.size
 
-  both = @offsets + other.offsets
-  across = both.map(offset => offset.x.abs()).max() else 0
-  down = both.map(offset => offset.y.abs()).max() else 0
+  (across, down) = reach(@offsets + other.offsets)
   var grid = Grid<T>.filled_by(2 * across + 1, 2 * down + 1, (_, _) => none)
   for i, offset in @offsets { grid.set(across + offset.x, down + offset.y, neighbors[i]) }
   grid
+}
+
+// Whether a picture would have over a hundred cells for each neighbor and the center.
+internal fn Neighborhood.is_sparse(self) -> Bool {
+  (across, down) = reach(@offsets)
+  area: i128 = (2 * across + 1) * (2 * down + 1)
+  area > 100 * (@offsets.size + 1)
+}
+
+// How far the offsets go from the center, across and down.
+fn reach(offsets: [Offset]) -> (Size, Size) {
+  across = offsets.map(offset => offset.x.abs()).max() else 0
+  down = offsets.map(offset => offset.y.abs()).max() else 0
+  (across, down)
 }
 
 // Returns the cells' values, or none if any is unknown.
