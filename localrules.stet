@@ -80,5 +80,10 @@ pub fn forecast<T: Key + Copy + Owned>(
   max_suggestions: Size = 5,
   unknown_is_one_of: [T] = [],
 ) -> Forecast<T> {
+  claim result.generations.size == generations and result.suggestions.size <= max_suggestions
+  claim every i, next in result.generations {
+    next == learned.step(result.generations.get(i - 1) else start, unknown_is_one_of)
+  }
+
   forecasting.forecast(learned, start, generations, max_suggestions, unknown_is_one_of)
 }

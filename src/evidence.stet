@@ -34,6 +34,10 @@ pub data Conflict<T: Key + Copy + Owned> {
 }
 
 pub fn Example.new(take before: Grid<T>, take after: Grid<T>) -> Example<T> fails SizeMismatch {
+  claim succeeds
+    == (old before.width == old after.width and old before.rows.size == old after.rows.size)
+  claim if succeeds { result.before == old before and result.after == old after }
+
   before_size = (before.width, before.height())
   after_size = (after.width, after.height())
   if before_size != after_size { fail SizeMismatch { before: before_size, after: after_size } }
