@@ -1,6 +1,17 @@
 # Notes
 
-## Open question
+## Open questions
+Should a rule lose if it fits only by looking at unknown cells? A drawn cell that it can't decide
+costs no more than a situation, so such a rule can be the shortest. Take rule 30's `...#.###..`
+becoming `..##.#..#.`, with unknown edges. A row of radius 1 finds rule 30, which decides 8 of the
+10 cells. A square of radius 1 gives a rule that looks only at the cell above, and decides none.
+The alternative is to rank by undecided cells first. For now the shortest wins.
+
+Must rule 5 hold beyond what `effort` searches? A count can need each one of its neighbors, and
+still fit without several. Take `120/012/110/000` becoming `010/010/111/011`, with a square of
+radius 1, wrapping edges and an effort of 1. The rule counts 8 cells, though a part of them fits.
+Ruling that out means trying every part, which doubles with each neighbor. For now `effort` wins.
+
 Should a shorter rule win even if it has a neighbor that it could do without? Rule 5 and "the
 shortest wins" can disagree. Take `ab` over `cd` becoming `..` over `##`, with a row of radius 1 and
 a fifth value past the edges. Counting the whole row has length 4, but fits without its center too.
@@ -23,7 +34,8 @@ Every rule with no spare neighbor has length 5 or more. For now rule 5 comes fir
 ## Other rules
 - When several rules fit, the shortest wins, and not the first family that fits, since counts over a
   large neighborhood can fit by memorizing. A rule is left out if its family also fits some part of
-  its neighborhood that has the same symmetry. README.md says when the search may miss the shortest.
+  its neighborhood that has the same symmetry. README.md says when the search may miss the shortest,
+  or such a part.
 - A rule's length is its situations, plus its neighbors (a symmetric set counts once), plus the
   distinct drawn cells that it can't decide because it looks at an unknown one. Ties go to fewer
   cells, then the simpler family, then less symmetry. Two drawn cells are distinct if they differ in
@@ -33,6 +45,8 @@ Every rule with no spare neighbor has length 5 or more. For now rule 5 comes fir
   neighborhood is known in the before grid. So one unknown cell doesn't throw a pair of grids away.
 - The caller says what lies past a grid's edges. There's no default, since that would be a guess.
 - A cell with unknown neighbors is evidence for any rule that doesn't look at those neighbors.
+- On a grid that wraps and is smaller than the rule, two neighbors can be the same unknown cell.
+  `unknown_is_one_of` fills them in separately, which can leave a cell unknown.
 - The conflict that's shown is the first in reading order. Examples and positions count from 0.
 - A value that no example shows among the rule's neighbors makes each cell that looks at it unknown.
   A value that's only drawn among neighbors that include an unknown cell isn't shown in this sense.
@@ -40,10 +54,11 @@ Every rule with no spare neighbor has length 5 or more. For now rule 5 comes fir
 - Two suggestions that differ in how many cells hold a value that was never shown aren't the same
   situation, even if the rule counts just one other value.
 - A suggestion counts only the cells that it blocks directly, and not those that become unknown
-  because of them. Ties go to the one that the forecast met first.
+  because of them, or for which it's just a possibility from `unknown_is_one_of`. Ties go to the one
+  that the forecast met first.
 - Suggestions that block no cell are one change away from a drawn situation, or from a plain one if
   none was drawn. They use each value that the forecast could meet: in the rule's transitions, in
   the starting grid, in `unknown_is_one_of`, or past the edges if the rule can see there.
-- A grid prints in columns, unless every cell prints as one character. An unknown cell prints as `?`,
-  so use `draw` if that's also a value.
+- A grid prints in columns, unless every cell prints as one character. An unknown cell prints as
+  `?`, so use `draw` if that's also a value.
 - A printed conflict lists its neighbors by offset if they'd fill less than about 1% of a picture.
