@@ -138,3 +138,57 @@ test "a conflict can be printed however far its neighbor is" {
       "becomes a at (0, 0) in example 0, but b at (1, 0) in example 0",
     ]
 }
+
+fn with_unknown_edges(texts: [Str], largest: Neighborhood, effort: Effort) -> Rule<Char> {
+  :rule(found) = learn(frames(texts), largest, :unknown, effort) else panic("no rule fits")
+  found
+}
+
+test "rule 30 is found on one row, although the cells above and below are unknown" {
+  rule = with_unknown_edges(["...#.###..", "..##.#..#."], Neighborhood.square(1), each(1, 300))
+  expect rule.step(frame("...#.###..")) == frame("?.##.#..#?")
+  expect rule.family == :lookup(:asymmetric) and rule.neighborhood == Neighborhood.row(1)
+  expect rule.transitions().size == 8
+  expect forecast(rule, frame("....#...."), 2).generations
+    == [frame("?..###..?"), frame("??##..#??")]
+}
+
+test "rule 30 is found on one column" {
+  before = "./././#/./#/#/#/./."
+  rule = learned([before, "././#/#/./#/././#/."], Neighborhood.diamond(1), :unknown)
+  expect rule.neighborhood == Neighborhood.diamond(1).filter(offset => offset.x == 0)
+  expect rule.step(frame(before)) == frame("?/./#/#/./#/././#/?")
+}
+
+test "a rule loses if its neighbors are never known together" {
+  (before, after) = (".##./###./..../#.#.", "##.#/#..#/..../#.##")
+  rule = learned([before, after], Neighborhood.row(2), :unknown)
+  expect rule.family == :lookup(:asymmetric) and rule.neighborhood == Neighborhood.row(1)
+  expect rule.transitions().size == 6
+  expect rule.step(frame(before)) == frame("?#.?/?..?/?..?/?.#?")
+  hasty = with_unknown_edges([before, after], Neighborhood.row(2), 1)
+  expect hasty.step(frame(before)) != frame("????/????/????/????")
+}
+
+test "a rule loses if smudges hide its neighbors from every drawn cell" {
+  rule = on_ring("..?.#?#.?##?", "?.??#??.??.?")
+  expect rule.family == :center_and_counts and rule.transitions().size == 4
+  expect rule.neighborhood.offsets == [Offset { x: 0, y: 0 }, Offset { x: -1, y: 0 }]
+  expect rule.step(frame("..?.#?#.?##?")) == frame("?.??#??.??.?")
+}
+
+test "a longer rule doesn't win by deciding more cells" {
+  rule = learned(["#..#..##", ".##.####"], Neighborhood.row(1), :unknown)
+  expect rule.family == :counts
+  expect rule.neighborhood.offsets == [Offset { x: -1, y: 0 }, Offset { x: 1, y: 0 }]
+  expect rule.step(frame("#..#..##")) == frame("?##.###?")
+}
+
+test "it isn't a conflict if the only rules that fit decide nothing" {
+  rule = learned(["....", ".#.."], Neighborhood.square(1), :unknown)
+  expect rule.family == :counts and rule.neighborhood.offsets == [Offset { x: 0, y: -1 }]
+  expect rule.transitions().is_empty() and rule.step(frame("....")) == frame("????")
+  expect learn(frames(["....", ".#.."]), Neighborhood.row(1), :unknown) is :conflict(conflict)
+    and conflict.first.place == Place { example: 0, x: 1, y: 0 }
+    and conflict.second.place == Place { example: 0, x: 2, y: 0 }
+}
