@@ -67,6 +67,10 @@ pub fn learn<T: Key + Copy + Owned>(
     }
   }
 
+  claim if result is :rule(found) and evidence.have_a_deciding_rule(examples, largest, edges) {
+    evidence.decides_a_cell(examples, found.neighborhood, edges)
+  }
+
   learning.learn(examples, largest, edges, effort)
 }
 

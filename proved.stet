@@ -2,10 +2,10 @@
 // This file is only here for its proofs.
 
 import ./localrules {
-  Edges, Effort, Example, Grid, Neighborhood, Rule, Suggestion, Symmetry, Transition, forecast,
+  Edges, Effort, Example, Family, Grid, Neighborhood, Rule, Suggestion, Symmetry, Transition, forecast,
   learn,
 }
-import ./src/evidence { Place, fits, is_shown }
+import ./src/evidence { Place, decides_a_cell, fits, is_shown }
 import ./src/rule as rules
 import ./src/search { is_rest }
 
@@ -144,6 +144,33 @@ pub proof fn a_drawn_situation_is_decided(
 
   if lesson.rule() is some(rule) and rule.neighbors(grid, x, y) is some(neighbors) {
     rules.a_drawn_situation_has_a_row(rule, lesson.examples, drawn, neighbors)
+  }
+}
+
+// If any family fits any allowed neighbors that are all known around a drawn cell, then stepping a
+// before grid gives some drawn cell its value.
+pub proof fn a_cell_is_decided_if_any_rule_decides_one(
+  lesson: Lesson,
+  family: Family<Int>,
+  kept: Neighborhood,
+  drawn: Transition<Int>,
+) {
+  require kept.is_within(lesson.largest), fits(family, lesson.examples, kept, lesson.edges)
+  require drawn.was_drawn(lesson.examples, kept, lesson.edges)
+
+  claim if lesson.rule() is some(rule) {
+    rule.transitions().first() is some(cell)
+      and cell.was_drawn(lesson.examples, rule.neighborhood, lesson.edges)
+      and if rule.step(lesson.examples[cell.place.example].before) returns next {
+        next.get(cell.place.x, cell.place.y) == cell.outcome
+      }
+  }
+}
+
+pub proof fn no_transitions_means_no_cell_is_decided(lesson: Lesson) {
+  claim if lesson.rule() is some(rule) {
+    rule.transitions().is_empty()
+      == not decides_a_cell(lesson.examples, rule.neighborhood, lesson.edges)
   }
 }
 

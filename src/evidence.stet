@@ -223,3 +223,29 @@ pub spec fn fits<T: Key + Copy + Owned>(
     }
   }
 }
+
+// Some cell is known in an after grid, and so are all these neighbors of it in the before grid.
+pub spec fn decides_a_cell<T: Key + Copy + Owned>(
+  examples: [Example<T>],
+  neighborhood: Neighborhood,
+  edges: Edges<T>,
+) -> Bool {
+  opaque
+
+  any drawn: Transition<T> { drawn.was_drawn(examples, neighborhood, edges) }
+}
+
+// Some family fits some part of the largest neighborhood, and decides a drawn cell with it.
+pub spec fn have_a_deciding_rule<T: Key + Copy + Owned>(
+  examples: [Example<T>],
+  largest: Neighborhood,
+  edges: Edges<T>,
+) -> Bool {
+  opaque
+
+  any kept: Neighborhood {
+    kept.is_within(largest)
+      and decides_a_cell(examples, kept, edges)
+      and any family: Family<T> { fits(family, examples, kept, edges) }
+  }
+}

@@ -145,6 +145,10 @@ pub spec fn Neighborhood.could_hold<T: Key + Copy + Owned>(
   }
 }
 
+pub spec fn Neighborhood.is_within(self, other: Neighborhood) -> Bool {
+  every offset in @offsets { other.offsets.has(offset) }
+}
+
 internal spec fn Neighborhood.has_positions(self, positions: [Size]) -> Bool {
   every i, position in positions {
     position < @offsets.size and every j in 0..i { positions[j] < position }

@@ -127,6 +127,8 @@ pub fn Puzzle.fits(self, family: Family<Ink>, offsets: [Offset]) -> Bool {
   }))
 }
 
+pub fn Puzzle.decides(self, offsets: [Offset]) -> Bool { not @drawn(offsets).is_empty() }
+
 pub fn shows(drawn: [Drawn], ink: Ink) -> Bool { drawn.any(cell => cell.neighbors.has(ink)) }
 
 // What the drawn cells say about a situation. They say nothing about a value that they don't show.

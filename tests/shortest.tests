@@ -11,7 +11,7 @@ type Rank = (Int, Int, Int, Int)
 data Candidate { family: Family<Ink>, offsets: List<Offset>, rank: Rank }
 
 // Lists the parts of a neighborhood that have this symmetry, each after all the parts inside it.
-fn shapes(largest: [Offset], symmetry: Symmetry) -> List<List<Offset>> {
+pub fn shapes(largest: [Offset], symmetry: Symmetry) -> List<List<Offset>> {
   var all: List<List<Offset>> = [[]]
   for offset in largest { all += all.map(shape => shape + [offset]) }
   all.filter(shape => shape.all(offset => images(symmetry, offset).all(image => shape.has(image))))
@@ -78,9 +78,11 @@ fn candidates(puzzle: Puzzle) -> List<Candidate> {
   all
 }
 
-fn is_shortest(puzzle: Puzzle) -> Bool {
-  all = candidates(puzzle)
+pub fn is_shortest(puzzle: Puzzle) -> Bool {
+  var all = candidates(puzzle)
   rule = puzzle.rule() else return all.is_empty()
+  deciding = all.filter(candidate => puzzle.decides(candidate.offsets))
+  if not deciding.is_empty() { all = deciding }
   best = all.map(candidate => candidate.rank).min() else return false
   all.has(Candidate { family: rule.family, offsets: rule.neighborhood.offsets, rank: best })
 }

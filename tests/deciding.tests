@@ -1,0 +1,73 @@
+// A rule can fit just by looking at unknown cells. It mustn't win over one that decides something.
+
+import localrules { Edges, Example, Grid, Neighborhood, Offset, learn }
+import random
+import ./automata { evolve }
+import ./model { Ink, Puzzle }
+import ./shortest { is_shortest, shapes }
+
+// A thin drawing with many smudges, so that many sets of neighbors are never known together.
+fn smudged_strip(seed: Int) -> Puzzle {
+  var rng = random.new(seed), grids = List<Grid<Ink>>()
+  (long, short) = (6 + rng.below(12), 1 + rng.below(2))
+  (width, height) = if rng.below(2) == 0 { (long, short) } else { (short, long) }
+  for ink_count in [2 + rng.below(3), 2] {
+    var grid = Grid<Ink>.filled_by(width, height, (_, _) => none)
+    unknown_percent = 20 * rng.below(4)
+    for y in 0..height {
+      for x in 0..width {
+        if rng.below(100) >= unknown_percent { grid.set(x, y, rng.below(ink_count)) }
+      }
+    }
+
+    grids.push(grid)
+  }
+
+  scattered = List.filled_by(6, _ => Offset { x: rng.below(5) - 2, y: rng.below(3) - 1 })
+  neighborhoods = [Neighborhood.row(2), Neighborhood.diamond(1), Neighborhood.of(scattered)]
+  Puzzle {
+    examples: Example.of_frames(grids),
+    largest: neighborhoods[rng.below(3)],
+    edges: [Edges<Ink>.wrap, :unknown, :unknown][rng.below(3)],
+    start: grids[1],
+  }
+}
+
+test "at any effort, the rule decides a drawn cell if any rule that fits does" (seed: Int) {
+  puzzle = smudged_strip(seed)
+
+  // Wherever any family fits, so does a table with no symmetry.
+  is_possible = shapes(puzzle.largest.offsets, :asymmetric).any(offsets => {
+    puzzle.decides(offsets) and puzzle.fits(:lookup(:asymmetric), offsets)
+  })
+
+  for effort in [1, 2, 3, 300] {
+    :rule(rule) = learn(puzzle.examples, puzzle.largest, puzzle.edges, effort) else {
+      expect not is_possible
+      continue
+    }
+
+    next = rule.step(puzzle.examples[0].before)
+    expect puzzle.drawn([]).any(cell => next.get(cell.x, cell.y) == cell.outcome) == is_possible
+    expect rule.transitions().is_empty() == not is_possible
+  }
+}
+
+test "among the rules that decide a drawn cell, the shortest wins" (seed: Int) {
+  expect is_shortest(smudged_strip(seed))
+}
+
+type Elementary = Int where 0 <= it <= 255
+
+test "on one long row, a square gives what a row does" (number: Elementary, seed: Int) {
+  var rng = random.new(seed), before = Grid<Int>.filled_by(200, 1, (_, _) => none)
+  for x in 0..200 { before.set(x, 0, rng.below(2)) }
+  after = evolve(before, block => (number >> (4 * block[3] + 2 * block[4] + block[5])) & 1)
+  examples = [Example.new(before, after)]
+  :rule(wanted) = learn(examples, Neighborhood.row(1), :unknown) else panic("no rule fits")
+  for (radius, effort) in [(1, 300), (1, 1), (3, 1)] {
+    expect learn(examples, Neighborhood.square(radius), :unknown, effort) is :rule(rule)
+      and rule.neighborhood == wanted.neighborhood
+      and rule.step(before) == wanted.step(before)
+  }
+}
