@@ -1,12 +1,6 @@
 # Notes
 
 ## Open questions
-Should a rule lose if it fits only by looking at unknown cells? A drawn cell that it can't decide
-costs no more than a situation, so such a rule can be the shortest. Take rule 30's `...#.###..`
-becoming `..##.#..#.`, with unknown edges. A row of radius 1 finds rule 30, which decides 8 of the
-10 cells. A square of radius 1 gives a rule that looks only at the cell above, and decides none.
-The alternative is to rank by undecided cells first. For now the shortest wins.
-
 Must rule 5 hold beyond what `effort` searches? A count can need each one of its neighbors, and
 still fit without several. Take `120/012/110/000` becoming `010/010/111/011`, with a square of
 radius 1, wrapping edges and an effort of 1. The rule counts 8 cells, though a part of them fits.
@@ -30,12 +24,18 @@ Every rule with no spare neighbor has length 5 or more. For now rule 5 comes fir
    symmetric rule keeps or drops a neighbor together with its mirror images and turns.
 6. I'm never asked to draw a situation that the rule already covers, or the same one twice.
 7. Saying what the unknown cells can be never changes a cell that's decided without it.
+8. If any rule that fits my drawings decides a cell that I drew, the rule that I get decides one
+   too, at any effort. A rule decides a drawn cell if that cell is known in the after grid, and all
+   the rule's kept neighbors are known around it in the before grid.
 
 ## Other rules
 - When several rules fit, the shortest wins, and not the first family that fits, since counts over a
   large neighborhood can fit by memorizing. A rule is left out if its family also fits some part of
   its neighborhood that has the same symmetry. README.md says when the search may miss the shortest,
   or such a part.
+- A rule that decides no drawn cell loses to any that decides one, whatever their lengths. Rules
+  aren't ranked by how many they decide, since that favors those that fit by luck around a smudge.
+  If none that fits decides a cell, the shortest wins, and it isn't a conflict.
 - A rule's length is its situations, plus its neighbors (a symmetric set counts once), plus the
   distinct drawn cells that it can't decide because it looks at an unknown one. Ties go to fewer
   cells, then the simpler family, then less symmetry. Two drawn cells are distinct if they differ in

@@ -2,8 +2,8 @@
 // This file is only here for its proofs.
 
 import ./localrules {
-  Edges, Effort, Example, Family, Grid, Neighborhood, Rule, Suggestion, Symmetry, Transition, forecast,
-  learn,
+  Edges, Effort, Example, Family, Grid, Neighborhood, Rule, Suggestion, Symmetry, Transition,
+  forecast, learn,
 }
 import ./src/evidence { Place, decides_a_cell, fits, is_shown }
 import ./src/rule as rules

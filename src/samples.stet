@@ -2,7 +2,10 @@
 
 part proofs/samples
 
-import ./evidence { Example, Place, Transition, fits, places, transition_at }
+import bitset { BitSet }
+import ./evidence {
+  Example, Place, Transition, decides_a_cell, fits, have_a_deciding_rule, places, transition_at,
+}
 import ./family { Family, Lens, Situation, keys_follow_the_family, lens_suits_its_neighborhood }
 import ./grid { Edges }
 import ./neighborhood { Neighborhood }
@@ -11,15 +14,19 @@ import ./palette { Code, Palette, unknown_code }
 // A cell whose outcome is known, with a code for each offset of the largest neighborhood.
 pub data Sample { neighbors: List<Code>, outcome: Code }
 
+// How many situations a rule covers, and how many samples it can't decide.
+pub data Tally { situations: Size, undecided: Size }
+
 pub type Samples<T: Key + Copy + Owned> {
   pub readonly examples: [Example<T>],
   pub readonly largest: Neighborhood,
   pub readonly edges: Edges<T>,
   pub readonly palette: Palette<T>,
-  pub readonly distinct: List<Sample>,  // Those with the fewest unknown neighbors come first.
+  pub readonly distinct: List<Sample>,
 }
   claim every sample in @distinct { sample.is_well_formed(@largest, @palette) }
   claim are_the_drawn_cells(@distinct, @examples, @largest, @edges, @palette)
+  claim is_clearest_first(@distinct)
 
 pub spec fn Sample.is_well_formed<T: Key + Copy + Owned>(
   self,
@@ -62,19 +69,20 @@ pub fn Samples.new(examples: [Example<T>], largest: Neighborhood, edges: Edges<T
 }
 
 // Tries a family on a neighborhood, whose offsets are at these positions of the largest. Returns
-// its situations plus the samples that it can't decide, or none if a situation would have two
-// outcomes.
-internal fn Samples.cost(
+// none if a situation would have two outcomes.
+internal fn Samples.tally(
   self,
   family: Family<T>,
   positions: [Size],
   neighborhood: Neighborhood,
-) -> Int? {
+) -> Tally? {
   proved require @selects(positions, neighborhood), family.suits(neighborhood)
   claim never panics
   claim terminates
-  claim if result is some(cost) { 0 <= cost <= @distinct.size }
   claim (result is not none) == fits(family, @examples, neighborhood, @edges)
+  claim if result is some(tally) {
+    (tally.situations > 0) == decides_a_cell(@examples, neighborhood, @edges)
+  }
 
   lens = Lens.new(family, neighborhood, @palette)
   proof lens_suits_its_neighborhood(lens, family, neighborhood, @palette)
@@ -98,7 +106,6 @@ internal fn Samples.cost(
     codes = positions.map(position => sample.neighbors[position])
     prove codes == sample.codes(positions)
     if codes.has(unknown_code) {
-      // This has to cost something, or the shortest rule would be one that sees only unknown cells.
       undecided += 1
     } else if outcomes.get_or_insert(lens.situation(codes), sample.outcome) != sample.outcome {
       proof a_clash_was_drawn(self, family, positions, neighborhood, lens)
@@ -107,5 +114,64 @@ internal fn Samples.cost(
   }
 
   proof every_clash_is_met(self, family, positions, neighborhood, lens)
-  outcomes.size + undecided
+  Tally { situations: outcomes.size, undecided }
+}
+
+// A drawn cell's view is its known neighbors. Returns the widest view that any rule fits, or none
+// if no rule that fits decides a drawn cell.
+//
+// It doesn't try a table on each view, since a smudged drawing can have as many views as cells.
+internal fn Samples.widest_view(self) -> Neighborhood? {
+  claim never panics
+  claim if result is some(view) {
+    view.is_within(@largest)
+      and fits(:lookup(:asymmetric), @examples, view, @edges)
+      and decides_a_cell(@examples, view, @edges)
+  } else {
+    not have_a_deciding_rule(@examples, @largest, @edges)
+  }
+
+  clearest = try first_undisputed(@distinct)
+  @largest.select(clearest.view())
+}
+
+// A view is disputed if two samples that have it differ only in their outcomes, and no rule fits
+// within it. Returns the first sample whose view isn't within such a one.
+//
+// A table fits that view, since no view is wider, so two samples that clashed would dispute it.
+fn first_undisputed(samples: [Sample]) -> Sample? {
+  disputed = disputed_views(samples)
+  for sample in samples {
+    view = sample.view()
+
+    // The lookup only saves time, where most views are disputed.
+    if disputed.has(view) { continue }
+    members = BitSet.of(view)
+    if not disputed.any((_, wider) => wider.has_all(members)) { return sample }
+  }
+
+  none
+}
+
+// Each value has the same positions as its key.
+fn disputed_views(samples: [Sample]) -> Map<List<Size>, BitSet> {
+  var outcomes = Map<List<Code>, Code>(), disputed = Map<List<Size>, BitSet>()
+  for sample in samples {
+    if outcomes.get_or_insert(sample.neighbors, sample.outcome) != sample.outcome {
+      view = sample.view()
+      disputed[view] = BitSet.of(view)
+    }
+  }
+
+  disputed
+}
+
+// Returns the positions of the known neighbors.
+fn Sample.view(self) -> List<Size> {
+  var positions = List<Size>()
+  for position, code in @neighbors {
+    if code != unknown_code { positions.push(position) }
+  }
+
+  positions
 }

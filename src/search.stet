@@ -3,7 +3,7 @@
 
 part proofs/search
 
-import ./evidence { Example, fits, have_no_conflict }
+import ./evidence { Example, decides_a_cell, fits, have_a_deciding_rule, have_no_conflict }
 import ./family { Family }
 import ./grid { Edges }
 import ./neighborhood { Neighborhood, Offset, offsets_are_distinct, same_offsets_are_equal }
@@ -22,6 +22,7 @@ pub data Design<T: Key + Copy + Owned> {
   symmetry: Symmetry,
   neighborhood: Neighborhood,
   length: Int,
+  decides_a_cell: Bool,
 }
 
 // A family to try on the sets of neighbors that a symmetry keeps or drops together.
@@ -43,23 +44,41 @@ internal fn shortest_design<T: Key + Copy + Owned>(
   proved require have_no_conflict(examples, largest, edges)
   claim never panics
   claim result.is_sound(examples, largest, edges)
+  claim if have_a_deciding_rule(examples, largest, edges) { result.decides_a_cell }
 
   // The search always tries the full table, so it always finds something.
   proof the_full_table_fits(examples, largest, edges)
   samples = Samples.new(examples, largest, edges)
+  designs = designs_within(samples, largest, effort)
+  shortest = designs.min_by(design => design.rank())
+    else panic("without a conflict, the full lookup table fits")
+  if shortest.decides_a_cell { return shortest }
+
+  // The effort may all have gone on shapes that reach an unknown cell. Within one drawn cell's
+  // view, every shape decides that cell.
+  view = samples.widest_view() else return shortest
+  deciding = designs.filter(design => design.decides_a_cell) + designs_within(samples, view, effort)
+  deciding.min_by(design => design.rank()) else panic("the view's full lookup table fits")
+}
+
+// Tries each family and symmetry on parts of this area.
+fn designs_within<T: Key + Copy + Owned>(
+  samples: Samples<T>,
+  area: Neighborhood,
+  effort: Effort,
+) -> List<Design<T>> {
   var designs = List<Design<T>>()
   for family in counting_families(samples, effort) {
     for symmetry in Symmetry.all {
-      designs.append(designs_of(samples, family, symmetry, effort))
+      designs.append(designs_of(samples, area, family, symmetry, effort))
     }
   }
 
   for symmetry in Symmetry.all {
-    designs.append(designs_of(samples, :lookup(symmetry), symmetry, effort))
+    designs.append(designs_of(samples, area, :lookup(symmetry), symmetry, effort))
   }
 
-  designs.min_by(design => design.rank())
-    else panic("without a conflict, the full lookup table fits")
+  designs
 }
 
 // The shortest is first, and ties go to fewer cells, then the simpler family, then less symmetry.
@@ -136,9 +155,10 @@ fn near_a_disagreement<T: Key + Copy + Owned>(samples: Samples<T>, shared: Size)
   none
 }
 
-// Returns the family's smallest neighborhoods that have this symmetry and fit.
+// Returns the family's smallest neighborhoods within the area that have this symmetry and fit.
 fn designs_of<T: Key + Copy + Owned>(
   samples: Samples<T>,
+  area: Neighborhood,
   family: Family<T>,
   symmetry: Symmetry,
   effort: Effort,
@@ -154,7 +174,13 @@ fn designs_of<T: Key + Copy + Owned>(
     design.is_sound(samples.examples, samples.largest, samples.edges)
   }
 
-  trial = Trial { samples, family, symmetry, orbits: symmetry.orbits(samples.largest) }
+  trial = Trial {
+    samples,
+    family,
+    symmetry,
+    orbits: orbits_within(samples.largest, area, symmetry),
+  }
+
   minimal = minimal_subsets(trial.orbits.size, effort, kept => trial.design(kept) is not none)
   prove every kept in minimal {
     if trial.design(kept) is some(design) {
@@ -169,6 +195,16 @@ fn designs_of<T: Key + Copy + Owned>(
   }
 
   minimal.filter_map(kept => trial.design(kept))
+}
+
+fn orbits_within(
+  largest: Neighborhood,
+  area: Neighborhood,
+  symmetry: Symmetry,
+) -> List<List<Size>> {
+  symmetry.orbits(largest).filter(orbit => {
+    orbit.all(position => area.offsets.has(largest.offsets[position]))
+  })
 }
 
 // Tries a family on some of the orbits. Returns none if a situation would have two outcomes.
@@ -195,8 +231,15 @@ fn Trial.design(self, kept: [Size]) -> Design<T>? {
     same_offsets_are_equal(other, neighborhood)
   }
 
-  cost = try @samples.cost(@family, positions, neighborhood)
-  Design { family: @family, symmetry: @symmetry, neighborhood, length: cost + kept.size }
+  tally = try @samples.tally(@family, positions, neighborhood)
+  Design {
+    family: @family,
+    symmetry: @symmetry,
+    neighborhood,
+    // An undecided cell has to cost something, or the shortest rule would decide hardly any.
+    length: tally.situations + kept.size + tally.undecided,
+    decides_a_cell: tally.situations > 0,
+  }
 }
 
 fn Trial.positions(self, kept: [Size]) -> List<Size> {

@@ -206,3 +206,15 @@ proof fn every_clash_is_met<T: Key + Copy + Owned>(
     )
   }
 }
+
+spec fn unknown_count(codes: [Code]) -> Int { codes.count(code => code == unknown_code) }
+
+spec fn is_clearest_first(samples: [Sample]) -> Bool {
+  opaque
+
+  every i, sample in samples {
+    every j in 0..i {
+      unknown_count(samples[j].neighbors) <= unknown_count(sample.neighbors)
+    }
+  }
+}
