@@ -5,7 +5,7 @@ import ./localrules {
   Edges, Effort, Example, Family, Grid, Neighborhood, Rule, Suggestion, Symmetry, Transition,
   forecast, learn,
 }
-import ./src/evidence { Place, decides_a_cell, fits, is_shown }
+import ./src/evidence { Place, decides_a_cell, fits, have_a_deciding_rule, is_shown }
 import ./src/rule as rules
 import ./src/search { is_rest }
 
@@ -165,6 +165,11 @@ pub proof fn a_cell_is_decided_if_any_rule_decides_one(
         next.get(cell.place.x, cell.place.y) == cell.outcome
       }
   }
+
+  prove decides_a_cell(lesson.examples, kept, lesson.edges)
+  prove have_a_deciding_rule(lesson.examples, lesson.largest, lesson.edges)
+
+  no_transitions_means_no_cell_is_decided(lesson)
 }
 
 pub proof fn no_transitions_means_no_cell_is_decided(lesson: Lesson) {

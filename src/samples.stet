@@ -1,10 +1,11 @@
 // The drawn cells as lists of codes, on which the search tries a family quickly.
 
-part proofs/samples
+part proofs/samples, proofs/views
 
 import bitset { BitSet }
 import ./evidence {
-  Example, Place, Transition, decides_a_cell, fits, have_a_deciding_rule, places, transition_at,
+  Example, Place, Transition, decides_a_cell, fits, have_a_deciding_rule, have_no_conflict, places,
+  transition_at,
 }
 import ./family { Family, Lens, Situation, keys_follow_the_family, lens_suits_its_neighborhood }
 import ./grid { Edges }
@@ -114,6 +115,7 @@ internal fn Samples.tally(
   }
 
   proof every_clash_is_met(self, family, positions, neighborhood, lens)
+  proof known_samples_are_decided(self, positions, neighborhood)
   Tally { situations: outcomes.size, undecided }
 }
 
@@ -125,14 +127,19 @@ internal fn Samples.widest_view(self) -> Neighborhood? {
   claim never panics
   claim if result is some(view) {
     view.is_within(@largest)
-      and fits(:lookup(:asymmetric), @examples, view, @edges)
+      and have_no_conflict(@examples, view, @edges)
       and decides_a_cell(@examples, view, @edges)
   } else {
     not have_a_deciding_rule(@examples, @largest, @edges)
   }
 
+  proof disputes_leave_no_deciding_rule(self)
   clearest = try first_undisputed(@distinct)
-  @largest.select(clearest.view())
+  positions = clearest.view()
+  view = @largest.select(positions)
+  proof an_undisputed_view_fits(self, clearest, positions, view)
+  proof known_samples_are_decided(self, positions, view)
+  view
 }
 
 // A view is disputed if two samples that have it differ only in their outcomes, and no rule fits
@@ -140,13 +147,28 @@ internal fn Samples.widest_view(self) -> Neighborhood? {
 //
 // A table fits that view, since no view is wider, so two samples that clashed would dispute it.
 fn first_undisputed(samples: [Sample]) -> Sample? {
+  claim never panics
+  claim if result is some(first) {
+    is_first_undisputed(first, samples)
+  } else {
+    every sample in samples { is_within_a_dispute(sample, samples) }
+  }
+
   disputed = disputed_views(samples)
-  for sample in samples {
+  for done, sample in samples {
+    invariant every earlier in samples[..done] { is_within_a_dispute(earlier, samples) }
+
     view = sample.view()
 
     // The lookup only saves time, where most views are disputed.
     if disputed.has(view) { continue }
     members = BitSet.of(view)
+    prove every other in samples {
+      every key, wider in disputed {
+        if other.has_view(key) { wider.has_all(members) == sample.sees_within(other) }
+      }
+    }
+
     if not disputed.any((_, wider) => wider.has_all(members)) { return sample }
   }
 
@@ -155,8 +177,28 @@ fn first_undisputed(samples: [Sample]) -> Sample? {
 
 // Each value has the same positions as its key.
 fn disputed_views(samples: [Sample]) -> Map<List<Size>, BitSet> {
+  claim never panics
+  claim every view, members in result { is_a_disputed_view(view, members, samples) }
+  claim every sample in samples {
+    if is_disputed(sample, samples) {
+      any view, _ in result { sample.has_view(view) }
+    }
+  }
+
   var outcomes = Map<List<Code>, Code>(), disputed = Map<List<Size>, BitSet>()
-  for sample in samples {
+  for done, sample in samples {
+    invariant every neighbors, outcome in outcomes {
+      any earlier in samples {
+        earlier.neighbors == neighbors and earlier.outcome == outcome
+      }
+    }
+
+    invariant every view, members in disputed { is_a_disputed_view(view, members, samples) }
+    invariant every earlier in samples[..done] {
+      outcomes.get(earlier.neighbors) == earlier.outcome
+        or any view, _ in disputed { earlier.has_view(view) }
+    }
+
     if outcomes.get_or_insert(sample.neighbors, sample.outcome) != sample.outcome {
       view = sample.view()
       disputed[view] = BitSet.of(view)
@@ -168,8 +210,19 @@ fn disputed_views(samples: [Sample]) -> Map<List<Size>, BitSet> {
 
 // Returns the positions of the known neighbors.
 fn Sample.view(self) -> List<Size> {
+  claim never panics
+  claim @has_view(result)
+  claim every i, position in result {
+    every j in 0..i { result[j] < position }
+  }
+
   var positions = List<Size>()
   for position, code in @neighbors {
+    invariant every other: Size { positions.has(other) == (other < position and @knows(other)) }
+    invariant every i, later in positions {
+      later < position and every j in 0..i { positions[j] < later }
+    }
+
     if code != unknown_code { positions.push(position) }
   }
 

@@ -3,7 +3,9 @@
 
 part proofs/search
 
-import ./evidence { Example, decides_a_cell, fits, have_a_deciding_rule, have_no_conflict }
+import ./evidence {
+  Example, Transition, decides_a_cell, fits, have_a_deciding_rule, have_no_conflict, transition_at,
+}
 import ./family { Family }
 import ./grid { Edges }
 import ./neighborhood { Neighborhood, Offset, offsets_are_distinct, same_offsets_are_equal }
@@ -46,8 +48,6 @@ internal fn shortest_design<T: Key + Copy + Owned>(
   claim result.is_sound(examples, largest, edges)
   claim if have_a_deciding_rule(examples, largest, edges) { result.decides_a_cell }
 
-  // The search always tries the full table, so it always finds something.
-  proof the_full_table_fits(examples, largest, edges)
   samples = Samples.new(examples, largest, edges)
   designs = designs_within(samples, largest, effort)
   shortest = designs.min_by(design => design.rank())
@@ -57,6 +57,7 @@ internal fn shortest_design<T: Key + Copy + Owned>(
   // The effort may all have gone on shapes that reach an unknown cell. Within one drawn cell's
   // view, every shape decides that cell.
   view = samples.widest_view() else return shortest
+  proof every_part_decides(examples, view, edges)
   deciding = designs.filter(design => design.decides_a_cell) + designs_within(samples, view, effort)
   deciding.min_by(design => design.rank()) else panic("the view's full lookup table fits")
 }
@@ -67,6 +68,14 @@ fn designs_within<T: Key + Copy + Owned>(
   area: Neighborhood,
   effort: Effort,
 ) -> List<Design<T>> {
+  proved require area.is_within(samples.largest)
+  proved require have_no_conflict(samples.examples, area, samples.edges)
+  claim never panics
+  claim result.size > 0
+  claim every design in result { design.is_sound(samples.examples, area, samples.edges) }
+
+  // The search always tries the full table, so it always finds something.
+  proof the_full_table_fits(samples.examples, area, samples.edges)
   var designs = List<Design<T>>()
   for family in counting_families(samples, effort) {
     for symmetry in Symmetry.all {
@@ -74,7 +83,9 @@ fn designs_within<T: Key + Copy + Owned>(
     }
   }
 
-  for symmetry in Symmetry.all {
+  for done, symmetry in Symmetry.all {
+    invariant done == 0 or designs.size > 0
+
     designs.append(designs_of(samples, area, :lookup(symmetry), symmetry, effort))
   }
 
@@ -164,15 +175,13 @@ fn designs_of<T: Key + Copy + Owned>(
   effort: Effort,
 ) -> List<Design<T>> {
   proved require if family is :lookup(own) { own == symmetry }
+  proved require area.is_within(samples.largest)
   claim never panics
-  claim if family == :lookup(:asymmetric)
-      and fits(family, samples.examples, samples.largest, samples.edges) {
+  claim if family == :lookup(:asymmetric) and fits(family, samples.examples, area, samples.edges) {
     result.size > 0
   }
 
-  claim every design in result {
-    design.is_sound(samples.examples, samples.largest, samples.edges)
-  }
+  claim every design in result { design.is_sound(samples.examples, area, samples.edges) }
 
   trial = Trial {
     samples,
@@ -183,16 +192,12 @@ fn designs_of<T: Key + Copy + Owned>(
 
   minimal = minimal_subsets(trial.orbits.size, effort, kept => trial.design(kept) is not none)
   prove every kept in minimal {
-    if trial.design(kept) is some(design) {
-      design.is_sound(samples.examples, samples.largest, samples.edges)
-    }
+    if trial.design(kept) is some(design) { design.is_sound(samples.examples, area, samples.edges) }
   } by {
     if trial.design(kept) is some(found) { no_orbit_is_spare(trial, kept, found) }
   }
 
-  prove if symmetry is :asymmetric {
-    trial.spans(List.filled_by(trial.orbits.size, i => i), samples.largest)
-  }
+  prove if symmetry is :asymmetric { trial.spans(List.filled_by(trial.orbits.size, i => i), area) }
 
   minimal.filter_map(kept => trial.design(kept))
 }
@@ -202,6 +207,20 @@ fn orbits_within(
   area: Neighborhood,
   symmetry: Symmetry,
 ) -> List<List<Size>> {
+  claim never panics
+  claim symmetry.has_orbits(largest.offsets, result)
+  claim every orbit in result {
+    every position in orbit { area.offsets.has(largest.offsets[position]) }
+  }
+
+  claim if symmetry is :asymmetric {
+    every position, offset in largest.offsets {
+      if area.offsets.has(offset) {
+        any orbit in result { orbit.has(position) }
+      }
+    }
+  }
+
   symmetry.orbits(largest).filter(orbit => {
     orbit.all(position => area.offsets.has(largest.offsets[position]))
   })
@@ -219,7 +238,11 @@ fn Trial.design(self, kept: [Size]) -> Design<T>? {
   }
 
   claim if result is some(design) {
-    design.family == @family and design.symmetry == @symmetry and @spans(kept, design.neighborhood)
+    design.family == @family
+      and design.symmetry == @symmetry
+      and @spans(kept, design.neighborhood)
+      and design.decides_a_cell
+        == decides_a_cell(@samples.examples, design.neighborhood, @samples.edges)
   }
 
   positions = @positions(kept)
@@ -263,7 +286,8 @@ pub spec fn Design.is_sound(
   edges: Edges<T>,
 ) -> Bool {
   is_minimal(@family, @symmetry, @neighborhood, examples, edges)
-    and every offset in @neighborhood.offsets { largest.offsets.has(offset) }
+    and @neighborhood.is_within(largest)
+    and @decides_a_cell == decides_a_cell(examples, @neighborhood, edges)
 }
 
 // The family fits this neighborhood, which has this symmetry, and a lookup table has the same one.

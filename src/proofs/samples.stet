@@ -207,14 +207,28 @@ proof fn every_clash_is_met<T: Key + Copy + Owned>(
   }
 }
 
-spec fn unknown_count(codes: [Code]) -> Int { codes.count(code => code == unknown_code) }
+proof fn known_samples_are_decided<T: Key + Copy + Owned>(
+  samples: Samples<T>,
+  positions: [Size],
+  neighborhood: Neighborhood,
+) {
+  require samples.selects(positions, neighborhood)
 
-spec fn is_clearest_first(samples: [Sample]) -> Bool {
-  opaque
+  spec decides = decides_a_cell(samples.examples, neighborhood, samples.edges)
 
-  every i, sample in samples {
-    every j in 0..i {
-      unknown_count(samples[j].neighbors) <= unknown_count(sample.neighbors)
+  claim decides == any sample in samples.distinct { sample.is_known(positions) }
+
+  prove every sample in samples.distinct {
+    if sample.is_known(positions) { decides }
+  } by {
+    a_known_sample_was_drawn(samples, positions, neighborhood, sample)
+  }
+
+  prove every drawn: Transition<T> {
+    if drawn.was_drawn(samples.examples, neighborhood, samples.edges) {
+      any sample in samples.distinct { sample.is_known(positions) }
     }
+  } by {
+    a_transition_has_a_sample(samples, positions, neighborhood, drawn)
   }
 }

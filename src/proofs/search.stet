@@ -77,3 +77,22 @@ proof fn the_full_table_fits<T: Key + Copy + Owned>(
 
   claim fits(:lookup(:asymmetric), examples, largest, edges)
 }
+
+proof fn every_part_decides<T: Key + Copy + Owned>(
+  examples: [Example<T>],
+  view: Neighborhood,
+  edges: Edges<T>,
+) {
+  require decides_a_cell(examples, view, edges)
+
+  claim every kept: Neighborhood {
+    if kept.is_within(view) { decides_a_cell(examples, kept, edges) }
+  } by {
+    prove every drawn: Transition<T> {
+      if drawn.was_drawn(examples, view, edges) {
+        transition_at(examples, kept, edges, drawn.place) is some(same)
+          and same.was_drawn(examples, kept, edges)
+      }
+    }
+  }
+}
