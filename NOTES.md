@@ -1,16 +1,5 @@
 # Notes
 
-## Open questions
-Must rule 5 hold beyond what `effort` searches? A count can need each one of its neighbors, and
-still fit without several. Take `120/012/110/000` becoming `010/010/111/011`, with a square of
-radius 1, wrapping edges and an effort of 1. The rule counts 8 cells, though a part of them fits.
-Ruling that out means trying every part, which doubles with each neighbor. For now `effort` wins.
-
-Should a shorter rule win even if it has a neighbor that it could do without? Rule 5 and "the
-shortest wins" can disagree. Take `ab` over `cd` becoming `..` over `##`, with a row of radius 1 and
-a fifth value past the edges. Counting the whole row has length 4, but fits without its center too.
-Every rule with no spare neighbor has length 5 or more. For now rule 5 comes first.
-
 ## Rules that must always hold
 1. The rule that I get back reproduces every fully observed transition that I drew.
 2. The rule never contradicts a cell that I drew, even one with unknown cells near it. Stepping a
@@ -20,8 +9,10 @@ Every rule with no spare neighbor has length 5 or more. For now rule 5 comes fir
    and I'm shown both.
 4. No cell is guessed. A new cell has a value only if I drew its situation with that outcome, and
    is otherwise marked unknown.
-5. The rule looks only at neighbors that I allowed, and keeps none that it could do without. A
-   symmetric rule keeps or drops a neighbor together with its mirror images and turns.
+5. The rule looks only at neighbors that I allowed, and couldn't do without any one of them. A
+   symmetric rule keeps or drops a neighbor together with its mirror images and turns, and couldn't
+   do without any one such set. Dropping several together is sought only as far as the effort
+   reaches.
 6. I'm never asked to draw a situation that the rule already covers, or the same one twice.
 7. Saying what the unknown cells can be never changes a cell that's decided without it.
 8. If any rule that fits my drawings decides a cell that I drew, the rule that I get decides one
@@ -33,6 +24,7 @@ Every rule with no spare neighbor has length 5 or more. For now rule 5 comes fir
   large neighborhood can fit by memorizing. A rule is left out if its family also fits some part of
   its neighborhood that has the same symmetry. README.md says when the search may miss the shortest,
   or such a part.
+- Rule 5 comes before length, so a shorter rule with a spare neighbor doesn't win.
 - A rule that decides no drawn cell loses to any that decides one, whatever their lengths. Rules
   aren't ranked by how many they decide, since that favors those that fit by luck around a smudge.
   If none that fits decides a cell, the shortest wins, and it isn't a conflict.

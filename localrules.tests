@@ -192,3 +192,16 @@ test "it isn't a conflict if the only rules that fit decide nothing" {
     and conflict.first.place == Place { example: 0, x: 1, y: 0 }
     and conflict.second.place == Place { example: 0, x: 2, y: 0 }
 }
+
+test "an answer may not stick, but a cell drawn with its whole neighborhood does" {
+  rule = on_ring(".o/##", "o./oo")
+  expect rule.step(frame(".#x")) == frame("?.o")
+  asked = forecast(rule, frame(".#x"), 1).suggestions[0]
+  expect asked.picture() == frame("x??")
+
+  row = Neighborhood.row(1)
+  whole = Example.new(frame(".#x"), frame(".??"))
+  (added, next) = each((asked.answer('.', row), "o?."), (whole, "..o"))
+  expect learn(frames([".o/##", "o./oo"]) + [added], row, :wrap) is :rule(relearned)
+    and relearned.step(frame(".#x")) == frame(next)
+}

@@ -169,6 +169,8 @@ pub fn Suggestion.picture(self) -> Grid<T> { @neighborhood.picture(@neighbors) }
 
 // Makes an example that says only that this situation has this outcome. Pass the largest
 // neighborhood that you'll learn with, so that it can't reach past the example's edges.
+//
+// The other neighbors are left unknown, so a later rule that looks at them isn't bound by it.
 pub fn Suggestion.answer(self, outcome: T, largest: Neighborhood) -> Example<T> {
   before = @neighborhood.picture_with_room(@neighbors, largest)
   var after = Grid<T>.filled_by(before.width, before.height(), (_, _) => none)
