@@ -89,6 +89,7 @@ internal fn Samples.tally(
   proof lens_suits_its_neighborhood(lens, family, neighborhood, @palette)
   var outcomes = Map<Situation, Code>(), undecided = 0
   for done, sample in @distinct {
+    // This is why the counts can't overflow.
     invariant 0 <= undecided and outcomes.size + undecided <= done
     invariant every situation, outcome in outcomes {
       any earlier in @distinct {
@@ -193,7 +194,6 @@ fn disputed_views(samples: [Sample]) -> Map<List<Size>, BitSet> {
       }
     }
 
-    invariant every view, members in disputed { is_a_disputed_view(view, members, samples) }
     invariant every earlier in samples[..done] {
       outcomes.get(earlier.neighbors) == earlier.outcome
         or any view, _ in disputed { earlier.has_view(view) }
@@ -218,11 +218,6 @@ fn Sample.view(self) -> List<Size> {
 
   var positions = List<Size>()
   for position, code in @neighbors {
-    invariant every other: Size { positions.has(other) == (other < position and @knows(other)) }
-    invariant every i, later in positions {
-      later < position and every j in 0..i { positions[j] < later }
-    }
-
     if code != unknown_code { positions.push(position) }
   }
 

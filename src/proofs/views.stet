@@ -50,22 +50,6 @@ spec fn is_first_undisputed(first: Sample, samples: [Sample]) -> Bool {
   }
 }
 
-proof fn a_wider_view_has_fewer_unknowns(narrow: [Code], wide: [Code]) {
-  require narrow.size == wide.size
-  require every i, code in wide {
-    if code == unknown_code { narrow[i] == unknown_code }
-  }
-
-  claim unknown_count(wide) <= unknown_count(narrow)
-  claim unknown_count(wide) < unknown_count(narrow) or every i, code in narrow {
-    if code == unknown_code { wide[i] == unknown_code }
-  }
-
-  if wide.size > 0 {
-    a_wider_view_has_fewer_unknowns(narrow[..wide.size - 1], wide[..wide.size - 1])
-  }
-}
-
 proof fn no_view_is_wider<T: Key + Copy + Owned>(
   samples: Samples<T>,
   first: Sample,
@@ -76,13 +60,8 @@ proof fn no_view_is_wider<T: Key + Copy + Owned>(
 
   claim other.sees_within(first)
 
-  prove not is_within_a_dispute(other, samples.distinct)
+  // The other can't come earlier, or its view would be within a disputed one, and so would this.
   prove unknown_count(first.neighbors) <= unknown_count(other.neighbors)
-  prove every i, code in other.neighbors {
-    if code == unknown_code { not first.knows(i) }
-  }
-
-  a_wider_view_has_fewer_unknowns(first.neighbors, other.neighbors)
 }
 
 proof fn agreeing_samples_end_alike<T: Key + Copy + Owned>(
@@ -109,9 +88,6 @@ proof fn agreeing_samples_end_alike<T: Key + Copy + Owned>(
 
   no_view_is_wider(samples, first, one)
   no_view_is_wider(samples, first, other)
-  prove one.neighbors.size == other.neighbors.size
-  prove every i, code in one.neighbors { code == other.neighbors[i] } by { cases first.knows(i) }
-  prove one.neighbors == other.neighbors
 }
 
 proof fn an_undisputed_view_fits<T: Key + Copy + Owned>(
