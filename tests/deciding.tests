@@ -57,11 +57,16 @@ test "among the rules that decide a drawn cell, the shortest wins" (seed: Int) {
   expect is_shortest(smudged_strip(seed))
 }
 
+fn long_row(seed: Int) -> Grid<Int> {
+  var rng = random.new(seed), row = Grid<Int>.filled_by(200, 1, (_, _) => none)
+  for x in 0..200 { row.set(x, 0, rng.below(2)) }
+  row
+}
+
 type Elementary = Int where 0 <= it <= 255
 
 test "on one long row, a square gives what a row does" (number: Elementary, seed: Int) {
-  var rng = random.new(seed), before = Grid<Int>.filled_by(200, 1, (_, _) => none)
-  for x in 0..200 { before.set(x, 0, rng.below(2)) }
+  before = long_row(seed)
   after = evolve(before, block => (number >> (4 * block[3] + 2 * block[4] + block[5])) & 1)
   examples = [Example.new(before, after)]
   :rule(wanted) = learn(examples, Neighborhood.row(1), :unknown) else panic("no rule fits")
@@ -70,4 +75,28 @@ test "on one long row, a square gives what a row does" (number: Elementary, seed
       and rule.neighborhood == wanted.neighborhood
       and rule.step(before) == wanted.step(before)
   }
+}
+
+test "a count is found on one row, although a large square has too many shapes to try" {
+  before = long_row(1)
+  counted = Neighborhood.row(3).filter(offset => offset.x >= -2)
+  after = Grid<Int>.filled_by(200, 1, (x, y) => {
+    counted.offsets.count(offset => before.get(x + offset.x, y) == 1) % 2
+  })
+
+  // It's the row's second nearest shape of six cells, so it takes an effort of 2.
+  expect learn([Example.new(before, after)], Neighborhood.square(3), :unknown, each(2, 30))
+      is :rule(rule)
+    and rule.family == :counts
+    and rule.neighborhood == counted
+}
+
+test "it's quick to find that no rule decides a cell, even if each has its own smudges" {
+  var before = Grid<Int>.filled_by(100, 100, (_, _) => 0), rng = random.new(1)
+  for _ in 0..7000 { before.set(rng.below(100), rng.below(100), none) }
+  examples = [0, 1].map(ink => Example.new(before, Grid<Int>.filled_by(100, 100, (_, _) => ink)))
+
+  // The farthest cell is never known, so nothing conflicts.
+  largest = Neighborhood.of(Neighborhood.square(2).offsets + [Offset { x: 100, y: 0 }])
+  expect learn(examples, largest, :unknown, 1) is :rule(rule) and rule.transitions().is_empty()
 }
