@@ -221,9 +221,9 @@ fn orbits_within(
     }
   }
 
-  symmetry.orbits(largest).filter(orbit => {
-    orbit.all(position => area.offsets.has(largest.offsets[position]))
-  })
+  orbits = symmetry.orbits(largest)
+  if area == largest { return orbits }
+  orbits.filter(orbit => orbit.all(position => area.offsets.has(largest.offsets[position])))
 }
 
 // Tries a family on some of the orbits. Returns none if a situation would have two outcomes.
