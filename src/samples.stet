@@ -80,6 +80,7 @@ internal fn Samples.tally(
   proved require @selects(positions, neighborhood), family.suits(neighborhood)
   claim never panics
   claim terminates
+  claim if result is some(tally) { tally.situations + tally.undecided <= @distinct.size }
   claim (result is not none) == fits(family, @examples, neighborhood, @edges)
   claim if result is some(tally) {
     (tally.situations > 0) == decides_a_cell(@examples, neighborhood, @edges)
