@@ -13,11 +13,19 @@
    symmetric rule keeps or drops a neighbor together with its mirror images and turns, and couldn't
    do without any one such set. Dropping several together is sought only as far as the effort
    reaches.
-6. I'm never asked to draw a situation that the rule already covers, or the same one twice.
+6. A rule's forecast never asks me to draw a situation that the rule already covers, or the same one
+   twice.
 7. Saying what the unknown cells can be never changes a cell that's decided without it.
 8. If any rule that fits my drawings decides a cell that I drew, the rule that I get decides one
    too, at any effort. A rule decides a drawn cell if that cell is known in the after grid, and all
    the rule's kept neighbors are known around it in the before grid.
+9. A shortlist never gives a cell a value unless every rule on it gives that value.
+10. My answer to a question sticks. Once I add it and learn again, with the same largest
+    neighborhood, that picture is never asked about again and never gets another value. If all of
+    its largest neighborhood is known, it gets my answer. No answers to one forecast's questions,
+    one each, can cause a conflict.
+11. Rules 1 to 8 hold of every rule on a shortlist, and a shortlist's step reproduces every fully
+    observed transition.
 
 ## Other rules
 - When several rules fit, the shortest wins, and not the first family that fits, since counts over a
@@ -54,3 +62,12 @@
 - A grid prints in columns, unless every cell prints as one character. An unknown cell prints as
   `?`, so use `draw` if that's also a value.
 - A printed conflict lists its neighbors by offset if they'd fill less than about 1% of a picture.
+- Two rules are one on a shortlist only if they'd group situations alike with any number of values.
+  So two that only a value that I haven't drawn could tell apart are both listed.
+- A shortlist is cut short if the search found one more rival than there's room for. Another form of
+  a listed rule doesn't count, and nor does a rule past the margin.
+- A printed shortlist that was cut short says so in one more line.
+- A question counts only the cells that are in its situations, and not those that become unknown
+  because of them.
+- Two pictures are the same only if the same cells are unknown in them. So an answer for a picture
+  with unknown cells needn't settle a cell that has more of them known.
