@@ -42,6 +42,29 @@ pub spec fn Family.suits(self, neighborhood: Neighborhood) -> Bool {
   if self is :lookup(symmetry) { symmetry.preserves(neighborhood.offsets) }
 }
 
+// On one neighborhood, two families have equal Groupings exactly when they group situations alike,
+// whatever the values.
+pub type Grouping<T: Key + Copy + Owned> = counted(Family<T>) | reordered(List<List<Size>>)
+
+internal fn Family.grouping(self, neighborhood: Neighborhood) -> Grouping<T> {
+  proved require @suits(neighborhood)
+  claim never panics
+
+  around = neighborhood.offsets.count(offset => offset != center)
+  if around == 0 { return :counted(:counts) }
+  if self is :counts | :center_and_count_of(_) { return :counted(self) }
+  if self is :lookup(symmetry) {
+    var orders = symmetry.permutations(neighborhood).sorted()
+    orders.dedup()
+
+    // A table just counts the cells around the center if it puts them in every order. Turns and
+    // flips can do that for one cell or two, and never for more.
+    if around > 2 or orders.size < around { return :reordered(orders) }
+  }
+
+  :counted(if neighborhood.has_center() { :center_and_counts } else { :counts })
+}
+
 // Two neighborhoods have equal Situations exactly when the family can't tell them apart.
 pub type Situation = List<Code>
 

@@ -40,3 +40,45 @@ test "a lookup table ignores only the motions of its symmetry" {
   expect not is_same(:lookup(:full), original, "#../..o/...")
   expect not is_same(:lookup(:asymmetric), original, each(turned, mirrored))
 }
+
+test "a mirrored table on a row is the center and counts in another form" {
+  row = Neighborhood.row(1)
+  mirrored = Family<Char>.lookup(each(:left_right, :half_turn, :both_axes)).grouping(row)
+  expect mirrored == Family<Char>.center_and_counts.grouping(row)
+  expect mirrored != Family<Char>.counts.grouping(row)
+  expect mirrored != Family<Char>.lookup(:top_bottom).grouping(row)
+}
+
+// Fills the neighborhood with three values in every way, and numbers the situations as they're met.
+fn numbered_situations(family: Family<Int>, neighborhood: Neighborhood) -> List<Size> {
+  var palette = Palette<Int>.new(), numbers = Map<Situation, Size>()
+  palette.add_all([0, 1, 2])
+  lens = Lens.new(family, neighborhood, palette)
+  size = neighborhood.offsets.size
+  List.filled_by(3.pow(size), filling => {
+    codes: List<Code> = List.filled_by(size, i => filling / 3.pow(i) % 3)
+    numbers.get_or_insert(lens.situation(codes), numbers.size)
+  })
+}
+
+test "groupings are equal just when the situations are, on each small part of a square" {
+  var shapes: List<List<Offset>> = [[]]
+  for offset in Neighborhood.square(1).offsets { shapes += shapes.map(shape => shape + [offset]) }
+  for shape in shapes.filter(shape => shape.size <= 5) {
+    kept = Neighborhood.of(shape)
+    var families: List<Family<Int>> = [
+      :counts,
+      :center_and_counts,
+      :center_and_count_of(0),
+      :center_and_count_of(1),
+    ]
+    for symmetry in Symmetry.all {
+      if symmetry.orbits(kept).sum(orbit => orbit.size) == shape.size {
+        families.push(:lookup(symmetry))
+      }
+    }
+
+    forms = families.map(family => (family.grouping(kept), numbered_situations(family, kept)))
+    expect forms.all(one => forms.all(other => (one.0 == other.0) == (one.1 == other.1)))
+  }
+}
