@@ -10,6 +10,7 @@ import ./src/learning
 import ./src/neighborhood
 import ./src/rule
 import ./src/search
+import ./src/shortlist as shortlisting
 import ./src/symmetry
 
 pub type Distance = neighborhood.Distance
@@ -31,8 +32,12 @@ pub type Effort = search.Effort
 pub type Forecast<T: Key + Copy + Owned> = forecasting.Forecast<T>
 pub type Suggestion<T: Key + Copy + Owned> = forecasting.Suggestion<T>
 pub type ForecastCell = forecasting.ForecastCell
+pub type Shortlist<T: Key + Copy + Owned> = shortlisting.Shortlist<T>
+pub type ListedRule<T: Key + Copy + Owned> = shortlisting.ListedRule<T>
+pub type RuleCount = shortlisting.RuleCount
 
 pub type Answer<T: Key + Copy + Owned> = learning.Answer<T>
+pub type ShortlistAnswer<T: Key + Copy + Owned> = learning.ShortlistAnswer<T>
 
 // Reads a grid with a line for each row and a character for each cell.
 pub fn parse_grid(text: Str, unknown: Char = '?') -> Grid<Char> fails RaggedRow {
@@ -90,4 +95,16 @@ pub fn forecast<T: Key + Copy + Owned>(
   }
 
   forecasting.forecast(learned, start, generations, max_suggestions, unknown_is_one_of)
+}
+
+// Like learn, but follows its rule with the rivals that are at most `margin` longer, best first.
+pub fn learn_shortlist<T: Key + Copy + Owned>(
+  examples: [Example<T>],
+  largest: Neighborhood,
+  edges: Edges<T>,
+  effort: Effort = 300,
+  margin: Size = 2,
+  max_rules: RuleCount = 20,
+) -> ShortlistAnswer<T> {
+  learning.learn_shortlist(examples, largest, edges, effort, margin, max_rules)
 }

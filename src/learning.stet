@@ -7,9 +7,11 @@ import ./evidence { Conflict, Example, find_conflict }
 import ./grid { Edges }
 import ./neighborhood { Neighborhood }
 import ./rule { Rule, tabulate }
-import ./search { Effort, shortest_design }
+import ./search { Effort, shortest_design, shortlisted_designs }
+import ./shortlist { RuleCount, Shortlist }
 
 pub type Answer<T: Key + Copy + Owned> = rule(Rule<T>) | conflict(Conflict<T>)
+pub type ShortlistAnswer<T: Key + Copy + Owned> = shortlist(Shortlist<T>) | conflict(Conflict<T>)
 
 pub fn learn<T: Key + Copy + Owned>(
   examples: [Example<T>],
@@ -20,4 +22,17 @@ pub fn learn<T: Key + Copy + Owned>(
   if find_conflict(examples, largest, edges) is some(conflict) { return :conflict(conflict) }
   design = shortest_design(examples, largest, edges, effort)
   :rule(tabulate(examples, design.family, design.neighborhood, edges))
+}
+
+pub fn learn_shortlist<T: Key + Copy + Owned>(
+  examples: [Example<T>],
+  largest: Neighborhood,
+  edges: Edges<T>,
+  effort: Effort,
+  margin: Size,
+  max_rules: RuleCount,
+) -> ShortlistAnswer<T> {
+  if find_conflict(examples, largest, edges) is some(conflict) { return :conflict(conflict) }
+  designs = shortlisted_designs(examples, largest, edges, effort, margin)
+  :shortlist(Shortlist.of_designs(designs, max_rules, examples, largest, edges))
 }

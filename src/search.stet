@@ -6,7 +6,7 @@ part proofs/search
 import ./evidence {
   Example, Transition, decides_a_cell, fits, have_a_deciding_rule, have_no_conflict, transition_at,
 }
-import ./family { Family }
+import ./family { Family, Grouping }
 import ./grid { Edges }
 import ./neighborhood { Neighborhood, Offset, offsets_are_distinct, same_offsets_are_equal }
 import ./palette { Code, unknown_code }
@@ -48,18 +48,64 @@ internal fn shortest_design<T: Key + Copy + Owned>(
   claim result.is_sound(examples, largest, edges)
   claim if have_a_deciding_rule(examples, largest, edges) { result.decides_a_cell }
 
-  samples = Samples.new(examples, largest, edges)
-  designs = designs_within(samples, largest, effort)
-  shortest = designs.min_by(design => design.rank())
-    else panic("without a conflict, the full lookup table fits")
-  if shortest.decides_a_cell { return shortest }
+  shortest(contenders(examples, largest, edges, effort))
+}
 
-  // The effort may all have gone on shapes that reach an unknown cell. Within one drawn cell's
-  // view, every shape decides that cell.
-  view = samples.widest_view() else return shortest
-  proof every_part_decides(examples, view, edges)
-  deciding = designs.filter(design => design.decides_a_cell) + designs_within(samples, view, effort)
-  deciding.min_by(design => design.rank()) else panic("the view's full lookup table fits")
+// Returns the shortest design and then its rivals, best first, each in its best form.
+internal fn shortlisted_designs<T: Key + Copy + Owned>(
+  examples: [Example<T>],
+  largest: Neighborhood,
+  edges: Edges<T>,
+  effort: Effort,
+  margin: Size,
+) -> List<Design<T>> {
+  proved require have_no_conflict(examples, largest, edges)
+
+  var designs = contenders(examples, largest, edges, effort)
+  best = shortest(designs)
+  designs.retain(design => design.length - best.length <= margin)
+  designs.sort_by(design => design.rank())
+  var listed: List<Design<T>> = [best], seen = Set.of([best.identity()])
+  for design in take designs {
+    if seen.add(design.identity()) { listed.push(design) }
+  }
+
+  listed
+}
+
+// Returns the designs that are in the running. One rule may be among them in several forms.
+fn contenders<T: Key + Copy + Owned>(
+  examples: [Example<T>],
+  largest: Neighborhood,
+  edges: Edges<T>,
+  effort: Effort,
+) -> List<Design<T>> {
+  proved require have_no_conflict(examples, largest, edges)
+  claim never panics
+  claim result.size > 0
+  claim every design in result { design.is_sound(examples, largest, edges) }
+  claim if have_a_deciding_rule(examples, largest, edges) {
+    every design in result { design.decides_a_cell }
+  }
+
+  samples = Samples.new(examples, largest, edges)
+  var designs = designs_within(samples, largest, effort)
+  if not shortest(designs).decides_a_cell {
+    // The effort may all have gone on shapes that reach an unknown cell. Within one drawn cell's
+    // view, every shape decides that cell.
+    view = samples.widest_view() else return designs
+    proof every_part_decides(examples, view, edges)
+    designs.append(designs_within(samples, view, effort))
+  }
+
+  designs.retain(design => design.decides_a_cell)
+  designs
+}
+
+fn shortest<T: Key + Copy + Owned>(designs: [Design<T>]) -> Design<T> {
+  proved require designs.size > 0
+
+  designs.min_by(design => design.rank()) else panic("there's a design")
 }
 
 // Tries each family and symmetry on parts of this area.
@@ -102,6 +148,13 @@ fn Design.rank(self) -> (Int, Int, Int, Int) {
   }
 
   (@length, @neighborhood.offsets.size, complexity, Int(@symmetry))
+}
+
+// Designs with the same identity are one rule in different forms.
+fn Design.identity(self) -> (List<Offset>, Grouping<T>) {
+  proved require @family.suits(@neighborhood)
+
+  (@neighborhood.offsets, @family.grouping(@neighborhood))
 }
 
 fn counting_families<T: Key + Copy + Owned>(

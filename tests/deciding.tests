@@ -7,7 +7,7 @@ import ./model { Ink, Puzzle }
 import ./shortest { is_shortest, shapes }
 
 // A thin drawing with many smudges, so that many sets of neighbors are never known together.
-fn smudged_strip(seed: Int) -> Puzzle {
+pub fn smudged_strip(seed: Int) -> Puzzle {
   var rng = random.new(seed), grids = List<Grid<Ink>>()
   (long, short) = (6 + rng.below(12), 1 + rng.below(2))
   (width, height) = if rng.below(2) == 0 { (long, short) } else { (short, long) }

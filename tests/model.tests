@@ -1,7 +1,7 @@
 // Checks the rules in NOTES.md on generated examples, against a slow model. The model reads the
 // package's values, but calls none of its logic.
 
-import localrules { Edges, Example, Family, Grid, Neighborhood, Offset, Rule, Symmetry }
+import localrules { Edges, Example, Family, Grid, Neighborhood, Offset, Rule, Shortlist, Symmetry }
 import random
 import ./automata { evolve, soup }
 
@@ -211,6 +211,11 @@ pub fn random_puzzle(seed: Int) -> Puzzle {
 
 pub fn Puzzle.rule(self) -> Rule<Ink>? {
   if localrules.learn(@examples, @largest, @edges) is :rule(rule) { rule } else { none }
+}
+
+pub fn Puzzle.shortlist(self) -> Shortlist<Ink>? {
+  :shortlist(found) = localrules.learn_shortlist(@examples, @largest, @edges) else return none
+  found
 }
 
 test "a conflict is reported exactly when there is one, and it was really drawn" (seed: Int) {

@@ -6,9 +6,9 @@ import random
 import ./model { Ink, Puzzle, cells_around, images, inks, is_same, random_puzzle }
 
 // The length, the number of cells, how complex the family is and how many motions the symmetry has.
-type Rank = (Int, Int, Int, Int)
+pub type Rank = (Int, Int, Int, Int)
 
-data Candidate { family: Family<Ink>, offsets: List<Offset>, rank: Rank }
+pub data Candidate { family: Family<Ink>, offsets: List<Offset>, rank: Rank }
 
 // Lists the parts of a neighborhood that have this symmetry, each after all the parts inside it.
 pub fn shapes(largest: [Offset], symmetry: Symmetry) -> List<List<Offset>> {
@@ -54,15 +54,18 @@ fn rank(puzzle: Puzzle, family: Family<Ink>, symmetry: Symmetry, offsets: [Offse
   (situations.size + sets.size + undecided, offsets.size, complexity, motions)
 }
 
+pub fn drawn_inks(puzzle: Puzzle) -> List<Ink> {
+  cells = distinct_cells(puzzle)
+  inks.filter(ink => cells.any(((around, outcome)) => outcome == ink or around.has(ink)))
+}
+
 // Lists every rule that fits, and has no neighbors that it could do without.
 fn candidates(puzzle: Puzzle) -> List<Candidate> {
-  cells = distinct_cells(puzzle)
-  drawn_inks =
-    inks.filter(ink => cells.any(((around, outcome)) => outcome == ink or around.has(ink)))
+  countable = drawn_inks(puzzle)
   var all = List<Candidate>()
   for symmetry in Symmetry.all {
     var families: List<Family<Ink>> = [:counts, :center_and_counts, :lookup(symmetry)]
-    for ink in drawn_inks { families.push(:center_and_count_of(ink)) }
+    for ink in countable { families.push(:center_and_count_of(ink)) }
     symmetric = shapes(puzzle.largest.offsets, symmetry)
     for family in families {
       var fitting = List<List<Offset>>()
@@ -78,11 +81,15 @@ fn candidates(puzzle: Puzzle) -> List<Candidate> {
   all
 }
 
-pub fn is_shortest(puzzle: Puzzle) -> Bool {
-  var all = candidates(puzzle)
-  rule = puzzle.rule() else return all.is_empty()
+pub fn in_the_running(puzzle: Puzzle) -> List<Candidate> {
+  all = candidates(puzzle)
   deciding = all.filter(candidate => puzzle.decides(candidate.offsets))
-  if not deciding.is_empty() { all = deciding }
+  if deciding.is_empty() { all } else { deciding }
+}
+
+pub fn is_shortest(puzzle: Puzzle) -> Bool {
+  all = in_the_running(puzzle)
+  rule = puzzle.rule() else return all.is_empty()
   best = all.map(candidate => candidate.rank).min() else return false
   all.has(Candidate { family: rule.family, offsets: rule.neighborhood.offsets, rank: best })
 }

@@ -1,0 +1,105 @@
+// Checks which rules a shortlist holds, and their order, against every rule that fits.
+
+import localrules { learn, learn_shortlist }
+import ./deciding { smudged_strip }
+import ./model { Ink, Puzzle, inks, is_same, random_puzzle }
+import ./shortest { Candidate, drawn_inks, in_the_running, scribble }
+
+pub fn any_puzzle(seed: Int) -> Puzzle {
+  match seed.floor_mod(3) {
+    0 => scribble(seed)
+    1 => smudged_strip(seed)
+    else => random_puzzle(seed)
+  }
+}
+
+// Plain neighbors with up to two marks, which are enough to tell any two turns or flips apart.
+fn probes(size: Size) -> List<List<Ink>> {
+  var all = List<List<Ink>>()
+  for i in 0..size {
+    for ink in inks {
+      all.push(List.filled_by(size, at => if at == i { ink } else { 0 }))
+    }
+
+    for j in 0..size {
+      all.push(List.filled_by(size, at => if at == i { 1 } else if at == j { 2 } else { 0 }))
+    }
+  }
+
+  all
+}
+
+fn are_one_rule(one: Candidate, other: Candidate) -> Bool {
+  if one.offsets != other.offsets { return false }
+  all = probes(one.offsets.size)
+  one.family == other.family or all.all(a => all.all(b => {
+    is_same(one.family, one.offsets, a, b) == is_same(other.family, one.offsets, a, b)
+  }))
+}
+
+// Every form of every rule that belongs on a shortlist, best first.
+fn wanted(puzzle: Puzzle, margin: Size) -> List<Candidate> {
+  can_count_one = drawn_inks(puzzle).size >= 3
+  all = in_the_running(puzzle)
+    .filter(each => can_count_one or each.family is not :center_and_count_of(_))
+    .sorted_by(each => each.rank)
+  all.filter(each => each.rank.0 <= all[0].rank.0 + margin)
+}
+
+type Margin = Int where 0 <= it <= 6
+
+test "each rival is listed once, in its best form and in order" (seed: Int, margin: Margin) {
+  puzzle = any_puzzle(seed)
+  forms = wanted(puzzle, margin)
+  answer = learn_shortlist(puzzle.examples, puzzle.largest, puzzle.edges, 300, margin, 1 << 56)
+  :shortlist(shortlist) = answer else {
+    expect forms.is_empty()
+    return
+  }
+
+  var listed = List<Candidate>()
+  for entry in shortlist.entries {
+    (family, offsets) = (entry.rule.family, entry.rule.neighborhood.offsets)
+    form = forms.first_where(each => each.family == family and each.offsets == offsets)
+      else panic("{entry} isn't a rival")
+    expect entry.length == form.rank.0
+    listed.push(form)
+  }
+
+  expect listed.map(each => each.rank).is_sorted() and not shortlist.is_cut_short
+  for form in forms {
+    expect listed.filter(each => are_one_rule(each, form)) is [only] and only.rank <= form.rank
+  }
+}
+
+test "by default, it's the first twenty rules within a margin of two" (seed: Int) {
+  puzzle = any_puzzle(seed)
+  shortlist = puzzle.shortlist() else return
+  expect learn_shortlist(puzzle.examples, puzzle.largest, puzzle.edges, 300, 2, 1 << 56)
+      is :shortlist(whole)
+    and shortlist.entries.map(entry => "{entry}")
+      == whole.entries.first_items(20).map(entry => "{entry}")
+    and shortlist.is_cut_short == (whole.entries.size > 20)
+}
+
+test "at any effort, the first rule is the one that's learned alone" (seed: Int) {
+  puzzle = any_puzzle(seed)
+  for effort in [1, 2, 300] {
+    answer = learn_shortlist(puzzle.examples, puzzle.largest, puzzle.edges, effort)
+    match learn(puzzle.examples, puzzle.largest, puzzle.edges, effort) {
+      :conflict(conflict) => expect answer is :conflict(same) and same == conflict
+      :rule(rule) => {
+        :shortlist(shortlist) = answer else panic("a rule fits")
+        first = shortlist.entries[0].rule
+        expect first.family == rule.family and first.neighborhood == rule.neighborhood
+        expect first.transitions() == rule.transitions()
+      }
+    }
+  }
+}
+
+test "the puzzles reach lone rules, and lists that are cut short" {
+  shortlists = List.filled_by(100, seed => seed).filter_map(seed => any_puzzle(seed).shortlist())
+  expect shortlists.any(each => each.entries.size == 1)
+    and shortlists.any(each => each.is_cut_short)
+}

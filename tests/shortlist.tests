@@ -1,0 +1,88 @@
+// Shortlists that were worked out by hand.
+
+import localrules {
+  Edges, Example, Family, Neighborhood, Place, RuleCount, Shortlist, learn, learn_shortlist,
+}
+import /src/drawings { frames }
+
+fn listed(
+  examples: [Example<Char>],
+  largest: Neighborhood = Neighborhood.row(1),
+  edges: Edges<Char> = :filled('.'),
+) -> Shortlist<Char> {
+  :shortlist(found) = learn_shortlist(examples, largest, edges) else panic("no rule fits")
+  found
+}
+
+// Each rule's family, how far right each of its neighbors is, and its length.
+fn summary(shortlist: Shortlist<Char>) -> List<(Family<Char>, List<Int>, Int)> {
+  shortlist.entries.map(entry => {
+    (entry.rule.family, entry.rule.neighborhood.offsets.map(offset => Int(offset.x)), entry.length)
+  })
+}
+
+const all_three: List<Int> = [0, -1, 1]
+
+fn spread() -> List<Example<Char>> { frames(["...#...", "..###..", ".#####."]) }
+
+fn spread_within(margin: Size, max_rules: RuleCount) -> Shortlist<Char> {
+  answer = learn_shortlist(spread(), Neighborhood.row(1), :filled('.'), 300, margin, max_rules)
+  :shortlist(found) = answer else panic("no rule fits")
+  found
+}
+
+test "a rival follows the shortest rule, in just its best form" {
+  shortlist = listed(spread())
+  expect summary(shortlist) == [(:counts, all_three, 6), (:center_and_counts, all_three, 7)]
+  expect not shortlist.is_cut_short
+}
+
+test "the margin says how much longer a rival may be" {
+  alone = spread_within(0, 20)
+  expect summary(alone) == [(:counts, all_three, 6)] and not alone.is_cut_short
+  expect summary(spread_within(3, 20)) == summary(listed(spread()))
+  expect summary(spread_within(each(4, 1 << 56), 20))
+    == summary(listed(spread())) + [(:lookup(:asymmetric), all_three, 10)]
+}
+
+test "a list is cut short only if a rival is left out" {
+  two = spread_within(4, 2)
+  expect summary(two) == summary(listed(spread())) and two.is_cut_short
+  three = spread_within(4, each(3, 1 << 56))
+  expect three.entries.size == 3 and not three.is_cut_short
+}
+
+test "rivals of one length are listed with the fewest cells first" {
+  expect summary(listed(frames([".#.#", "#.#."]), edges: :wrap))
+    == [(:counts, [0], 3), (:counts, [-1], 3), (:counts, [1], 3), (:counts, [-1, 1], 3)]
+}
+
+fn strip() -> List<Example<Char>> { frames(["#..#..##", ".##.####"]) }
+
+test "a rule that decides no drawn cell is no rival to one that does" {
+  shortlist = listed(strip(), Neighborhood.square(1), :unknown)
+  expect summary(shortlist)
+    == [(:counts, [-1, 1], 5), (:center_and_counts, [0, 1], 7), (:lookup(:asymmetric), [-1, 1], 7)]
+  expect shortlist.entries.all(entry => entry.rule.neighborhood.offsets.all(to => to.y == 0))
+}
+
+test "a conflict is the one that learning a rule shows" {
+  (examples, row) = (frames(["....", ".#.."]), Neighborhood.row(1))
+  expect learn_shortlist(examples, row, :unknown) is :conflict(conflict)
+    and conflict.first.place == Place { example: 0, x: 1, y: 0 }
+    and conflict.second.place == Place { example: 0, x: 2, y: 0 }
+    and learn(examples, row, :unknown) is :conflict(same)
+    and conflict == same
+}
+
+test "a printed shortlist has a line for each rule, and says if it was cut short" {
+  neighbors = "neighbors [(0, 0), (-1, 0), (1, 0)]"
+  lines: List<Text> = [
+    "length 6, {neighbors}: the count of each value, over 3 cells, covering 4 situations",
+    "length 7, {neighbors}: the center and the count of each value around it, over 3 cells, "
+      + "covering 5 situations",
+  ]
+
+  expect "{listed(spread())}" == lines.join("\n")
+  expect "{spread_within(2, 1)}" == "{lines[0]}\nThe list was cut short."
+}
