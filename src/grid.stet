@@ -86,6 +86,13 @@ pub fn Grid.look(self, x: Int, y: Int, edges: Edges<T>) -> T? {
   }
 }
 
+// Keeps the cells that the other grid has too, and leaves the rest unknown.
+internal fn Grid.in_common_with(self, other: Grid<T>) -> Grid<T> {
+  Grid<T>.filled_by(@width, @height(), (x, y) => {
+    if @get(x, y) == other.get(x, y) { @get(x, y) } else { none }
+  })
+}
+
 // Writes a line for each row, with no newline after the last.
 pub fn Grid.draw(self, show: fn(T) -> Text, unknown: Str = "?") -> Text {
   var text = ""

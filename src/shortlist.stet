@@ -1,7 +1,7 @@
 // The shortest rule and its rivals, which fit the same examples.
 
 import ./evidence { Example }
-import ./grid { Edges }
+import ./grid { Edges, Grid }
 import ./neighborhood { Neighborhood }
 import ./rule { Rule, tabulate }
 import ./search { Design }
@@ -38,6 +38,17 @@ internal fn Shortlist.of_designs(
   })
 
   Shortlist { entries, is_cut_short: designs.size > max_rules, largest, edges }
+}
+
+// Returns the next generation, in which a cell has a value just if every listed rule gives it that
+// value. Each rule uses `unknown_is_one_of` as Rule.step says, before they're compared.
+pub fn Shortlist.step(self, grid: Grid<T>, unknown_is_one_of: [T] = []) -> Grid<T> {
+  var agreed = @entries[0].rule.step(grid, unknown_is_one_of)
+  for rival in @entries[1..] {
+    agreed = agreed.in_common_with(rival.rule.step(grid, unknown_is_one_of))
+  }
+
+  agreed
 }
 
 ListedRule<T: Key + Copy + Owned + Shown> is Shown {

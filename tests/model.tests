@@ -147,7 +147,7 @@ fn Puzzle.disputes(self, rule: Rule<Ink>, cells: [Ink?], outcome: Ink) -> Bool {
   })
 }
 
-fn Puzzle.step(self, rule: Rule<Ink>, grid: Grid<Ink>, choices: [Ink]) -> List<List<Ink?>> {
+pub fn Puzzle.step(self, rule: Rule<Ink>, grid: Grid<Ink>, choices: [Ink]) -> List<List<Ink?>> {
   drawn = @drawn(rule.neighborhood.offsets)
   List.filled_by(grid.rows.size, y => List.filled_by(grid.width, x => {
     possible = fillings(grid, @edges, rule.neighborhood.offsets, x, y, choices)
@@ -273,7 +273,7 @@ test "a cell gets a value exactly when the drawn cells decide it" (seed: Int) {
 }
 
 // What unknown cells can be: each set of inks, and a list that repeats one.
-const lists: List<List<Ink>> = [[0], [1], [2], [0, 1], [2, 0], [1, 2], [0, 1, 2], [1, 0, 1]]
+pub const lists: List<List<Ink>> = [[0], [1], [2], [0, 1], [2, 0], [1, 2], [0, 1, 2], [1, 0, 1]]
 
 test "no list contradicts a drawn cell, or changes one that's decided without it" (seed: Int) {
   puzzle = random_puzzle(seed)

@@ -1,8 +1,8 @@
 // Checks which rules a shortlist holds, and their order, against every rule that fits.
 
-import localrules { learn, learn_shortlist }
+import localrules { Grid, Shortlist, learn, learn_shortlist }
 import ./deciding { smudged_strip }
-import ./model { Ink, Puzzle, inks, is_same, random_puzzle }
+import ./model { Ink, Puzzle, inks, is_same, lists, random_puzzle }
 import ./shortest { Candidate, drawn_inks, in_the_running, scribble }
 
 pub fn any_puzzle(seed: Int) -> Puzzle {
@@ -102,4 +102,35 @@ test "the puzzles reach lone rules, and lists that are cut short" {
   shortlists = List.filled_by(100, seed => seed).filter_map(seed => any_puzzle(seed).shortlist())
   expect shortlists.any(each => each.entries.size == 1)
     and shortlists.any(each => each.is_cut_short)
+}
+
+pub fn agreed_step(
+  puzzle: Puzzle,
+  shortlist: Shortlist<Ink>,
+  grid: Grid<Ink>,
+  choices: [Ink],
+) -> Grid<Ink> {
+  steps = shortlist.entries.map(entry => puzzle.step(entry.rule, grid, choices))
+  Grid<Ink>.filled_by(grid.width, grid.height(), (x, y) => {
+    if Set.of(steps.map(rows => rows[y][x])).keys() is [only] { only } else { none }
+  })
+}
+
+test "a cell gets a value exactly when every listed rule gives it that value" (seed: Int) {
+  puzzle = any_puzzle(seed)
+  shortlist = puzzle.shortlist() else return
+  for choices in [List<Ink>(), lists[seed.floor_mod(lists.size)]] {
+    for grid in [puzzle.start, puzzle.examples[0].before] {
+      expect shortlist.step(grid, choices) == agreed_step(puzzle, shortlist, grid, choices)
+    }
+  }
+}
+
+test "a shortlist's step reproduces what was fully observed" (seed: Int) {
+  puzzle = any_puzzle(seed)
+  shortlist = puzzle.shortlist() else return
+  replayed = puzzle.examples.map(example => shortlist.step(example.before))
+  for cell in puzzle.drawn(puzzle.largest.offsets) {
+    expect replayed[cell.example].get(cell.x, cell.y) == cell.outcome
+  }
 }

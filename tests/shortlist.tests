@@ -3,7 +3,7 @@
 import localrules {
   Edges, Example, Family, Neighborhood, Place, RuleCount, Shortlist, learn, learn_shortlist,
 }
-import /src/drawings { frames }
+import /src/drawings { frame, frames }
 
 fn listed(
   examples: [Example<Char>],
@@ -85,4 +85,16 @@ test "a printed shortlist has a line for each rule, and says if it was cut short
 
   expect "{listed(spread())}" == lines.join("\n")
   expect "{spread_within(2, 1)}" == "{lines[0]}\nThe list was cut short."
+}
+
+test "a step leaves a cell unknown if a rival gives it no value, or another one" {
+  expect listed(spread()).step(frame("..#.#..")) == frame(".##?##.")
+  expect listed(frames([".#.#", "#.#."]), edges: :wrap).step(frame("..#...")) == frame("??.???")
+}
+
+test "each rule uses the list of what unknown cells can be, before they're compared" {
+  shortlist = listed(spread())
+  expect shortlist.step(frame(".#?#.")) == frame("#???#")
+  expect shortlist.step(frame(".#?#."), ['.', '#']) == frame("##?##")
+  expect shortlist.entries[0].rule.step(frame(".#?#."), ['.', '#']) == frame("#####")
 }
