@@ -8,6 +8,7 @@ import ./src/forecast as forecasting
 import ./src/grid
 import ./src/learning
 import ./src/neighborhood
+import ./src/questions
 import ./src/rule
 import ./src/search
 import ./src/shortlist as shortlisting
@@ -35,6 +36,8 @@ pub type ForecastCell = forecasting.ForecastCell
 pub type Shortlist<T: Key + Copy + Owned> = shortlisting.Shortlist<T>
 pub type ListedRule<T: Key + Copy + Owned> = shortlisting.ListedRule<T>
 pub type RuleCount = shortlisting.RuleCount
+pub type ShortlistForecast<T: Key + Copy + Owned> = questions.ShortlistForecast<T>
+pub type Question<T: Key + Copy + Owned> = questions.Question<T>
 
 pub type Answer<T: Key + Copy + Owned> = learning.Answer<T>
 pub type ShortlistAnswer<T: Key + Copy + Owned> = learning.ShortlistAnswer<T>
@@ -107,4 +110,16 @@ pub fn learn_shortlist<T: Key + Copy + Owned>(
   max_rules: RuleCount = 20,
 ) -> ShortlistAnswer<T> {
   learning.learn_shortlist(examples, largest, edges, effort, margin, max_rules)
+}
+
+// Continues the pattern with the cells that every listed rule agrees on, and asks about those that
+// they leave open. The question with the most cells comes first, earliest first among equals.
+pub fn forecast_shortlist<T: Key + Copy + Owned>(
+  shortlist: Shortlist<T>,
+  start: Grid<T>,
+  generations: Size,
+  max_questions: Size = 5,
+  unknown_is_one_of: [T] = [],
+) -> ShortlistForecast<T> {
+  questions.forecast(shortlist, start, generations, max_questions, unknown_is_one_of)
 }

@@ -91,6 +91,14 @@ fn Gaps.add_values_in_play(edit self, rule: Rule<T>, start: Grid<T>, unknown_is_
   proved require @belong_to(rule)
   claim @belong_to(rule)
 
+  @palette.add_all(values_in_play(rule, start, unknown_is_one_of))
+}
+
+internal fn values_in_play<T: Key + Copy + Owned>(
+  rule: Rule<T>,
+  start: Grid<T>,
+  unknown_is_one_of: [T],
+) -> List<T> {
   var values = Set.of(rule.transitions().map(drawn => drawn.outcome))
   for row in start.rows { values.extend(row.filter_map(cell => cell)) }
   values.extend(unknown_is_one_of)
@@ -98,7 +106,7 @@ fn Gaps.add_values_in_play(edit self, rule: Rule<T>, start: Grid<T>, unknown_is_
     values.add(value)
   }
 
-  @palette.add_all(values.keys())
+  values.keys()
 }
 
 // Adds unseen situations that differ from a drawn one in a single cell, until there are enough.
@@ -172,7 +180,7 @@ pub fn Suggestion.picture(self) -> Grid<T> { @neighborhood.picture(@neighbors) }
 //
 // The other neighbors are left unknown, so a later rule that looks at them isn't bound by it.
 pub fn Suggestion.answer(self, outcome: T, largest: Neighborhood) -> Example<T> {
-  before = @neighborhood.picture_with_room(@neighbors, largest)
+  before = @neighborhood.picture_with_room(@neighbors.map(value => some(value)), largest)
   var after = Grid<T>.filled_by(before.width, before.height(), (_, _) => none)
   after.set(before.width / 2, before.height() / 2, some(outcome))
   Example.new(before, after) catch _ { panic("the grids are the same size") }

@@ -80,15 +80,26 @@ internal fn Neighborhood.around<T: Key + Copy + Owned>(
   @offsets.map(offset => grid.look(x + offset.x, y + offset.y, edges))
 }
 
-// Lays out one value for each offset, with the center in the middle and every other cell unknown.
-pub fn Neighborhood.picture<T: Key + Copy + Owned>(self, neighbors: [T]) -> Grid<T> {
-  @picture_with_room(neighbors, self)
+// Takes a cell for each offset, and returns the values at the part's, or none if any is unknown.
+internal fn Neighborhood.known_part<T: Key + Copy + Owned>(
+  self,
+  cells: [T?],
+  part: Neighborhood,
+) -> List<T>? {
+  require cells.size == @offsets.size
+
+  all_known(part.offsets.map(offset => cells[try @offsets.find(offset)]))
 }
 
-// Like picture, but large enough to hold another neighborhood too.
+// Lays out one value for each offset, with the center in the middle and every other cell unknown.
+pub fn Neighborhood.picture<T: Key + Copy + Owned>(self, neighbors: [T]) -> Grid<T> {
+  @picture_with_room(neighbors.map(value => some(value)), self)
+}
+
+// Like picture, but large enough to hold another neighborhood too, and a neighbor may be unknown.
 internal fn Neighborhood.picture_with_room<T: Key + Copy + Owned>(
   self,
-  neighbors: [T],
+  neighbors: [T?],
   other: Neighborhood,
 ) -> Grid<T> {
   require neighbors.size == @offsets.size

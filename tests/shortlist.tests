@@ -1,7 +1,8 @@
 // Shortlists that were worked out by hand.
 
 import localrules {
-  Edges, Example, Family, Neighborhood, Place, RuleCount, Shortlist, learn, learn_shortlist,
+  Edges, Example, Family, ForecastCell, Neighborhood, Place, RuleCount, Shortlist,
+  ShortlistForecast, forecast_shortlist, learn, learn_shortlist,
 }
 import /src/drawings { frame, frames }
 
@@ -97,4 +98,57 @@ test "each rule uses the list of what unknown cells can be, before they're compa
   expect shortlist.step(frame(".#?#.")) == frame("#???#")
   expect shortlist.step(frame(".#?#."), ['.', '#']) == frame("##?##")
   expect shortlist.entries[0].rule.step(frame(".#?#."), ['.', '#']) == frame("#####")
+}
+
+// Each question's picture and number of cells, and then what each rule says there.
+fn asked(result: ShortlistForecast<Char>) -> List<Text> {
+  result.questions.map(question => {
+    outcomes = question.outcomes.map(outcome => "{outcome else '?'}").join("")
+    "{question.picture()} {question.blocked_cells} {outcomes}".replace("\n", "/")
+  })
+}
+
+test "a forecast asks about the cell that the rules don't agree on, and not those that follow" {
+  result = forecast_shortlist(listed(spread()), frame("..#.#.."), 2)
+  expect result.generations == [frame(".##?##."), frame("##???##")]
+  expect asked(result) == ["#.# 1 #?"]
+  expect result.questions[0].first_blocked == ForecastCell { generation: 0, x: 3, y: 0 }
+}
+
+test "a lone rule that covers the pattern asks nothing" {
+  result = forecast_shortlist(spread_within(0, 20), frame("..#.#.."), 2)
+  expect result.generations == [frame(".#####."), frame("#######")] and asked(result).is_empty()
+}
+
+test "a cell with an unknown neighbor isn't asked about" {
+  (list, next) = each(("", "#???#"), (".#", "##?##"))
+  result = forecast_shortlist(listed(spread()), frame(".#?#."), 1, 5, list.char_list())
+  expect result.generations == [frame(next)] and asked(result).is_empty()
+}
+
+test "cells that each rule sees alike are one question" {
+  shortlist = listed(frames(["...#...", "..###.."]))
+  expect summary(shortlist) == [(:counts, all_three, 4), (:center_and_counts, all_three, 5)]
+  result = forecast_shortlist(shortlist, frame("..##..."), 1)
+  expect result.generations == [frame(".#??#..")] and asked(result) == [".## 2 ??"]
+  expect result.questions[0].first_blocked == ForecastCell { generation: 0, x: 2, y: 0 }
+}
+
+test "the question with the most cells is first, and then the earliest" {
+  shortlist = listed(frames([".#.#", "#.#."]), edges: :wrap)
+  all: List<Text> = ["... 3 #...", "..# 1 #.#?", "#.. 1 ##.?"]
+  limit = each(0..=5)
+  expect asked(forecast_shortlist(shortlist, frame("..#..."), 1, limit)) == all.first_items(limit)
+}
+
+test "a picture has the whole largest neighborhood, with its unknown cells" {
+  shortlist = listed(strip(), Neighborhood.square(1), :unknown)
+  result = forecast_shortlist(shortlist, frame("#.#...###"), 1)
+  expect result.generations == [frame("??.#?##??")]
+  expect asked(result) == ["???/#.#/??? 1 ?#?", "???/.../??? 1 .#.", "???/###/??? 1 ?#?"]
+}
+
+test "values that were never drawn are asked about separately" {
+  result = forecast_shortlist(listed(spread()), frame(".x...y."), 1)
+  expect asked(result) == ["..x 2 ??", "..y 2 ??", ".x. 1 ??", ".y. 1 ??"]
 }

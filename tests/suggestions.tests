@@ -16,7 +16,7 @@ fn inks_in_play(puzzle: Puzzle, rule: Rule<Ink>, listed: [Ink]) -> List<Ink> {
   })
 }
 
-fn is_same_question(rule: Rule<Ink>, drawn: [Drawn], one: [Ink], other: [Ink]) -> Bool {
+pub fn is_same_question(rule: Rule<Ink>, drawn: [Drawn], one: [Ink], other: [Ink]) -> Bool {
   is_same(rule.family, rule.neighborhood.offsets, one, other) and inks.all(ink => {
     shows(drawn, ink) or one.count(cell => cell == ink) == other.count(cell => cell == ink)
   })
