@@ -51,6 +51,13 @@ pub fn Example.of_frames(frames: [Grid<T>]) -> List<Example<T>> fails SizeMismat
   examples
 }
 
+// Says what the grid's middle cell becomes, and nothing else.
+internal fn Example.of_middle_cell(take before: Grid<T>, outcome: T) -> Example<T> {
+  var after = Grid<T>.filled_by(before.width, before.height(), (_, _) => none)
+  after.set(before.width / 2, before.height() / 2, some(outcome))
+  Example.new(before, after) catch _ { panic("the grids are the same size") }
+}
+
 // Lists every cell of every example, in reading order.
 pub fn places<T: Key + Copy + Owned>(examples: [Example<T>]) -> List<Place> {
   claim every place: Place { result.has(place) == is_inside(examples, place) }

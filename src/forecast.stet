@@ -181,9 +181,7 @@ pub fn Suggestion.picture(self) -> Grid<T> { @neighborhood.picture(@neighbors) }
 // The other neighbors are left unknown, so a later rule that looks at them isn't bound by it.
 pub fn Suggestion.answer(self, outcome: T, largest: Neighborhood) -> Example<T> {
   before = @neighborhood.picture_with_room(@neighbors.map(value => some(value)), largest)
-  var after = Grid<T>.filled_by(before.width, before.height(), (_, _) => none)
-  after.set(before.width / 2, before.height() / 2, some(outcome))
-  Example.new(before, after) catch _ { panic("the grids are the same size") }
+  Example.of_middle_cell(before, outcome)
 }
 
 pub spec fn Suggestion.is_uncovered(self, rule: Rule<T>) -> Bool {

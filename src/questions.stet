@@ -1,5 +1,6 @@
 // Continues a pattern with a shortlist, and asks about the cells that its rules leave open.
 
+import ./evidence { Example }
 import ./family { Situation }
 import ./forecast as forecasting { ForecastCell, values_in_play }
 import ./grid { Grid }
@@ -110,4 +111,10 @@ fn situations<T: Key + Copy + Owned>(
 // The cell in question is in the middle. Cells outside the largest neighborhood are unknown too.
 pub fn Question.picture(self) -> Grid<T> {
   @neighborhood.picture_with_room(@neighbors, @neighborhood)
+}
+
+// Makes an example that says that the whole picture has this outcome. Pass the largest neighborhood
+// that you'll learn with, so that it can't reach past the example's edges.
+pub fn Question.answer(self, outcome: T, largest: Neighborhood) -> Example<T> {
+  Example.of_middle_cell(@neighborhood.picture_with_room(@neighbors, largest), outcome)
 }

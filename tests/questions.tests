@@ -1,18 +1,15 @@
 // Checks a shortlist's forecasts and questions against a slow model.
 
-import localrules { ForecastCell, Grid, forecast_shortlist }
-import ./model { Ink, Puzzle, cells_around, lists, outcome_of }
+import localrules { ForecastCell, Grid, Rule, forecast_shortlist }
+import random
+import ./model { Ink, Puzzle, cells_around, inks, lists, outcome_of }
 import ./rivals { agreed_step, any_puzzle }
 import ./suggestions { is_same_question }
 
 // An unknown cell, with its largest neighborhood and the neighbors that each rule keeps.
 data Blocked { cell: ForecastCell, picture: List<Ink?>, kept: List<List<Ink>> }
 
-fn blocked_in(
-  puzzle: Puzzle,
-  rules: [localrules.Rule<Ink>],
-  generations: [Grid<Ink>],
-) -> List<Blocked> {
+fn blocked_in(puzzle: Puzzle, rules: [Rule<Ink>], generations: [Grid<Ink>]) -> List<Blocked> {
   var all = List<Blocked>()
   for generation, after in generations {
     before = generations.get(generation - 1) else puzzle.start
@@ -71,4 +68,33 @@ test "the questions are the blocked cells, grouped and ranked" (seed: Int) {
   usual = forecast_shortlist(shortlist, puzzle.start, 3, unknown_is_one_of: choices_for(seed))
   expect usual.questions.map(each => each.first_blocked)
     == groups.first_items(5).map(group => group[0].cell)
+}
+
+test "any answers stick, round after round, and cause no conflict" (seed: Int) {
+  var puzzle = any_puzzle(seed), rng = random.new(seed)
+  if puzzle.shortlist() is none { return }
+
+  // Each answer, by its picture, and the grids in which those were met.
+  var answers = Map<List<Ink?>, Ink>(), grids: List<Grid<Ink>> = [puzzle.start]
+  for _ in 0..4 {
+    shortlist = puzzle.shortlist() else panic("the answers caused a conflict")
+    for grid in grids {
+      for y, row in shortlist.step(grid, lists[rng.below(lists.size)]).rows {
+        for x, cell in row {
+          picture = cells_around(grid, puzzle.edges, puzzle.largest.offsets, x, y)
+          answer = answers.get(picture) else continue
+          expect cell == answer or (cell is none and picture.has(none))
+        }
+      }
+    }
+
+    result = forecast_shortlist(shortlist, puzzle.start, 2, 1 + rng.below(20), choices_for(seed))
+    grids.push(result.generations[0])
+    for question in result.questions {
+      expect not answers.has(question.neighbors)
+      answer = inks[rng.below(inks.size)]
+      answers[question.neighbors] = answer
+      puzzle.examples.push(question.answer(answer, puzzle.largest))
+    }
+  }
 }

@@ -1,10 +1,11 @@
 // Shortlists that were worked out by hand.
 
 import localrules {
-  Edges, Example, Family, ForecastCell, Neighborhood, Place, RuleCount, Shortlist,
+  Edges, Example, Family, ForecastCell, Grid, Neighborhood, Place, RuleCount, Shortlist,
   ShortlistForecast, forecast_shortlist, learn, learn_shortlist,
 }
 import /src/drawings { frame, frames }
+import ./automata { evolve }
 
 fn listed(
   examples: [Example<Char>],
@@ -151,4 +152,79 @@ test "a picture has the whole largest neighborhood, with its unknown cells" {
 test "values that were never drawn are asked about separately" {
   result = forecast_shortlist(listed(spread()), frame(".x...y."), 1)
   expect asked(result) == ["..x 2 ??", "..y 2 ??", ".x. 1 ??", ".y. 1 ??"]
+}
+
+test "an answer rules out the rule that it contradicts" {
+  question = forecast_shortlist(listed(spread()), frame("..#.#.."), 2).questions[0]
+  shortlist = listed(spread() + [question.answer('.', Neighborhood.row(1))])
+  expect summary(shortlist) == [(:center_and_counts, all_three, 8)]
+  result = forecast_shortlist(shortlist, frame("..#.#.."), 2)
+  expect result.generations == [frame(".##.##."), frame("###.###")] and asked(result).is_empty()
+}
+
+test "an answer that contradicts no rule brings them to agree" {
+  question = forecast_shortlist(listed(spread()), frame("..#.#.."), 2).questions[0]
+  shortlist = listed(spread() + [question.answer('#', Neighborhood.row(1))])
+  expect summary(shortlist) == [(:counts, all_three, 6), (:center_and_counts, all_three, 8)]
+  result = forecast_shortlist(shortlist, frame("..#.#.."), 2)
+  expect result.generations == [frame(".#####."), frame("#######")] and asked(result).is_empty()
+}
+
+test "three answers leave one of four rules" {
+  var examples = frames([".#.#", "#.#."])
+  result = forecast_shortlist(listed(examples, edges: :wrap), frame("..#..."), 1)
+  for i, outcome in ['.', '.', '#'] {
+    examples.push(result.questions[i].answer(outcome, Neighborhood.row(1)))
+  }
+
+  shortlist = listed(examples, edges: :wrap)
+  expect summary(shortlist) == [(:counts, [-1], 3)]
+  expect forecast_shortlist(shortlist, frame("..#..."), 2).generations
+    == [frame("...#.."), frame("....#.")]
+}
+
+test "an answer settles a picture that has unknown cells" {
+  (square, start) = (Neighborhood.square(1), frame("#.#...###"))
+  question = forecast_shortlist(listed(strip(), square, :unknown), start, 1).questions[1]
+  shortlist = listed(strip() + [question.answer('#', square)], square, :unknown)
+  result = forecast_shortlist(shortlist, start, 1)
+  expect result.generations == [frame("??.####??")]
+  expect result.questions.map(each => each.picture())
+    == [frame("???/#.#/???"), frame("???/###/???")]
+}
+
+test "an answer records what was past the edge, and leaves room for a larger neighborhood" {
+  question = forecast_shortlist(listed(spread()), frame("x#"), 1).questions[0]
+  answer = question.answer('#', Neighborhood.row(2))
+  expect answer.before == frame("?.x#?") and answer.after == frame("??#??")
+}
+
+// The first frame has one # in the middle. It never grows far enough here to wrap.
+fn snowflake(side: Size, generations: Size) -> List<Grid<Char>> {
+  var grids: List<Grid<Char>> = [
+    Grid<Char>.filled_by(side, side, (x, y) => if x == y == side / 2 { '#' } else { '.' }),
+  ]
+  for i in 0..generations {
+    grids.push(evolve(grids[i], block => if block.count(cell => cell == '#') == 1 {
+      '#'
+    } else {
+      block[4]
+    }))
+  }
+
+  grids
+}
+
+test "nine answers get every cell of a snowflake right" {
+  (square, truth) = (Neighborhood.square(1), snowflake(31, 10))
+  var examples = Example.of_frames(snowflake(13, 2))
+  for _ in 0..9 {
+    question = forecast_shortlist(listed(examples, square), truth[0], 10).questions[0]
+    cell = question.first_blocked
+    outcome = truth[cell.generation + 1].get(cell.x, cell.y) else panic("every cell is known")
+    examples.push(question.answer(outcome, square))
+  }
+
+  result = forecast_shortlist(listed(examples, square), truth[0], 10)
+  expect result.questions.is_empty() and result.generations == truth[1..]
 }
