@@ -109,6 +109,36 @@ pub fn learn_shortlist<T: Key + Copy + Owned>(
   margin: Size = 2,
   max_rules: RuleCount = 20,
 ) -> ShortlistAnswer<T> {
+  claim never panics
+  claim terminates
+  claim (result is :shortlist(_)) == evidence.have_no_conflict(examples, largest, edges)
+  claim if result is :conflict(shown) { shown.is_real(examples, largest, edges) }
+  claim if result is :shortlist(found) {
+    found.largest == largest and found.edges == edges and found.entries.size <= max_rules
+  }
+
+  claim if result is :shortlist(found) {
+    every entry in found.entries {
+      entry.rule.comes_from(examples)
+        and entry.rule.covers(examples)
+        and entry.length <= found.entries[0].length + margin
+    }
+  }
+
+  claim if result is :shortlist(found) {
+    every entry in found.entries {
+      any symmetry: Symmetry {
+        search.is_minimal(entry.rule.family, symmetry, entry.rule.neighborhood, examples, edges)
+      }
+    }
+  }
+
+  claim if result is :shortlist(found) and evidence.have_a_deciding_rule(examples, largest, edges) {
+    every entry in found.entries {
+      evidence.decides_a_cell(examples, entry.rule.neighborhood, edges)
+    }
+  }
+
   learning.learn_shortlist(examples, largest, edges, effort, margin, max_rules)
 }
 

@@ -1,22 +1,37 @@
-// The package's promises, stated for a call of `learn` followed by a call of `step` or `forecast`.
-// This file is only here for its proofs.
+// The package's promises, stated for a call of `learn` or `learn_shortlist` followed by a step or a
+// forecast. This file is only here for its proofs.
 
 import ./localrules {
-  Edges, Effort, Example, Family, Grid, Neighborhood, Rule, Suggestion, Symmetry, Transition,
-  forecast, learn,
+  Edges, Effort, Example, Family, Grid, Neighborhood, Rule, RuleCount, Shortlist, Suggestion,
+  Symmetry, Transition, forecast, learn, learn_shortlist,
 }
 import ./src/evidence { Place, decides_a_cell, fits, have_a_deciding_rule, is_shown }
 import ./src/rule as rules
 import ./src/search { is_rest }
+import ./src/shortlist as shortlists
 
 pub data Lesson {
   examples: List<Example<Int>>,
   largest: Neighborhood,
   edges: Edges<Int>,
   effort: Effort,
+  margin: Size,
+  max_rules: RuleCount,
+  // Which rule is meant: the one at this position in the shortlist, or else the one from `learn`.
+  position: Size?,
+}
+
+fn Lesson.shortlist(self) -> Shortlist<Int>? {
+  answer = learn_shortlist(@examples, @largest, @edges, @effort, @margin, @max_rules)
+  if answer is :shortlist(found) { found } else { none }
 }
 
 fn Lesson.rule(self) -> Rule<Int>? {
+  claim if result is some(rule) {
+    rule.edges == @edges and rule.comes_from(@examples) and rule.covers(@examples)
+  }
+
+  if @position is some(i) { return (try @shortlist()).entries.get(i)?.rule }
   if learn(@examples, @largest, @edges, @effort) is :rule(rule) { rule } else { none }
 }
 
@@ -224,6 +239,44 @@ pub proof fn no_suggestion_is_repeated(lesson: Lesson, request: Request, i: Size
       or any value in one + other {
         not lesson.shows(rule, value) and one.count_of(value) != other.count_of(value)
       }
+  }
+}
+
+pub proof fn a_shortlist_starts_with_the_learned_rule(lesson: Lesson) {
+  claim if lesson.shortlist() is some(shortlist)
+      and learn(lesson.examples, lesson.largest, lesson.edges, lesson.effort) returns answer {
+    answer is :rule(rule) and identical(rule, shortlist.entries[0].rule)
+  }
+
+  maps_go_by_entries()
+}
+
+pub proof fn a_shortlist_reproduces_fully_observed_transitions(
+  lesson: Lesson,
+  drawn: Transition<Int>,
+  unknown_is_one_of: [Int],
+) {
+  require drawn.was_drawn(lesson.examples, lesson.largest, lesson.edges)
+
+  claim if lesson.shortlist() is some(shortlist)
+      and shortlist.step(
+        lesson.examples[drawn.place.example].before,
+        unknown_is_one_of,
+      ) returns next {
+    next.get(drawn.place.x, drawn.place.y) == drawn.outcome
+  }
+
+  if lesson.shortlist() is some(shortlist) {
+    spec place = drawn.place
+    shortlists.a_drawn_picture_binds_all(
+      shortlist,
+      lesson.examples,
+      place,
+      lesson.examples[place.example].before,
+      place.x,
+      place.y,
+      unknown_is_one_of,
+    )
   }
 }
 

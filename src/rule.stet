@@ -320,6 +320,13 @@ pub spec fn Rule.merges(self, one: [T], other: [T]) -> Bool {
   }
 }
 
+// The kept neighbors are all known around the cell at (x, y).
+pub spec fn Rule.sees(self, grid: Grid<T>, x: Size, y: Size) -> Bool {
+  every offset in @neighborhood.offsets {
+    grid.look(x + offset.x, y + offset.y, @edges) is not none
+  }
+}
+
 // The cell has an unknown neighbor, or else no row.
 pub spec fn Rule.leaves_open(self, grid: Grid<T>, x: Size, y: Size) -> Bool {
   opaque

@@ -60,10 +60,19 @@ internal fn shortlisted_designs<T: Key + Copy + Owned>(
   margin: Size,
 ) -> List<Design<T>> {
   proved require have_no_conflict(examples, largest, edges)
+  claim never panics
+  claim result.size > 0 and identical(result[0], shortest_design(examples, largest, edges, effort))
+  claim every design in result {
+    design.is_sound(examples, largest, edges) and design.length <= result[0].length + margin
+  }
+
+  claim if have_a_deciding_rule(examples, largest, edges) {
+    every design in result { design.decides_a_cell }
+  }
 
   var designs = contenders(examples, largest, edges, effort)
   best = shortest(designs)
-  designs.retain(design => design.length - best.length <= margin)
+  designs.retain(design => i128(design.length) - best.length <= margin)
   designs.sort_by(design => design.rank())
   var listed: List<Design<T>> = [best], seen = Set.of([best.identity()])
   for design in take designs {

@@ -1,9 +1,9 @@
 // The shortest rule and its rivals, which fit the same examples.
 
-import ./evidence { Example }
+import ./evidence { Example, Place }
 import ./grid { Edges, Grid }
 import ./neighborhood { Neighborhood }
-import ./rule { Rule, tabulate }
+import ./rule { Rule, a_drawn_picture_binds, tabulate }
 import ./search { Design }
 
 pub type RuleCount = Size where it >= 1
@@ -20,6 +20,9 @@ pub type Shortlist<T: Key + Copy + Owned> {
   pub readonly edges: Edges<T>,
 }
   claim @entries.size > 0
+  claim every entry in @entries {
+    entry.rule.edges == @edges and entry.rule.neighborhood.is_within(@largest)
+  }
 
 // Fills in the tables of the first few designs.
 internal fn Shortlist.of_designs(
@@ -31,6 +34,10 @@ internal fn Shortlist.of_designs(
 ) -> Shortlist<T> {
   proved require designs.size > 0
   proved require every design in designs { design.is_sound(examples, largest, edges) }
+  claim identical(
+    result.entries[0].rule,
+    tabulate(examples, designs[0].family, designs[0].neighborhood, edges),
+  )
 
   entries = designs.first_items(max_rules).map(design => ListedRule {
     rule: tabulate(examples, design.family, design.neighborhood, edges),
@@ -43,8 +50,36 @@ internal fn Shortlist.of_designs(
 // Returns the next generation, in which a cell has a value just if every listed rule gives it that
 // value. Each rule uses `unknown_is_one_of` as Rule.step says, before they're compared.
 pub fn Shortlist.step(self, grid: Grid<T>, unknown_is_one_of: [T] = []) -> Grid<T> {
+  claim never panics
+  claim result.width == grid.width and result.height() == grid.height()
+  claim every entry in @entries { entry.rule.step(grid, unknown_is_one_of) returns _ }
+  claim every y in 0..grid.height() {
+    every x in 0..grid.width {
+      every value: T {
+        (result.get(x, y) == some(value)) == every entry in @entries {
+          entry.rule.step(grid, unknown_is_one_of).get(x, y) == some(value)
+        }
+      }
+    }
+  }
+
   var agreed = @entries[0].rule.step(grid, unknown_is_one_of)
-  for rival in @entries[1..] {
+  for done, rival in @entries[1..] {
+    invariant agreed.width == grid.width and agreed.height() == grid.height()
+    invariant every entry in @entries[..done + 1] {
+      entry.rule.step(grid, unknown_is_one_of) returns _
+    }
+
+    invariant every y in 0..grid.height() {
+      every x in 0..grid.width {
+        every value: T {
+          (agreed.get(x, y) == some(value)) == every entry in @entries[..done + 1] {
+            entry.rule.step(grid, unknown_is_one_of).get(x, y) == some(value)
+          }
+        }
+      }
+    }
+
     agreed = agreed.in_common_with(rival.rule.step(grid, unknown_is_one_of))
   }
 
@@ -63,5 +98,48 @@ Shortlist<T: Key + Copy + Owned + Shown> is Shown {
     var lines = @entries.map(entry => "{entry}")
     if @is_cut_short { lines.push("The list was cut short.") }
     lines.join("\n")
+  }
+}
+
+pub spec fn Shortlist.covers(self, examples: [Example<T>]) -> Bool {
+  every entry in @entries { entry.rule.covers(examples) }
+}
+
+// Every listed rule's neighbors are known around the cell at (x, y).
+pub spec fn Shortlist.sees(self, grid: Grid<T>, x: Size, y: Size) -> Bool {
+  every entry in @entries { entry.rule.sees(grid, x, y) }
+}
+
+// A cell whose largest neighborhood looks like a drawn cell's gets its outcome or none, and none
+// only if a rule looks at an unknown neighbor.
+pub proof fn a_drawn_picture_binds_all<T: Key + Copy + Owned>(
+  shortlist: Shortlist<T>,
+  examples: [Example<T>],
+  place: Place,
+  grid: Grid<T>,
+  x: Size,
+  y: Size,
+  choices: [T],
+) {
+  require shortlist.covers(examples), place.example < examples.size, grid.contains(x, y)
+
+  spec example = examples[place.example]
+
+  require shortlist.largest.around(grid, shortlist.edges, x, y)
+    == shortlist.largest.around(example.before, shortlist.edges, place.x, place.y)
+
+  claim if example.after.get(place.x, place.y) is some(outcome)
+      and shortlist.step(grid, choices) returns next {
+    next.get(x, y) == some(outcome) or (next.get(x, y) is none and not shortlist.sees(grid, x, y))
+  }
+
+  prove every entry in shortlist.entries {
+    if example.after.get(place.x, place.y) is some(outcome)
+        and entry.rule.step(grid, choices) returns next {
+      next.get(x, y) == some(outcome)
+        or (next.get(x, y) is none and not entry.rule.sees(grid, x, y))
+    }
+  } by {
+    a_drawn_picture_binds(entry.rule, examples, place, grid, x, y, choices)
   }
 }

@@ -18,6 +18,35 @@ pub proof fn replays_known_cell<T: Key + Copy + Owned>(
   }
 }
 
+// A cell whose kept neighbors look like a drawn cell's gets its outcome, or none if one is unknown.
+pub proof fn a_drawn_picture_binds<T: Key + Copy + Owned>(
+  rule: Rule<T>,
+  examples: [Example<T>],
+  place: Place,
+  grid: Grid<T>,
+  x: Size,
+  y: Size,
+  choices: [T],
+) {
+  require rule.covers(examples), place.example < examples.size, grid.contains(x, y)
+
+  spec example = examples[place.example]
+
+  require every offset in rule.neighborhood.offsets {
+    grid.look(x + offset.x, y + offset.y, rule.edges)
+      == example.before.look(place.x + offset.x, place.y + offset.y, rule.edges)
+  }
+
+  claim if example.after.get(place.x, place.y) is some(outcome)
+      and rule.step(grid, choices) returns next {
+    next.get(x, y) == some(outcome) or (next.get(x, y) is none and not rule.sees(grid, x, y))
+  }
+
+  prove rule.neighborhood.around(grid, rule.edges, x, y)
+    == rule.neighborhood.around(example.before, rule.edges, place.x, place.y)
+  replays_known_cell(rule, examples, place)
+}
+
 pub proof fn a_row_was_drawn_alike<T: Key + Copy + Owned>(
   rule: Rule<T>,
   examples: [Example<T>],
