@@ -151,5 +151,14 @@ pub fn forecast_shortlist<T: Key + Copy + Owned>(
   max_questions: Size = 5,
   unknown_is_one_of: [T] = [],
 ) -> ShortlistForecast<T> {
+  claim result.generations.size == generations and result.questions.size <= max_questions
+  claim every i, next in result.generations {
+    next == shortlist.step(result.generations.get(i - 1) else start, unknown_is_one_of)
+  }
+
+  claim every question in result.questions {
+    question.is_real(shortlist, start, result.generations)
+  }
+
   questions.forecast(shortlist, start, generations, max_questions, unknown_is_one_of)
 }

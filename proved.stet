@@ -2,10 +2,13 @@
 // forecast. This file is only here for its proofs.
 
 import ./localrules {
-  Edges, Effort, Example, Family, Grid, Neighborhood, Rule, RuleCount, Shortlist, Suggestion,
-  Symmetry, Transition, forecast, learn, learn_shortlist,
+  Edges, Effort, Example, Family, Grid, Neighborhood, Question, Rule, RuleCount, Shortlist,
+  Suggestion, Symmetry, Transition, forecast, forecast_shortlist, learn, learn_shortlist,
 }
-import ./src/evidence { Place, decides_a_cell, fits, have_a_deciding_rule, is_shown }
+import ./src/evidence {
+  Place, decides_a_cell, fits, have_a_deciding_rule, have_no_conflict, is_shown,
+}
+import ./src/questions { have_distinct_pictures }
 import ./src/rule as rules
 import ./src/search { is_rest }
 import ./src/shortlist as shortlists
@@ -47,6 +50,54 @@ spec fn Lesson.teaches(self, rule: Rule<Int>, drawn: Transition<Int>, neighbors:
     and every value in neighbors { @shows(rule, value) }
 }
 
+// The question was about this largest neighborhood, and the example at this position answers it, as
+// Question.answer claims that its result does.
+spec fn Lesson.has_answer(self, example: Int, question: Question<Int>, outcome: Int) -> Bool {
+  question.neighborhood == @largest
+    and 0 <= example < @examples.size
+    and @examples[example].shows_only(question.neighborhood, question.neighbors, outcome)
+}
+
+spec fn Lesson.has_outcome(self, place: Place) -> Bool {
+  place.example < @examples.size
+    and @examples[place.example].after.get(place.x, place.y) is not none
+}
+
+spec fn Lesson.picture(self, place: Place) -> [Int?] {
+  example = @examples.get(place.example) else return []
+  @largest.offsets.map(
+    offset => example.before.look(place.x + offset.x, place.y + offset.y, @edges)
+  )
+}
+
+spec fn Lesson.middle(self, example: Size) -> Place {
+  require example < @examples.size
+
+  grid = @examples[example].before
+  Place { example, x: grid.width / 2, y: grid.height() / 2 }
+}
+
+// An outcome for the question at this position in a forecast.
+pub data Reply { question: Size, outcome: Int }
+
+// This is the earlier lesson followed by answers to any of the questions, at most one to each.
+spec fn Lesson.adds_answers(
+  self,
+  earlier: Lesson,
+  asked: [Question<Int>],
+  replies: [Reply],
+) -> Bool {
+  @largest == earlier.largest
+    and @edges == earlier.edges
+    and @examples.size == earlier.examples.size + replies.size
+    and (every i, example in earlier.examples { identical(@examples[i], example) })
+    and every i, reply in replies {
+      reply.question < asked.size
+        and @has_answer(earlier.examples.size + i, asked[reply.question], reply.outcome)
+        and every other in replies[..i] { other.question != reply.question }
+    }
+}
+
 pub data Request {
   start: Grid<Int>,
   generations: Size,
@@ -56,6 +107,12 @@ pub data Request {
 
 fn Request.suggestions(self, rule: Rule<Int>) -> List<Suggestion<Int>> {
   forecast(rule, @start, @generations, @max_suggestions, @unknown_is_one_of).suggestions
+}
+
+fn Request.questions(self, shortlist: Shortlist<Int>) -> List<Question<Int>> {
+  forecast_shortlist(
+    shortlist, @start, @generations, @max_suggestions, @unknown_is_one_of,
+  ).questions
 }
 
 pub proof fn fully_observed_transitions_are_reproduced(lesson: Lesson, drawn: Transition<Int>) {
@@ -277,6 +334,141 @@ pub proof fn a_shortlist_reproduces_fully_observed_transitions(
       place.y,
       unknown_is_one_of,
     )
+  }
+}
+
+// The answer is among the lesson's examples, along with any others.
+pub proof fn an_answered_picture_keeps_its_value(
+  lesson: Lesson,
+  example: Size,
+  question: Question<Int>,
+  outcome: Int,
+  grid: Grid<Int>,
+  x: Size,
+  y: Size,
+  unknown_is_one_of: [Int],
+) {
+  require lesson.has_answer(example, question, outcome), grid.contains(x, y)
+  require question.neighbors
+    == lesson.largest.offsets.map(offset => grid.look(x + offset.x, y + offset.y, lesson.edges))
+
+  claim if lesson.shortlist() is some(shortlist)
+      and shortlist.step(grid, unknown_is_one_of) returns next {
+    next.get(x, y) == outcome or (next.get(x, y) is none and question.neighbors.has(none))
+  }
+
+  if lesson.shortlist() is some(shortlist) {
+    shortlists.a_drawn_picture_binds_all(
+      shortlist,
+      lesson.examples,
+      lesson.middle(example),
+      grid,
+      x,
+      y,
+      unknown_is_one_of,
+    )
+  }
+}
+
+pub proof fn an_answered_picture_is_not_asked_again(
+  lesson: Lesson,
+  example: Size,
+  question: Question<Int>,
+  outcome: Int,
+  request: Request,
+  i: Size,
+) {
+  require lesson.has_answer(example, question, outcome)
+
+  claim if lesson.shortlist() is some(shortlist)
+      and request.questions(shortlist).get(i) is some(asked) {
+    asked.neighbors != question.neighbors
+  }
+
+  no_drawn_picture_is_asked(lesson, lesson.middle(example), request, i)
+}
+
+pub proof fn answers_cause_no_conflict(
+  lesson: Lesson,
+  request: Request,
+  replies: [Reply],
+  answered: Lesson,
+) {
+  claim if lesson.shortlist() is some(shortlist)
+      and request.questions(shortlist) returns asked
+      and answered.adds_answers(lesson, asked, replies) {
+    have_no_conflict(answered.examples, answered.largest, answered.edges)
+  }
+
+  if lesson.shortlist() is some(shortlist)
+      and request.questions(shortlist) returns asked
+      and answered.adds_answers(lesson, asked, replies) {
+    prove every i, question in asked {
+      every place: Place {
+        if lesson.has_outcome(place) { question.neighbors != lesson.picture(place) }
+      }
+    } by {
+      no_drawn_picture_is_asked(lesson, place, request, i)
+    }
+
+    new_pictures_cause_no_conflict(lesson, asked, replies, answered)
+  }
+}
+
+proof fn new_pictures_cause_no_conflict(
+  lesson: Lesson,
+  asked: [Question<Int>],
+  replies: [Reply],
+  answered: Lesson,
+) {
+  require answered.adds_answers(lesson, asked, replies), have_distinct_pictures(asked)
+  require have_no_conflict(lesson.examples, lesson.largest, lesson.edges)
+  require every question in asked {
+    every place: Place {
+      if lesson.has_outcome(place) { question.neighbors != lesson.picture(place) }
+    }
+  }
+
+  claim have_no_conflict(answered.examples, answered.largest, answered.edges)
+
+  prove every drawn: Transition<Int> {
+    if drawn.was_drawn(answered.examples, lesson.largest, lesson.edges) {
+      picture = drawn.neighbors.map(value => some(value))
+      if replies.get(drawn.place.example - lesson.examples.size) is some(reply) {
+        drawn.outcome == reply.outcome and picture == asked[reply.question].neighbors
+      } else {
+        drawn.was_drawn(lesson.examples, lesson.largest, lesson.edges)
+          and lesson.has_outcome(drawn.place)
+          and picture == lesson.picture(drawn.place)
+      }
+    }
+  }
+}
+
+proof fn no_drawn_picture_is_asked(lesson: Lesson, place: Place, request: Request, i: Size) {
+  require lesson.has_outcome(place)
+
+  claim if lesson.shortlist() is some(shortlist)
+      and request.questions(shortlist).get(i) is some(asked) {
+    asked.neighbors != lesson.picture(place)
+  }
+
+  if lesson.shortlist() is some(shortlist)
+      and forecast_shortlist(
+        shortlist, request.start, request.generations, request.max_suggestions,
+        request.unknown_is_one_of,
+      ) returns made
+      and made.questions.get(i) is some(asked)
+      and asked.neighbors == lesson.picture(place) {
+    spec cell = asked.first_blocked
+    spec before = made.generations.get(cell.generation - 1) else request.start
+    shortlists.a_drawn_picture_binds_all(
+      shortlist, lesson.examples, place, before, cell.x, cell.y, request.unknown_is_one_of,
+    )
+    prove shortlist.sees(before, cell.x, cell.y)
+    prove shortlist.step(before, request.unknown_is_one_of) returns _
+    prove made.generations[cell.generation] == shortlist.step(before, request.unknown_is_one_of)
+    prove shortlist.step(before, request.unknown_is_one_of).get(cell.x, cell.y) is none
   }
 }
 

@@ -155,6 +155,16 @@ pub spec fn is_inside<T: Key + Copy + Owned>(examples: [Example<T>], place: Plac
   place.example < examples.size and examples[place.example].after.contains(place.x, place.y)
 }
 
+// The example says that the middle cell of this picture has this outcome, and nothing else.
+pub spec fn Example.shows_only(self, neighborhood: Neighborhood, cells: [T?], outcome: T) -> Bool {
+  neighborhood.is_pictured(cells, @before) and every y in 0..@after.height() {
+    every x in 0..@after.width {
+      @after.get(x, y)
+        == if x == @after.width / 2 and y == @after.height() / 2 { some(outcome) } else { none }
+    }
+  }
+}
+
 // The examples really have these neighbors and this outcome at this place.
 pub spec fn Transition.was_drawn(
   self,

@@ -87,7 +87,13 @@ internal fn Neighborhood.known_part<T: Key + Copy + Owned>(
   part: Neighborhood,
 ) -> List<T>? {
   require cells.size == @offsets.size
+  claim if result is not none {
+    every i, offset in @offsets {
+      if part.offsets.has(offset) { cells[i] is not none }
+    }
+  }
 
+  proof offsets_are_distinct(self)
   all_known(part.offsets.map(offset => cells[try @offsets.find(offset)]))
 }
 
@@ -103,10 +109,20 @@ internal fn Neighborhood.picture_with_room<T: Key + Copy + Owned>(
   other: Neighborhood,
 ) -> Grid<T> {
   require neighbors.size == @offsets.size
+  claim @is_pictured(neighbors, result)
 
+  proof offsets_are_distinct(self)
   (across, down) = reach(@offsets + other.offsets)
   var grid = Grid<T>.filled_by(2 * across + 1, 2 * down + 1, (_, _) => none)
-  for i, offset in @offsets { grid.set(across + offset.x, down + offset.y, neighbors[i]) }
+  for i, offset in @offsets {
+    invariant grid.width == 2 * across + 1 and grid.height() == 2 * down + 1
+    invariant every j, earlier in @offsets[..i] {
+      grid.get(across + earlier.x, down + earlier.y) == neighbors[j]
+    }
+
+    grid.set(across + offset.x, down + offset.y, neighbors[i])
+  }
+
   grid
 }
 
@@ -119,6 +135,8 @@ internal fn Neighborhood.is_sparse(self) -> Bool {
 
 // How far the offsets go from the center, across and down.
 fn reach(offsets: [Offset]) -> (Size, Size) {
+  claim every offset in offsets { offset.x.abs() <= result.0 and offset.y.abs() <= result.1 }
+
   across = offsets.map(offset => offset.x.abs()).max() else 0
   down = offsets.map(offset => offset.y.abs()).max() else 0
   (across, down)
@@ -153,6 +171,18 @@ pub spec fn Neighborhood.could_hold<T: Key + Copy + Owned>(
     } else {
       choices.has(neighbors[i])
     }
+  }
+}
+
+// The grid has these cells around its middle one, all inside its edges.
+pub spec fn Neighborhood.is_pictured<T: Key + Copy + Owned>(
+  self,
+  cells: [T?],
+  grid: Grid<T>,
+) -> Bool {
+  (x, y) = (grid.width / 2, grid.height() / 2)
+  grid.contains(x, y) and cells.size == @offsets.size and every i, offset in @offsets {
+    grid.contains(x + offset.x, y + offset.y) and grid.get(x + offset.x, y + offset.y) == cells[i]
   }
 }
 

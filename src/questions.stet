@@ -27,13 +27,6 @@ pub type Question<T: Key + Copy + Owned> {
   pub readonly first_blocked: ForecastCell,
 }
 
-// The questions so far, each filed under the situation that every rule sees. There's a palette for
-// every rule too, which extends its own, to tell new values apart.
-type Doubts<T: Key + Copy + Owned> {
-  palettes: List<Palette<T>>,
-  found: Map<List<Situation>, Question<T>>,
-}
-
 pub fn forecast<T: Key + Copy + Owned>(
   shortlist: Shortlist<T>,
   start: Grid<T>,
@@ -41,56 +34,86 @@ pub fn forecast<T: Key + Copy + Owned>(
   max_questions: Size,
   unknown_is_one_of: [T],
 ) -> ShortlistForecast<T> {
-  palettes = shortlist.entries.map(entry => palette_in_play(entry.rule, start))
-  var generations = List<Grid<T>>(), doubts = Doubts<T> { palettes, found: Map() }
-  for generation in 0..generation_count {
-    before = generations.last() else start
-    after = shortlist.step(before, unknown_is_one_of)
-    doubts.add_blocked(shortlist, before, after, generation)
-    generations.push(after)
+  claim result.generations.size == generation_count
+  claim every i, grid in result.generations {
+    before = result.generations.get(i - 1) else start
+    shortlist.step(before, unknown_is_one_of) returns _
+      and grid == shortlist.step(before, unknown_is_one_of)
   }
 
-  var questions = doubts.found.values()
+  claim every question in result.questions {
+    question.is_real(shortlist, start, result.generations)
+  }
+
+  claim have_distinct_pictures(result.questions)
+
+  var generations = List<Grid<T>>()
+  for _ in 0..generation_count {
+    generations.push(shortlist.step(generations.last() else start, unknown_is_one_of))
+  }
+
+  var questions = questions_about(shortlist, start, generations)
   questions.sort_by_int(question => -question.blocked_cells)
   questions.truncate(max_questions)
   ShortlistForecast { generations, questions }
 }
 
+// Returns every question, in the order that they're met.
+fn questions_about<T: Key + Copy + Owned>(
+  shortlist: Shortlist<T>,
+  start: Grid<T>,
+  generations: [Grid<T>],
+) -> List<Question<T>> {
+  proved require every grid in generations {
+    grid.width == start.width and grid.height() == start.height()
+  }
+
+  claim every question in result { question.is_real(shortlist, start, generations) }
+  claim have_distinct_pictures(result)
+
+  palettes = shortlist.entries.map(entry => palette_in_play(entry.rule, start))
+  var found = Map<List<Situation>, Question<T>>()
+  for generation, after in generations {
+    invariant every key, question in found {
+      question.is_real(shortlist, start, generations)
+        and situations(shortlist, palettes, question.neighbors) == some(key)
+    }
+
+    before = generations.get(generation - 1) else start
+    for y, row in after.rows {
+      for x, cell in row {
+        if cell is not none { continue }
+        neighbors = shortlist.largest.around(before, shortlist.edges, x, y)
+        key = situations(shortlist, palettes, neighbors) else continue
+        prove shortlist.sees(before, x, y)
+        blocked = ForecastCell { generation, x, y }
+        edit question =
+          found.get_or_insert_by(key, () => Question.new(shortlist, neighbors, blocked))
+        question.blocked_cells += 1
+      }
+    }
+  }
+
+  found.values()
+}
+
+fn Question.new(
+  shortlist: Shortlist<T>,
+  neighbors: [T?],
+  first_blocked: ForecastCell,
+) -> Question<T> {
+  outcomes = shortlist.entries.map(entry => {
+    entry.rule.find(try shortlist.largest.known_part(neighbors, entry.rule.neighborhood))?.outcome
+  })
+
+  Question { neighborhood: shortlist.largest, neighbors, outcomes, first_blocked }
+}
+
+// Extends the rule's palette, which would give every new value the same code.
 fn palette_in_play<T: Key + Copy + Owned>(rule: Rule<T>, start: Grid<T>) -> Palette<T> {
   var palette = rule.palette
   palette.add_all(values_in_play(rule, start, []))
   palette
-}
-
-fn Doubts.add_blocked(
-  edit self,
-  shortlist: Shortlist<T>,
-  before: Grid<T>,
-  after: Grid<T>,
-  generation: Size,
-) {
-  for y, row in after.rows {
-    for x, cell in row {
-      if cell is not none { continue }
-      neighbors = shortlist.largest.around(before, shortlist.edges, x, y)
-      @add(shortlist, neighbors, ForecastCell { generation, x, y })
-    }
-  }
-}
-
-// Counts an unknown cell toward its question, unless a rule looks at an unknown neighbor of it.
-fn Doubts.add(edit self, shortlist: Shortlist<T>, neighbors: [T?], blocked: ForecastCell) {
-  key = situations(shortlist, @palettes, neighbors) else return
-  edit question = @found.get_or_insert_by(key, () => Question {
-    neighborhood: shortlist.largest,
-    neighbors,
-    outcomes: shortlist.entries.map(entry => {
-      entry.rule.find(try shortlist.largest.known_part(neighbors, entry.rule.neighborhood))?.outcome
-    }),
-    first_blocked: blocked,
-  })
-
-  question.blocked_cells += 1
 }
 
 // Returns what each rule sees in a largest neighborhood, or none if any looks at an unknown cell.
@@ -99,6 +122,14 @@ fn situations<T: Key + Copy + Owned>(
   palettes: [Palette<T>],
   neighbors: [T?],
 ) -> List<Situation>? {
+  claim if result is not none {
+    every entry in shortlist.entries {
+      every i, offset in shortlist.largest.offsets {
+        if entry.rule.neighborhood.offsets.has(offset) { neighbors.get(i) is some(some(_)) }
+      }
+    }
+  }
+
   var all = List<Situation>()
   for i, entry in shortlist.entries {
     kept = try shortlist.largest.known_part(neighbors, entry.rule.neighborhood)
@@ -116,5 +147,31 @@ pub fn Question.picture(self) -> Grid<T> {
 // Makes an example that says that the whole picture has this outcome. Pass the largest neighborhood
 // that you'll learn with, so that it can't reach past the example's edges.
 pub fn Question.answer(self, outcome: T, largest: Neighborhood) -> Example<T> {
+  claim result.shows_only(@neighborhood, @neighbors, outcome)
+
   Example.of_middle_cell(@neighborhood.picture_with_room(@neighbors, largest), outcome)
+}
+
+// The question has its first cell's picture, and that cell is unknown although every listed rule's
+// neighbors were known.
+pub spec fn Question.is_real(
+  self,
+  shortlist: Shortlist<T>,
+  start: Grid<T>,
+  generations: [Grid<T>],
+) -> Bool {
+  (x, y) = (@first_blocked.x, @first_blocked.y)
+  after = generations.get(@first_blocked.generation) else return false
+  before = generations.get(@first_blocked.generation - 1) else start
+  before.contains(x, y)
+    and after.get(x, y) is none
+    and shortlist.sees(before, x, y)
+    and @neighborhood == shortlist.largest
+    and @neighbors == shortlist.largest.around(before, shortlist.edges, x, y)
+}
+
+pub spec fn have_distinct_pictures<T: Key + Copy + Owned>(questions: [Question<T>]) -> Bool {
+  every i, question in questions {
+    every earlier in questions[..i] { earlier.neighbors != question.neighbors }
+  }
 }
