@@ -304,8 +304,6 @@ pub proof fn a_shortlist_starts_with_the_learned_rule(lesson: Lesson) {
       and learn(lesson.examples, lesson.largest, lesson.edges, lesson.effort) returns answer {
     answer is :rule(rule) and identical(rule, shortlist.entries[0].rule)
   }
-
-  maps_go_by_entries()
 }
 
 pub proof fn a_shortlist_reproduces_fully_observed_transitions(
@@ -431,6 +429,7 @@ proof fn new_pictures_cause_no_conflict(
 
   claim have_no_conflict(answered.examples, answered.largest, answered.edges)
 
+  // Each transition is an earlier one, or else has its own question's picture, which no other has.
   prove every drawn: Transition<Int> {
     if drawn.was_drawn(answered.examples, lesson.largest, lesson.edges) {
       picture = drawn.neighbors.map(value => some(value))
@@ -465,10 +464,6 @@ proof fn no_drawn_picture_is_asked(lesson: Lesson, place: Place, request: Reques
     shortlists.a_drawn_picture_binds_all(
       shortlist, lesson.examples, place, before, cell.x, cell.y, request.unknown_is_one_of,
     )
-    prove shortlist.sees(before, cell.x, cell.y)
-    prove shortlist.step(before, request.unknown_is_one_of) returns _
-    prove made.generations[cell.generation] == shortlist.step(before, request.unknown_is_one_of)
-    prove shortlist.step(before, request.unknown_is_one_of).get(cell.x, cell.y) is none
   }
 }
 

@@ -93,7 +93,6 @@ internal fn Neighborhood.known_part<T: Key + Copy + Owned>(
     }
   }
 
-  proof offsets_are_distinct(self)
   all_known(part.offsets.map(offset => cells[try @offsets.find(offset)]))
 }
 
@@ -114,15 +113,7 @@ internal fn Neighborhood.picture_with_room<T: Key + Copy + Owned>(
   proof offsets_are_distinct(self)
   (across, down) = reach(@offsets + other.offsets)
   var grid = Grid<T>.filled_by(2 * across + 1, 2 * down + 1, (_, _) => none)
-  for i, offset in @offsets {
-    invariant grid.width == 2 * across + 1 and grid.height() == 2 * down + 1
-    invariant every j, earlier in @offsets[..i] {
-      grid.get(across + earlier.x, down + earlier.y) == neighbors[j]
-    }
-
-    grid.set(across + offset.x, down + offset.y, neighbors[i])
-  }
-
+  for i, offset in @offsets { grid.set(across + offset.x, down + offset.y, neighbors[i]) }
   grid
 }
 

@@ -65,7 +65,6 @@ pub fn Shortlist.step(self, grid: Grid<T>, unknown_is_one_of: [T] = []) -> Grid<
 
   var agreed = @entries[0].rule.step(grid, unknown_is_one_of)
   for done, rival in @entries[1..] {
-    invariant agreed.width == grid.width and agreed.height() == grid.height()
     invariant every entry in @entries[..done + 1] {
       entry.rule.step(grid, unknown_is_one_of) returns _
     }
