@@ -1,5 +1,12 @@
 # Notes
 
+## Open question
+What should I get if my drawings rule out the symmetry that I named? `..#..` becoming `...#.` fits no
+rule on a row with the left-right mirror, but it has no two identical neighborhoods that end
+differently, so rule 3 forbids a conflict. And rule 8 forbids a symmetric rule that decides no drawn
+cell, if a lopsided one decides some. For now, both get the answer that naming no symmetry gives, and
+`has_symmetry` tells me so. Showing two mirrored neighborhoods instead would take a change to rule 3.
+
 ## Rules that must always hold
 1. The rule that I get back reproduces every fully observed transition that I drew.
 2. The rule never contradicts a cell that I drew, even one with unknown cells near it. Stepping a
@@ -26,8 +33,19 @@
     one each, can cause a conflict.
 11. Rules 1 to 8 hold of every rule on a shortlist, and a shortlist's step reproduces every fully
     observed transition.
+12. With a rule or a shortlist that has my symmetry, turning or flipping a grid that way and then
+    stepping it gives the same as stepping it and then turning or flipping it, unknown cells
+    included.
+13. Naming no symmetry is the default. It rules out no rule, and takes no extra time.
 
 ## Other rules
+- A rule has a symmetry if each of its turns and flips maps the kept neighbors onto themselves, and
+  leaves every situation the same one, whatever the values.
+- Naming a symmetry leaves out the rules that lack it, before the best is chosen and before a
+  shortlist's margin and cut. It changes no length, tie, spare neighbor or conflict, so if the rule
+  that I'd get anyway has it, I get that rule, at any effort.
+- My symmetry is set aside only if no rule that has it fits, or if none that fits decides a drawn
+  cell while some other rule does. That doesn't depend on the effort.
 - When several rules fit, the shortest wins, and not the first family that fits, since counts over a
   large neighborhood can fit by memorizing. A rule is left out if its family also fits some part of
   its neighborhood that has the same symmetry. README.md says when the search may miss the shortest,
