@@ -42,6 +42,13 @@ pub spec fn Family.suits(self, neighborhood: Neighborhood) -> Bool {
   if self is :lookup(symmetry) { symmetry.preserves(neighborhood.offsets) }
 }
 
+// Whether each of the symmetry's motions maps the neighborhood onto itself, and leaves every
+// situation the same one.
+internal fn Family.has_symmetry(self, neighborhood: Neighborhood, symmetry: Symmetry) -> Bool {
+  if self is :lookup(own) and not own.can_mimic(symmetry, neighborhood) { return false }
+  symmetry.keeps_shape(neighborhood)
+}
+
 // On one neighborhood, two families have equal Groupings exactly when they group situations alike,
 // whatever the values.
 pub type Grouping<T: Key + Copy + Owned> = counted(Family<T>) | reordered(List<List<Size>>)

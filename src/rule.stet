@@ -10,6 +10,7 @@ import ./family {
 import ./grid { Edges, Grid }
 import ./neighborhood { Neighborhood, all_known, center }
 import ./palette { Code, Palette, uncounted_code, unknown_code }
+import ./symmetry { Symmetry }
 
 pub type Rule<T: Key + Copy + Owned> {
   pub readonly family: Family<T>,
@@ -138,6 +139,12 @@ fn observed_palette<T: Key + Copy + Owned>(
 
 // Returns the first drawn transition for each situation that the rule covers.
 pub fn Rule.transitions(self) -> List<Transition<T>> { @rows.values() }
+
+// Whether each of the symmetry's turns and flips maps the kept neighbors onto themselves, and
+// leaves every situation the same one, whatever the values.
+pub fn Rule.has_symmetry(self, symmetry: Symmetry) -> Bool {
+  @family.has_symmetry(@neighborhood, symmetry)
+}
 
 // Takes a value for each of the neighborhood's offsets, and returns the drawn transition that's the
 // same situation, if there is one.

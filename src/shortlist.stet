@@ -5,6 +5,7 @@ import ./grid { Edges, Grid }
 import ./neighborhood { Neighborhood }
 import ./rule { Rule, a_drawn_picture_binds, tabulate }
 import ./search { Design }
+import ./symmetry { Symmetry }
 
 pub type RuleCount = Size where it >= 1
 
@@ -45,6 +46,11 @@ internal fn Shortlist.of_designs(
   })
 
   Shortlist { entries, is_cut_short: designs.size > max_rules, largest, edges }
+}
+
+// Whether every listed rule has this symmetry.
+pub fn Shortlist.has_symmetry(self, symmetry: Symmetry) -> Bool {
+  @entries.all(entry => entry.rule.has_symmetry(symmetry))
 }
 
 // Returns the next generation, in which a cell has a value just if every listed rule gives it that

@@ -52,6 +52,22 @@ fn Symmetry.motions(self) -> List<Motion> {
   }
 }
 
+// Whether each of the symmetry's motions maps the neighborhood onto itself.
+internal fn Symmetry.keeps_shape(self, neighborhood: Neighborhood) -> Bool {
+  claim result == @preserves(neighborhood.offsets)
+
+  offsets = neighborhood.offsets
+  @motions().all(motion => offsets.all(offset => offsets.has(motion.apply(offset))))
+}
+
+// Whether this symmetry can move these neighbors in every way that the other can. It needn't have
+// the other's motions: on a row, a half turn does what the left-right mirror does.
+internal fn Symmetry.can_mimic(self, other: Symmetry, neighborhood: Neighborhood) -> Bool {
+  other.motions().all(motion => @motions().any(own => {
+    neighborhood.offsets.all(offset => own.apply(offset) == motion.apply(offset))
+  }))
+}
+
 // Groups a neighborhood's positions into sets whose members move onto each other. An offset that
 // can move out of the neighborhood is in no set.
 internal fn Symmetry.orbits(self, neighborhood: Neighborhood) -> List<List<Size>> {

@@ -120,6 +120,34 @@ fn have_as_many(one: [Ink?], other: [Ink?], wanted: Ink?) -> Bool {
   one.count(cell => cell == wanted) == other.count(cell => cell == wanted)
 }
 
+// Plain neighbors with up to two marks, which are enough to tell any two turns or flips apart.
+pub fn probes(size: Size) -> List<List<Ink>> {
+  var all = List<List<Ink>>()
+  for i in 0..size {
+    for ink in inks {
+      all.push(List.filled_by(size, at => if at == i { ink } else { 0 }))
+    }
+
+    for j in 0..size {
+      all.push(List.filled_by(size, at => if at == i { 1 } else if at == j { 2 } else { 0 }))
+    }
+  }
+
+  all
+}
+
+pub fn has_symmetry(family: Family<Ink>, offsets: [Offset], symmetry: Symmetry) -> Bool {
+  for motion in 0..images(symmetry, Offset { x: 0, y: 0 }).size {
+    order = offsets.filter_map(offset => offsets.find(images(symmetry, offset)[motion]))
+    if order.size < offsets.size { return false }
+    for probe in probes(offsets.size) {
+      if not is_same(family, offsets, probe, order.map(i => probe[i])) { return false }
+    }
+  }
+
+  true
+}
+
 pub fn Puzzle.fits(self, family: Family<Ink>, offsets: [Offset]) -> Bool {
   drawn = @drawn(offsets)
   drawn.all(one => drawn.all(other => {

@@ -2,7 +2,7 @@
 
 import localrules { Grid, Shortlist, learn, learn_shortlist }
 import ./deciding { smudged_strip }
-import ./model { Ink, Puzzle, inks, is_same, lists, random_puzzle }
+import ./model { Ink, Puzzle, is_same, lists, probes, random_puzzle }
 import ./shortest { Candidate, drawn_inks, in_the_running, scribble }
 
 pub fn any_puzzle(seed: Int) -> Puzzle {
@@ -11,22 +11,6 @@ pub fn any_puzzle(seed: Int) -> Puzzle {
     1 => smudged_strip(seed)
     else => random_puzzle(seed)
   }
-}
-
-// Plain neighbors with up to two marks, which are enough to tell any two turns or flips apart.
-fn probes(size: Size) -> List<List<Ink>> {
-  var all = List<List<Ink>>()
-  for i in 0..size {
-    for ink in inks {
-      all.push(List.filled_by(size, at => if at == i { ink } else { 0 }))
-    }
-
-    for j in 0..size {
-      all.push(List.filled_by(size, at => if at == i { 1 } else if at == j { 2 } else { 0 }))
-    }
-  }
-
-  all
 }
 
 fn are_one_rule(one: Candidate, other: Candidate) -> Bool {
