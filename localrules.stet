@@ -52,11 +52,15 @@ pub fn parse_grid(text: Str, unknown: Char = '?') -> Grid<Char> fails RaggedRow 
 //
 // The default effort tries every shape within ten cells, and every pair of cells in a 5 by 5
 // square. More may find a shorter rule, but never changes whether one is found.
+//
+// The rule is the best of those that have `symmetry`. If none of those fits, or none decides a
+// drawn cell while another rule does, it's the best of all, and `rule.has_symmetry` says so.
 pub fn learn<T: Key + Copy + Owned>(
   examples: [Example<T>],
   largest: Neighborhood,
   edges: Edges<T>,
   effort: Effort = 300,
+  symmetry: Symmetry = :asymmetric,
 ) -> Answer<T> {
   claim never panics
   claim terminates
@@ -70,8 +74,8 @@ pub fn learn<T: Key + Copy + Owned>(
   }
 
   claim if result is :rule(found) {
-    any symmetry: Symmetry {
-      search.is_minimal(found.family, symmetry, found.neighborhood, examples, edges)
+    any own: Symmetry {
+      search.is_minimal(found.family, own, found.neighborhood, examples, edges)
     }
   }
 
@@ -79,7 +83,7 @@ pub fn learn<T: Key + Copy + Owned>(
     evidence.decides_a_cell(examples, found.neighborhood, edges)
   }
 
-  learning.learn(examples, largest, edges, effort)
+  learning.learn(examples, largest, edges, effort, symmetry)
 }
 
 // Continues the pattern from `start`, and suggests situations to draw next. Those that block the
@@ -108,6 +112,7 @@ pub fn learn_shortlist<T: Key + Copy + Owned>(
   effort: Effort = 300,
   margin: Size = 2,
   max_rules: RuleCount = 20,
+  symmetry: Symmetry = :asymmetric,
 ) -> ShortlistAnswer<T> {
   claim never panics
   claim terminates
@@ -127,8 +132,8 @@ pub fn learn_shortlist<T: Key + Copy + Owned>(
 
   claim if result is :shortlist(found) {
     every entry in found.entries {
-      any symmetry: Symmetry {
-        search.is_minimal(entry.rule.family, symmetry, entry.rule.neighborhood, examples, edges)
+      any own: Symmetry {
+        search.is_minimal(entry.rule.family, own, entry.rule.neighborhood, examples, edges)
       }
     }
   }
@@ -139,7 +144,7 @@ pub fn learn_shortlist<T: Key + Copy + Owned>(
     }
   }
 
-  learning.learn_shortlist(examples, largest, edges, effort, margin, max_rules)
+  learning.learn_shortlist(examples, largest, edges, effort, margin, max_rules, symmetry)
 }
 
 // Continues the pattern with the cells that every listed rule agrees on, and asks about those that

@@ -20,12 +20,13 @@ pub data Lesson {
   effort: Effort,
   margin: Size,
   max_rules: RuleCount,
+  symmetry: Symmetry,
   // Which rule is meant: the one at this position in the shortlist, or else the one from `learn`.
   position: Size?,
 }
 
 fn Lesson.shortlist(self) -> Shortlist<Int>? {
-  answer = learn_shortlist(@examples, @largest, @edges, @effort, @margin, @max_rules)
+  answer = learn_shortlist(@examples, @largest, @edges, @effort, @margin, @max_rules, @symmetry)
   if answer is :shortlist(found) { found } else { none }
 }
 
@@ -35,7 +36,7 @@ fn Lesson.rule(self) -> Rule<Int>? {
   }
 
   if @position is some(i) { return (try @shortlist()).entries.get(i)?.rule }
-  if learn(@examples, @largest, @edges, @effort) is :rule(rule) { rule } else { none }
+  if learn(@examples, @largest, @edges, @effort, @symmetry) is :rule(rule) { rule } else { none }
 }
 
 spec fn Lesson.shows(self, rule: Rule<Int>, value: Int) -> Bool {
@@ -301,7 +302,9 @@ pub proof fn no_suggestion_is_repeated(lesson: Lesson, request: Request, i: Size
 
 pub proof fn a_shortlist_starts_with_the_learned_rule(lesson: Lesson) {
   claim if lesson.shortlist() is some(shortlist)
-      and learn(lesson.examples, lesson.largest, lesson.edges, lesson.effort) returns answer {
+      and learn(
+        lesson.examples, lesson.largest, lesson.edges, lesson.effort, lesson.symmetry,
+      ) returns answer {
     answer is :rule(rule) and identical(rule, shortlist.entries[0].rule)
   }
 }

@@ -9,6 +9,7 @@ import ./neighborhood { Neighborhood }
 import ./rule { Rule, tabulate }
 import ./search { Effort, shortest_design, shortlisted_designs }
 import ./shortlist { RuleCount, Shortlist }
+import ./symmetry { Symmetry }
 
 pub type Answer<T: Key + Copy + Owned> = rule(Rule<T>) | conflict(Conflict<T>)
 pub type ShortlistAnswer<T: Key + Copy + Owned> = shortlist(Shortlist<T>) | conflict(Conflict<T>)
@@ -18,9 +19,10 @@ pub fn learn<T: Key + Copy + Owned>(
   largest: Neighborhood,
   edges: Edges<T>,
   effort: Effort,
+  symmetry: Symmetry,
 ) -> Answer<T> {
   if find_conflict(examples, largest, edges) is some(conflict) { return :conflict(conflict) }
-  design = shortest_design(examples, largest, edges, effort)
+  design = shortest_design(examples, largest, edges, effort, symmetry)
   :rule(tabulate(examples, design.family, design.neighborhood, edges))
 }
 
@@ -31,8 +33,9 @@ pub fn learn_shortlist<T: Key + Copy + Owned>(
   effort: Effort,
   margin: Size,
   max_rules: RuleCount,
+  symmetry: Symmetry,
 ) -> ShortlistAnswer<T> {
   if find_conflict(examples, largest, edges) is some(conflict) { return :conflict(conflict) }
-  designs = shortlisted_designs(examples, largest, edges, effort, margin)
+  designs = shortlisted_designs(examples, largest, edges, effort, symmetry, margin)
   :shortlist(Shortlist.of_designs(designs, max_rules, examples, largest, edges))
 }

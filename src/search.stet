@@ -42,13 +42,14 @@ internal fn shortest_design<T: Key + Copy + Owned>(
   largest: Neighborhood,
   edges: Edges<T>,
   effort: Effort,
+  symmetry: Symmetry,
 ) -> Design<T> {
   proved require have_no_conflict(examples, largest, edges)
   claim never panics
   claim result.is_sound(examples, largest, edges)
   claim if have_a_deciding_rule(examples, largest, edges) { result.decides_a_cell }
 
-  shortest(contenders(examples, largest, edges, effort))
+  shortest(contenders(Samples.new(examples, largest, edges), effort, symmetry))
 }
 
 // Returns the shortest design and then its rivals, best first, each in its best form.
@@ -57,11 +58,13 @@ internal fn shortlisted_designs<T: Key + Copy + Owned>(
   largest: Neighborhood,
   edges: Edges<T>,
   effort: Effort,
+  symmetry: Symmetry,
   margin: Size,
 ) -> List<Design<T>> {
   proved require have_no_conflict(examples, largest, edges)
   claim never panics
-  claim result.size > 0 and identical(result[0], shortest_design(examples, largest, edges, effort))
+  claim result.size > 0
+    and identical(result[0], shortest_design(examples, largest, edges, effort, symmetry))
   claim every design in result {
     design.is_sound(examples, largest, edges) and design.length <= result[0].length + margin
   }
@@ -70,7 +73,7 @@ internal fn shortlisted_designs<T: Key + Copy + Owned>(
     every design in result { design.decides_a_cell }
   }
 
-  var designs = contenders(examples, largest, edges, effort)
+  var designs = contenders(Samples.new(examples, largest, edges), effort, symmetry)
   best = shortest(designs)
   designs.retain(design => i128(design.length) - best.length <= margin)
   designs.sort_by(design => design.rank())
@@ -83,27 +86,54 @@ internal fn shortlisted_designs<T: Key + Copy + Owned>(
 }
 
 // Returns the designs that are in the running. One rule may be among them in several forms.
+//
+// It searches under every symmetry, whichever is named, since a rule can have more symmetry
+// than it was found under, as any rule on a row has the top-bottom mirror.
 fn contenders<T: Key + Copy + Owned>(
-  examples: [Example<T>],
-  largest: Neighborhood,
-  edges: Edges<T>,
+  samples: Samples<T>,
   effort: Effort,
+  symmetry: Symmetry,
 ) -> List<Design<T>> {
-  proved require have_no_conflict(examples, largest, edges)
+  proved require have_no_conflict(samples.examples, samples.largest, samples.edges)
   claim never panics
   claim result.size > 0
-  claim every design in result { design.is_sound(examples, largest, edges) }
-  claim if have_a_deciding_rule(examples, largest, edges) {
+  claim every design in result {
+    design.is_sound(samples.examples, samples.largest, samples.edges)
+  }
+
+  claim if have_a_deciding_rule(samples.examples, samples.largest, samples.edges) {
     every design in result { design.decides_a_cell }
   }
 
-  samples = Samples.new(examples, largest, edges)
-  var designs = designs_within(samples, largest, effort)
+  designs = contenders_of_any_symmetry(samples, effort)
+  if symmetry is :asymmetric { return designs }
+  symmetric = designs.filter(design => design.has_symmetry(symmetry))
+
+  // Drawings that rule the symmetry out aren't a conflict, so they still get a rule.
+  if symmetric.is_empty() { designs } else { symmetric }
+}
+
+fn contenders_of_any_symmetry<T: Key + Copy + Owned>(
+  samples: Samples<T>,
+  effort: Effort,
+) -> List<Design<T>> {
+  proved require have_no_conflict(samples.examples, samples.largest, samples.edges)
+  claim never panics
+  claim result.size > 0
+  claim every design in result {
+    design.is_sound(samples.examples, samples.largest, samples.edges)
+  }
+
+  claim if have_a_deciding_rule(samples.examples, samples.largest, samples.edges) {
+    every design in result { design.decides_a_cell }
+  }
+
+  var designs = designs_within(samples, samples.largest, effort)
   if not shortest(designs).decides_a_cell {
     // The effort may all have gone on shapes that reach an unknown cell. Within one drawn cell's
     // view, every shape decides that cell.
     view = samples.widest_view() else return designs
-    proof every_part_decides(examples, view, edges)
+    proof every_part_decides(samples.examples, view, samples.edges)
     designs.append(designs_within(samples, view, effort))
   }
 
@@ -157,6 +187,10 @@ fn Design.rank(self) -> (Int, Int, Int, Int) {
   }
 
   (@length, @neighborhood.offsets.size, complexity, Int(@symmetry))
+}
+
+fn Design.has_symmetry(self, symmetry: Symmetry) -> Bool {
+  @family.has_symmetry(@neighborhood, symmetry)
 }
 
 // Designs with the same identity are one rule in different forms.

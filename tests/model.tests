@@ -14,6 +14,7 @@ pub data Puzzle {
   largest: Neighborhood,
   edges: Edges<Ink>,
   start: Grid<Ink>,
+  symmetry: Symmetry = :asymmetric,
 }
 
 pub const inks: List<Ink> = [0, 1, 2, 3, 4]
@@ -238,12 +239,16 @@ pub fn random_puzzle(seed: Int) -> Puzzle {
 }
 
 pub fn Puzzle.rule(self) -> Rule<Ink>? {
-  if localrules.learn(@examples, @largest, @edges) is :rule(rule) { rule } else { none }
+  if localrules.learn(@examples, @largest, @edges, symmetry: @symmetry) is :rule(rule) {
+    rule
+  } else {
+    none
+  }
 }
 
 pub fn Puzzle.shortlist(self) -> Shortlist<Ink>? {
-  :shortlist(found) = localrules.learn_shortlist(@examples, @largest, @edges) else return none
-  found
+  answer = localrules.learn_shortlist(@examples, @largest, @edges, symmetry: @symmetry)
+  if answer is :shortlist(found) { found } else { none }
 }
 
 test "a conflict is reported exactly when there is one, and it was really drawn" (seed: Int) {

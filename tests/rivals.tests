@@ -1,6 +1,6 @@
 // Checks which rules a shortlist holds, and their order, against every rule that fits.
 
-import localrules { Grid, Shortlist, learn, learn_shortlist }
+import localrules { Grid, Shortlist, Symmetry, learn, learn_shortlist }
 import ./deciding { smudged_strip }
 import ./model { Ink, Puzzle, is_same, lists, probes, random_puzzle }
 import ./shortest { Candidate, drawn_inks, in_the_running, scribble }
@@ -32,10 +32,17 @@ fn wanted(puzzle: Puzzle, margin: Size) -> List<Candidate> {
 
 type Margin = Int where 0 <= it <= 6
 
-test "each rival is listed once, in its best form and in order" (seed: Int, margin: Margin) {
-  puzzle = any_puzzle(seed)
+fn check_rivals(puzzle: Puzzle, margin: Margin) {
   forms = wanted(puzzle, margin)
-  answer = learn_shortlist(puzzle.examples, puzzle.largest, puzzle.edges, 300, margin, 1 << 56)
+  answer = learn_shortlist(
+    puzzle.examples,
+    puzzle.largest,
+    puzzle.edges,
+    300,
+    margin,
+    1 << 56,
+    puzzle.symmetry,
+  )
   :shortlist(shortlist) = answer else {
     expect forms.is_empty()
     return
@@ -54,6 +61,14 @@ test "each rival is listed once, in its best form and in order" (seed: Int, marg
   for form in forms {
     expect listed.filter(each => are_one_rule(each, form)) is [only] and only.rank <= form.rank
   }
+}
+
+test "each rival is listed once, in its best form and in order" (seed: Int, margin: Margin) {
+  check_rivals(any_puzzle(seed), margin)
+}
+
+test "so is each rival that has a named symmetry" (seed: Int, margin: Margin, symmetry: Symmetry) {
+  check_rivals(Puzzle { ..any_puzzle(seed), symmetry }, margin)
 }
 
 test "by default, it's the first twenty rules within a margin of two" (seed: Int) {

@@ -3,7 +3,7 @@
 
 import localrules { Edges, Example, Family, Grid, Neighborhood, Offset, Symmetry }
 import random
-import ./model { Ink, Puzzle, cells_around, images, inks, is_same, random_puzzle }
+import ./model { Ink, Puzzle, cells_around, has_symmetry, images, inks, is_same, random_puzzle }
 
 // The length, the number of cells, how complex the family is and how many motions the symmetry has.
 pub type Rank = (Int, Int, Int, Int)
@@ -84,7 +84,9 @@ fn candidates(puzzle: Puzzle) -> List<Candidate> {
 pub fn in_the_running(puzzle: Puzzle) -> List<Candidate> {
   all = candidates(puzzle)
   deciding = all.filter(candidate => puzzle.decides(candidate.offsets))
-  if deciding.is_empty() { all } else { deciding }
+  running = if deciding.is_empty() { all } else { deciding }
+  symmetric = running.filter(each => has_symmetry(each.family, each.offsets, puzzle.symmetry))
+  if symmetric.is_empty() { running } else { symmetric }
 }
 
 pub fn is_shortest(puzzle: Puzzle) -> Bool {
@@ -134,6 +136,11 @@ test "no rule is shorter than the one that's learned from a scribble" (seed: Int
 
 test "nor is one shorter when the drawing has a rule behind it" (seed: Int) {
   expect is_shortest(random_puzzle(seed))
+}
+
+test "of the rules with a named symmetry, the shortest wins" (seed: Int, symmetry: Symmetry) {
+  expect is_shortest(Puzzle { ..scribble(seed), symmetry })
+  expect is_shortest(Puzzle { ..random_puzzle(seed), symmetry })
 }
 
 fn on_row(before: [Ink], after: [Ink], radius: Size, edges: Edges<Ink>) -> Puzzle {

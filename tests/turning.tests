@@ -1,7 +1,7 @@
 // Checks which symmetries a rule has, and that its steps then follow a grid's turns and flips.
 
 import localrules { Grid, Offset, Symmetry }
-import ./model { Ink, has_symmetry, images, lists }
+import ./model { Ink, Puzzle, has_symmetry, images, lists }
 import ./rivals { any_puzzle }
 
 // Returns the grid after each of the symmetry's turns and flips.
@@ -44,5 +44,16 @@ test "a symmetric rule steps a turned grid to the turned step" (seed: Int, symme
       expect turns(grid, symmetry).map(turned => entry.rule.step(turned, choices))
         == turns(entry.rule.step(grid, choices), symmetry)
     }
+  }
+}
+
+test "so does a shortlist that was learned with the symmetry" (seed: Int, symmetry: Symmetry) {
+  puzzle = Puzzle { ..any_puzzle(seed), symmetry }
+  shortlist = puzzle.shortlist() else return
+  if not shortlist.has_symmetry(symmetry) { return }
+  choices = lists.get(seed.floor_mod(2 * lists.size)) else []
+  for grid in [puzzle.start, puzzle.examples[0].before] {
+    expect turns(grid, symmetry).map(turned => shortlist.step(turned, choices))
+      == turns(shortlist.step(grid, choices), symmetry)
   }
 }
