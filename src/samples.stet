@@ -11,6 +11,7 @@ import ./family { Family, Lens, Situation, keys_follow_the_family, lens_suits_it
 import ./grid { Edges }
 import ./neighborhood { Neighborhood }
 import ./palette { Code, Palette, unknown_code }
+import ./symmetry { Symmetry }
 
 // A cell whose outcome is known, with a code for each offset of the largest neighborhood.
 pub data Sample { neighbors: List<Code>, outcome: Code }
@@ -65,7 +66,7 @@ pub fn Samples.new(examples: [Example<T>], largest: Neighborhood, edges: Edges<T
   }
 
   var distinct = seen.keys()
-  distinct.sort_by_int(sample => sample.neighbors.count(code => code == unknown_code))
+  sort_clearest_first(edit distinct)
   Samples { examples, largest, edges, palette, distinct }
 }
 
@@ -142,6 +143,34 @@ internal fn Samples.widest_view(self) -> Neighborhood? {
   proof an_undisputed_view_fits(self, clearest, positions, view)
   proof known_samples_are_decided(self, positions, view)
   view
+}
+
+// Like widest_view, but for the rules that have this symmetry. Such a rule can only use a known
+// neighbor if its turns and mirror images are known too, and it can't tell a turned view apart.
+internal fn Samples.widest_symmetric_view(self, symmetry: Symmetry) -> Neighborhood? {
+  claim never panics
+  claim if result is some(view) { view.is_within(@largest) }
+
+  positions = symmetry.symmetric_part(@largest)
+  area = @largest.select(positions)
+  orders = symmetry.permutations(area)
+  lens = Lens.orient(orders)
+  var folded = @distinct.map(sample => {
+    codes = positions.map(position => sample.neighbors[position])
+    usable: List<Code> = List.filled_by(codes.size, i => {
+      if orders.any(order => codes[order[i]] == unknown_code) { unknown_code } else { codes[i] }
+    })
+
+    Sample { neighbors: lens.situation(usable), outcome: sample.outcome }
+  })
+
+  sort_clearest_first(edit folded)
+  clearest = try first_undisputed(folded)
+  area.select(clearest.view())
+}
+
+fn sort_clearest_first(edit samples: List<Sample>) {
+  samples.sort_by_int(sample => sample.neighbors.count(code => code == unknown_code))
 }
 
 // A view is disputed if two samples that have it differ only in their outcomes, and no rule fits

@@ -107,7 +107,12 @@ fn contenders<T: Key + Copy + Owned>(
 
   designs = contenders_of_any_symmetry(samples, effort)
   if symmetry is :asymmetric { return designs }
-  symmetric = designs.filter(design => design.has_symmetry(symmetry))
+  var symmetric = designs.filter(design => design.has_symmetry(symmetry))
+  if symmetric.is_empty() and samples.widest_symmetric_view(symmetry) is some(view) {
+    // The effort ran out before it reached a symmetric shape that decides a cell.
+    symmetric = designs_within(samples, view, effort)
+    symmetric.retain(design => design.decides_a_cell and design.has_symmetry(symmetry))
+  }
 
   // Drawings that rule the symmetry out aren't a conflict, so they still get a rule.
   if symmetric.is_empty() { designs } else { symmetric }
@@ -154,12 +159,11 @@ fn designs_within<T: Key + Copy + Owned>(
   effort: Effort,
 ) -> List<Design<T>> {
   proved require area.is_within(samples.largest)
-  proved require have_no_conflict(samples.examples, area, samples.edges)
   claim never panics
-  claim result.size > 0
+  claim if have_no_conflict(samples.examples, area, samples.edges) { result.size > 0 }
   claim every design in result { design.is_sound(samples.examples, area, samples.edges) }
 
-  // The search always tries the full table, so it always finds something.
+  // The search always tries the full table, so it finds something unless there's a conflict.
   proof the_full_table_fits(samples.examples, area, samples.edges)
   var designs = List<Design<T>>()
   for family in counting_families(samples, effort) {
@@ -169,7 +173,9 @@ fn designs_within<T: Key + Copy + Owned>(
   }
 
   for done, symmetry in Symmetry.all {
-    invariant done == 0 or designs.size > 0
+    invariant done == 0
+      or designs.size > 0
+      or not have_no_conflict(samples.examples, area, samples.edges)
 
     designs.append(designs_of(samples, area, :lookup(symmetry), symmetry, effort))
   }

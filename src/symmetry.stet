@@ -101,6 +101,16 @@ internal fn Symmetry.orbits(self, neighborhood: Neighborhood) -> List<List<Size>
   orbits
 }
 
+// Returns the positions whose turns and mirror images are all in the neighborhood too, in order.
+internal fn Symmetry.symmetric_part(self, neighborhood: Neighborhood) -> List<Size> {
+  var part = List<Size>()
+  for position, offset in neighborhood.offsets {
+    if @orbit(neighborhood, offset) is not none { part.push(position) }
+  }
+
+  part
+}
+
 // Returns the positions that the offset can move to, in order, or none if it can move outside.
 fn Symmetry.orbit(self, neighborhood: Neighborhood, offset: Offset) -> List<Size>? {
   claim if self is :asymmetric and neighborhood.offsets.has(offset) { result is not none }

@@ -1,7 +1,8 @@
 // A rule can fit just by looking at unknown cells. It mustn't win over one that decides something.
 
-import localrules { Edges, Example, Grid, Neighborhood, Offset, learn }
+import localrules { Edges, Example, Grid, Neighborhood, Offset, Symmetry, learn }
 import random
+import /src/drawings { frames }
 import ./automata { evolve }
 import ./model { Ink, Puzzle }
 import ./shortest { is_shortest, shapes }
@@ -53,6 +54,47 @@ test "at any effort, the rule decides a drawn cell if any rule that fits does" (
   }
 }
 
+// Lone cells with smudges near them, so that a symmetric rule has to look past the smudges.
+fn smudged_cells(seed: Int) -> Puzzle {
+  var rng = random.new(seed), examples = List<Example<Ink>>()
+  for _ in 0..2 + rng.below(8) {
+    var before = Grid<Ink>.filled_by(7, 1, (_, _) => none), after = before
+    for x, unknown_percent in [5, 15, 40, 15, 40, 15, 5] {
+      if rng.below(100) >= unknown_percent { before.set(x, 0, Int(rng.below(4) == 0)) }
+    }
+
+    after.set(3, 0, rng.below(2))
+    examples.push(Example.new(before, after))
+  }
+
+  Puzzle { examples, largest: Neighborhood.row(3), edges: :unknown, start: examples[0].before }
+}
+
+fn fitting_tables(puzzle: Puzzle, symmetry: Symmetry) -> List<List<Offset>> {
+  shapes(puzzle.largest.offsets, symmetry).filter(kept => puzzle.fits(:lookup(symmetry), kept))
+}
+
+fn check_symmetry_is_kept(puzzle: Puzzle, symmetry: Symmetry) {
+  // Wherever a rule with a symmetry fits, so does a table with just that symmetry.
+  (any_kind, symmetric) = (fitting_tables(puzzle, :asymmetric), fitting_tables(puzzle, symmetry))
+  must_decide = any_kind.any(offsets => puzzle.decides(offsets))
+  is_possible = symmetric.any(offsets => puzzle.decides(offsets) or not must_decide)
+  for effort in [1, 2, 3, 300] {
+    :rule(rule) = learn(puzzle.examples, puzzle.largest, puzzle.edges, effort, symmetry) else {
+      expect any_kind.is_empty()
+      continue
+    }
+
+    expect rule.has_symmetry(symmetry) == is_possible
+    expect rule.transitions().is_empty() == not must_decide
+  }
+}
+
+test "at any effort, a symmetry is only set aside if it must be" (seed: Int, symmetry: Symmetry) {
+  check_symmetry_is_kept(smudged_strip(seed), symmetry)
+  check_symmetry_is_kept(smudged_cells(seed), :left_right)
+}
+
 test "among the rules that decide a drawn cell, the shortest wins" (seed: Int) {
   expect is_shortest(smudged_strip(seed))
 }
@@ -98,5 +140,12 @@ test "it's quick to find that no rule decides a cell, even if each has its own s
 
   // The farthest cell is never known, so nothing conflicts.
   largest = Neighborhood.of(Neighborhood.square(2).offsets + [Offset { x: 100, y: 0 }])
-  expect learn(examples, largest, :unknown, 1) is :rule(rule) and rule.transitions().is_empty()
+  expect learn(examples, largest, :unknown, 1, each(:asymmetric, :left_right)) is :rule(rule)
+    and rule.transitions().is_empty()
+}
+
+test "a mirrored rule is found past a smudge, where the effort only reaches a lopsided one" {
+  examples = frames(["...?.", "??.??"]) + frames(["##.?.", "??#??"])
+  expect learn(examples, Neighborhood.row(2), :unknown, 1, :left_right) is :rule(rule)
+    and rule.neighborhood == Neighborhood.row(2).filter(offset => offset.x.abs() == 2)
 }

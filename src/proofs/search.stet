@@ -73,9 +73,9 @@ proof fn the_full_table_fits<T: Key + Copy + Owned>(
   largest: Neighborhood,
   edges: Edges<T>,
 ) {
-  require have_no_conflict(examples, largest, edges)
-
-  claim fits(:lookup(:asymmetric), examples, largest, edges)
+  claim if have_no_conflict(examples, largest, edges) {
+    fits(:lookup(:asymmetric), examples, largest, edges)
+  }
 }
 
 proof fn every_part_decides<T: Key + Copy + Owned>(
