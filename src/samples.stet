@@ -145,8 +145,7 @@ internal fn Samples.widest_view(self) -> Neighborhood? {
   view
 }
 
-// Like widest_view, but for the rules that have this symmetry. Such a rule can only use a known
-// neighbor if its turns and mirror images are known too, and it can't tell a turned view apart.
+// Like widest_view, but for the rules that have this symmetry.
 internal fn Samples.widest_symmetric_view(self, symmetry: Symmetry) -> Neighborhood? {
   claim never panics
   claim if result is some(view) { view.is_within(@largest) }
@@ -154,19 +153,28 @@ internal fn Samples.widest_symmetric_view(self, symmetry: Symmetry) -> Neighborh
   positions = symmetry.symmetric_part(@largest)
   area = @largest.select(positions)
   orders = symmetry.permutations(area)
-  lens = Lens.orient(orders)
-  var folded = @distinct.map(sample => {
-    codes = positions.map(position => sample.neighbors[position])
-    usable: List<Code> = List.filled_by(codes.size, i => {
-      if orders.any(order => codes[order[i]] == unknown_code) { unknown_code } else { codes[i] }
-    })
-
-    Sample { neighbors: lens.situation(usable), outcome: sample.outcome }
-  })
-
+  proof lens_suits_its_neighborhood(:orient(orders), :lookup(symmetry), area, @palette)
+  var folded = List<Sample>()
+  for sample in @distinct { folded.push(sample.folded(positions, orders)) }
   sort_clearest_first(edit folded)
   clearest = try first_undisputed(folded)
   area.select(clearest.view())
+}
+
+// The sample as a symmetric rule sees it at these positions. Such a rule can't tell these orders
+// apart, and can only use a neighbor if its turns and mirror images are known too.
+fn Sample.folded(self, positions: [Size], orders: [List<Size>]) -> Sample {
+  proved require Lens.orient(orders).suits(positions.size)
+  proved require every position in positions { position < @neighbors.size }
+  claim never panics
+  claim result.neighbors.size == positions.size
+
+  codes = positions.map(position => @neighbors[position])
+  usable: List<Code> = List.filled_by(codes.size, i => {
+    if orders.any(order => codes[order[i]] == unknown_code) { unknown_code } else { codes[i] }
+  })
+
+  Sample { neighbors: Lens.orient(orders).situation(usable), outcome: @outcome }
 }
 
 fn sort_clearest_first(edit samples: List<Sample>) {

@@ -103,9 +103,27 @@ internal fn Symmetry.orbits(self, neighborhood: Neighborhood) -> List<List<Size>
 
 // Returns the positions whose turns and mirror images are all in the neighborhood too, in order.
 internal fn Symmetry.symmetric_part(self, neighborhood: Neighborhood) -> List<Size> {
+  spec offsets = neighborhood.offsets
+
+  claim never panics
+  claim neighborhood.has_positions(result)
+  claim @preserves(result.map(position => offsets[position]))
+
   var part = List<Size>()
   for position, offset in neighborhood.offsets {
+    invariant every member: Size {
+      part.has(member) == (member < position and @stays_within(offsets[member], offsets))
+    }
+
     if @orbit(neighborhood, offset) is not none { part.push(position) }
+  }
+
+  prove every member in part {
+    every image: Offset {
+      if @links(offsets[member], image) { @stays_within(image, offsets) }
+    }
+  } by {
+    links_are_shared(self, offsets[member])
   }
 
   part
@@ -114,6 +132,7 @@ internal fn Symmetry.symmetric_part(self, neighborhood: Neighborhood) -> List<Si
 // Returns the positions that the offset can move to, in order, or none if it can move outside.
 fn Symmetry.orbit(self, neighborhood: Neighborhood, offset: Offset) -> List<Size>? {
   claim if self is :asymmetric and neighborhood.offsets.has(offset) { result is not none }
+  claim (result is not none) == @stays_within(offset, neighborhood.offsets)
   claim if result is some(orbit) {
     @is_orbit(neighborhood.offsets, orbit)
       and (any member in orbit { neighborhood.offsets[member] == offset })
@@ -190,6 +209,12 @@ pub spec fn Symmetry.links(self, one: Offset, other: Offset) -> Bool {
   opaque
 
   any motion: Motion { @includes(motion) and motion.image(one) == other }
+}
+
+spec fn Symmetry.stays_within(self, offset: Offset, offsets: [Offset]) -> Bool {
+  every image: Offset {
+    if @links(offset, image) { offsets.has(image) }
+  }
 }
 
 // The shape has every turn and mirror image of each of its offsets.
