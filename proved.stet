@@ -416,6 +416,40 @@ pub proof fn answers_cause_no_conflict(
   }
 }
 
+pub proof fn turning_and_stepping_commute(
+  rule: Rule<Int>,
+  symmetry: Symmetry,
+  grid: Grid<Int>,
+  turned: Grid<Int>,
+  unknown_is_one_of: [Int],
+) {
+  require rule.has_symmetry(symmetry)
+
+  claim if rule.step(grid, unknown_is_one_of) returns next
+      and rule.step(turned, unknown_is_one_of) returns turned_next {
+    symmetry.turns_alike(grid, turned, next, turned_next)
+  }
+
+  rules.steps_have_the_symmetry(rule, symmetry, grid, turned, unknown_is_one_of)
+}
+
+pub proof fn turning_and_a_shortlists_step_commute(
+  shortlist: Shortlist<Int>,
+  symmetry: Symmetry,
+  grid: Grid<Int>,
+  turned: Grid<Int>,
+  unknown_is_one_of: [Int],
+) {
+  require shortlist.has_symmetry(symmetry)
+
+  claim if shortlist.step(grid, unknown_is_one_of) returns next
+      and shortlist.step(turned, unknown_is_one_of) returns turned_next {
+    symmetry.turns_alike(grid, turned, next, turned_next)
+  }
+
+  shortlists.agreed_steps_have_the_symmetry(shortlist, symmetry, grid, turned, unknown_is_one_of)
+}
+
 proof fn new_pictures_cause_no_conflict(
   lesson: Lesson,
   asked: [Question<Int>],

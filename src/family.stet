@@ -42,9 +42,18 @@ pub spec fn Family.suits(self, neighborhood: Neighborhood) -> Bool {
   if self is :lookup(symmetry) { symmetry.preserves(neighborhood.offsets) }
 }
 
+pub spec fn Family.is_symmetric(self, neighborhood: Neighborhood, symmetry: Symmetry) -> Bool {
+  opaque
+
+  symmetry.preserves(neighborhood.offsets)
+    and if self is :lookup(own) { own.mimics(symmetry, neighborhood.offsets) }
+}
+
 // Whether each of the symmetry's motions maps the neighborhood onto itself, and leaves every
 // situation the same one.
 internal fn Family.has_symmetry(self, neighborhood: Neighborhood, symmetry: Symmetry) -> Bool {
+  claim result == @is_symmetric(neighborhood, symmetry)
+
   if self is :lookup(own) and not own.can_mimic(symmetry, neighborhood) { return false }
   symmetry.keeps_shape(neighborhood)
 }

@@ -5,12 +5,12 @@ part proofs/rule
 import ./evidence { Example, Place, Transition, fits, is_shown, places, transition_at }
 import ./family {
   Family, Lens, Situation, hole_has_a_source, is_source, key_keeps_code, keys_follow_the_family,
-  lens_suits_its_neighborhood,
+  lens_suits_its_neighborhood, turned_codes_share_a_key,
 }
 import ./grid { Edges, Grid }
-import ./neighborhood { Neighborhood, all_known, center }
+import ./neighborhood { Neighborhood, Offset, all_known, center }
 import ./palette { Code, Palette, uncounted_code, unknown_code }
-import ./symmetry { Symmetry }
+import ./symmetry { Motion, Symmetry, neighbors_turn_with_the_grid }
 
 pub type Rule<T: Key + Copy + Owned> {
   pub readonly family: Family<T>,
@@ -188,6 +188,8 @@ fn Rule.situation_at(self, grid: Grid<T>, x: Size, y: Size) -> Situation {
 }
 
 fn Rule.partial_situation_at(self, grid: Grid<T>, x: Size, y: Size) -> Situation {
+  claim result == @lens.key(@partial_codes_at(grid, x, y))
+
   around = @neighborhood.around(grid, @edges, x, y)
   partial_situation(around, @family, @neighborhood, @palette, @lens)
 }
@@ -219,6 +221,13 @@ pub fn Rule.neighbors(self, grid: Grid<T>, x: Size, y: Size) -> List<T>? {
 pub fn Rule.step(self, grid: Grid<T>, unknown_is_one_of: [T] = []) -> Grid<T> {
   claim never panics
   claim result.width == grid.width and result.height() == grid.height()
+  claim every y in 0..grid.height() {
+    every x in 0..grid.width {
+      @next_cell(grid, x, y, unknown_is_one_of) returns _
+        and result.get(x, y) == @next_cell(grid, x, y, unknown_is_one_of)
+    }
+  }
+
   claim if unknown_is_one_of.is_empty() {
     every y in 0..grid.height() {
       every x in 0..grid.width { result.get(x, y) == @explain(grid, x, y)?.outcome }

@@ -3,9 +3,9 @@
 import ./evidence { Example, Place }
 import ./grid { Edges, Grid }
 import ./neighborhood { Neighborhood }
-import ./rule { Rule, a_drawn_picture_binds, tabulate }
+import ./rule { Rule, a_drawn_picture_binds, steps_have_the_symmetry, tabulate }
 import ./search { Design }
-import ./symmetry { Symmetry }
+import ./symmetry { Motion, Symmetry }
 
 pub type RuleCount = Size where it >= 1
 
@@ -146,5 +146,56 @@ pub proof fn a_drawn_picture_binds_all<T: Key + Copy + Owned>(
     }
   } by {
     a_drawn_picture_binds(entry.rule, examples, place, grid, x, y, choices)
+  }
+}
+
+pub proof fn agreed_steps_have_the_symmetry<T: Key + Copy + Owned>(
+  shortlist: Shortlist<T>,
+  symmetry: Symmetry,
+  grid: Grid<T>,
+  turned: Grid<T>,
+  choices: [T],
+) {
+  require shortlist.has_symmetry(symmetry)
+
+  claim if shortlist.step(grid, choices) returns next
+      and shortlist.step(turned, choices) returns turned_next {
+    symmetry.turns_alike(grid, turned, next, turned_next)
+  }
+
+  if shortlist.step(grid, choices) returns next
+      and shortlist.step(turned, choices) returns turned_next {
+    prove every entry in shortlist.entries {
+      symmetry.turns_alike(
+        grid,
+        turned,
+        entry.rule.step(grid, choices),
+        entry.rule.step(turned, choices),
+      )
+    } by {
+      steps_have_the_symmetry(entry.rule, symmetry, grid, turned, choices)
+    }
+
+    prove every motion: Motion {
+      every y in 0..grid.height() {
+        every x in 0..grid.width {
+          if symmetry.includes(motion) and motion.turns(grid, turned) {
+            to = motion.destination(x, y, grid.width, grid.height())
+            turned_next.get(to.0, to.1) == next.get(x, y)
+          }
+        }
+      }
+    } by {
+      spec cell = motion.destination(x, y, grid.width, grid.height())
+      prove turned.contains(cell.0, cell.1)
+      prove every entry in shortlist.entries {
+        entry.rule.step(turned, choices).get(cell.0, cell.1)
+          == entry.rule.step(grid, choices).get(x, y)
+      }
+
+      prove every value: T {
+        (turned_next.get(cell.0, cell.1) == some(value)) == (next.get(x, y) == some(value))
+      }
+    }
   }
 }

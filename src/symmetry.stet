@@ -1,5 +1,8 @@
 // The ways in which a rule can look the same after the grid is turned or flipped.
 
+part proofs/turning
+
+import ./grid { Edges, Grid }
 import ./neighborhood { Neighborhood, Offset, offsets_are_distinct }
 
 // The eight motions that leave a square in place.
@@ -63,9 +66,15 @@ internal fn Symmetry.keeps_shape(self, neighborhood: Neighborhood) -> Bool {
 // Whether this symmetry can move these neighbors in every way that the other can. It needn't have
 // the other's motions: on a row, a half turn does what the left-right mirror does.
 internal fn Symmetry.can_mimic(self, other: Symmetry, neighborhood: Neighborhood) -> Bool {
-  other.motions().all(motion => @motions().any(own => {
-    neighborhood.offsets.all(offset => own.apply(offset) == motion.apply(offset))
-  }))
+  claim result == @mimics(other, neighborhood.offsets)
+
+  other.motions().all(motion => @can_move_like(motion, neighborhood.offsets))
+}
+
+fn Symmetry.can_move_like(self, motion: Motion, offsets: [Offset]) -> Bool {
+  claim result == @moves_like(motion, offsets)
+
+  @motions().any(own => offsets.all(offset => own.apply(offset) == motion.apply(offset)))
 }
 
 // Groups a neighborhood's positions into sets whose members move onto each other. An offset that
@@ -226,6 +235,21 @@ pub spec fn Symmetry.preserves(self, offsets: [Offset]) -> Bool {
   }
 }
 
+// Each of the other's motions moves these offsets just as one of this symmetry's does.
+pub spec fn Symmetry.mimics(self, other: Symmetry, offsets: [Offset]) -> Bool {
+  every motion: Motion {
+    if other.includes(motion) { @moves_like(motion, offsets) }
+  }
+}
+
+spec fn Symmetry.moves_like(self, motion: Motion, offsets: [Offset]) -> Bool {
+  opaque
+
+  any own: Motion {
+    @includes(own) and every offset in offsets { own.image(offset) == motion.image(offset) }
+  }
+}
+
 // These are the positions of an offset, its turns and its mirror images.
 internal spec fn Symmetry.is_orbit(self, offsets: [Offset], orbit: [Size]) -> Bool {
   orbit.size > 0 and (every member in orbit { member < offsets.size }) and every member in orbit {
@@ -271,6 +295,15 @@ proof fn meeting_orbits_are_one(
   claim one.has(other[0]) and other.has(one[0])
 
   offsets_are_distinct(neighborhood)
+}
+
+// Each list has a cell for each offset, and the motion takes the first's cells to the second's.
+internal spec fn Motion.moves<T: Exact>(self, offsets: [Offset], cells: [T], turned: [T]) -> Bool {
+  cells.size == turned.size == offsets.size and every i, offset in offsets {
+    every j, image in offsets {
+      if image == @image(offset) { identical(turned[j], cells[i]) }
+    }
+  }
 }
 
 // The order gives the position that the motion takes each offset to.

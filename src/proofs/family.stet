@@ -501,3 +501,101 @@ proof fn one_count_follows(one: [Code], other: [Code], rest: Code) {
     prove other.filter(code => code != rest).size + other.count_of(rest) == other.size
   }
 }
+
+// A symmetric family gives the same Situation to codes that one of the motions has moved.
+internal proof fn turned_codes_share_a_key<T: Key + Copy + Owned>(
+  lens: Lens,
+  family: Family<T>,
+  neighborhood: Neighborhood,
+  palette: Palette<T>,
+  symmetry: Symmetry,
+  motion: Motion,
+  codes: [Code],
+  turned: [Code],
+) {
+  spec offsets = neighborhood.offsets
+
+  require lens.is_for(family, neighborhood, palette), family.is_symmetric(neighborhood, symmetry)
+  require symmetry.includes(motion), motion.moves(offsets, codes, turned)
+
+  claim lens.key(turned) == lens.key(codes)
+
+  offsets_are_distinct(neighborhood)
+  prove every offset in offsets {
+    symmetry.links(offset, motion.image(offset)) and offsets.has(motion.image(offset))
+  }
+
+  spec order: [Size] = offsets.map(offset => Size(offsets.find(motion.image(offset)) else 0))
+  prove motion.has_order(offsets, order)
+  prove is_order(order, offsets.size)
+  prove codes == arranged(turned, order)
+  lens_suits_its_neighborhood(lens, family, neighborhood, palette)
+  if lens is :count(counting) {
+    counts_ignore_order(counting, turned, order)
+  } else if lens is :orient(orders) and family is :lookup(own) {
+    prove any twin: Motion { own.includes(twin) and twin.has_order(offsets, order) }
+    prove every twin: Motion {
+      every other in orders {
+        if twin.has_order(offsets, order) and twin.has_order(offsets, other) { other == order }
+      }
+    }
+  }
+
+  prove lens.merges(turned, codes)
+  keys_agree(lens, turned, codes)
+}
+
+proof fn counts_ignore_order(counting: Counting, codes: [Code], order: [Size]) {
+  require is_order(order, codes.size),
+    counting.start == 0 or (counting.start == 1 and order.first() == 0)
+
+  spec moved = arranged(codes, order)
+  spec start = counting.start
+
+  claim Lens.count(counting).merges(codes, moved)
+
+  an_order_permutes(codes, order)
+  prove codes[..start] == moved[..start]
+  prove every code: Code {
+    codes[start..].count_of(code) == moved[start..].count_of(code)
+  } by {
+    permutation_count_of(codes, moved, code)
+    count_of_concat(codes[..start], codes[start..], code)
+    count_of_concat(moved[..start], moved[start..], code)
+  }
+
+  permutation_map(codes[start..], moved[start..], code => counting.blur(code))
+}
+
+proof fn an_order_permutes(codes: [Code], order: [Size]) {
+  require is_order(order, codes.size)
+
+  claim is_permutation(codes, arranged(codes, order))
+
+  spec all = range_list(0, codes.size)
+  spec positions = order.map(position => Int(position))
+  prove every i in 0..codes.size { positions.has(i) } by {
+    if not positions.has(i) {
+      pigeonhole_in_range(positions + [i], position => position, 0, codes.size)
+    }
+  }
+
+  prove every i: Int { all.count_of(i) == positions.count_of(i) } by {
+    distinct_items_count_once(all, i)
+    distinct_items_count_once(positions, i)
+  }
+
+  permutation_map(all, positions, i => codes.get(i) else 0)
+  prove all.map(i => codes.get(i) else 0) == codes
+  prove positions.map(i => codes.get(i) else 0) == arranged(codes, order)
+}
+
+proof fn distinct_items_count_once(items: [Int], item: Int) {
+  require every i in 0..items.size {
+    every j in 0..i { items[j] != items[i] }
+  }
+
+  claim items.count_of(item) == Int(items.has(item))
+
+  if items.size > 0 { distinct_items_count_once(items[..items.size - 1], item) }
+}

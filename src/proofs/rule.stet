@@ -213,3 +213,159 @@ spec fn Rule.codes_at(self, grid: Grid<T>, x: Size, y: Size) -> [Code] {
     }
   })
 }
+
+pub proof fn steps_have_the_symmetry<T: Key + Copy + Owned>(
+  rule: Rule<T>,
+  symmetry: Symmetry,
+  grid: Grid<T>,
+  turned: Grid<T>,
+  choices: [T],
+) {
+  require rule.has_symmetry(symmetry)
+
+  claim if rule.step(grid, choices) returns next
+      and rule.step(turned, choices) returns turned_next {
+    symmetry.turns_alike(grid, turned, next, turned_next)
+  }
+
+  if rule.step(grid, choices) returns next and rule.step(turned, choices) returns turned_next {
+    prove every motion: Motion {
+      if symmetry.includes(motion) and motion.turns(grid, turned) {
+        motion.turns(next, turned_next)
+      }
+    } by {
+      steps_turn_with_the_grid(rule, symmetry, motion, grid, turned, choices)
+    }
+  }
+}
+
+proof fn steps_turn_with_the_grid<T: Key + Copy + Owned>(
+  rule: Rule<T>,
+  symmetry: Symmetry,
+  motion: Motion,
+  grid: Grid<T>,
+  turned: Grid<T>,
+  choices: [T],
+) {
+  require rule.has_symmetry(symmetry), symmetry.includes(motion), motion.turns(grid, turned)
+
+  claim if rule.step(grid, choices) returns next
+      and rule.step(turned, choices) returns turned_next {
+    motion.turns(next, turned_next)
+  }
+
+  if rule.step(grid, choices) returns next and rule.step(turned, choices) returns turned_next {
+    prove every y in 0..grid.height() {
+      every x in 0..grid.width {
+        to = motion.destination(x, y, grid.width, grid.height())
+        turned_next.get(to.0, to.1) == next.get(x, y)
+      }
+    } by {
+      spec cell = motion.destination(x, y, grid.width, grid.height())
+      prove turned.contains(cell.0, cell.1)
+      turned_cells_share_a_situation(rule, symmetry, motion, grid, turned, (x, y), (cell.0, cell.1))
+      situations_decide(rule, grid, turned, (x, y), (cell.0, cell.1), choices)
+    }
+  }
+}
+
+spec fn Rule.sees_alike(
+  self,
+  grid: Grid<T>,
+  other: Grid<T>,
+  from: (Size, Size),
+  to: (Size, Size),
+) -> Bool {
+  @lens.key(@codes_at(grid, from.0, from.1)) == @lens.key(@codes_at(other, to.0, to.1))
+    and @partial_situation_at(grid, from.0, from.1) == @partial_situation_at(other, to.0, to.1)
+}
+
+proof fn situations_decide<T: Key + Copy + Owned>(
+  rule: Rule<T>,
+  grid: Grid<T>,
+  other: Grid<T>,
+  from: (Size, Size),
+  to: (Size, Size),
+  choices: [T],
+) {
+  require rule.sees_alike(grid, other, from, to)
+
+  claim if rule.next_cell(grid, from.0, from.1, choices) returns cell
+      and rule.next_cell(other, to.0, to.1, choices) returns other_cell {
+    cell == other_cell
+  }
+
+  key_keeps_code(rule.lens, rule.codes_at(grid, from.0, from.1), unknown_code)
+  key_keeps_code(rule.lens, rule.codes_at(other, to.0, to.1), unknown_code)
+  neighbors_match_codes(rule, grid, from.0, from.1)
+  neighbors_match_codes(rule, other, to.0, to.1)
+}
+
+proof fn neighbors_match_codes<T: Key + Copy + Owned>(
+  rule: Rule<T>,
+  grid: Grid<T>,
+  x: Size,
+  y: Size,
+) {
+  spec codes = rule.codes_at(grid, x, y)
+
+  claim (rule.neighbors(grid, x, y) is none) == codes.has(unknown_code)
+  claim if rule.neighbors(grid, x, y) is some(values) { rule.palette.codes_of(values) == codes }
+}
+
+proof fn turned_cells_share_a_situation<T: Key + Copy + Owned>(
+  rule: Rule<T>,
+  symmetry: Symmetry,
+  motion: Motion,
+  grid: Grid<T>,
+  turned: Grid<T>,
+  from: (Size, Size),
+  to: (Size, Size),
+) {
+  require rule.has_symmetry(symmetry), symmetry.includes(motion), motion.turns(grid, turned)
+  require motion.destination(from.0, from.1, grid.width, grid.height()) == (Int(to.0), Int(to.1))
+
+  claim rule.sees_alike(grid, turned, from, to)
+
+  neighbors_turn_with_the_grid(motion, rule.neighborhood, grid, turned, rule.edges, from, to)
+  turned_codes_share_a_key(
+    rule.lens,
+    rule.family,
+    rule.neighborhood,
+    rule.palette,
+    symmetry,
+    motion,
+    rule.codes_at(grid, from.0, from.1),
+    rule.codes_at(turned, to.0, to.1),
+  )
+  turned_codes_share_a_key(
+    rule.lens,
+    rule.family,
+    rule.neighborhood,
+    rule.palette,
+    symmetry,
+    motion,
+    rule.partial_codes_at(grid, from.0, from.1),
+    rule.partial_codes_at(turned, to.0, to.1),
+  )
+}
+
+spec fn Rule.partial_codes_at(self, grid: Grid<T>, x: Size, y: Size) -> [Code] {
+  @neighborhood.offsets.map(offset => {
+    partial_code(grid.look(x + offset.x, y + offset.y, @edges), offset, @family, @palette)
+  })
+}
+
+spec fn partial_code<T: Key + Copy + Owned>(
+  cell: T?,
+  offset: Offset,
+  family: Family<T>,
+  palette: Palette<T>,
+) -> Code {
+  value = cell else return unknown_code
+  if family is :center_and_count_of(counted) and offset != center and value != counted {
+    uncounted_code
+  } else {
+    palette.code(value)
+  }
+}
