@@ -83,6 +83,10 @@ pub fn learn<T: Key + Copy + Owned>(
     evidence.decides_a_cell(examples, found.neighborhood, edges)
   }
 
+  claim if result is :rule(found) and search.clearly_allow(symmetry, examples, largest, edges) {
+    found.has_symmetry(symmetry)
+  }
+
   learning.learn(examples, largest, edges, effort, symmetry)
 }
 
@@ -142,6 +146,10 @@ pub fn learn_shortlist<T: Key + Copy + Owned>(
     every entry in found.entries {
       evidence.decides_a_cell(examples, entry.rule.neighborhood, edges)
     }
+  }
+
+  claim if result is :shortlist(found) and found.entries[0].rule.is_symmetric(symmetry) {
+    every entry in found.entries { entry.rule.is_symmetric(symmetry) }
   }
 
   learning.learn_shortlist(examples, largest, edges, effort, margin, max_rules, symmetry)

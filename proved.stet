@@ -416,6 +416,23 @@ pub proof fn answers_cause_no_conflict(
   }
 }
 
+pub proof fn a_rule_that_has_the_symmetry_is_kept(lesson: Lesson) {
+  claim if learn(lesson.examples, lesson.largest, lesson.edges, lesson.effort) is :rule(usual)
+      and usual.has_symmetry(lesson.symmetry)
+      and learn(
+        lesson.examples, lesson.largest, lesson.edges, lesson.effort, lesson.symmetry,
+      ) returns answer {
+    answer is :rule(rule) and identical(rule, usual)
+  }
+}
+
+pub proof fn rivals_have_the_symmetry_too(lesson: Lesson) {
+  claim if lesson.shortlist() is some(shortlist)
+      and shortlist.entries[0].rule.has_symmetry(lesson.symmetry) {
+    every entry in shortlist.entries { entry.rule.has_symmetry(lesson.symmetry) }
+  }
+}
+
 pub proof fn turning_and_stepping_commute(
   rule: Rule<Int>,
   symmetry: Symmetry,

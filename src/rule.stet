@@ -322,6 +322,10 @@ pub spec fn Rule.comes_from(self, examples: [Example<T>]) -> Bool {
   }
 }
 
+pub spec fn Rule.is_symmetric(self, symmetry: Symmetry) -> Bool {
+  @family.is_symmetric(@neighborhood, symmetry)
+}
+
 pub spec fn Rule.row_for(self, neighbors: [T]) -> Transition<T>? {
   @rows.get(@lens.key(@palette.codes_of(neighbors)))
 }

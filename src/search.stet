@@ -6,13 +6,13 @@ part proofs/search
 import ./evidence {
   Example, Transition, decides_a_cell, fits, have_a_deciding_rule, have_no_conflict, transition_at,
 }
-import ./family { Family, Grouping }
+import ./family { Family, Grouping, some_symmetries_are_plain }
 import ./grid { Edges }
 import ./neighborhood { Neighborhood, Offset, offsets_are_distinct, same_offsets_are_equal }
 import ./palette { Code, unknown_code }
 import ./samples { Samples }
 import ./subsets { minimal_subsets, without }
-import ./symmetry { Symmetry }
+import ./symmetry { Motion, Symmetry }
 
 // How many neighborhoods of each size are tried for each family and symmetry, nearest first. It
 // also limits the values that are tried as the counted one, where the examples don't narrow them.
@@ -48,6 +48,7 @@ internal fn shortest_design<T: Key + Copy + Owned>(
   claim never panics
   claim result.is_sound(examples, largest, edges)
   claim if have_a_deciding_rule(examples, largest, edges) { result.decides_a_cell }
+  claim if clearly_allow(symmetry, examples, largest, edges) { result.is_symmetric(symmetry) }
 
   shortest(contenders(Samples.new(examples, largest, edges), effort, symmetry))
 }
@@ -71,6 +72,10 @@ internal fn shortlisted_designs<T: Key + Copy + Owned>(
 
   claim if have_a_deciding_rule(examples, largest, edges) {
     every design in result { design.decides_a_cell }
+  }
+
+  claim if result[0].is_symmetric(symmetry) {
+    every design in result { design.is_symmetric(symmetry) }
   }
 
   var designs = contenders(Samples.new(examples, largest, edges), effort, symmetry)
@@ -105,7 +110,20 @@ fn contenders<T: Key + Copy + Owned>(
     every design in result { design.decides_a_cell }
   }
 
+  claim if clearly_allow(symmetry, samples.examples, samples.largest, samples.edges)
+      or any design in result { design.is_symmetric(symmetry) } {
+    every design in result { design.is_symmetric(symmetry) }
+  }
+
   designs = contenders_of_any_symmetry(samples, effort)
+  prove every design in designs {
+    if symmetry is :asymmetric or design.family == :lookup(symmetry) {
+      design.is_symmetric(symmetry)
+    }
+  } by {
+    some_symmetries_are_plain(design.family, design.neighborhood)
+  }
+
   if symmetry is :asymmetric { return designs }
   var symmetric = designs.filter(design => design.has_symmetry(symmetry))
   if symmetric.is_empty() and samples.widest_symmetric_view(symmetry) is some(view) {
@@ -133,6 +151,13 @@ fn contenders_of_any_symmetry<T: Key + Copy + Owned>(
     every design in result { design.decides_a_cell }
   }
 
+  claim every symmetry: Symmetry {
+    if clearly_allow(symmetry, samples.examples, samples.largest, samples.edges) {
+      has_a_table(result, symmetry)
+    }
+  }
+
+  proof every_part_decides(samples.examples, samples.largest, samples.edges)
   var designs = designs_within(samples, samples.largest, effort)
   if not shortest(designs).decides_a_cell {
     // The effort may all have gone on shapes that reach an unknown cell. Within one drawn cell's
@@ -162,6 +187,11 @@ fn designs_within<T: Key + Copy + Owned>(
   claim never panics
   claim if have_no_conflict(samples.examples, area, samples.edges) { result.size > 0 }
   claim every design in result { design.is_sound(samples.examples, area, samples.edges) }
+  claim every symmetry: Symmetry {
+    if a_table_fits(symmetry, samples.examples, area, samples.edges) {
+      has_a_table(result, symmetry)
+    }
+  }
 
   // The search always tries the full table, so it finds something unless there's a conflict.
   proof the_full_table_fits(samples.examples, area, samples.edges)
@@ -176,6 +206,11 @@ fn designs_within<T: Key + Copy + Owned>(
     invariant done == 0
       or designs.size > 0
       or not have_no_conflict(samples.examples, area, samples.edges)
+    invariant every earlier in Symmetry.all[..done] {
+      if a_table_fits(earlier, samples.examples, area, samples.edges) {
+        has_a_table(designs, earlier)
+      }
+    }
 
     designs.append(designs_of(samples, area, :lookup(symmetry), symmetry, effort))
   }
@@ -283,6 +318,11 @@ fn designs_of<T: Key + Copy + Owned>(
     result.size > 0
   }
 
+  claim if family is :lookup(_) and a_table_fits(symmetry, samples.examples, area, samples.edges) {
+    result.size > 0
+  }
+
+  claim every design in result { design.family == family }
   claim every design in result { design.is_sound(samples.examples, area, samples.edges) }
 
   trial = Trial {
@@ -300,6 +340,17 @@ fn designs_of<T: Key + Copy + Owned>(
   }
 
   prove if symmetry is :asymmetric { trial.spans(List.filled_by(trial.orbits.size, i => i), area) }
+
+  spec all: List<Size> = List.filled_by(trial.orbits.size, i => i)
+  prove every widest: Neighborhood {
+    if family is :lookup(_)
+        and a_table_fits(symmetry, samples.examples, area, samples.edges)
+        and trial.spans(all, widest) {
+      fits(family, samples.examples, widest, samples.edges)
+    }
+  } by {
+    the_widest_table_fits(trial, area, all, widest)
+  }
 
   minimal.filter_map(kept => trial.design(kept))
 }
@@ -323,6 +374,12 @@ fn orbits_within(
     }
   }
 
+  claim every position, offset in largest.offsets {
+    if area.is_within(largest) and symmetry.stays_within(offset, area.offsets) {
+      any orbit in result { orbit.has(position) }
+    }
+  }
+
   orbits = symmetry.orbits(largest)
   if area == largest { return orbits }
   orbits.filter(orbit => orbit.all(position => area.offsets.has(largest.offsets[position])))
@@ -333,6 +390,7 @@ fn Trial.design(self, kept: [Size]) -> Design<T>? {
   require every i in kept { i < @orbits.size }
   claim never panics
   claim terminates
+  claim any neighborhood: Neighborhood { @spans(kept, neighborhood) }
   claim every neighborhood: Neighborhood {
     if @spans(kept, neighborhood) {
       (result is not none) == fits(@family, @samples.examples, neighborhood, @samples.edges)
@@ -379,6 +437,36 @@ fn Trial.positions(self, kept: [Size]) -> List<Size> {
   positions.sort()
   positions.dedup()
   positions
+}
+
+pub spec fn Design.is_symmetric(self, symmetry: Symmetry) -> Bool {
+  @family.is_symmetric(@neighborhood, symmetry)
+}
+
+// A table with this symmetry fits some part of the area.
+pub spec fn a_table_fits<T: Key + Copy + Owned>(
+  symmetry: Symmetry,
+  examples: [Example<T>],
+  area: Neighborhood,
+  edges: Edges<T>,
+) -> Bool {
+  opaque
+
+  any kept: Neighborhood {
+    kept.is_within(area)
+      and symmetry.preserves(kept.offsets)
+      and fits(:lookup(symmetry), examples, kept, edges)
+  }
+}
+
+// The examples fit the symmetry, and a cell is fully observed, so every rule decides one.
+pub spec fn clearly_allow<T: Key + Copy + Owned>(
+  symmetry: Symmetry,
+  examples: [Example<T>],
+  largest: Neighborhood,
+  edges: Edges<T>,
+) -> Bool {
+  a_table_fits(symmetry, examples, largest, edges) and decides_a_cell(examples, largest, edges)
 }
 
 pub spec fn Design.is_sound(

@@ -40,6 +40,15 @@ internal fn Shortlist.of_designs(
     tabulate(examples, designs[0].family, designs[0].neighborhood, edges),
   )
 
+  claim result.largest == largest and result.edges == edges
+  claim result.entries.size == min(designs.size, max_rules) and every i, entry in result.entries {
+    identical(entry.rule.family, designs[i].family)
+      and entry.rule.neighborhood == designs[i].neighborhood
+      and entry.length == designs[i].length
+      and entry.rule.comes_from(examples)
+      and entry.rule.covers(examples)
+  }
+
   entries = designs.first_items(max_rules).map(design => ListedRule {
     rule: tabulate(examples, design.family, design.neighborhood, edges),
     length: design.length,

@@ -87,6 +87,12 @@ internal fn Symmetry.orbits(self, neighborhood: Neighborhood) -> List<List<Size>
     }
   }
 
+  claim every position, offset in neighborhood.offsets {
+    if @stays_within(offset, neighborhood.offsets) {
+      any orbit in result { orbit.has(position) }
+    }
+  }
+
   proof offsets_are_distinct(neighborhood)
   var orbits = List<List<Size>>()
   for position, offset in neighborhood.offsets {
@@ -95,7 +101,18 @@ internal fn Symmetry.orbits(self, neighborhood: Neighborhood) -> List<List<Size>
       orbit[0] < position and every member in orbit { orbit[0] <= member }
     }
 
+    invariant every i, earlier in neighborhood.offsets[..position] {
+      if @stays_within(earlier, neighborhood.offsets) {
+        any orbit in orbits { orbit.has(i) }
+      }
+    }
+
     orbit = @orbit(neighborhood, offset) else continue
+    prove @stays_within(neighborhood.offsets[orbit[0]], neighborhood.offsets)
+    prove every earlier in orbits {
+      if earlier.has(orbit[0]) { earlier.has(position) }
+    }
+
     prove every earlier in orbits {
       every member in orbit {
         if earlier.has(member) { earlier[0] == orbit[0] }
@@ -220,7 +237,7 @@ pub spec fn Symmetry.links(self, one: Offset, other: Offset) -> Bool {
   any motion: Motion { @includes(motion) and motion.image(one) == other }
 }
 
-spec fn Symmetry.stays_within(self, offset: Offset, offsets: [Offset]) -> Bool {
+internal spec fn Symmetry.stays_within(self, offset: Offset, offsets: [Offset]) -> Bool {
   every image: Offset {
     if @links(offset, image) { offsets.has(image) }
   }

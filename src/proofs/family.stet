@@ -599,3 +599,13 @@ proof fn distinct_items_count_once(items: [Int], item: Int) {
 
   if items.size > 0 { distinct_items_count_once(items[..items.size - 1], item) }
 }
+
+pub proof fn some_symmetries_are_plain<T: Key + Copy + Owned>(
+  family: Family<T>,
+  neighborhood: Neighborhood,
+) {
+  claim family.is_symmetric(neighborhood, :asymmetric)
+  claim if family is :lookup(own) and family.suits(neighborhood) {
+    family.is_symmetric(neighborhood, own)
+  }
+}

@@ -83,10 +83,10 @@ proof fn every_part_decides<T: Key + Copy + Owned>(
   view: Neighborhood,
   edges: Edges<T>,
 ) {
-  require decides_a_cell(examples, view, edges)
-
   claim every kept: Neighborhood {
-    if kept.is_within(view) { decides_a_cell(examples, kept, edges) }
+    if decides_a_cell(examples, view, edges) and kept.is_within(view) {
+      decides_a_cell(examples, kept, edges)
+    }
   } by {
     prove every drawn: Transition<T> {
       if drawn.was_drawn(examples, view, edges) {
@@ -94,5 +94,120 @@ proof fn every_part_decides<T: Key + Copy + Owned>(
           and same.was_drawn(examples, kept, edges)
       }
     }
+  }
+}
+
+spec fn has_a_table<T: Key + Copy + Owned>(designs: [Design<T>], symmetry: Symmetry) -> Bool {
+  any design in designs { design.family == :lookup(symmetry) }
+}
+
+proof fn the_widest_table_fits<T: Key + Copy + Owned>(
+  trial: Trial<T>,
+  area: Neighborhood,
+  all: List<Size>,
+  widest: Neighborhood,
+) {
+  spec samples = trial.samples
+
+  require trial.family is :lookup(_), area.is_within(samples.largest), trial.spans(all, widest)
+  require a_table_fits(trial.symmetry, samples.examples, area, samples.edges)
+  require every i: Size { all.has(i) == (i < trial.orbits.size) }
+  require every position, offset in samples.largest.offsets {
+    if trial.symmetry.stays_within(offset, area.offsets) {
+      any orbit in trial.orbits { orbit.has(position) }
+    }
+  }
+
+  claim fits(trial.family, samples.examples, widest, samples.edges)
+
+  prove every kept: Neighborhood {
+    if kept.is_within(area)
+        and trial.symmetry.preserves(kept.offsets)
+        and fits(trial.family, samples.examples, kept, samples.edges) {
+      fits(trial.family, samples.examples, widest, samples.edges)
+    }
+  } by {
+    prove every offset in kept.offsets { trial.keeps(all, offset) } by {
+      prove trial.symmetry.stays_within(offset, area.offsets)
+      if samples.largest.offsets.find(offset) is some(position) {
+        prove any orbit in trial.orbits { orbit.has(position) }
+        prove every i, orbit in trial.orbits {
+          if orbit.has(position) { all.has(i) and trial.keeps(all, offset) }
+        }
+      }
+    }
+
+    a_wider_table_fits(trial.symmetry, samples.examples, kept, widest, samples.edges)
+  }
+}
+
+proof fn a_wider_table_fits<T: Key + Copy + Owned>(
+  symmetry: Symmetry,
+  examples: [Example<T>],
+  kept: Neighborhood,
+  wider: Neighborhood,
+  edges: Edges<T>,
+) {
+  spec family = Family<T>.lookup(symmetry)
+
+  require kept.is_within(wider),
+    symmetry.preserves(kept.offsets),
+    fits(family, examples, kept, edges)
+
+  claim fits(family, examples, wider, edges)
+
+  prove every one: Transition<T> {
+    every other: Transition<T> {
+      if one.was_drawn(examples, wider, edges)
+          and other.was_drawn(examples, wider, edges)
+          and family.treats_alike(wider.offsets, one.neighbors, other.neighbors) {
+        one.outcome == other.outcome
+      }
+    }
+  } by {
+    prove transition_at(examples, kept, edges, one.place) is not none
+    prove transition_at(examples, kept, edges, other.place) is not none
+    if transition_at(examples, kept, edges, one.place) is some(first)
+        and transition_at(examples, kept, edges, other.place) is some(second) {
+      parts_are_alike(
+        symmetry, kept.offsets, wider.offsets, first.neighbors, second.neighbors, one.neighbors,
+        other.neighbors,
+      )
+    }
+  }
+}
+
+// If a table treats two lists of neighbors alike, it treats a symmetric part of them alike too.
+proof fn parts_are_alike<T: Key + Copy + Owned>(
+  symmetry: Symmetry,
+  kept: [Offset],
+  wider: [Offset],
+  first: [T],
+  second: [T],
+  one: [T],
+  other: [T],
+) {
+  require symmetry.preserves(kept), every offset in kept { wider.has(offset) }
+  require Family<T>.lookup(symmetry).treats_alike(wider, one, other),
+    first.size == second.size == kept.size
+  require every i, offset in kept {
+    every j, same in wider {
+      if same == offset { first[i] == one[j] and second[i] == other[j] }
+    }
+  }
+
+  claim Family<T>.lookup(symmetry).treats_alike(kept, first, second)
+
+  prove every motion: Motion {
+    every at, offset in kept {
+      if symmetry.includes(motion) and every i, each in wider {
+        any j, image in wider { image == motion.image(each) and one[j] == other[i] }
+      } {
+        any j, image in kept { image == motion.image(offset) and first[j] == second[at] }
+      }
+    }
+  } by {
+    prove symmetry.links(offset, motion.image(offset)) and kept.has(motion.image(offset))
+    prove wider.has(offset)
   }
 }
