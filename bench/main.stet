@@ -38,6 +38,14 @@ fn measure(name: Str, example: Example<Int>, radius: Size) {
   Console.print("  learned in {learned - started}")
   Console.print("  10 generations and {gaps} suggestions in {Clock.monotonic() - learned}")
   measure_shortlist(example, radius)
+  measure_symmetry(example, radius)
+}
+
+fn measure_symmetry(example: Example<Int>, radius: Size) {
+  started = Clock.monotonic()
+  answer = learn([example], Neighborhood.square(radius), :wrap, symmetry: :full)
+  :rule(rule) = answer else panic("no rule fits")
+  Console.print("  with every symmetry named, learned in {Clock.monotonic() - started}: {rule}")
 }
 
 fn measure_shortlist(example: Example<Int>, radius: Size) {
