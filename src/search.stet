@@ -128,6 +128,7 @@ fn contenders<T: Key + Copy + Owned>(
   var symmetric = designs.filter(design => design.has_symmetry(symmetry))
   if symmetric.is_empty() and samples.widest_symmetric_view(symmetry) is some(view) {
     // The effort ran out before it reached a symmetric shape that decides a cell.
+    proof soundness_widens(samples, view)
     symmetric = designs_within(samples, view, effort)
     symmetric.retain(design => design.decides_a_cell and design.has_symmetry(symmetry))
   }
@@ -164,6 +165,7 @@ fn contenders_of_any_symmetry<T: Key + Copy + Owned>(
     // view, every shape decides that cell.
     view = samples.widest_view() else return designs
     proof every_part_decides(samples.examples, view, samples.edges)
+    proof soundness_widens(samples, view)
     designs.append(designs_within(samples, view, effort))
   }
 
@@ -381,6 +383,12 @@ fn orbits_within(
   }
 
   orbits = symmetry.orbits(largest)
+  prove every orbit in orbits {
+    every member in orbit {
+      if symmetry is :asymmetric { largest.offsets[member] == largest.offsets[orbit[0]] }
+    }
+  }
+
   if area == largest { return orbits }
   orbits.filter(orbit => orbit.all(position => area.offsets.has(largest.offsets[position])))
 }

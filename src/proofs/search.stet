@@ -97,6 +97,16 @@ proof fn every_part_decides<T: Key + Copy + Owned>(
   }
 }
 
+proof fn soundness_widens<T: Key + Copy + Owned>(samples: Samples<T>, view: Neighborhood) {
+  require view.is_within(samples.largest)
+
+  claim every design: Design<T> {
+    if design.is_sound(samples.examples, view, samples.edges) {
+      design.is_sound(samples.examples, samples.largest, samples.edges)
+    }
+  }
+}
+
 spec fn has_a_table<T: Key + Copy + Owned>(designs: [Design<T>], symmetry: Symmetry) -> Bool {
   any design in designs { design.family == :lookup(symmetry) }
 }
