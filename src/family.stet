@@ -42,6 +42,7 @@ pub spec fn Family.suits(self, neighborhood: Neighborhood) -> Bool {
   if self is :lookup(symmetry) { symmetry.preserves(neighborhood.offsets) }
 }
 
+// A count has every symmetry that its neighbors have. A table also has to ignore each motion.
 pub spec fn Family.is_symmetric(self, neighborhood: Neighborhood, symmetry: Symmetry) -> Bool {
   opaque
 

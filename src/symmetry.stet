@@ -101,12 +101,6 @@ internal fn Symmetry.orbits(self, neighborhood: Neighborhood) -> List<List<Size>
       orbit[0] < position and every member in orbit { orbit[0] <= member }
     }
 
-    invariant every i, earlier in neighborhood.offsets[..position] {
-      if @stays_within(earlier, neighborhood.offsets) {
-        any orbit in orbits { orbit.has(i) }
-      }
-    }
-
     orbit = @orbit(neighborhood, offset) else continue
     prove @stays_within(neighborhood.offsets[orbit[0]], neighborhood.offsets)
     prove every earlier in orbits {
@@ -148,8 +142,6 @@ internal fn Symmetry.symmetric_part(self, neighborhood: Neighborhood) -> List<Si
     every image: Offset {
       if @links(offsets[member], image) { @stays_within(image, offsets) }
     }
-  } by {
-    links_are_shared(self, offsets[member])
   }
 
   part

@@ -521,13 +521,9 @@ internal proof fn turned_codes_share_a_key<T: Key + Copy + Owned>(
   claim lens.key(turned) == lens.key(codes)
 
   offsets_are_distinct(neighborhood)
-  prove every offset in offsets {
-    symmetry.links(offset, motion.image(offset)) and offsets.has(motion.image(offset))
-  }
 
   spec order: [Size] = offsets.map(offset => Size(offsets.find(motion.image(offset)) else 0))
   prove motion.has_order(offsets, order)
-  prove is_order(order, offsets.size)
   prove codes == arranged(turned, order)
   lens_suits_its_neighborhood(lens, family, neighborhood, palette)
   if lens is :count(counting) {
@@ -541,7 +537,6 @@ internal proof fn turned_codes_share_a_key<T: Key + Copy + Owned>(
     }
   }
 
-  prove lens.merges(turned, codes)
   keys_agree(lens, turned, codes)
 }
 
@@ -555,14 +550,6 @@ proof fn counts_ignore_order(counting: Counting, codes: [Code], order: [Size]) {
   claim Lens.count(counting).merges(codes, moved)
 
   an_order_permutes(codes, order)
-  prove codes[..start] == moved[..start]
-  prove every code: Code {
-    codes[start..].count_of(code) == moved[start..].count_of(code)
-  } by {
-    permutation_count_of(codes, moved, code)
-    count_of_concat(codes[..start], codes[start..], code)
-    count_of_concat(moved[..start], moved[start..], code)
-  }
 
   permutation_map(codes[start..], moved[start..], code => counting.blur(code))
 }

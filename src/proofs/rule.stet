@@ -262,7 +262,6 @@ proof fn steps_turn_with_the_grid<T: Key + Copy + Owned>(
       }
     } by {
       spec cell = motion.destination(x, y, grid.width, grid.height())
-      prove turned.contains(cell.0, cell.1)
       turned_cells_share_a_situation(rule, symmetry, motion, grid, turned, (x, y), (cell.0, cell.1))
       situations_decide(rule, grid, turned, (x, y), (cell.0, cell.1), choices)
     }

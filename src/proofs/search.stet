@@ -138,9 +138,7 @@ proof fn the_widest_table_fits<T: Key + Copy + Owned>(
     }
   } by {
     prove every offset in kept.offsets { trial.keeps(all, offset) } by {
-      prove trial.symmetry.stays_within(offset, area.offsets)
       if samples.largest.offsets.find(offset) is some(position) {
-        prove any orbit in trial.orbits { orbit.has(position) }
         prove every i, orbit in trial.orbits {
           if orbit.has(position) { all.has(i) and trial.keeps(all, offset) }
         }
@@ -175,8 +173,6 @@ proof fn a_wider_table_fits<T: Key + Copy + Owned>(
       }
     }
   } by {
-    prove transition_at(examples, kept, edges, one.place) is not none
-    prove transition_at(examples, kept, edges, other.place) is not none
     if transition_at(examples, kept, edges, one.place) is some(first)
         and transition_at(examples, kept, edges, other.place) is some(second) {
       parts_are_alike(
@@ -216,8 +212,5 @@ proof fn parts_are_alike<T: Key + Copy + Owned>(
         any j, image in kept { image == motion.image(offset) and first[j] == second[at] }
       }
     }
-  } by {
-    prove symmetry.links(offset, motion.image(offset)) and kept.has(motion.image(offset))
-    prove wider.has(offset)
   }
 }

@@ -102,12 +102,7 @@ proof fn edges_turn_with_the_grid<T: Key + Copy + Owned>(
     spec inside_x = x.floor_mod(grid.width)
     spec inside_y = y.floor_mod(grid.height())
     prove motion.destination(inside_x, inside_y, grid.width, grid.height())
-        == (to_x.floor_mod(turned.width), to_y.floor_mod(turned.height())) by {
-      cases motion
-    }
-
-    prove turned.get(to_x.floor_mod(turned.width), to_y.floor_mod(turned.height()))
-      == grid.get(inside_x, inside_y)
+      == (to_x.floor_mod(turned.width), to_y.floor_mod(turned.height()))
   }
 }
 
@@ -115,6 +110,4 @@ proof fn wrapping_is_mirrored(at: Int, size: Int) {
   require size > 0
 
   claim (size - 1 - at).floor_mod(size) == size - 1 - at.floor_mod(size)
-
-  prove (size - 1 - at).floor_div(size) == -at.floor_div(size)
 }
