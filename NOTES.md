@@ -1,11 +1,12 @@
 # Notes
 
 ## Open question
-What should I get if my drawings rule out the symmetry that I named? `..#..` becoming `...#.` fits no
-rule on a row with the left-right mirror, but it has no two identical neighborhoods that end
+What should I get if my drawings rule out the symmetry that I named? `..#..` becoming `...#.` fits
+no rule on a row with the left-right mirror, but it has no two identical neighborhoods that end
 differently, so rule 3 forbids a conflict. And rule 8 forbids a symmetric rule that decides no drawn
-cell, if a lopsided one decides some. For now, both get the answer that naming no symmetry gives, and
-`has_symmetry` tells me so. Showing two mirrored neighborhoods instead would take a change to rule 3.
+cell, if a lopsided one decides some. For now, both get the answer that naming no symmetry gives,
+and `has_symmetry` tells me so. Showing two mirrored neighborhoods instead would take a change to
+rule 3.
 
 ## Rules that must always hold
 1. The rule that I get back reproduces every fully observed transition that I drew.
