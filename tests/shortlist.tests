@@ -5,7 +5,7 @@ import localrules {
   ShortlistForecast, forecast_shortlist, learn, learn_shortlist,
 }
 import /src/drawings { frame, frames }
-import ./automata { evolve }
+import ./automata { evolve, life }
 
 fn listed(
   examples: [Example<Char>],
@@ -227,4 +227,50 @@ test "nine answers get every cell of a snowflake right" {
 
   result = forecast_shortlist(listed(examples, square), truth[0], 10)
   expect result.questions.is_empty() and result.generations == truth[1..]
+}
+
+fn blank() -> List<Example<Char>> { frames(["...", "..."]) }
+
+test "a rule that ignores the cell itself asks about the first value that it hasn't tried" {
+  (start, picture, x) = each((".#x#.", ".#x", 1), ("?#x#.", "#x#", 2))
+  result = forecast_shortlist(listed(blank()), frame(start), 1)
+  expect result.generations == [frame(".....")] and asked(result) == ["{picture} 0 ."]
+  expect result.questions[0].first_blocked == ForecastCell { generation: 0, x, y: 0 }
+}
+
+test "it doesn't if each value was tried, no question is allowed, or no rule may see the cell" {
+  sides = Neighborhood.row(1).filter(offset => offset.x != 0)
+  expect asked(forecast_shortlist(listed(blank()), frame("....."), 1)).is_empty()
+  expect asked(forecast_shortlist(listed(blank()), frame(".#x#."), 1, 0)).is_empty()
+  expect asked(forecast_shortlist(listed(blank(), sides), frame(".#x#."), 1)).is_empty()
+}
+
+test "a value is tried one situation at a time, and is only asked about if nothing else is" {
+  cases: List<(Str, Str, List<Text>, List<Size>)> = [
+    (".##..", "..##.", ["##. 0 #"], [2]),
+    ("#.#..", ".#.#.", [], []),
+    (".##x.", "..##?", ["x.. 1 ?"], [4]),
+  ]
+
+  for (start, next, questions, columns) in cases {
+    result = forecast_shortlist(listed(frames([".#...", "..#.."])), frame(start), 1)
+    expect result.generations == [frame(next)] and asked(result) == questions
+    expect result.questions.map(question => question.first_blocked.x) == columns
+  }
+}
+
+test "six answers fly a glider, from a drawing of Life that shows no need for the cell itself" {
+  square = Neighborhood.square(1)
+  glider = frame(".#..../..#.../###.../....../....../......")
+  var examples = frames(["##.#./...##/.#.../.##.#/...#.", "#..#./.#.##/.#..#/####./...#."])
+  for _ in 0..6 {
+    questions = forecast_shortlist(listed(examples, square, :wrap), glider, 4).questions
+    expect not questions.is_empty()
+    block = questions[0].picture().rows.flat_map(row => row.map(cell => cell == '#'))
+    examples.push(questions[0].answer(if life(block) { '#' } else { '.' }, square))
+  }
+
+  result = forecast_shortlist(listed(examples, square, :wrap), glider, 4)
+  expect result.questions.is_empty()
+  expect result.generations[3] == frame("....../..#.../...#../.###../....../......")
 }
