@@ -1,24 +1,25 @@
 // Checks a shortlist's forecasts and questions against a slow model.
 
-import localrules { ForecastCell, Grid, Rule, forecast_shortlist }
+import localrules { ForecastCell, Grid, Offset, Rule, forecast_shortlist }
 import random
-import ./model { Ink, Puzzle, cells_around, inks, lists, outcome_of }
+import ./model { Ink, Puzzle, cells_around, inks, is_same, lists, outcome_of }
 import ./rivals { agreed_step, any_puzzle }
 import ./suggestions { is_same_question }
 
-// An unknown cell, with its largest neighborhood and the neighbors that each rule keeps.
-data Blocked { cell: ForecastCell, picture: List<Ink?>, kept: List<List<Ink>> }
+// A forecast's cell, with its largest neighborhood and the neighbors that each rule keeps.
+data Seen { cell: ForecastCell, picture: List<Ink?>, kept: List<List<Ink>> }
 
-fn blocked_in(puzzle: Puzzle, rules: [Rule<Ink>], generations: [Grid<Ink>]) -> List<Blocked> {
-  var all = List<Blocked>()
+// Lists the cells around which every rule's neighbors are known.
+fn seen_in(puzzle: Puzzle, rules: [Rule<Ink>], generations: [Grid<Ink>]) -> List<Seen> {
+  var all = List<Seen>()
   for generation, after in generations {
     before = generations.get(generation - 1) else puzzle.start
     for y, row in after.rows {
-      for x, ink in row {
+      for x in 0..row.size {
         kept =
           rules.map(rule => cells_around(before, puzzle.edges, rule.neighborhood.offsets, x, y))
-        if ink is not none or kept.any(cells => cells.has(none)) { continue }
-        all.push(Blocked {
+        if kept.any(cells => cells.has(none)) { continue }
+        all.push(Seen {
           cell: ForecastCell { generation, x, y },
           picture: cells_around(before, puzzle.edges, puzzle.largest.offsets, x, y),
           kept: kept.map(cells => cells.filter_map(cell => cell)),
@@ -28,6 +29,20 @@ fn blocked_in(puzzle: Puzzle, rules: [Rule<Ink>], generations: [Grid<Ink>]) -> L
   }
 
   all
+}
+
+fn is_blocked(cell: ForecastCell, generations: [Grid<Ink>]) -> Bool {
+  generations[cell.generation].rows[cell.y][cell.x] is none
+}
+
+fn is_untried(puzzle: Puzzle, first: Rule<Ink>, seen: Seen) -> Bool {
+  (itself, kept) = (Offset { x: 0, y: 0 }, first.neighborhood.offsets)
+  middle = puzzle.largest.offsets.find(itself) else return false
+  if kept.has(itself) or seen.picture.has(none) { return false }
+  not puzzle.drawn(kept).any(drawn => {
+    puzzle.examples[drawn.example].before.rows[drawn.y][drawn.x] == seen.picture[middle]
+      and is_same(first.family, kept, drawn.neighbors, seen.kept[0])
+  })
 }
 
 fn choices_for(seed: Int) -> List<Ink> { lists.get(seed.floor_mod(2 * lists.size)) else [] }
@@ -41,15 +56,15 @@ test "each generation is stepped from the agreed one before it" (seed: Int) {
     == [first, agreed_step(puzzle, shortlist, first, choices)]
 }
 
-test "the questions are the blocked cells, grouped and ranked" (seed: Int) {
-  puzzle = any_puzzle(seed)
+fn check_questions(puzzle: Puzzle, seed: Int) {
   shortlist = puzzle.shortlist() else return
   result = forecast_shortlist(shortlist, puzzle.start, 3, 1 << 56, choices_for(seed))
   rules = shortlist.entries.map(entry => entry.rule)
   drawn = rules.map(rule => puzzle.drawn(rule.neighborhood.offsets))
   indexes = List.filled_by(rules.size, i => i)
-  var groups = List<List<Blocked>>()
-  for blocked in blocked_in(puzzle, rules, result.generations) {
+  var groups = List<List<Seen>>()
+  seen = seen_in(puzzle, rules, result.generations)
+  for blocked in seen.filter(each => is_blocked(each.cell, result.generations)) {
     same = groups.find_where(group => {
       indexes.all(i => is_same_question(rules[i], drawn[i], group[0].kept[i], blocked.kept[i]))
     })
@@ -58,7 +73,14 @@ test "the questions are the blocked cells, grouped and ranked" (seed: Int) {
   }
 
   groups.sort_by(group => (-group.size, group[0].cell.generation, group[0].cell.y, group[0].cell.x))
-  expect result.questions.map(each => Int(each.blocked_cells)) == groups.map(group => group.size)
+  var sizes = groups.map(group => group.size)
+  if groups.is_empty()
+      and seen.first_where(each => is_untried(puzzle, rules[0], each)) is some(untried) {
+    groups.push([untried])
+    sizes.push(0)
+  }
+
+  expect result.questions.map(each => Int(each.blocked_cells)) == sizes
   for at, question in result.questions {
     first = groups[at][0]
     expect question.first_blocked == first.cell and question.neighbors == first.picture
@@ -68,6 +90,23 @@ test "the questions are the blocked cells, grouped and ranked" (seed: Int) {
   usual = forecast_shortlist(shortlist, puzzle.start, 3, unknown_is_one_of: choices_for(seed))
   expect usual.questions.map(each => each.first_blocked)
     == groups.first_items(5).map(group => group[0].cell)
+}
+
+test "the questions are the blocked cells, grouped and ranked, or else an untried one" (seed: Int) {
+  check_questions(any_puzzle(seed), seed)
+}
+
+// Few forecasts have an untried cell and no blocked one, until some questions have been answered.
+test "so they are after each round of answers that agree with the first rule" (seed: Int) {
+  var puzzle = any_puzzle(seed)
+  for _ in 0..5 {
+    shortlist = puzzle.shortlist() else return
+    for question in forecast_shortlist(shortlist, puzzle.start, 3).questions {
+      puzzle.examples.push(question.answer(question.outcomes[0] else 0, puzzle.largest))
+    }
+
+    check_questions(puzzle, seed)
+  }
 }
 
 test "any answers stick, round after round, and cause no conflict" (seed: Int) {
