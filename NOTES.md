@@ -1,13 +1,5 @@
 # Notes
 
-## Open question
-What should I get if my drawings rule out the symmetry that I named? `..#..` becoming `...#.` fits
-no rule on a row with the left-right mirror, but it has no two identical neighborhoods that end
-differently, so rule 3 forbids a conflict. And rule 8 forbids a symmetric rule that decides no drawn
-cell, if a lopsided one decides some. For now, both get the answer that naming no symmetry gives,
-and `has_symmetry` tells me so. Showing two mirrored neighborhoods instead would take a change to
-rule 3.
-
 ## Rules that must always hold
 1. The rule that I get back reproduces every fully observed transition that I drew.
 2. The rule never contradicts a cell that I drew, even one with unknown cells near it. Stepping a
@@ -38,6 +30,8 @@ rule 3.
     stepping it gives the same as stepping it and then turning or flipping it, unknown cells
     included.
 13. Naming no symmetry is the default. It rules out no rule, and takes no extra time.
+14. A shortlist's forecast that's allowed a question has one whenever it steps an untried cell, as
+    README.md defines that. Rule 10 holds of that question too.
 
 ## Other rules
 - A rule has a symmetry if each of its turns and flips maps the kept neighbors onto themselves, and
@@ -46,7 +40,8 @@ rule 3.
   shortlist's margin and cut. It changes no length, tie, spare neighbor or conflict, so if the rule
   that I'd get anyway has it, I get that rule, at any effort.
 - My symmetry is set aside only if no rule that has it fits, or if none that fits decides a drawn
-  cell while some other rule does. That doesn't depend on the effort.
+  cell while some other rule does. That doesn't depend on the effort. I then get the answer that
+  naming no symmetry gives, and not a conflict.
 - When several rules fit, the shortest wins, and not the first family that fits, since counts over a
   large neighborhood can fit by memorizing. A rule is left out if its family also fits some part of
   its neighborhood that has the same symmetry. README.md says when the search may miss the shortest,
@@ -88,5 +83,7 @@ rule 3.
 - A printed shortlist that was cut short says so in one more line.
 - A question counts only the cells that are in its situations, and not those that become unknown
   because of them.
+- A drawn cell that was itself unknown before tries no value. A forecast's last generation is never
+  stepped, so an untried cell there isn't asked about.
 - Two pictures are the same only if the same cells are unknown in them. So an answer for a picture
   with unknown cells needn't settle a cell that has more of them known.

@@ -122,6 +122,7 @@ pub fn learn_shortlist<T: Key + Copy + Owned>(
   claim terminates
   claim (result is :shortlist(_)) == evidence.have_no_conflict(examples, largest, edges)
   claim if result is :conflict(shown) { shown.is_real(examples, largest, edges) }
+  claim if result is :shortlist(found) { found.knows_what_was_tried(examples) }
   claim if result is :shortlist(found) {
     found.largest == largest and found.edges == edges and found.entries.size <= max_rules
   }
@@ -157,6 +158,9 @@ pub fn learn_shortlist<T: Key + Copy + Owned>(
 
 // Continues the pattern with the cells that every listed rule agrees on, and asks about those that
 // they leave open. The question with the most cells comes first, earliest first among equals.
+//
+// If there's no such question and the first rule ignores the cell itself, it asks about the
+// earliest cell whose own value was never drawn in its situation.
 pub fn forecast_shortlist<T: Key + Copy + Owned>(
   shortlist: Shortlist<T>,
   start: Grid<T>,
@@ -171,6 +175,10 @@ pub fn forecast_shortlist<T: Key + Copy + Owned>(
 
   claim every question in result.questions {
     question.is_real(shortlist, start, result.generations)
+  }
+
+  claim if max_questions > 0 and result.questions.is_empty() {
+    questions.all_were_tried(shortlist, start, result.generations)
   }
 
   questions.forecast(shortlist, start, generations, max_questions, unknown_is_one_of)

@@ -180,6 +180,11 @@ pub spec fn Transition.was_drawn(
     }
 }
 
+// What the cell itself held in its before grid.
+pub spec fn Transition.own_value(self, examples: [Example<T>]) -> T? {
+  (try examples.get(@place.example)).before.get(@place.x, @place.y)
+}
+
 // The value is among the neighbors of some cell that's fully observed in this neighborhood.
 pub spec fn is_shown<T: Key + Copy + Owned>(
   value: T,

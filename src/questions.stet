@@ -16,7 +16,7 @@ pub data ShortlistForecast<T: Key + Copy + Owned> {
 }
 
 // Cells that came out unknown although every listed rule's neighbors were known, and in which each
-// rule sees one situation.
+// rule sees one situation. Or else one cell whose own value is untried, which blocks none.
 pub type Question<T: Key + Copy + Owned> {
   // The largest neighborhood, and what it held around the first of the cells.
   pub readonly neighborhood: Neighborhood,
@@ -46,6 +46,9 @@ pub fn forecast<T: Key + Copy + Owned>(
   }
 
   claim have_distinct_pictures(result.questions)
+  claim if max_questions > 0 and result.questions.is_empty() {
+    all_were_tried(shortlist, start, result.generations)
+  }
 
   var generations = List<Grid<T>>()
   for _ in 0..generation_count {
@@ -53,12 +56,18 @@ pub fn forecast<T: Key + Copy + Owned>(
   }
 
   var questions = questions_about(shortlist, start, generations)
+  if questions.is_empty() and max_questions > 0 {
+    if untried_question(shortlist, start, generations) is some(question) {
+      questions.push(question)
+    }
+  }
+
   questions.sort_by_int(question => -question.blocked_cells)
   questions.truncate(max_questions)
   ShortlistForecast { generations, questions }
 }
 
-// Returns every question, in the order that they're met.
+// Returns every question about unknown cells, in the order that they're met.
 fn questions_about<T: Key + Copy + Owned>(
   shortlist: Shortlist<T>,
   start: Grid<T>,
@@ -95,6 +104,34 @@ fn questions_about<T: Key + Copy + Owned>(
   }
 
   found.values()
+}
+
+// A small drawing may show no need for the cell itself just by luck. This asks about the earliest
+// cell that could show one.
+fn untried_question<T: Key + Copy + Owned>(
+  shortlist: Shortlist<T>,
+  start: Grid<T>,
+  generations: [Grid<T>],
+) -> Question<T>? {
+  claim if result is some(question) {
+    question.is_real(shortlist, start, generations)
+  } else {
+    all_were_tried(shortlist, start, generations)
+  }
+
+  if not shortlist.overlooks_the_cell() { return none }
+  for generation in 0..generations.size {
+    before = generations.get(generation - 1) else start
+    for y in 0..before.height() {
+      for x in 0..before.width {
+        if not shortlist.is_untried(before, x, y) { continue }
+        neighbors = shortlist.largest.around(before, shortlist.edges, x, y)
+        return Question.new(shortlist, neighbors, ForecastCell { generation, x, y })
+      }
+    }
+  }
+
+  none
 }
 
 fn Question.new(
@@ -153,7 +190,7 @@ pub fn Question.answer(self, outcome: T, largest: Neighborhood) -> Example<T> {
 }
 
 // The question has its first cell's picture, and that cell is unknown although every listed rule's
-// neighbors were known.
+// neighbors were known, or else it's untried and the question blocks no cell.
 pub spec fn Question.is_real(
   self,
   shortlist: Shortlist<T>,
@@ -163,11 +200,25 @@ pub spec fn Question.is_real(
   (x, y) = (@first_blocked.x, @first_blocked.y)
   after = generations.get(@first_blocked.generation) else return false
   before = generations.get(@first_blocked.generation - 1) else start
+  is_blocked = after.get(x, y) is none and shortlist.sees(before, x, y)
   before.contains(x, y)
-    and after.get(x, y) is none
-    and shortlist.sees(before, x, y)
+    and (is_blocked or (@blocked_cells == 0 and shortlist.has_not_tried(before, x, y)))
     and @neighborhood == shortlist.largest
     and @neighbors == shortlist.largest.around(before, shortlist.edges, x, y)
+}
+
+// No grid that was stepped has an untried cell.
+pub spec fn all_were_tried<T: Key + Copy + Owned>(
+  shortlist: Shortlist<T>,
+  start: Grid<T>,
+  generations: [Grid<T>],
+) -> Bool {
+  every generation in 0..generations.size {
+    before = generations.get(generation - 1) else start
+    every y in 0..before.height() {
+      every x in 0..before.width { not shortlist.has_not_tried(before, x, y) }
+    }
+  }
 }
 
 pub spec fn have_distinct_pictures<T: Key + Copy + Owned>(questions: [Question<T>]) -> Bool {

@@ -173,7 +173,7 @@ pub fn Rule.is_same_situation(self, one: [T], other: [T]) -> Bool {
   @lens.situation(palette.encode(one)) == @lens.situation(palette.encode(other))
 }
 
-fn Rule.situation(self, neighbors: [T]) -> Situation {
+internal fn Rule.situation(self, neighbors: [T]) -> Situation {
   proved require neighbors.size == @neighborhood.offsets.size
   claim result == @lens.key(@palette.codes_of(neighbors))
 
@@ -324,6 +324,14 @@ pub spec fn Rule.comes_from(self, examples: [Example<T>]) -> Bool {
 
 pub spec fn Rule.is_symmetric(self, symmetry: Symmetry) -> Bool {
   @family.is_symmetric(@neighborhood, symmetry)
+}
+
+internal spec fn Rule.key_of(self, neighbors: [T]) -> [Code] {
+  @lens.key(@palette.codes_of(neighbors))
+}
+
+internal spec fn Rule.key_at(self, grid: Grid<T>, x: Size, y: Size) -> [Code] {
+  @lens.key(@codes_at(grid, x, y))
 }
 
 pub spec fn Rule.row_for(self, neighbors: [T]) -> Transition<T>? {

@@ -1,6 +1,7 @@
 // The shortest rule and its rivals, which fit the same examples.
 
-import ./evidence { Example, Place }
+import ./evidence { Example, Place, Transition, places, transition_at }
+import ./family { Situation }
 import ./grid { Edges, Grid }
 import ./neighborhood { Neighborhood }
 import ./rule { Rule, a_drawn_picture_binds, steps_have_the_symmetry, tabulate }
@@ -19,6 +20,9 @@ pub type Shortlist<T: Key + Copy + Owned> {
   pub readonly is_cut_short: Bool,
   pub readonly largest: Neighborhood,
   pub readonly edges: Edges<T>,
+  // The first rule's situations, each with the values that a drawn cell in it began with. It's only
+  // filled in if that rule overlooks the cell itself.
+  tried: Set<(Situation, T)>,
 }
   claim @entries.size > 0
   claim every entry in @entries {
@@ -40,7 +44,9 @@ internal fn Shortlist.of_designs(
     tabulate(examples, designs[0].family, designs[0].neighborhood, edges),
   )
 
-  claim result.largest == largest and result.edges == edges
+  claim result.largest == largest
+    and result.edges == edges
+    and result.knows_what_was_tried(examples)
   claim result.entries.size == min(designs.size, max_rules) and every i, entry in result.entries {
     identical(entry.rule.family, designs[i].family)
       and entry.rule.neighborhood == designs[i].neighborhood
@@ -54,7 +60,63 @@ internal fn Shortlist.of_designs(
     length: design.length,
   })
 
-  Shortlist { entries, is_cut_short: designs.size > max_rules, largest, edges }
+  is_cut_short = designs.size > max_rules
+  var shortlist = Shortlist { entries, is_cut_short, largest, edges, tried: Set() }
+  if shortlist.overlooks_the_cell() {
+    shortlist.tried = tried_values(shortlist.entries[0].rule, examples)
+  }
+
+  shortlist
+}
+
+fn tried_values<T: Key + Copy + Owned>(
+  rule: Rule<T>,
+  examples: [Example<T>],
+) -> Set<(Situation, T)> {
+  claim never panics
+  claim every pair: (Situation, T) {
+    result.has(pair) == any drawn: Transition<T> { tries(drawn, pair, rule, examples) }
+  }
+
+  var tried = Set<(Situation, T)>()
+  cells = places(examples)
+  for done, place in cells {
+    invariant every pair in tried {
+      any drawn: Transition<T> { tries(drawn, pair, rule, examples) }
+    }
+
+    invariant every pair: (Situation, T) {
+      every drawn: Transition<T> {
+        if tries(drawn, pair, rule, examples) and cells[..done].has(drawn.place) { tried.has(pair) }
+      }
+    }
+
+    drawn = transition_at(examples, rule.neighborhood, rule.edges, place) else continue
+    value = examples[place.example].before.get(place.x, place.y) else continue
+    pair = (rule.situation(drawn.neighbors), value)
+    prove tries(drawn, pair, rule, examples)
+    tried.add(pair)
+  }
+
+  tried
+}
+
+// Whether the first rule ignores the cell itself, although it was allowed to look there.
+internal fn Shortlist.overlooks_the_cell(self) -> Bool {
+  @largest.has_center() and not @entries[0].rule.neighborhood.has_center()
+}
+
+// Whether this cell's largest neighborhood is all known, and no drawn cell that the first rule
+// decides in the same situation began with its value.
+internal fn Shortlist.is_untried(self, grid: Grid<T>, x: Size, y: Size) -> Bool {
+  proved require @overlooks_the_cell()
+  claim result == @has_not_tried(grid, x, y)
+
+  first = @entries[0].rule
+  value = grid.get(x, y) else return false
+  neighbors = first.neighbors(grid, x, y) else return false
+  not @tried.has((first.situation(neighbors), value))
+    and @largest.offsets.all(offset => grid.look(x + offset.x, y + offset.y, @edges) is not none)
 }
 
 // Whether every listed rule has this symmetry.
@@ -117,6 +179,42 @@ Shortlist<T: Key + Copy + Owned + Shown> is Shown {
 
 pub spec fn Shortlist.covers(self, examples: [Example<T>]) -> Bool {
   every entry in @entries { entry.rule.covers(examples) }
+}
+
+// The rule decides this drawn cell in the pair's situation, and it began with the pair's value.
+spec fn tries<T: Key + Copy + Owned>(
+  drawn: Transition<T>,
+  pair: (Situation, T),
+  rule: Rule<T>,
+  examples: [Example<T>],
+) -> Bool {
+  drawn.was_drawn(examples, rule.neighborhood, rule.edges)
+    and rule.key_of(drawn.neighbors) == pair.0
+    and drawn.own_value(examples) == some(pair.1)
+}
+
+pub spec fn Shortlist.knows_what_was_tried(self, examples: [Example<T>]) -> Bool {
+  opaque
+
+  if @overlooks_the_cell() {
+    every pair: (Situation, T) {
+      @tried.has(pair)
+        == any drawn: Transition<T> { tries(drawn, pair, @entries[0].rule, examples) }
+    }
+  }
+}
+
+pub spec fn Shortlist.has_not_tried(self, grid: Grid<T>, x: Size, y: Size) -> Bool {
+  opaque
+
+  @overlooks_the_cell()
+    and grid.contains(x, y)
+    and (every offset in @largest.offsets {
+      grid.look(x + offset.x, y + offset.y, @edges) is not none
+    })
+    and every pair in @tried {
+      pair.0 != @entries[0].rule.key_at(grid, x, y) or some(pair.1) != grid.get(x, y)
+    }
 }
 
 // Every listed rule's neighbors are known around the cell at (x, y).
