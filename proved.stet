@@ -71,6 +71,12 @@ spec fn Lesson.picture(self, place: Place) -> [Int?] {
   )
 }
 
+spec fn Lesson.sees_whole(self, grid: Grid<Int>, x: Size, y: Size) -> Bool {
+  grid.contains(x, y) and every offset in @largest.offsets {
+    grid.look(x + offset.x, y + offset.y, @edges) is not none
+  }
+}
+
 spec fn Lesson.middle(self, example: Size) -> Place {
   require example < @examples.size
 
@@ -416,6 +422,45 @@ pub proof fn answers_cause_no_conflict(
   }
 }
 
+// If the first rule ignores the cell itself, a forecast only runs out of questions once each cell
+// that's seen whole was drawn in its situation, beginning with its value.
+pub proof fn questions_go_on_while_a_cell_is_untried(
+  lesson: Lesson,
+  request: Request,
+  generation: Size,
+  x: Size,
+  y: Size,
+) {
+  require request.max_suggestions > 0, generation < request.generations
+  require lesson.largest.has_center()
+
+  claim if lesson.shortlist() is some(shortlist)
+      and forecast_shortlist(
+        shortlist, request.start, request.generations, request.max_suggestions,
+        request.unknown_is_one_of,
+      ) returns made
+      and made.questions.is_empty() {
+    first = shortlist.entries[0].rule
+    before = made.generations.get(generation - 1) else request.start
+    if not first.neighborhood.has_center() and lesson.sees_whole(before, x, y) {
+      first.neighbors(before, x, y) is some(neighbors) and any drawn: Transition<Int> {
+        drawn.was_drawn(lesson.examples, first.neighborhood, lesson.edges)
+          and first.family.treats_alike(first.neighborhood.offsets, neighbors, drawn.neighbors)
+          and drawn.own_value(lesson.examples) == before.get(x, y)
+      }
+    }
+  }
+
+  if lesson.shortlist() is some(shortlist)
+      and forecast_shortlist(
+        shortlist, request.start, request.generations, request.max_suggestions,
+        request.unknown_is_one_of,
+      ) returns made {
+    spec before = made.generations.get(generation - 1) else request.start
+    shortlists.a_tried_cell_was_drawn(shortlist, lesson.examples, before, x, y)
+  }
+}
+
 pub proof fn a_rule_that_has_the_symmetry_is_kept(lesson: Lesson) {
   claim if learn(lesson.examples, lesson.largest, lesson.edges, lesson.effort) is :rule(usual)
       and usual.has_symmetry(lesson.symmetry)
@@ -518,6 +563,7 @@ proof fn no_drawn_picture_is_asked(lesson: Lesson, place: Place, request: Reques
     shortlists.a_drawn_picture_binds_all(
       shortlist, lesson.examples, place, before, cell.x, cell.y, request.unknown_is_one_of,
     )
+    shortlists.a_drawn_picture_was_tried(shortlist, lesson.examples, place, before, cell.x, cell.y)
   }
 }
 

@@ -77,14 +77,14 @@ fn questions_about<T: Key + Copy + Owned>(
     grid.width == start.width and grid.height() == start.height()
   }
 
-  claim every question in result { question.is_real(shortlist, start, generations) }
+  claim every question in result { question.is_blocked(shortlist, start, generations) }
   claim have_distinct_pictures(result)
 
   palettes = shortlist.entries.map(entry => palette_in_play(entry.rule, start))
   var found = Map<List<Situation>, Question<T>>()
   for generation, after in generations {
     invariant every key, question in found {
-      question.is_real(shortlist, start, generations)
+      question.is_blocked(shortlist, start, generations)
         and situations(shortlist, palettes, question.neighbors) == some(key)
     }
 
@@ -114,7 +114,7 @@ fn untried_question<T: Key + Copy + Owned>(
   generations: [Grid<T>],
 ) -> Question<T>? {
   claim if result is some(question) {
-    question.is_real(shortlist, start, generations)
+    question.is_untried(shortlist, start, generations)
   } else {
     all_were_tried(shortlist, start, generations)
   }
@@ -189,9 +189,18 @@ pub fn Question.answer(self, outcome: T, largest: Neighborhood) -> Example<T> {
   Example.of_middle_cell(@neighborhood.picture_with_room(@neighbors, largest), outcome)
 }
 
-// The question has its first cell's picture, and that cell is unknown although every listed rule's
-// neighbors were known, or else it's untried and the question blocks no cell.
 pub spec fn Question.is_real(
+  self,
+  shortlist: Shortlist<T>,
+  start: Grid<T>,
+  generations: [Grid<T>],
+) -> Bool {
+  @is_blocked(shortlist, start, generations) or @is_untried(shortlist, start, generations)
+}
+
+// The question has its first cell's picture, and that cell is unknown although every listed rule's
+// neighbors were known.
+spec fn Question.is_blocked(
   self,
   shortlist: Shortlist<T>,
   start: Grid<T>,
@@ -200,9 +209,25 @@ pub spec fn Question.is_real(
   (x, y) = (@first_blocked.x, @first_blocked.y)
   after = generations.get(@first_blocked.generation) else return false
   before = generations.get(@first_blocked.generation - 1) else start
-  is_blocked = after.get(x, y) is none and shortlist.sees(before, x, y)
   before.contains(x, y)
-    and (is_blocked or (@blocked_cells == 0 and shortlist.has_not_tried(before, x, y)))
+    and after.get(x, y) is none
+    and shortlist.sees(before, x, y)
+    and @neighborhood == shortlist.largest
+    and @neighbors == shortlist.largest.around(before, shortlist.edges, x, y)
+}
+
+// The question has the picture of an untried cell, and blocks none.
+spec fn Question.is_untried(
+  self,
+  shortlist: Shortlist<T>,
+  start: Grid<T>,
+  generations: [Grid<T>],
+) -> Bool {
+  (x, y) = (@first_blocked.x, @first_blocked.y)
+  before = generations.get(@first_blocked.generation - 1) else start
+  @first_blocked.generation < generations.size
+    and @blocked_cells == 0
+    and shortlist.has_not_tried(before, x, y)
     and @neighborhood == shortlist.largest
     and @neighbors == shortlist.largest.around(before, shortlist.edges, x, y)
 }

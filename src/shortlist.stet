@@ -4,7 +4,10 @@ import ./evidence { Example, Place, Transition, places, transition_at }
 import ./family { Situation }
 import ./grid { Edges, Grid }
 import ./neighborhood { Neighborhood }
-import ./rule { Rule, a_drawn_picture_binds, steps_have_the_symmetry, tabulate }
+import ./rule {
+  Rule, a_drawn_picture_binds, a_shared_key_is_one_situation, neighbors_match_codes,
+  steps_have_the_symmetry, tabulate,
+}
 import ./search { Design }
 import ./symmetry { Motion, Symmetry }
 
@@ -253,6 +256,73 @@ pub proof fn a_drawn_picture_binds_all<T: Key + Copy + Owned>(
     }
   } by {
     a_drawn_picture_binds(entry.rule, examples, place, grid, x, y, choices)
+  }
+}
+
+pub proof fn a_drawn_picture_was_tried<T: Key + Copy + Owned>(
+  shortlist: Shortlist<T>,
+  examples: [Example<T>],
+  place: Place,
+  grid: Grid<T>,
+  x: Size,
+  y: Size,
+) {
+  require shortlist.knows_what_was_tried(examples), place.example < examples.size
+
+  spec example = examples[place.example]
+
+  require example.after.get(place.x, place.y) is not none
+  require shortlist.largest.around(grid, shortlist.edges, x, y)
+    == shortlist.largest.around(example.before, shortlist.edges, place.x, place.y)
+
+  claim not shortlist.has_not_tried(grid, x, y)
+
+  spec first = shortlist.entries[0].rule
+  if shortlist.has_not_tried(grid, x, y) {
+    prove every offset in shortlist.largest.offsets {
+      grid.look(x + offset.x, y + offset.y, first.edges)
+        == example.before.look(place.x + offset.x, place.y + offset.y, first.edges)
+    }
+
+    prove grid.get(x, y) is not none and grid.get(x, y) == example.before.get(place.x, place.y)
+    prove transition_at(examples, first.neighborhood, first.edges, place) is not none
+    if transition_at(examples, first.neighborhood, first.edges, place) is some(drawn)
+        and grid.get(x, y) is some(value) {
+      neighbors_match_codes(first, grid, x, y)
+      prove first.neighbors(grid, x, y) == some(drawn.neighbors)
+      prove tries(drawn, (first.situation(drawn.neighbors), value), first, examples)
+      prove shortlist.tried.has((first.situation(drawn.neighbors), value))
+    }
+  }
+}
+
+pub proof fn a_tried_cell_was_drawn<T: Key + Copy + Owned>(
+  shortlist: Shortlist<T>,
+  examples: [Example<T>],
+  grid: Grid<T>,
+  x: Size,
+  y: Size,
+) {
+  spec first = shortlist.entries[0].rule
+
+  require shortlist.knows_what_was_tried(examples), first.comes_from(examples)
+
+  claim if shortlist.overlooks_the_cell()
+      and grid.contains(x, y)
+      and not shortlist.has_not_tried(grid, x, y)
+      and every offset in shortlist.largest.offsets {
+        grid.look(x + offset.x, y + offset.y, shortlist.edges) is not none
+      } {
+    first.neighbors(grid, x, y) is some(neighbors) and any drawn: Transition<T> {
+      drawn.was_drawn(examples, first.neighborhood, first.edges)
+        and first.family.treats_alike(first.neighborhood.offsets, neighbors, drawn.neighbors)
+        and drawn.own_value(examples) == grid.get(x, y)
+    }
+  }
+
+  neighbors_match_codes(first, grid, x, y)
+  if first.neighbors(grid, x, y) is some(neighbors) {
+    a_shared_key_is_one_situation(first, examples, neighbors)
   }
 }
 

@@ -73,6 +73,32 @@ pub proof fn a_row_was_drawn_alike<T: Key + Copy + Owned>(
   }
 }
 
+internal proof fn a_shared_key_is_one_situation<T: Key + Copy + Owned>(
+  rule: Rule<T>,
+  examples: [Example<T>],
+  neighbors: [T],
+) {
+  spec offsets = rule.neighborhood.offsets
+  spec palette = rule.palette
+
+  require rule.comes_from(examples), neighbors.size == offsets.size
+
+  claim every drawn: Transition<T> {
+    if drawn.was_drawn(examples, rule.neighborhood, rule.edges)
+        and rule.key_of(drawn.neighbors) == rule.key_of(neighbors) {
+      rule.family.treats_alike(offsets, neighbors, drawn.neighbors)
+    }
+  } by {
+    key_keeps_code(rule.lens, palette.codes_of(neighbors), palette.size())
+    key_keeps_code(rule.lens, palette.codes_of(drawn.neighbors), palette.size())
+    prove palette.has_all(drawn.neighbors)
+    prove palette.has_all(neighbors)
+    keys_follow_the_family(
+      rule.lens, rule.family, rule.neighborhood, palette, palette, neighbors, drawn.neighbors,
+    )
+  }
+}
+
 pub proof fn a_drawn_situation_has_a_row<T: Key + Copy + Owned>(
   rule: Rule<T>,
   examples: [Example<T>],
@@ -300,7 +326,7 @@ proof fn situations_decide<T: Key + Copy + Owned>(
   neighbors_match_codes(rule, other, to.0, to.1)
 }
 
-proof fn neighbors_match_codes<T: Key + Copy + Owned>(
+internal proof fn neighbors_match_codes<T: Key + Copy + Owned>(
   rule: Rule<T>,
   grid: Grid<T>,
   x: Size,
