@@ -1,29 +1,7 @@
 // Times the package on far more than an artist would draw, and on noise, which is its worst case.
 
-import localrules {
-  Example, Grid, Neighborhood, forecast, forecast_shortlist, learn, learn_shortlist,
-}
-import random
-
-fn noise(side: Size, colors: Size, seed: Int) -> Grid<Int> {
-  var rng = random.new(seed), grid = Grid<Int>.filled_by(side, side, (_, _) => none)
-  for y in 0..side {
-    for x in 0..side { grid.set(x, y, rng.below(colors)) }
-  }
-
-  grid
-}
-
-fn life(side: Size) -> Example<Int> {
-  before = noise(side, 2, 1)
-  block = Neighborhood.square(1).offsets
-  after = Grid<Int>.filled_by(side, side, (x, y) => {
-    alive = block.count(offset => before.look(x + offset.x, y + offset.y, :wrap) == 1)
-    Int(alive == 3 or (alive == 4 and before.get(x, y) == 1))
-  })
-
-  Example.new(before, after)
-}
+import localrules { Example, Neighborhood, forecast, forecast_shortlist, learn, learn_shortlist }
+import ./patterns { life, noise }
 
 fn unrelated(side: Size, colors: Size) -> Example<Int> {
   Example.new(noise(side, colors, 1), noise(side, colors, 2))

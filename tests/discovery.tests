@@ -1,6 +1,8 @@
 // The search should find the rule that really made the examples.
 
-import localrules { Example, Grid, Neighborhood, Offset, Symmetry, forecast, learn }
+import localrules {
+  Example, Grid, Neighborhood, Offset, Symmetry, forecast, learn, learn_shortlist,
+}
 import ./automata { Wire, evolve, life, rediscover, soup, wireworld }
 
 test "Life is found inside a larger neighborhood, and carries over to another grid" {
@@ -84,6 +86,19 @@ test "one distant cell is preferred to near ones that only memorize a small exam
   after = Grid<Char>.filled_by(6, 6, (x, y) => before.get((x + 2) % 6, (y + 2) % 6))
   answer = learn([Example.new(before, after)], Neighborhood.square(2), :wrap)
   expect answer is :rule(rule) and rule.neighborhood.offsets == [Offset { x: 2, y: 2 }]
+}
+
+test "a scattered vote is found, although the nearest shapes only memorize it" {
+  before = soup(24, [0, 1], 1)
+  voters = [(-2, -2), (2, -1), (1, 0), (-2, 1), (0, 2)].map(((x, y)) => Offset { x, y })
+  after = Grid<Int>.filled_by(24, 24, (x, y) => {
+    Int(voters.count(to => before.look(x + to.x, y + to.y, :wrap) == 1) >= 3)
+  })
+
+  answer = learn_shortlist([Example.new(before, after)], Neighborhood.square(2), :wrap)
+  expect answer is :shortlist(found)
+    and found.entries[0].rule.neighborhood == Neighborhood.of(voters)
+    and found.entries[0].length <= 37
 }
 
 test "three frames of a glider are enough to fly it" {
