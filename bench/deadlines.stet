@@ -1,7 +1,8 @@
 // Large jobs that have to give the right answer in seconds. test/deadlines.sh builds and runs this.
 
 import localrules { Example, Neighborhood, Shortlist, learn_shortlist }
-import ./patterns { crystal, cycle, life }
+import random
+import ./patterns { crystal, cycle, film, life, noise }
 
 fn check_time(name: Str, started: MonotonicTime, limit: Duration = 10s) {
   elapsed = Clock.monotonic() - started
@@ -31,4 +32,35 @@ fn learn_known_patterns() {
   check_rules(learn_in_time("Life", [life(256)], 3), square, [21])
 }
 
-fn main() { learn_known_patterns() }
+// Each seed draws a rule of one family, for a drawing that's large or a neighborhood that's wide.
+fn learn_random_pattern(seed: Size) {
+  var rng = random.new(seed)
+  (side, radius) = [(160, 3), (64, 6), (32, 10)][seed % 3]
+  family = seed % 4
+  colors = 2 + rng.below(if family == 3 { 1 } else { 3 })
+  shape = [Neighborhood.square(1), Neighborhood.diamond(1)][rng.below(2)]
+  outcomes = List.filled_by(512, _ => rng.below(colors))
+  examples = film(
+    noise(side, colors, seed),
+    1,
+    shape,
+    cells => outcomes[
+      match family {
+        0 => cells.sum()
+        1 => 32 * cells[0] + cells.sum()
+        2 => 32 * cells[0] + cells.count(cell => cell == 1)
+        else => List.filled_by(cells.size, i => cells[i] << i).sum()
+      }
+    ],
+  )
+
+  rule = learn_in_time("Pattern {seed}", examples, radius).entries[0].rule
+  if not rule.neighborhood.offsets.all(offset => shape.offsets.has(offset)) {
+    panic("the rule looks further than the pattern does")
+  }
+}
+
+fn main() {
+  for seed in 0..12 { learn_random_pattern(seed) }
+  learn_known_patterns()
+}
