@@ -32,6 +32,8 @@
 13. Naming no symmetry is the default. It rules out no rule, and takes no extra time.
 14. A shortlist's forecast that's allowed a question has one whenever it steps an untried cell, as
     README.md defines that. Rule 10 holds of that question too.
+15. Speed costs me no answer. It changes no rule's steps, and I get the shortest rule and every
+    rival wherever README.md promises them, whatever the edges.
 
 ## Other rules
 - A rule has a symmetry if each of its turns and flips maps the kept neighbors onto themselves, and
@@ -46,6 +48,9 @@
   large neighborhood can fit by memorizing. A rule is left out if its family also fits some part of
   its neighborhood that has the same symmetry. README.md says when the search may miss the shortest,
   or such a part.
+- Whether a search is large, and so passes over shapes, depends on the drawings, the neighborhood
+  and the effort, and never on the clock, the margin or the named symmetry. So it can miss a rival
+  that's over twice as long as the first rule, however wide the margin.
 - Rule 5 comes before length, so a shorter rule with a spare neighbor doesn't win.
 - A rule that decides no drawn cell loses to any that decides one, whatever their lengths. Rules
   aren't ranked by how many they decide, since that favors those that fit by luck around a smudge.

@@ -71,18 +71,22 @@ pub fn Samples.new(examples: [Example<T>], largest: Neighborhood, edges: Edges<T
 }
 
 // Tries a family on a neighborhood, whose offsets are at these positions of the largest. Returns
-// none if a situation would have two outcomes.
+// none if a situation would have two outcomes, or if there would be too many situations.
 internal fn Samples.tally(
   self,
   family: Family<T>,
   positions: [Size],
   neighborhood: Neighborhood,
+  max_situations: Size? = none,
 ) -> Tally? {
   proved require @selects(positions, neighborhood), family.suits(neighborhood)
   claim never panics
   claim terminates
   claim if result is some(tally) { tally.situations + tally.undecided <= @distinct.size }
-  claim (result is not none) == fits(family, @examples, neighborhood, @edges)
+  claim if max_situations is none {
+    (result is not none) == fits(family, @examples, neighborhood, @edges)
+  }
+
   claim if result is some(tally) {
     (tally.situations > 0) == decides_a_cell(@examples, neighborhood, @edges)
   }
@@ -113,6 +117,8 @@ internal fn Samples.tally(
       undecided += 1
     } else if outcomes.get_or_insert(lens.situation(codes), sample.outcome) != sample.outcome {
       proof a_clash_was_drawn(self, family, positions, neighborhood, lens)
+      return none
+    } else if max_situations is some(most) and outcomes.size > most {
       return none
     }
   }

@@ -23,7 +23,7 @@ pub data Design<T: Key + Copy + Owned> {
   family: Family<T>,
   symmetry: Symmetry,
   neighborhood: Neighborhood,
-  length: Int,
+  length: Size,
   decides_a_cell: Bool,
 }
 
@@ -36,6 +36,18 @@ type Trial<T: Key + Copy + Owned> {
 }
   claim @symmetry.has_orbits(@samples.largest.offsets, @orbits)
   claim if @family is :lookup(symmetry) { symmetry == @symmetry }
+
+// Apart from the nearest shape of each size, a large search only tries those within these bounds.
+data Bounds {
+  orbits: Size,
+  situations: Size,
+  // A shape with no more cells than this may have any number of situations.
+  exempt_cells: Size = 0,
+}
+
+// A search takes a few seconds at this many distinct drawn cells, times counting families, times
+// the square of the neighborhood's size.
+const large_search = 6_000_000
 
 internal fn shortest_design<T: Key + Copy + Owned>(
   examples: [Example<T>],
@@ -126,6 +138,12 @@ fn contenders<T: Key + Copy + Owned>(
 
   if symmetry is :asymmetric { return designs }
   var symmetric = designs.filter(design => design.has_symmetry(symmetry))
+  if needs_bounds(samples, samples.largest, effort)
+      and not shortest(designs).has_symmetry(symmetry) {
+    // A lopsided rule set the bounds, and the best symmetric one may lie outside them.
+    symmetric = symmetric_designs(samples, effort, symmetry) + symmetric
+  }
+
   if symmetric.is_empty() and samples.widest_symmetric_view(symmetry) is some(view) {
     // The effort ran out before it reached a symmetric shape that decides a cell.
     proof soundness_widens(samples, view)
@@ -135,6 +153,31 @@ fn contenders<T: Key + Copy + Owned>(
 
   // Drawings that rule the symmetry out aren't a conflict, so they still get a rule.
   if symmetric.is_empty() { designs } else { symmetric }
+}
+
+// Searches under this symmetry and those that include it, with bounds from a rule that has it.
+fn symmetric_designs<T: Key + Copy + Owned>(
+  samples: Samples<T>,
+  effort: Effort,
+  symmetry: Symmetry,
+) -> List<Design<T>> {
+  claim never panics
+  claim every design in result {
+    design.is_sound(samples.examples, samples.largest, samples.edges)
+      and design.decides_a_cell
+      and design.is_symmetric(symmetry)
+  }
+
+  (area, families) = (samples.largest, counting_families(samples, effort))
+  bounds =
+    bounds_from(designs_under(samples, area, families, symmetry, 1, none), samples.distinct.size)
+  var designs = List<Design<T>>()
+  for own in Symmetry.all.filter(each => each.can_mimic(symmetry, area)) {
+    designs.append(designs_under(samples, area, families, own, effort, bounds))
+  }
+
+  designs.retain(design => design.decides_a_cell and design.has_symmetry(symmetry))
+  designs
 }
 
 fn contenders_of_any_symmetry<T: Key + Copy + Owned>(
@@ -197,12 +240,17 @@ fn designs_within<T: Key + Copy + Owned>(
 
   // The search always tries the full table, so it finds something unless there's a conflict.
   proof the_full_table_fits(samples.examples, area, samples.edges)
-  var designs = List<Design<T>>()
-  for family in counting_families(samples, effort) {
+  families = counting_families(samples, effort)
+  is_bounded = needs_bounds(samples, area, effort)
+  quick = if is_bounded { designs_under(samples, area, families, :asymmetric, 1, none) } else { [] }
+  var designs = List<Design<T>>(), bounds = bounds_from(quick, samples.distinct.size)
+  for family in families {
     for symmetry in Symmetry.all {
-      designs.append(designs_of(samples, area, family, symmetry, effort))
+      designs.append(designs_of(samples, area, family, symmetry, effort, bounds))
     }
   }
+
+  if is_bounded { bounds = bounds_from(quick + designs, samples.distinct.size) }
 
   for done, symmetry in Symmetry.all {
     invariant done == 0
@@ -214,10 +262,67 @@ fn designs_within<T: Key + Copy + Owned>(
       }
     }
 
-    designs.append(designs_of(samples, area, :lookup(symmetry), symmetry, effort))
+    designs.append(designs_of(samples, area, :lookup(symmetry), symmetry, effort, bounds))
   }
 
   designs
+}
+
+fn needs_bounds<T: Key + Copy + Owned>(
+  samples: Samples<T>,
+  area: Neighborhood,
+  effort: Effort,
+) -> Bool {
+  claim never panics
+  claim if effort >= 300 and area.offsets.size <= 10 { not result }
+
+  // An effort that may cover every shape has to find the shortest rule, and all its rivals.
+  cells = area.offsets.size
+  may_cover_all = cells < 63 and (1 << cells) / (cells + 1) <= effort
+  if effort == 1 or may_cover_all { return false }
+  i128(samples.distinct.size) * counting_families(samples, effort).size
+    > large_search / cells / cells
+}
+
+// Tries the counting families and a table, under one symmetry.
+fn designs_under<T: Key + Copy + Owned>(
+  samples: Samples<T>,
+  area: Neighborhood,
+  families: [Family<T>],
+  symmetry: Symmetry,
+  effort: Effort,
+  bounds: Bounds?,
+) -> List<Design<T>> {
+  proved require area.is_within(samples.largest)
+  proved require every family in families { family is not :lookup(_) }
+  claim never panics
+  claim every design in result { design.is_sound(samples.examples, area, samples.edges) }
+
+  var designs = List<Design<T>>()
+  for family in families {
+    designs.append(designs_of(samples, area, family, symmetry, effort, bounds))
+  }
+
+  designs + designs_of(samples, area, :lookup(symmetry), symmetry, effort, bounds)
+}
+
+// A shape that's far larger or longer than a rule that fits only helps if it happens to shrink to a
+// better one. Nearly all that fit are memorizing, and take many passes over the drawn cells.
+fn bounds_from<T: Key + Copy + Owned>(designs: [Design<T>], drawn: Size) -> Bounds? {
+  claim never panics
+
+  deciding = designs.filter(design => design.decides_a_cell)
+  if deciding.is_empty() { return none }
+  best = shortest(deciding)
+  size = max(10, 2 * best.neighborhood.offsets.size)
+
+  // A rule that isn't far shorter than the drawing may be memorizing too, so shapes of about its
+  // size are all tried.
+  if best.length > drawn / 16 {
+    return Bounds { orbits: size, situations: drawn / 16, exempt_cells: size }
+  }
+
+  Bounds { orbits: size, situations: 2 * best.length }
 }
 
 // The shortest is first, and ties go to fewer cells, then the simpler family, then less symmetry.
@@ -312,6 +417,7 @@ fn designs_of<T: Key + Copy + Owned>(
   family: Family<T>,
   symmetry: Symmetry,
   effort: Effort,
+  bounds: Bounds?,
 ) -> List<Design<T>> {
   proved require if family is :lookup(own) { own == symmetry }
   proved require area.is_within(samples.largest)
@@ -334,7 +440,13 @@ fn designs_of<T: Key + Copy + Owned>(
     orbits: orbits_within(samples.largest, area, symmetry),
   }
 
-  minimal = minimal_subsets(trial.orbits.size, effort, kept => trial.design(kept) is not none)
+  minimal = minimal_subsets(
+    trial.orbits.size,
+    effort,
+    bounds?.orbits else trial.orbits.size,
+    kept => trial.is_promising(kept, bounds),
+    kept => trial.design(kept) is not none,
+  )
   prove every kept in minimal {
     if trial.design(kept) is some(design) { design.is_sound(samples.examples, area, samples.edges) }
   } by {
@@ -431,6 +543,19 @@ fn Trial.design(self, kept: [Size]) -> Design<T>? {
     length: tally.situations + kept.size + tally.undecided,
     decides_a_cell: tally.situations > 0,
   }
+}
+
+fn Trial.is_promising(self, kept: [Size], bounds: Bounds?) -> Bool {
+  require every i in kept { i < @orbits.size }
+  claim never panics
+  claim terminates
+
+  most = bounds else return true
+  positions = @positions(kept)
+  if positions.size <= most.exempt_cells { return true }
+  neighborhood = @samples.largest.select(positions)
+  prove @spans(kept, neighborhood)
+  @samples.tally(@family, positions, neighborhood, most.situations) is not none
 }
 
 fn Trial.positions(self, kept: [Size]) -> List<Size> {

@@ -4,10 +4,17 @@ import bitset { BitSet }
 
 // Returns subsets of 0..count that fit, and that don't fit without any one of their members. Of
 // each size, it tries the `per_size` subsets with the lowest members. Each one is in ascending
-// order.
+// order. After the first of a size, it passes over those that aren't promising, and none with more
+// than `max_size` members is.
 //
 // It can't just shrink the whole set, since a count can fit a subset and not the sets around it.
-pub fn minimal_subsets(count: Size, per_size: Size, fits: fn([Size]) -> Bool) -> List<List<Size>> {
+pub fn minimal_subsets(
+  count: Size,
+  per_size: Size,
+  max_size: Size,
+  is_promising: fn([Size]) -> Bool,
+  fits: fn([Size]) -> Bool,
+) -> List<List<Size>> {
   claim every subset in result { is_below(subset, count) and is_minimal(subset, fits) }
 
   claim per_size == 0
@@ -31,8 +38,11 @@ pub fn minimal_subsets(count: Size, per_size: Size, fits: fn([Size]) -> Bool) ->
 
       members = BitSet.of(subset)
       is_new = not found.any(smaller => smaller.all(member => members.has(member)))
-      if is_new and fits(subset) { found.push_unique(shrink(copy subset, fits)) }
-      if not advance(edit subset, count) { break }
+      if is_new and (tries == 0 or is_promising(subset)) and fits(subset) {
+        found.push_unique(shrink(copy subset, fits))
+      }
+
+      if size > max_size or not advance(edit subset, count) { break }
     }
   }
 

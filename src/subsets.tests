@@ -1,6 +1,10 @@
+fn unbounded(count: Size, per_size: Size, fits: fn([Size]) -> Bool) -> List<List<Size>> {
+  minimal_subsets(count, per_size, count, _ => true, fits)
+}
+
 fn tried(count: Size, per_size: Size) -> List<List<Size>> {
   var all = List<List<Size>>()
-  _ = minimal_subsets(count, per_size, subset => {
+  _ = unbounded(count, per_size, subset => {
     all.push(subset)
     false
   })
@@ -12,15 +16,21 @@ expect tried(3, 2) == [[], [0], [1], [0, 1], [0, 2], [0, 1, 2]]
 expect tried(10, 252).size == 1024 and Set.of(tried(10, 252)).size == 1024
 
 test "every minimal subset is found, and none of the sets around them" {
-  found = minimal_subsets(5, 10, subset => subset.has(4) or (subset.has(0) and subset.has(2)))
+  found = unbounded(5, 10, subset => subset.has(4) or (subset.has(0) and subset.has(2)))
   expect found == [[4], [0, 2]]
-  expect minimal_subsets(5, 10, _ => true) == [[]]
+  expect unbounded(5, 10, _ => true) == [[]]
 }
 
 test "a subset is found even if no set around it fits" {
-  expect minimal_subsets(5, 10, subset => subset == [1, 3]) == [[1, 3]]
+  expect unbounded(5, 10, subset => subset == [1, 3]) == [[1, 3]]
 }
 
 test "a subset that's never tried directly is reached by shrinking a larger one" {
-  expect minimal_subsets(70, 1, subset => subset.has(3) and subset.has(68)) == [[3, 68]]
+  expect unbounded(70, 1, subset => subset.has(3) and subset.has(68)) == [[3, 68]]
+}
+
+test "a subset that's too large or isn't promising is passed over, unless it's its size's first" {
+  expect minimal_subsets(3, 10, 1, _ => true, subset => subset.size == 2) == [[0, 1]]
+  expect minimal_subsets(3, 10, 2, subset => subset[0] == 1, subset => subset.size == 2)
+    == [[0, 1], [1, 2]]
 }

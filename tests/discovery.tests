@@ -101,6 +101,15 @@ test "a scattered vote is found, although the nearest shapes only memorize it" {
     and found.entries[0].length <= 37
 }
 
+test "a large search finds a symmetric count that's far wider than a lopsided one" {
+  before = Grid<Bool>.filled_by(5, 5, (x, y) => x + y == 0)
+  after = Grid<Bool>.filled_by(5, 5, (x, y) => x + y <= 3)
+  corner = [Example.new(before, after)]
+  expect learn(corner, Neighborhood.square(9), :filled(false), symmetry: :full) is :rule(rule)
+    and rule.family == :counts
+    and rule.neighborhood == Neighborhood.diamond(3)
+}
+
 test "three frames of a glider are enough to fly it" {
   cells = [(3, 2), (4, 3), (2, 4), (3, 4), (4, 4)]
   var frames: List<Grid<Bool>> = [Grid<Bool>.filled_by(9, 9, (x, y) => cells.has((x, y)))]
