@@ -1,8 +1,8 @@
 // Large jobs that have to give the right answer in seconds. test/deadlines.sh builds and runs this.
 
-import localrules { Example, Neighborhood, Shortlist, learn_shortlist }
+import localrules { Example, Grid, Neighborhood, Rule, Shortlist, forecast, learn, learn_shortlist }
 import random
-import ./patterns { crystal, cycle, film, life, noise }
+import ./patterns { crystal, cycle, film, life, noise, sparks, vote }
 
 fn check_time(name: Str, started: MonotonicTime, limit: Duration = 10s) {
   elapsed = Clock.monotonic() - started
@@ -60,7 +60,32 @@ fn learn_random_pattern(seed: Size) {
   }
 }
 
+// Returns the number of unknown cells in each of 100 generations.
+fn forecast_in_time(
+  name: Str,
+  rule: Rule<Int>,
+  start: Grid<Int>,
+  colors: Size,
+  limit: Duration,
+) -> List<Int> {
+  started = Clock.monotonic()
+  result = forecast(rule, start, 100, unknown_is_one_of: List.filled_by(colors, color => color))
+  check_time(name, started, limit)
+  result.generations.map(grid => grid.rows.sum(row => row.count(cell => cell is none)))
+}
+
+fn forecast_known_patterns() {
+  :rule(sparking) = learn(sparks(256), Neighborhood.square(1), :wrap) else panic("no rule fits")
+  sparked = forecast_in_time("Sparks in 256 colors", sparking, noise(64, 256, 1), 256, 3s)
+  if (sparked[0], sparked[99]) != (1, 4032) { panic("the wrong sparks are unknown") }
+
+  :rule(voting) = learn(vote(3), Neighborhood.square(3), :unknown) else panic("no rule fits")
+  voted = forecast_in_time("A vote of 49 cells", voting, noise(200, 2, 2), 2, 10s)
+  if (voted[0], voted[99]) != (2115, 12_687) { panic("the wrong votes are unknown") }
+}
+
 fn main() {
+  forecast_known_patterns()
   for seed in 0..12 { learn_random_pattern(seed) }
   learn_known_patterns()
 }

@@ -50,3 +50,21 @@ pub fn cycle(side: Size, colors: Size) -> List<Example<Int>> {
     if cells.has(next) { next } else { cells[0] }
   })
 }
+
+// One step of a majority vote over a square, from noise that fades from 0 to 1.
+pub fn vote(radius: Size) -> List<Example<Int>> {
+  levels = noise(64, 64, 1)
+  fade =
+    Grid<Int>.filled_by(64, 64, (x, y) => levels.get(x, y).map(level => Int(level < 2 * x - 32)))
+  film(fade, 1, Neighborhood.square(radius), cells => Int(2 * cells.sum() > cells.size))
+}
+
+// One step in which 0 becomes 1 if a 1 is around it, and every other color becomes the next.
+pub fn sparks(colors: Size) -> List<Example<Int>> {
+  var start = noise(64, colors, 1)
+  start.set(0, 0, 0)
+  start.set(1, 0, 1)
+  film(start, 1, Neighborhood.square(1), cells => {
+    if cells[0] == 0 { Int(cells.has(1)) } else { (cells[0] + 1) % colors }
+  })
+}
