@@ -1,6 +1,9 @@
 // Large jobs that have to give the right answer in seconds. test/deadlines.sh builds and runs this.
 
-import localrules { Example, Grid, Neighborhood, Rule, Shortlist, forecast, learn, learn_shortlist }
+import localrules {
+  Example, Grid, Neighborhood, Rule, Shortlist, forecast, forecast_shortlist, learn,
+  learn_shortlist,
+}
 import random
 import ./patterns { crystal, cycle, film, life, noise, sparks, vote }
 
@@ -84,7 +87,38 @@ fn forecast_known_patterns() {
   if (voted[0], voted[99]) != (2115, 12_687) { panic("the wrong votes are unknown") }
 }
 
+// Each seed draws a rule that's wide or has many colors, and whose outcome seldom depends on any
+// one neighbor, so that a cell has many possibilities that agree.
+fn forecast_random_pattern(seed: Size) {
+  var rng = random.new(seed)
+  (radius, colors) = [(3, 2), (2, 3), (2, 8), (1, 30)][seed % 4]
+  shape = Neighborhood.square(radius)
+  enough = 1 + rng.below(shape.offsets.size - 2)
+  (levels, inks) = (noise(96, 80, seed), noise(96, colors - 1, seed + 100))
+  fade = Grid<Int>.filled_by(96, 96, (x, y) => {
+    if try levels.get(x, y) < x - 8 { 0 } else { 1 + try inks.get(x, y) }
+  })
+
+  examples = film(fade, 1, shape, cells => {
+    if cells.count(cell => cell == 0) > enough { 0 } else { cells[0] }
+  })
+
+  :shortlist(shortlist) = learn_shortlist(examples, shape, :unknown) else panic("no rule fits")
+  var start = fade
+  for _ in 0..1000 + rng.below(8000) { start.set(rng.below(96), rng.below(96), none) }
+  started = Clock.monotonic()
+  result = forecast_shortlist(
+    shortlist,
+    start,
+    50,
+    unknown_is_one_of: List.filled_by(colors, color => color),
+  )
+  check_time("Smudged pattern {seed}", started)
+  if result.generations[0] == shortlist.step(start) { panic("the list decided no cell") }
+}
+
 fn main() {
+  for seed in 0..8 { forecast_random_pattern(seed) }
   forecast_known_patterns()
   for seed in 0..12 { learn_random_pattern(seed) }
   learn_known_patterns()
