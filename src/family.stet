@@ -136,6 +136,16 @@ internal fn Lens.codes_to_try(self, position: Size, count: Size) -> List<Code> {
   List.filled_by(count, code => code)
 }
 
+// Returns the same code for any that this position merges.
+internal fn Lens.stand_in(self, position: Size, code: Code) -> Code {
+  is_uncounted = self is :count(counting)
+    and counting.only is some(counted)
+    and position >= counting.start
+    and code != counted
+    and 0 <= code < counting.palette_size
+  if is_uncounted { uncounted_code } else { code }
+}
+
 fn Counting.situation(self, take codes: List<Code>) -> Situation {
   claim result == @key(old codes)
 

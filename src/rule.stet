@@ -4,8 +4,9 @@ part proofs/rule
 
 import ./evidence { Example, Place, Transition, fits, is_shown, places, transition_at }
 import ./family {
-  Family, Lens, Situation, hole_has_a_source, is_source, key_keeps_code, keys_follow_the_family,
-  lens_suits_its_neighborhood, turned_codes_share_a_key,
+  Family, Lens, Situation, a_stand_in_keeps_the_key, filling_leaves_fewer_holes, hole_has_a_source,
+  is_source, key_keeps_code, keys_follow_the_family, lens_suits_its_neighborhood,
+  turned_codes_share_a_key,
 }
 import ./grid { Edges, Grid }
 import ./neighborhood { Neighborhood, Offset, all_known, center }
@@ -29,6 +30,18 @@ pub type Rule<T: Key + Copy + Owned> {
       and @palette.has_all(row.neighbors)
       and situation == @lens.key(@palette.codes_of(row.neighbors))
   }
+
+// For each neighbor, what an unknown cell there can be, with one code for any that the rule merges.
+type Choices = List<List<Code>>
+
+// For each situation that a step has worked out, the outcome that all its fillings have, if any.
+type Agreed<T: Key + Copy + Owned> = Map<Situation, T?>
+
+type Progress<T: Key + Copy + Owned> = outcome(T?) | needs(Situation)
+
+// A step forgets what it has worked out past this many situations, since with a large table nearly
+// every cell can have its own.
+const max_remembered = 100_000
 
 // Fills in a family's table from every transition that's fully observed in this neighborhood. The
 // family has to fit them, so the panic below is proved never to happen. It needn't fit the other
@@ -222,10 +235,7 @@ pub fn Rule.step(self, grid: Grid<T>, unknown_is_one_of: [T] = []) -> Grid<T> {
   claim never panics
   claim result.width == grid.width and result.height() == grid.height()
   claim every y in 0..grid.height() {
-    every x in 0..grid.width {
-      @next_cell(grid, x, y, unknown_is_one_of) returns _
-        and result.get(x, y) == @next_cell(grid, x, y, unknown_is_one_of)
-    }
+    every x in 0..grid.width { @is_next(result.get(x, y), grid, x, y, unknown_is_one_of) }
   }
 
   claim if unknown_is_one_of.is_empty() {
@@ -246,66 +256,148 @@ pub fn Rule.step(self, grid: Grid<T>, unknown_is_one_of: [T] = []) -> Grid<T> {
     }
   }
 
-  Grid<T>.filled_by(grid.width, grid.height(), (x, y) => @next_cell(grid, x, y, unknown_is_one_of))
-}
-
-fn Rule.next_cell(self, grid: Grid<T>, x: Size, y: Size, unknown_is_one_of: [T]) -> T? {
-  claim if result is some(outcome) { @always_gives(outcome, grid, x, y, unknown_is_one_of) }
-
-  claim if result is none { @leaves_open(grid, x, y) }
-
-  if @explain(grid, x, y) is some(drawn) { return some(drawn.outcome) }
-  if unknown_is_one_of.is_empty() { return none }
-  agreed = try @agreed_outcome(@situation_at(grid, x, y), @palette.encode(unknown_is_one_of))
-  situation = @partial_situation_at(grid, x, y)
-  if @partly_observed.get(situation) is some(drawn) and drawn.any(outcome => outcome != agreed) {
-    return none
-  }
-
-  proof values_fill_codes(self, agreed, grid, x, y, unknown_is_one_of)
-  some(agreed)
-}
-
-// Fills in the unknown cells one at a time. Fillings that are the same situation are merged, and
-// the first uncovered one ends the search, so the table's size bounds the work.
-fn Rule.agreed_outcome(self, start: Situation, choices: [Code]) -> T? {
-  proved require start.size == @neighborhood.offsets.size, not choices.has(unknown_code)
-  claim if result is some(outcome) { @settles(start, choices, outcome) }
-
-  var pending: List<Situation> = [start]
-  var seen = Set.of(pending), agreed: T? = none
-  while pending.pop() is some(situation) {
-    invariant seen.has(start) and every waiting in pending { waiting.size == start.size }
-    invariant every each in seen {
-      pending.has(each) or @is_explored(each, seen, choices, agreed)
-    }
-
-    if situation.find(unknown_code) is some(hole) {
-      for done, choice in choices {
-        invariant seen.has(start) and every waiting in pending { waiting.size == start.size }
-        invariant every each in seen {
-          each == situation or pending.has(each) or @is_explored(each, seen, choices, agreed)
-        }
-
-        invariant every earlier in choices[..done] {
-          seen.has(@lens.key(situation.with_item_at(hole, earlier)))
-        }
-
-        var filled = situation
-        filled[hole] = choice
-        next = @lens.situation(filled)
-        if seen.add(next) { pending.push(next) }
+  var next = Grid<T>.filled_by(grid.width, grid.height(), (x, y) => @explain(grid, x, y)?.outcome)
+  if not unknown_is_one_of.is_empty() { @settle_open_cells(edit next, grid, unknown_is_one_of) }
+  prove every y in 0..grid.height() {
+    every x in 0..grid.width {
+      if next.get(x, y) is some(outcome) {
+        @always_gives(outcome, grid, x, y, unknown_is_one_of)
+      } else {
+        @leaves_open(grid, x, y)
       }
-    } else {
-      drawn = try @rows.get(situation)
-      if agreed is some(outcome) and outcome != drawn.outcome { return none }
-      agreed = some(drawn.outcome)
+    }
+  } by {
+    a_next_cell_is_no_guess(self, next.get(x, y), grid, x, y, unknown_is_one_of)
+  }
+
+  next
+}
+
+// Gives a value to each unknown cell of the next generation whose possibilities all agree.
+fn Rule.settle_open_cells(self, edit next: Grid<T>, grid: Grid<T>, unknown_is_one_of: [T]) {
+  proved require next.width == grid.width,
+    next.height() == grid.height(),
+    unknown_is_one_of.size > 0
+  proved require every y in 0..grid.height() {
+    every x in 0..grid.width { next.get(x, y) == @explain(grid, x, y)?.outcome }
+  }
+
+  claim never panics
+  claim next.width == grid.width and next.height() == grid.height()
+  claim every y in 0..grid.height() {
+    every x in 0..grid.width { @is_next(next.get(x, y), grid, x, y, unknown_is_one_of) }
+  }
+
+  choices = @choices(unknown_is_one_of)
+  var agreed = Agreed<T>()
+  for y in 0..grid.height() {
+    for x in 0..grid.width {
+      invariant next.width == grid.width and next.height() == grid.height()
+      invariant @vouches_for(agreed, choices)
+      invariant every row in 0..grid.height() {
+        every column in 0..grid.width {
+          cell = next.get(column, row)
+          if (row, column) < (y, x) {
+            @is_next(cell, grid, column, row, unknown_is_one_of)
+          } else {
+            cell == @explain(grid, column, row)?.outcome
+          }
+        }
+      }
+
+      if next.get(x, y) is not none { continue }
+      if agreed.size > max_remembered { agreed.clear() }
+      outcome = @agreed_outcome(@situation_at(grid, x, y), choices, edit agreed) else continue
+      if not @is_disputed(outcome, grid, x, y) { next.set(x, y, some(outcome)) }
+    }
+  }
+}
+
+// Whether a partly observed cell in the same situation was drawn with another outcome.
+fn Rule.is_disputed(self, outcome: T, grid: Grid<T>, x: Size, y: Size) -> Bool {
+  @partly_observed.get(@partial_situation_at(grid, x, y)) is some(drawn)
+    and drawn.any(other => other != outcome)
+}
+
+fn Rule.choices(self, unknown_is_one_of: [T]) -> Choices {
+  claim never panics
+  claim result.size == @neighborhood.offsets.size and every position, codes in result {
+    not codes.has(unknown_code) and every value in unknown_is_one_of {
+      codes.has(@lens.stand_in(position, @palette.code(value)))
     }
   }
 
-  outcome = try agreed
-  proof exploring_settles(self, seen, start, choices, outcome)
-  some(outcome)
+  listed = @palette.encode(unknown_is_one_of)
+  List.filled_by(@neighborhood.offsets.size, position => {
+    Set.of(listed.map(code => @lens.stand_in(position, code))).keys()
+  })
+}
+
+// Fills in the unknown cells one at a time. Each situation on the way is worked out once, and then
+// serves any other cell or filling that leads to it.
+fn Rule.agreed_outcome(self, start: Situation, choices: Choices, edit agreed: Agreed<T>) -> T? {
+  proved require start.size == @neighborhood.offsets.size, @vouches_for(agreed, choices)
+  claim never panics
+  claim @vouches_for(agreed, choices) and @is_agreed(result, start, choices)
+
+  var pending = List<Situation>()
+  loop {
+    invariant @vouches_for(agreed, choices)
+      and every waiting in pending { waiting.size == start.size }
+
+    if pending.is_empty() and agreed.get(start) is some(outcome) { return outcome }
+    situation = pending.pop() else start
+    match @combine_fillings(situation, choices, agreed) {
+      :outcome(outcome) => agreed[situation] = outcome
+      :needs(filled) => {
+        pending.push(situation)
+        pending.push(filled)
+      }
+    }
+  }
+}
+
+// Tries each choice for the first unknown cell, until one is uncovered, disagrees or has yet to be
+// worked out.
+fn Rule.combine_fillings(
+  self,
+  situation: Situation,
+  choices: Choices,
+  agreed: Agreed<T>,
+) -> Progress<T> {
+  proved require situation.size == @neighborhood.offsets.size, @vouches_for(agreed, choices)
+  claim never panics
+  claim match result {
+    :outcome(outcome) => @is_agreed(outcome, situation, choices)
+    :needs(filled) => filled.size == situation.size
+  }
+
+  hole = situation.find(unknown_code) else return :outcome(@rows.get(situation)?.outcome)
+  proof agreement_is_by_choices(self, situation, hole, choices)
+  var common: T? = none
+  for done, choice in choices[hole] {
+    invariant done > 0 or common is none
+    invariant done == 0
+      or (common is not none and every value: T {
+        (common == some(value)) == every earlier in choices[hole][..done] {
+          @agrees(@lens.key(situation.with_item_at(hole, earlier)), choices, value)
+        }
+      })
+
+    var codes = situation
+    codes[hole] = choice
+    filled = @lens.situation(codes)
+    outcome = if filled.has(unknown_code) {
+      agreed.get(filled) else return :needs(filled)
+    } else {
+      @rows.get(filled)?.outcome
+    }
+
+    if outcome is none or (common is not none and outcome != common) { return :outcome(none) }
+    common = outcome
+  }
+
+  :outcome(common)
 }
 
 Rule<T: Key + Copy + Owned + Shown> is Shown {

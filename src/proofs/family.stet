@@ -274,6 +274,52 @@ pub proof fn hole_has_a_source(lens: Lens, codes: [Code], hole: Int) {
   }
 }
 
+pub proof fn a_stand_in_keeps_the_key(lens: Lens, codes: [Code], at: Size, code: Code) {
+  require lens.suits(codes.size), at < codes.size
+
+  spec filled = codes.with_item_at(at, code)
+  spec merged = codes.with_item_at(at, lens.stand_in(at, code))
+
+  claim lens.key(merged) == lens.key(filled)
+
+  if lens is :count(counting) {
+    prove counting.counted(merged) == counting.counted(filled)
+    prove merged.first_items(counting.start) == filled.first_items(counting.start)
+  }
+}
+
+pub proof fn filling_leaves_fewer_holes(lens: Lens, codes: [Code], hole: Size, code: Code) {
+  require lens.suits(codes.size), codes.get(hole) == unknown_code, code != unknown_code
+
+  spec filled = codes.with_item_at(hole, code)
+
+  claim lens.key(filled).count_of(unknown_code) < codes.count_of(unknown_code)
+
+  key_is_merged(lens, filled)
+  if lens is :count(counting) {
+    counting_keeps_holes(counting, filled)
+    counting_keeps_holes(counting, lens.key(filled))
+  } else if lens is :orient(orders) {
+    prove every order in orders { is_permutation(filled, arranged(filled, order)) } by {
+      an_order_permutes(filled, order)
+    }
+  }
+
+  prove lens.key(filled).count_of(unknown_code) == filled.count_of(unknown_code)
+}
+
+proof fn counting_keeps_holes(counting: Counting, codes: [Code]) {
+  require counting.start <= codes.size
+
+  claim codes.count_of(unknown_code)
+    == codes.first_items(counting.start).count_of(unknown_code)
+      + counting.counted(codes).count_of(unknown_code)
+
+  count_of_concat(codes[..counting.start], codes[counting.start..], unknown_code)
+  prove counting.counted(codes).count_of(unknown_code)
+    == codes[counting.start..].count_of(unknown_code)
+}
+
 pub spec fn is_source(lens: Lens, codes: [Code], hole: Int, at: Int) -> Bool {
   0 <= hole < lens.key(codes).size and codes.get(at) == unknown_code and every choice: Code {
     lens.key(codes.with_item_at(at, choice)) == lens.key(lens.key(codes).with_item_at(hole, choice))

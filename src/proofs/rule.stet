@@ -119,19 +119,65 @@ pub proof fn a_drawn_situation_has_a_row<T: Key + Copy + Owned>(
   }
 }
 
-// The situation's first unknown cell has been filled in with each choice, or else it has none and
-// its row agrees with the others.
-spec fn Rule.is_explored(
-  self,
-  situation: Situation,
-  seen: Set<Situation>,
-  choices: [Code],
-  agreed: T?,
-) -> Bool {
-  if situation.find(unknown_code) is some(hole) {
-    every choice in choices { seen.has(@lens.key(situation.with_item_at(hole, choice))) }
-  } else {
-    @rows.get(situation) is some(row) and agreed == some(row.outcome)
+// However the situation's unknown cells are filled in, first to last, its row has this outcome.
+spec fn Rule.agrees(self, situation: [Code], choices: [List<Code>], outcome: T) -> Bool {
+  decreases situation.count_of(unknown_code)
+
+  hole = situation.find(unknown_code) else return @rows.get(situation)?.outcome == some(outcome)
+  hole < choices.size and every choice in choices[hole] {
+    filled = @lens.key(situation.with_item_at(hole, choice))
+    filled.count_of(unknown_code) < situation.count_of(unknown_code)
+      and @agrees(filled, choices, outcome)
+  }
+}
+
+spec fn Rule.is_agreed(self, outcome: T?, situation: [Code], choices: [List<Code>]) -> Bool {
+  every value: T {
+    (outcome == some(value)) == @agrees(situation, choices, value)
+  }
+}
+
+spec fn Rule.can_choose_from(self, choices: [List<Code>]) -> Bool {
+  choices.size == @neighborhood.offsets.size
+    and every codes in choices { codes.size > 0 and not codes.has(unknown_code) }
+}
+
+spec fn Rule.vouches_for(self, agreed: Agreed<T>, choices: [List<Code>]) -> Bool {
+  @can_choose_from(choices)
+    and every situation, outcome in agreed { @is_agreed(outcome, situation, choices) }
+}
+
+// A step gives this to the cell at (x, y), whichever cells it has worked out before.
+pub spec fn Rule.is_next(self, cell: T?, grid: Grid<T>, x: Size, y: Size, listed: [T]) -> Bool {
+  plain = @explain(grid, x, y)?.outcome
+  if plain is not none or listed.size == 0 { return cell == plain }
+  @choices(listed) returns _ and every value: T {
+    (cell == some(value))
+      == (@agrees(@key_at(grid, x, y), @choices(listed), value)
+        and not @is_disputed(value, grid, x, y))
+  }
+}
+
+proof fn agreement_is_by_choices<T: Key + Copy + Owned>(
+  rule: Rule<T>,
+  situation: [Code],
+  hole: Size,
+  choices: [List<Code>],
+) {
+  require rule.can_choose_from(choices), situation.size == choices.size
+  require situation.find(unknown_code) == hole
+
+  claim every value: T {
+    rule.agrees(situation, choices, value) == every choice in choices[hole] {
+      rule.agrees(rule.lens.key(situation.with_item_at(hole, choice)), choices, value)
+    }
+  }
+
+  prove every choice in choices[hole] {
+    rule.lens.key(situation.with_item_at(hole, choice)).count_of(unknown_code)
+      < situation.count_of(unknown_code)
+  } by {
+    filling_leaves_fewer_holes(rule.lens, situation, hole, choice)
   }
 }
 
@@ -141,60 +187,24 @@ spec fn fills(filling: [Code], codes: [Code], choices: [Code]) -> Bool {
   }
 }
 
-// Each way to fill in codes that are this situation has a row with the outcome.
-spec fn Rule.settles(self, situation: [Code], choices: [Code], outcome: T) -> Bool {
-  opaque
-
-  every codes: List<Code> {
-    every filling: List<Code> {
-      if codes.size == @neighborhood.offsets.size
-          and @lens.key(codes) == situation
-          and fills(filling, codes, choices) {
-        @rows.get(@lens.key(filling))?.outcome == some(outcome)
-      }
-    }
-  }
-}
-
-proof fn exploring_settles<T: Key + Copy + Owned>(
-  rule: Rule<T>,
-  seen: Set<Situation>,
-  start: Situation,
-  choices: [Code],
-  outcome: T,
-) {
-  require every each in seen { rule.is_explored(each, seen, choices, some(outcome)) }
-  require seen.has(start), not choices.has(unknown_code)
-
-  claim rule.settles(start, choices, outcome)
-
-  prove every codes: List<Code> {
-    every filling: List<Code> {
-      if codes.size == rule.neighborhood.offsets.size
-          and rule.lens.key(codes) == start
-          and fills(filling, codes, choices) {
-        rule.rows.get(rule.lens.key(filling))?.outcome == some(outcome)
-      }
-    }
-  } by {
-    filling_is_reached(rule, seen, choices, outcome, codes, filling)
-  }
-}
-
 // Fills in one unknown cell at a time, in step with the search, until it arrives at a row.
 proof fn filling_is_reached<T: Key + Copy + Owned>(
   rule: Rule<T>,
-  seen: Set<Situation>,
-  choices: [Code],
+  listed: [Code],
+  choices: [List<Code>],
   outcome: T,
   codes: [Code],
   filling: List<Code>,
 ) {
   spec key = rule.lens.key(codes)
 
-  require every each in seen { rule.is_explored(each, seen, choices, some(outcome)) }
-  require codes.size == rule.neighborhood.offsets.size, seen.has(key)
-  require fills(filling, codes, choices), not choices.has(unknown_code)
+  require codes.size == choices.size == rule.neighborhood.offsets.size,
+    rule.agrees(key, choices, outcome)
+  require fills(filling, codes, listed), not listed.has(unknown_code)
+  require every position, stand_ins in choices {
+    every code in listed { stand_ins.has(rule.lens.stand_in(position, code)) }
+  }
+
   decreases codes.count_of(unknown_code)
 
   claim rule.rows.get(rule.lens.key(filling))?.outcome == some(outcome)
@@ -204,28 +214,50 @@ proof fn filling_is_reached<T: Key + Copy + Owned>(
     hole_has_a_source(rule.lens, codes, hole)
     if range_list(0, codes.size).first_where(at => is_source(rule.lens, codes, hole, at))
         is some(at) {
-      filling_is_reached(rule, seen, choices, outcome, codes.with_item_at(at, filling[at]), filling)
+      a_stand_in_keeps_the_key(rule.lens, key, hole, filling[at])
+      prove choices[hole].has(rule.lens.stand_in(hole, filling[at]))
+      filling_is_reached(
+        rule,
+        listed,
+        choices,
+        outcome,
+        codes.with_item_at(at, filling[at]),
+        filling,
+      )
     }
   }
 }
 
-proof fn values_fill_codes<T: Key + Copy + Owned>(
+proof fn a_next_cell_is_no_guess<T: Key + Copy + Owned>(
   rule: Rule<T>,
-  outcome: T,
+  cell: T?,
   grid: Grid<T>,
   x: Size,
   y: Size,
-  choices: [T],
+  listed: [T],
 ) {
-  spec codes = rule.codes_at(grid, x, y)
+  require rule.is_next(cell, grid, x, y, listed)
 
-  require rule.settles(rule.lens.key(codes), rule.palette.codes_of(choices), outcome)
+  claim if cell is some(outcome) {
+    rule.always_gives(outcome, grid, x, y, listed)
+  } else {
+    rule.leaves_open(grid, x, y)
+  }
 
-  claim rule.always_gives(outcome, grid, x, y, choices)
-
-  prove every neighbors: List<T> {
-    if rule.neighborhood.could_hold(neighbors, grid, rule.edges, x, y, choices) {
-      fills(rule.palette.codes_of(neighbors), codes, rule.palette.codes_of(choices))
+  if cell is some(outcome) and rule.explain(grid, x, y) is none {
+    prove every neighbors: List<T> {
+      if rule.neighborhood.could_hold(neighbors, grid, rule.edges, x, y, listed) {
+        rule.row_for(neighbors)?.outcome == some(outcome)
+      }
+    } by {
+      filling_is_reached(
+        rule,
+        rule.palette.codes_of(listed),
+        rule.choices(listed),
+        outcome,
+        rule.codes_at(grid, x, y),
+        rule.palette.codes_of(neighbors),
+      )
     }
   }
 }
@@ -289,7 +321,15 @@ proof fn steps_turn_with_the_grid<T: Key + Copy + Owned>(
     } by {
       spec cell = motion.destination(x, y, grid.width, grid.height())
       turned_cells_share_a_situation(rule, symmetry, motion, grid, turned, (x, y), (cell.0, cell.1))
-      situations_decide(rule, grid, turned, (x, y), (cell.0, cell.1), choices)
+      situations_decide(
+        rule,
+        grid,
+        turned,
+        (x, y),
+        (cell.0, cell.1),
+        choices,
+        (next.get(x, y), turned_next.get(cell.0, cell.1)),
+      )
     }
   }
 }
@@ -312,18 +352,27 @@ proof fn situations_decide<T: Key + Copy + Owned>(
   from: (Size, Size),
   to: (Size, Size),
   choices: [T],
+  cells: (T?, T?),
 ) {
   require rule.sees_alike(grid, other, from, to)
+  require rule.is_next(cells.0, grid, from.0, from.1, choices)
+  require rule.is_next(cells.1, other, to.0, to.1, choices)
 
-  claim if rule.next_cell(grid, from.0, from.1, choices) returns cell
-      and rule.next_cell(other, to.0, to.1, choices) returns other_cell {
-    cell == other_cell
+  claim cells.0 == cells.1
+
+  prove rule.key_at(grid, from.0, from.1) == rule.key_at(other, to.0, to.1)
+  prove every value: T {
+    rule.is_disputed(value, grid, from.0, from.1) == rule.is_disputed(value, other, to.0, to.1)
   }
 
   key_keeps_code(rule.lens, rule.codes_at(grid, from.0, from.1), unknown_code)
   key_keeps_code(rule.lens, rule.codes_at(other, to.0, to.1), unknown_code)
   neighbors_match_codes(rule, grid, from.0, from.1)
   neighbors_match_codes(rule, other, to.0, to.1)
+  prove rule.explain(grid, from.0, from.1)?.outcome == rule.explain(other, to.0, to.1)?.outcome
+  prove every value: T { (cells.0 == some(value)) == (cells.1 == some(value)) }
+  if cells.0 is some(value) { prove cells.1 == some(value) }
+  if cells.1 is some(value) { prove cells.0 == some(value) }
 }
 
 internal proof fn neighbors_match_codes<T: Key + Copy + Owned>(
