@@ -27,3 +27,5 @@ test "a printed grid of numbers can be read back" (cells: [Int?; 5]) {
   grid = Grid<Int>.filled_by(3, 2, (x, y) => cells.get(3 * y + x) else some(10))
   expect "{grid}".split('\n').map(line => line.words().map(word => word.to_int())) == grid.rows
 }
+
+test "a heart isn't read as two cells" { expect parse("⬜❤️⬜⬜") fails _ }
