@@ -29,3 +29,30 @@ test "a printed grid of numbers can be read back" (cells: [Int?; 5]) {
 }
 
 test "a heart isn't read as two cells" { expect parse("⬜❤️⬜⬜") fails _ }
+
+table Symbol | drawing: Str {
+  dot        | "."
+  square     | "⬜"
+  accented   | "\u{e9}"
+  syllable   | "\u{d55c}"
+  heart      | "\u{2764}\u{fe0f}"
+  flag       | "\u{1f1eb}\u{1f1f7}"
+  combined   | "e\u{301}"
+  keycap     | "?\u{fe0f}\u{20e3}"
+  skin_tone  | "\u{1f44d}\u{1f3fd}"
+  joined     | "\u{1f469}\u{200d}\u{1f3a8}"
+  jamo       | "\u{1112}\u{1161}\u{11ab}"
+  conjunct   | "\u{915}\u{94d}\u{937}"
+}
+
+test "text is read with a cell for each symbol, or else refused" (rows: List<[Symbol; 2]>) {
+  text = rows.map(row => row.map(symbol => symbol.drawing).join("")).join(each("\n", "\r\n"))
+  for row in rows {
+    if row.any(symbol => symbol.drawing.char_count() > 1) {
+      expect parse(text) fails _
+      return
+    }
+  }
+
+  expect parse(text).rows == rows.map(row => row.map(symbol => symbol.drawing.char_list().first()))
+}
