@@ -34,6 +34,7 @@
     README.md defines that. Rule 10 holds of that question too.
 15. Speed costs me no answer. It changes no rule's steps, and I get the shortest rule and every
     rival wherever README.md promises them, whatever the edges.
+16. A symbol that I see as one is never read as several cells.
 
 ## Other rules
 - A rule has a symmetry if each of its turns and flips maps the kept neighbors onto themselves, and
@@ -78,6 +79,8 @@
 - Suggestions that block no cell are one change away from a drawn situation, or from a plain one if
   none was drawn. They use each value that the forecast could meet: in the rule's transitions, in
   the starting grid, in `unknown_is_one_of`, or past the edges if the rule can see there.
+- A symbol is what Unicode calls an extended grapheme cluster. So a tab, a lone CR or a zero-width
+  space is a cell of its own.
 - A grid prints in columns, unless every cell prints as one character. An unknown cell prints as
   `?`, so use `draw` if that's also a value.
 - A printed conflict lists its neighbors by offset if they'd fill less than about 1% of a picture.

@@ -19,6 +19,7 @@ pub type Distance = neighborhood.Distance
 pub type Grid<T: Key + Copy + Owned> = grid.Grid<T>
 pub type Edges<T: Key + Copy + Owned> = grid.Edges<T>
 pub type RaggedRow = grid.RaggedRow
+pub type CompoundSymbol = grid.CompoundSymbol
 pub type Offset = neighborhood.Offset
 pub type Neighborhood = neighborhood.Neighborhood
 pub type Symmetry = symmetry.Symmetry
@@ -42,8 +43,9 @@ pub type Question<T: Key + Copy + Owned> = questions.Question<T>
 pub type Answer<T: Key + Copy + Owned> = learning.Answer<T>
 pub type ShortlistAnswer<T: Key + Copy + Owned> = learning.ShortlistAnswer<T>
 
-// Reads a grid with a line for each row and a character for each cell.
-pub fn parse_grid(text: Str, unknown: Char = '?') -> Grid<Char> fails RaggedRow {
+// Reads a grid with a line for each row and a character for each cell. It refuses a symbol that has
+// several code points, such as a flag. For those, make a Grid<Text> with `of_rows`.
+pub fn parse_grid(text: Str, unknown: Char = '?') -> Grid<Char> fails RaggedRow | CompoundSymbol {
   grid.parse(text, unknown)
 }
 

@@ -17,6 +17,15 @@ RaggedRow is Shown {
   }
 }
 
+// The symbol at (x, y), counted as a person sees them, has several code points, so it's no Char.
+pub data CompoundSymbol { x: Size, y: Size }
+
+CompoundSymbol is Shown {
+  fn text(self) -> Text {
+    "the symbol at ({@x}, {@y}) has several code points, but a cell can only hold one"
+  }
+}
+
 // What lies beyond a grid's edges: the opposite side, one value everywhere, or cells that nobody
 // has seen.
 pub type Edges<T: Key + Copy + Owned> = wrap | filled(T) | unknown
@@ -41,8 +50,15 @@ pub fn Grid.filled_by(width: Size, height: Size, cell: pure fn(Int, Int) -> T?) 
 }
 
 // Reads a grid with a line for each row and a character for each cell.
-pub fn parse(text: Str, unknown: Char = '?') -> Grid<Char> fails RaggedRow {
-  Grid<Char>.of_rows(text.lines().map(line => {
+pub fn parse(text: Str, unknown: Char = '?') -> Grid<Char> fails RaggedRow | CompoundSymbol {
+  lines = text.lines()
+  for y, line in lines {
+    if unicode.graphemes(line).list().find_where(symbol => symbol.char_count() > 1) is some(x) {
+      fail CompoundSymbol { x, y }
+    }
+  }
+
+  Grid<Char>.of_rows(lines.map(line => {
     line.char_list().map(char => if char == unknown { none } else { some(char) })
   }))
 }

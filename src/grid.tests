@@ -28,7 +28,16 @@ test "a printed grid of numbers can be read back" (cells: [Int?; 5]) {
   expect "{grid}".split('\n').map(line => line.words().map(word => word.to_int())) == grid.rows
 }
 
-test "a heart isn't read as two cells" { expect parse("⬜❤️⬜⬜") fails _ }
+test "the first symbol with several code points is refused, even if the rows are uneven too" {
+  text = each("⬜❤️⬜⬜", "⬜❤️\n⬜⬜", ".🇫🇷.", ".e\u{301}.", "\u{feff}.❤️❤️")
+  expect parse(text) fails CompoundSymbol { x: 1, y: 0 }
+  expect parse("⬜⬜\n❤️⬜") fails CompoundSymbol { x: 0, y: 1 }
+  expect parse("..\n.\n..❤️") fails CompoundSymbol { x: 2, y: 2 }
+}
+
+expect parse("⬜⬛🟥").width == 3
+expect parse("\u{feff}.#.") == parse(".#.")
+expect parse(".#\r\n#.\r\n") == parse(".#\n#.")
 
 table Symbol | drawing: Str {
   dot        | "."
@@ -47,9 +56,9 @@ table Symbol | drawing: Str {
 
 test "text is read with a cell for each symbol, or else refused" (rows: List<[Symbol; 2]>) {
   text = rows.map(row => row.map(symbol => symbol.drawing).join("")).join(each("\n", "\r\n"))
-  for row in rows {
-    if row.any(symbol => symbol.drawing.char_count() > 1) {
-      expect parse(text) fails _
+  for y, row in rows {
+    if row.find_where(symbol => symbol.drawing.char_count() > 1) is some(x) {
+      expect parse(text) fails CompoundSymbol(first) and (first.x, first.y) == (x, y)
       return
     }
   }
