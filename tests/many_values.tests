@@ -1,0 +1,26 @@
+// Drawings with as many values as the effort covers, whose edges may add one more.
+
+import localrules { Edges, Example, Neighborhood, Offset, learn_shortlist }
+import /src/drawings { frame }
+
+// Only the outcome at x = 4 is drawn.
+fn cell(row: Str, outcome: Char) -> Example<Char> {
+  Example.new(frame(row), frame("????{outcome}".pad_end(row.size, '?')))
+}
+
+test "the edges' value doesn't hide the shortest rule, with ten cells and 30 values" {
+  var examples = ["abcdefghij", "klmnopqrst", "uvwxyzA0."].map(row => cell(row, '0'))
+  examples += [cell("aaaaa?aaaa", '.'), cell("aaaaaaaaaa", '0')]
+  examples += [cell("??a#a#aaaa", '0'), cell("??a#aaaaaa", '.')]
+  for x in "bcdefghij".chars {
+    examples += [cell("??a#a{x}aaaa", '.'), cell("??a{x}a#aaaa", '.'), cell("??a{x}a{x}aaaa", '0')]
+  }
+
+  largest = Neighborhood.row(5).filter(offset => offset.x >= -4)
+  edges = each(Edges<Char>.filled('_'), :filled('a'))
+  expect learn_shortlist(examples, largest, edges) is :shortlist(found)
+    and found.entries is [only]
+    and only.length == 5
+    and only.rule.family == :center_and_count_of('#')
+    and only.rule.neighborhood.offsets == [Offset { x: -1, y: 0 }, Offset { x: 1, y: 0 }]
+}
