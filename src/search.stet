@@ -381,9 +381,9 @@ fn codes_worth_counting<T: Key + Copy + Owned>(samples: Samples<T>, effort: Effo
   // A rule that looks at an unknown cell needn't tell these two apart, so it could count anything.
   // Each value takes a whole search, so a larger neighborhood gets fewer of them.
   if near.has(unknown_code) {
-    for code in 0..min(samples.palette.size(), effort / samples.largest.offsets.size) {
-      codes.add(code)
-    }
+    // The edges' value is in the palette too, and mustn't take a drawn value's turn.
+    turns = effort / samples.largest.offsets.size + Int(samples.edges is :filled(_))
+    for code in 0..min(samples.palette.size(), turns) { codes.add(code) }
   }
 
   codes.keys()
