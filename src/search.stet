@@ -379,9 +379,9 @@ fn codes_worth_counting<T: Key + Copy + Owned>(samples: Samples<T>, effort: Effo
   var codes = Set.of(near.filter(code => code != unknown_code))
 
   // A rule that looks at an unknown cell needn't tell these two apart, so it could count anything.
-  // Each value takes a whole search, so a larger neighborhood gets fewer of them.
+  // Each value takes a whole search, so a larger neighborhood gets fewer of them. The edges' value
+  // is in the palette too, and mustn't take a drawn value's turn.
   if near.has(unknown_code) {
-    // The edges' value is in the palette too, and mustn't take a drawn value's turn.
     turns = effort / samples.largest.offsets.size + Int(samples.edges is :filled(_))
     for code in 0..min(samples.palette.size(), turns) { codes.add(code) }
   }
