@@ -121,9 +121,19 @@ fn untried_question<T: Key + Copy + Owned>(
 
   if not shortlist.overlooks_the_cell() { return none }
   for generation in 0..generations.size {
+    invariant every earlier in 0..generation {
+      is_all_tried(shortlist, generations.get(earlier - 1) else start)
+    }
+
     before = generations.get(generation - 1) else start
     for y in 0..before.height() {
       for x in 0..before.width {
+        invariant every row in 0..before.height() {
+          every column in 0..before.width {
+            if (row, column) < (y, x) { not shortlist.has_not_tried(before, column, row) }
+          }
+        }
+
         if not shortlist.is_untried(before, x, y) { continue }
         neighbors = shortlist.largest.around(before, shortlist.edges, x, y)
         return Question.new(shortlist, neighbors, ForecastCell { generation, x, y })
@@ -239,10 +249,13 @@ pub spec fn all_were_tried<T: Key + Copy + Owned>(
   generations: [Grid<T>],
 ) -> Bool {
   every generation in 0..generations.size {
-    before = generations.get(generation - 1) else start
-    every y in 0..before.height() {
-      every x in 0..before.width { not shortlist.has_not_tried(before, x, y) }
-    }
+    is_all_tried(shortlist, generations.get(generation - 1) else start)
+  }
+}
+
+spec fn is_all_tried<T: Key + Copy + Owned>(shortlist: Shortlist<T>, grid: Grid<T>) -> Bool {
+  every y in 0..grid.height() {
+    every x in 0..grid.width { not shortlist.has_not_tried(grid, x, y) }
   }
 }
 
