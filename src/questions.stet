@@ -121,6 +121,7 @@ fn untried_question<T: Key + Copy + Owned>(
 
   if not shortlist.overlooks_the_cell() { return none }
   for generation in 0..generations.size {
+    // This is why the cell that's found is in the earliest generation that has one.
     invariant every earlier in 0..generation {
       is_all_tried(shortlist, generations.get(earlier - 1) else start)
     }

@@ -96,9 +96,7 @@ fn tried_values<T: Key + Copy + Owned>(
 
     drawn = transition_at(examples, rule.neighborhood, rule.edges, place) else continue
     value = examples[place.example].before.get(place.x, place.y) else continue
-    pair = (rule.situation(drawn.neighbors), value)
-    prove tries(drawn, pair, rule, examples)
-    tried.add(pair)
+    tried.add((rule.situation(drawn.neighbors), value))
   }
 
   tried

@@ -282,10 +282,7 @@ pub proof fn a_stand_in_keeps_the_key(lens: Lens, codes: [Code], at: Size, code:
 
   claim lens.key(merged) == lens.key(filled)
 
-  if lens is :count(counting) {
-    prove counting.counted(merged) == counting.counted(filled)
-    prove merged.first_items(counting.start) == filled.first_items(counting.start)
-  }
+  if lens is :count(counting) { prove counting.counted(merged) == counting.counted(filled) }
 }
 
 pub proof fn filling_leaves_fewer_holes(lens: Lens, codes: [Code], hole: Size, code: Code) {
@@ -295,17 +292,13 @@ pub proof fn filling_leaves_fewer_holes(lens: Lens, codes: [Code], hole: Size, c
 
   claim lens.key(filled).count_of(unknown_code) < codes.count_of(unknown_code)
 
-  key_is_merged(lens, filled)
   if lens is :count(counting) {
     counting_keeps_holes(counting, filled)
-    counting_keeps_holes(counting, lens.key(filled))
   } else if lens is :orient(orders) {
     prove every order in orders { is_permutation(filled, arranged(filled, order)) } by {
       an_order_permutes(filled, order)
     }
   }
-
-  prove lens.key(filled).count_of(unknown_code) == filled.count_of(unknown_code)
 }
 
 proof fn counting_keeps_holes(counting: Counting, codes: [Code]) {
@@ -314,10 +307,6 @@ proof fn counting_keeps_holes(counting: Counting, codes: [Code]) {
   claim codes.count_of(unknown_code)
     == codes.first_items(counting.start).count_of(unknown_code)
       + counting.counted(codes).count_of(unknown_code)
-
-  count_of_concat(codes[..counting.start], codes[counting.start..], unknown_code)
-  prove counting.counted(codes).count_of(unknown_code)
-    == codes[counting.start..].count_of(unknown_code)
 }
 
 pub spec fn is_source(lens: Lens, codes: [Code], hole: Int, at: Int) -> Bool {
@@ -353,7 +342,6 @@ proof fn fillings_are_merged(lens: Lens, codes: [Code], hole: Int, at: Int, choi
       prove counting.counted(filled_key)
         == counting.counted(key).with_item_at(hole - counting.start, counting.blur(choice))
     } else {
-      prove counting.counted(filled) == counting.counted(codes)
       prove counting.counted(filled_key) == counting.counted(key)
     }
   }
@@ -591,13 +579,10 @@ proof fn counts_ignore_order(counting: Counting, codes: [Code], order: [Size]) {
     counting.start == 0 or (counting.start == 1 and order.first() == 0)
 
   spec moved = arranged(codes, order)
-  spec start = counting.start
 
   claim Lens.count(counting).merges(codes, moved)
 
   an_order_permutes(codes, order)
-
-  permutation_map(codes[start..], moved[start..], code => counting.blur(code))
 }
 
 proof fn an_order_permutes(codes: [Code], order: [Size]) {

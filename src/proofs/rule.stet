@@ -143,12 +143,16 @@ spec fn Rule.can_choose_from(self, choices: [List<Code>]) -> Bool {
 }
 
 spec fn Rule.vouches_for(self, agreed: Agreed<T>, choices: [List<Code>]) -> Bool {
+  opaque
+
   @can_choose_from(choices)
     and every situation, outcome in agreed { @is_agreed(outcome, situation, choices) }
 }
 
 // A step gives this to the cell at (x, y), whichever cells it has worked out before.
 pub spec fn Rule.is_next(self, cell: T?, grid: Grid<T>, x: Size, y: Size, listed: [T]) -> Bool {
+  opaque
+
   plain = @explain(grid, x, y)?.outcome
   if plain is not none or listed.size == 0 { return cell == plain }
   @choices(listed) returns _ and every value: T {
@@ -360,19 +364,11 @@ proof fn situations_decide<T: Key + Copy + Owned>(
 
   claim cells.0 == cells.1
 
-  prove rule.key_at(grid, from.0, from.1) == rule.key_at(other, to.0, to.1)
-  prove every value: T {
-    rule.is_disputed(value, grid, from.0, from.1) == rule.is_disputed(value, other, to.0, to.1)
-  }
-
   key_keeps_code(rule.lens, rule.codes_at(grid, from.0, from.1), unknown_code)
   key_keeps_code(rule.lens, rule.codes_at(other, to.0, to.1), unknown_code)
   neighbors_match_codes(rule, grid, from.0, from.1)
   neighbors_match_codes(rule, other, to.0, to.1)
-  prove rule.explain(grid, from.0, from.1)?.outcome == rule.explain(other, to.0, to.1)?.outcome
   prove every value: T { (cells.0 == some(value)) == (cells.1 == some(value)) }
-  if cells.0 is some(value) { prove cells.1 == some(value) }
-  if cells.1 is some(value) { prove cells.0 == some(value) }
 }
 
 internal proof fn neighbors_match_codes<T: Key + Copy + Owned>(
