@@ -103,7 +103,8 @@ fn forecast_random_pattern(seed: Size) {
     if cells.count(cell => cell == 0) > enough { 0 } else { cells[0] }
   })
 
-  :shortlist(shortlist) = learn_shortlist(examples, shape, :unknown) else panic("no rule fits")
+  answer = learn_shortlist(examples, shape, :unknown, effort: 1)
+  :shortlist(shortlist) = answer else panic("no rule fits")
   var start = fade
   for _ in 0..1000 + rng.below(8000) { start.set(rng.below(96), rng.below(96), none) }
   started = Clock.monotonic()
