@@ -82,6 +82,14 @@ test "it never supplies a value, and withholds none if it agrees or its outcome 
   expect rule.step(frame("..###?"), dot_or_hash) == frame("?.####")
 }
 
+test "two neighbors that wrap to the same unknown cell are filled in separately" {
+  rule = on_ring("...#.###", "#.#..#.#")
+  expect rule.family == :counts
+  expect rule.neighborhood.offsets == [Offset { x: -1, y: 0 }, Offset { x: 1, y: 0 }]
+  expect rule.step(frame(each("..", "#."))) == frame("..")
+  expect rule.step(frame("?."), dot_or_hash) == frame(".?")
+}
+
 test "one value's count can be shorter than a center that decides the outcome alone" {
   rule = on_ring("#o.", ".##")
   expect rule.family == :center_and_count_of('.')

@@ -5,7 +5,7 @@ import localrules {
   learn_shortlist,
 }
 import random
-import ./patterns { crystal, cycle, film, life, noise, sparks, vote }
+import ./patterns { crystal, cycle, film, life, noise, sparks, unrelated, vote }
 
 fn check_time(name: Str, started: MonotonicTime, limit: Duration = 10s) {
   elapsed = Clock.monotonic() - started
@@ -33,6 +33,24 @@ fn learn_known_patterns() {
   check_rules(learn_in_time("A cycle of 16 colors", cycle(20, 16), 5), diamond, [887])
   check_rules(learn_in_time("The crystal", crystal(13), 12), diamond, [9, 9, 9, 10])
   check_rules(learn_in_time("Life", [life(256)], 3), square, [21])
+}
+
+fn check_sizes(shortlist: Shortlist<Int>, lengths: [Int], cells: [Int]) {
+  is_right = shortlist.entries.map(entry => entry.length) == lengths
+    and shortlist.entries.map(entry => Int(entry.rule.neighborhood.offsets.size)) == cells
+  if not is_right { panic("the wrong rules were listed") }
+}
+
+// These shortlists depend on just which shapes a large search passes over.
+fn learn_within_bounds() {
+  answer = learn_shortlist([life(32)], Neighborhood.square(4), :wrap, margin: 200)
+  :shortlist(lifelike) = answer else panic("no rule fits")
+  check_sizes(lifelike, [20, 103, 141, 167, 169], [9, 9, 9, 9, 9])
+  if lifelike.is_cut_short { panic("the list was cut short") }
+
+  memorized = learn_in_time("Noise", [unrelated(16, 2)], 5)
+  check_sizes(memorized, [252, 253, 253, 254, 254, 254], [12, 13, 16, 16, 16, 16])
+  if memorized.entries[0].rule.family != :lookup(:top_bottom) { panic("the wrong rule is first") }
 }
 
 // Each seed draws a rule of one family, for a drawing that's large or a neighborhood that's wide.
@@ -123,4 +141,5 @@ fn main() {
   forecast_known_patterns()
   for seed in 0..12 { learn_random_pattern(seed) }
   learn_known_patterns()
+  learn_within_bounds()
 }

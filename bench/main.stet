@@ -1,11 +1,7 @@
 // Times the package on far more than an artist would draw, and on noise, which is its worst case.
 
 import localrules { Example, Neighborhood, forecast, forecast_shortlist, learn, learn_shortlist }
-import ./patterns { life, noise }
-
-fn unrelated(side: Size, colors: Size) -> Example<Int> {
-  Example.new(noise(side, colors, 1), noise(side, colors, 2))
-}
+import ./patterns { life, noise, unrelated }
 
 fn measure(name: Str, example: Example<Int>, radius: Size) {
   started = Clock.monotonic()

@@ -12,6 +12,11 @@ pub fn noise(side: Size, colors: Size, seed: Int) -> Grid<Int> {
   grid
 }
 
+// One noise followed by another, with no rule behind it.
+pub fn unrelated(side: Size, colors: Size) -> Example<Int> {
+  Example.new(noise(side, colors, 1), noise(side, colors, 2))
+}
+
 // Returns an example for each step. `next` gets the shape's cells, so the center is first.
 pub fn film(
   start: Grid<Int>,

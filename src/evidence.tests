@@ -4,6 +4,11 @@ import ./neighborhood { Offset }
 expect frames([]).size == 0 and frames(["a"]).size == 0 and frames(["a", "b", "c"]).size == 2
 expect frames(["ab", "a/b"]) fails SizeMismatch { before: (2, 1), after: (1, 2) }
 
+test "grids of different sizes are refused in words" {
+  expect frames(["ab", "a/b"]) fails SizeMismatch(sizes)
+    and "{sizes}" == "a grid of 2 by 1 can't be followed by one of 1 by 2"
+}
+
 test "a conflict shows the neighborhood and both outcomes, even across examples" {
   examples = frames([".#..", "..#.", "..#."])
   conflict = find_conflict(examples, Neighborhood.row(1), :unknown) else panic("no conflict")

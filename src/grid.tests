@@ -35,6 +35,17 @@ test "the first symbol with several code points is refused, even if the rows are
   expect parse("..\n.\n..❤️") fails CompoundSymbol { x: 2, y: 2 }
 }
 
+test "a tab, a lone CR and a zero-width space are each a cell" {
+  grid = parse(each(".\t.", ".\r.", ".\u{200b}."))
+  expect grid.width == 3 and grid.height() == 1
+}
+
+test "refused text is explained in words" {
+  expect parse("..\n...") fails RaggedRow(row) and "{row}" == "row 1 is 3 wide, but row 0 is 2 wide"
+  expect parse("..\n.❤️") fails CompoundSymbol(symbol)
+    and "{symbol}" == "the symbol at (1, 1) has several code points, but a cell can only hold one"
+}
+
 expect parse("⬜⬛🟥").width == 3
 expect parse("\u{feff}.#.") == parse(".#.")
 expect parse(".#\r\n#.\r\n") == parse(".#\n#.")

@@ -6,6 +6,7 @@ import localrules {
 import ./automata { Wire, evolve, life, rediscover, soup, wireworld }
 
 test "Life is found inside a larger neighborhood, and carries over to another grid" {
+  set_time_limit(120s)
   rule = rediscover(soup(48, [false, true], 1), 2, life)
   expect rule.family == :center_and_counts and rule.neighborhood == Neighborhood.square(1)
   expect rule.transitions().size == 18

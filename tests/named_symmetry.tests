@@ -138,6 +138,13 @@ test "drawings that rule the symmetry out get the rules that lack it, and no con
   expect not shortlist.has_symmetry(:left_right)
 }
 
+test "a row can't be turned, so naming every symmetry doesn't even give a mirror" {
+  rule = Drawing { examples: frames(["#....", "##...", "###.."]) }.rule(:full)
+  expect form(rule) == (:counts, Neighborhood.of([itself, left]))
+  expect not rule.has_symmetry(each(:full, :left_right))
+  expect rule.step(frame("...#...")) == frame("...##..")
+}
+
 test "a symmetric rule that decides no drawn cell loses to a lopsided one that does" {
   // Every cell has an unknown one on one side, so a rule on both sides fits and decides nothing.
   rule = Drawing { examples: frames(["../#.", "?./?#"]), edges: :unknown }.rule(:left_right)

@@ -1,7 +1,7 @@
 // Shortlists that were worked out by hand.
 
 import localrules {
-  Edges, Example, Family, ForecastCell, Grid, Neighborhood, Place, RuleCount, Shortlist,
+  Edges, Example, Family, ForecastCell, Grid, Neighborhood, Offset, Place, RuleCount, Shortlist,
   ShortlistForecast, forecast_shortlist, learn, learn_shortlist,
 }
 import /src/drawings { frame, frames }
@@ -170,6 +170,15 @@ test "an answer that contradicts no rule brings them to agree" {
   expect result.generations == [frame(".#####."), frame("#######")] and asked(result).is_empty()
 }
 
+test "two different answers to one question are a conflict" {
+  row = Neighborhood.row(1)
+  question = forecast_shortlist(listed(spread()), frame("..#.#.."), 2).questions[0]
+  examples = spread() + [question.answer('.', row), question.answer('#', row)]
+  expect learn_shortlist(examples, row, :filled('.')) is :conflict(conflict)
+    and "{conflict}"
+      == "the middle cell of\n#.#\nbecomes . at (1, 0) in example 2, but # at (1, 0) in example 3"
+}
+
 test "three answers leave one of four rules" {
   var examples = frames([".#.#", "#.#."])
   result = forecast_shortlist(listed(examples, edges: :wrap), frame("..#..."), 1)
@@ -256,6 +265,31 @@ test "a value is tried one situation at a time, and is only asked about if nothi
     result = forecast_shortlist(listed(frames([".#...", "..#.."])), frame(start), 1)
     expect result.generations == [frame(next)] and asked(result) == questions
     expect result.questions.map(question => question.first_blocked.x) == columns
+  }
+}
+
+test "an untried cell is only asked about once its generation has been stepped" {
+  shortlist = listed(frames(["...", "###"]))
+  expect shortlist.entries is [only] and only.rule.neighborhood.offsets.is_empty()
+  expect asked(forecast_shortlist(shortlist, frame("..."), each(0, 1))).is_empty()
+  result = forecast_shortlist(shortlist, frame("..."), 2)
+  expect result.generations == [frame("###"), frame("###")] and asked(result) == [".## 0 #"]
+  expect result.questions[0].first_blocked == ForecastCell { generation: 1, x: 0, y: 0 }
+}
+
+test "a drawn cell that was itself unknown before tries no value" {
+  cases: List<(Str, List<Text>)> = [(".#?..", ["#.. 0 #"]), (".#...", [])]
+  for (before, questions) in cases {
+    answer =
+      learn_shortlist(frames([before, "..#?."]), Neighborhood.row(1), :filled('.'), margin: 0)
+    :shortlist(shortlist) = answer else panic("no rule fits")
+    expect shortlist.entries is [only]
+      and only.rule.neighborhood.offsets == [Offset { x: -1, y: 0 }]
+    result = forecast_shortlist(shortlist, frame(".#..."), 1)
+    expect result.generations == [frame("..#..")] and asked(result) == questions
+    for question in result.questions {
+      expect question.first_blocked == ForecastCell { generation: 0, x: 2, y: 0 }
+    }
   }
 }
 
