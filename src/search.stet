@@ -253,9 +253,6 @@ fn designs_within<T: Key + Copy + Owned>(
   if is_bounded { bounds = bounds_from(quick + designs, samples.distinct.size) }
 
   for done, symmetry in Symmetry.all {
-    invariant done == 0
-      or designs.size > 0
-      or not have_no_conflict(samples.examples, area, samples.edges)
     invariant every earlier in Symmetry.all[..done] {
       if a_table_fits(earlier, samples.examples, area, samples.edges) {
         has_a_table(designs, earlier)
@@ -422,10 +419,6 @@ fn designs_of<T: Key + Copy + Owned>(
   proved require if family is :lookup(own) { own == symmetry }
   proved require area.is_within(samples.largest)
   claim never panics
-  claim if family == :lookup(:asymmetric) and fits(family, samples.examples, area, samples.edges) {
-    result.size > 0
-  }
-
   claim if family is :lookup(_) and a_table_fits(symmetry, samples.examples, area, samples.edges) {
     result.size > 0
   }
@@ -453,8 +446,6 @@ fn designs_of<T: Key + Copy + Owned>(
     if trial.design(kept) is some(found) { no_orbit_is_spare(trial, kept, found) }
   }
 
-  prove if symmetry is :asymmetric { trial.spans(List.filled_by(trial.orbits.size, i => i), area) }
-
   spec all: List<Size> = List.filled_by(trial.orbits.size, i => i)
   prove every widest: Neighborhood {
     if family is :lookup(_)
@@ -480,14 +471,6 @@ fn orbits_within(
     every position in orbit { area.offsets.has(largest.offsets[position]) }
   }
 
-  claim if symmetry is :asymmetric {
-    every position, offset in largest.offsets {
-      if area.offsets.has(offset) {
-        any orbit in result { orbit.has(position) }
-      }
-    }
-  }
-
   claim every position, offset in largest.offsets {
     if area.is_within(largest) and symmetry.stays_within(offset, area.offsets) {
       any orbit in result { orbit.has(position) }
@@ -495,12 +478,6 @@ fn orbits_within(
   }
 
   orbits = symmetry.orbits(largest)
-  prove every orbit in orbits {
-    every member in orbit {
-      if symmetry is :asymmetric { largest.offsets[member] == largest.offsets[orbit[0]] }
-    }
-  }
-
   if area == largest { return orbits }
   orbits.filter(orbit => orbit.all(position => area.offsets.has(largest.offsets[position])))
 }

@@ -81,12 +81,6 @@ fn Symmetry.can_move_like(self, motion: Motion, offsets: [Offset]) -> Bool {
 // can move out of the neighborhood is in no set.
 internal fn Symmetry.orbits(self, neighborhood: Neighborhood) -> List<List<Size>> {
   claim @has_orbits(neighborhood.offsets, result)
-  claim if self is :asymmetric {
-    every position in 0..neighborhood.offsets.size {
-      any orbit in result { orbit.has(position) }
-    }
-  }
-
   claim every position, offset in neighborhood.offsets {
     if @stays_within(offset, neighborhood.offsets) {
       any orbit in result { orbit.has(position) }
@@ -149,7 +143,6 @@ internal fn Symmetry.symmetric_part(self, neighborhood: Neighborhood) -> List<Si
 
 // Returns the positions that the offset can move to, in order, or none if it can move outside.
 fn Symmetry.orbit(self, neighborhood: Neighborhood, offset: Offset) -> List<Size>? {
-  claim if self is :asymmetric and neighborhood.offsets.has(offset) { result is not none }
   claim (result is not none) == @stays_within(offset, neighborhood.offsets)
   claim if result is some(orbit) {
     @is_orbit(neighborhood.offsets, orbit)

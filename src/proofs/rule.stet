@@ -47,6 +47,34 @@ pub proof fn a_drawn_picture_binds<T: Key + Copy + Owned>(
   replays_known_cell(rule, examples, place)
 }
 
+internal proof fn a_shared_key_is_one_situation<T: Key + Copy + Owned>(
+  rule: Rule<T>,
+  examples: [Example<T>],
+  neighbors: [T],
+) {
+  spec offsets = rule.neighborhood.offsets
+  spec palette = rule.palette
+
+  require rule.comes_from(examples), neighbors.size == offsets.size
+
+  claim every drawn: Transition<T> {
+    if drawn.was_drawn(examples, rule.neighborhood, rule.edges)
+        and rule.key_of(drawn.neighbors) == rule.key_of(neighbors) {
+      rule.family.treats_alike(offsets, neighbors, drawn.neighbors)
+        and every value in neighbors { is_shown(value, examples, rule.neighborhood, rule.edges) }
+    }
+  } by {
+    key_keeps_code(rule.lens, palette.codes_of(neighbors), palette.size())
+    key_keeps_code(rule.lens, palette.codes_of(drawn.neighbors), palette.size())
+    prove palette.has_all(drawn.neighbors)
+    prove palette.has_all(neighbors)
+    keys_follow_the_family(
+      rule.lens, rule.family, rule.neighborhood, palette, palette, neighbors, drawn.neighbors,
+    )
+  }
+}
+
+// This is the lemma above, for the drawn cell that the table holds.
 pub proof fn a_row_was_drawn_alike<T: Key + Copy + Owned>(
   rule: Rule<T>,
   examples: [Example<T>],
@@ -62,41 +90,7 @@ pub proof fn a_row_was_drawn_alike<T: Key + Copy + Owned>(
       and every value in neighbors { is_shown(value, examples, rule.neighborhood, rule.edges) }
   }
 
-  if rule.row_for(neighbors) is some(row) {
-    spec palette = rule.palette
-    key_keeps_code(rule.lens, palette.codes_of(neighbors), palette.size())
-    key_keeps_code(rule.lens, palette.codes_of(row.neighbors), palette.size())
-    prove palette.has_all(neighbors)
-    keys_follow_the_family(
-      rule.lens, rule.family, rule.neighborhood, palette, palette, neighbors, row.neighbors,
-    )
-  }
-}
-
-internal proof fn a_shared_key_is_one_situation<T: Key + Copy + Owned>(
-  rule: Rule<T>,
-  examples: [Example<T>],
-  neighbors: [T],
-) {
-  spec offsets = rule.neighborhood.offsets
-  spec palette = rule.palette
-
-  require rule.comes_from(examples), neighbors.size == offsets.size
-
-  claim every drawn: Transition<T> {
-    if drawn.was_drawn(examples, rule.neighborhood, rule.edges)
-        and rule.key_of(drawn.neighbors) == rule.key_of(neighbors) {
-      rule.family.treats_alike(offsets, neighbors, drawn.neighbors)
-    }
-  } by {
-    key_keeps_code(rule.lens, palette.codes_of(neighbors), palette.size())
-    key_keeps_code(rule.lens, palette.codes_of(drawn.neighbors), palette.size())
-    prove palette.has_all(drawn.neighbors)
-    prove palette.has_all(neighbors)
-    keys_follow_the_family(
-      rule.lens, rule.family, rule.neighborhood, palette, palette, neighbors, drawn.neighbors,
-    )
-  }
+  a_shared_key_is_one_situation(rule, examples, neighbors)
 }
 
 pub proof fn a_drawn_situation_has_a_row<T: Key + Copy + Owned>(

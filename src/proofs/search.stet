@@ -74,7 +74,10 @@ proof fn the_full_table_fits<T: Key + Copy + Owned>(
   edges: Edges<T>,
 ) {
   claim if have_no_conflict(examples, largest, edges) {
-    fits(:lookup(:asymmetric), examples, largest, edges)
+    a_table_fits(:asymmetric, examples, largest, edges)
+  } by {
+    prove Symmetry.asymmetric.preserves(largest.offsets)
+    prove fits(:lookup(:asymmetric), examples, largest, edges)
   }
 }
 
