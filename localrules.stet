@@ -2,6 +2,7 @@
 
 pub module
 
+import ./src/designs
 import ./src/evidence
 import ./src/family
 import ./src/forecast as forecasting
@@ -77,7 +78,7 @@ pub fn learn<T: Key + Copy + Owned>(
 
   claim if result is :rule(found) {
     any own: Symmetry {
-      search.is_minimal(found.family, own, found.neighborhood, examples, edges)
+      designs.is_minimal(found.family, own, found.neighborhood, examples, edges)
     }
   }
 
@@ -140,7 +141,7 @@ pub fn learn_shortlist<T: Key + Copy + Owned>(
   claim if result is :shortlist(found) {
     every entry in found.entries {
       any own: Symmetry {
-        search.is_minimal(entry.rule.family, own, entry.rule.neighborhood, examples, edges)
+        designs.is_minimal(entry.rule.family, own, entry.rule.neighborhood, examples, edges)
       }
     }
   }

@@ -5,12 +5,12 @@ import ./localrules {
   Edges, Effort, Example, Family, Grid, Neighborhood, Question, Rule, RuleCount, Shortlist,
   Suggestion, Symmetry, Transition, forecast, forecast_shortlist, learn, learn_shortlist,
 }
+import ./src/designs { is_rest }
 import ./src/evidence {
   Place, decides_a_cell, fits, have_a_deciding_rule, have_no_conflict, is_shown,
 }
 import ./src/questions { have_distinct_pictures }
 import ./src/rule as rules
-import ./src/search { is_rest }
 import ./src/shortlist as shortlists
 
 pub data Lesson {

@@ -3,13 +3,14 @@
 
 part proofs/search
 
+import ./counted { counting_families }
+import ./designs { Design, is_rest, shortest }
 import ./evidence {
   Example, Transition, decides_a_cell, fits, have_a_deciding_rule, have_no_conflict, transition_at,
 }
-import ./family { Family, Grouping, some_symmetries_are_plain }
+import ./family { Family, some_symmetries_are_plain }
 import ./grid { Edges }
 import ./neighborhood { Neighborhood, Offset, offsets_are_distinct, same_offsets_are_equal }
-import ./palette { Code, unknown_code }
 import ./samples { Samples }
 import ./subsets { minimal_subsets, without }
 import ./symmetry { Motion, Symmetry }
@@ -17,15 +18,6 @@ import ./symmetry { Motion, Symmetry }
 // How many neighborhoods of each size are tried for each family and symmetry, nearest first. It
 // also limits the values that are tried as the counted one, where the examples don't narrow them.
 pub type Effort = Size where it >= 1
-
-// A family and a neighborhood that fit the examples. NOTES.md defines the length.
-pub data Design<T: Key + Copy + Owned> {
-  family: Family<T>,
-  symmetry: Symmetry,
-  neighborhood: Neighborhood,
-  length: Size,
-  decides_a_cell: Bool,
-}
 
 // A family to try on the sets of neighbors that a symmetry keeps or drops together.
 type Trial<T: Key + Copy + Owned> {
@@ -216,12 +208,6 @@ fn contenders_of_any_symmetry<T: Key + Copy + Owned>(
   designs
 }
 
-fn shortest<T: Key + Copy + Owned>(designs: [Design<T>]) -> Design<T> {
-  proved require designs.size > 0
-
-  designs.min_by(design => design.rank()) else panic("there's a design")
-}
-
 // Tries each family and symmetry on parts of this area.
 fn designs_within<T: Key + Copy + Owned>(
   samples: Samples<T>,
@@ -320,91 +306,6 @@ fn bounds_from<T: Key + Copy + Owned>(designs: [Design<T>], drawn: Size) -> Boun
   }
 
   Bounds { orbits: size, situations: 2 * best.length }
-}
-
-// The shortest is first, and ties go to fewer cells, then the simpler family, then less symmetry.
-fn Design.rank(self) -> (Int, Int, Int, Int) {
-  complexity = match @family {
-    :counts => 0
-    :center_and_counts => 1
-    :center_and_count_of(_) => 2
-    :lookup(_) => 3
-  }
-
-  (@length, @neighborhood.offsets.size, complexity, Int(@symmetry))
-}
-
-fn Design.has_symmetry(self, symmetry: Symmetry) -> Bool {
-  @family.has_symmetry(@neighborhood, symmetry)
-}
-
-// Designs with the same identity are one rule in different forms.
-fn Design.identity(self) -> (List<Offset>, Grouping<T>) {
-  proved require @family.suits(@neighborhood)
-
-  (@neighborhood.offsets, @family.grouping(@neighborhood))
-}
-
-fn counting_families<T: Key + Copy + Owned>(
-  samples: Samples<T>,
-  effort: Effort,
-) -> List<Family<T>> {
-  claim every family in result { family is not :lookup(_) }
-
-  var families: List<Family<T>> = [:counts, :center_and_counts]
-
-  // With two values, counting one is the same as counting both.
-  if samples.palette.size() > 2 {
-    for code in codes_worth_counting(samples, effort) {
-      families.push(:center_and_count_of(samples.palette.value(code)))
-    }
-  }
-
-  families
-}
-
-// A rule has to tell two cells that end differently apart, so the counted value is near one of them
-// unless their centers do that. That leaves few values to try, even among thousands of colors.
-fn codes_worth_counting<T: Key + Copy + Owned>(samples: Samples<T>, effort: Effort) -> List<Code> {
-  claim never panics
-  claim every code in result { 0 <= code < samples.palette.size() }
-
-  // If no two such cells start alike, the center fits alone. A rule that keeps it then needs no
-  // count, and one that drops it can't tell any two cells apart by it.
-  centers = if samples.largest.has_center() { 1 } else { 0 }
-  near = near_a_disagreement(samples, centers) else near_a_disagreement(samples, 0) else return []
-  var codes = Set.of(near.filter(code => code != unknown_code))
-
-  // A rule that looks at an unknown cell needn't tell these two apart, so it could count anything.
-  // Each value takes a whole search, so a larger neighborhood gets fewer of them. The edges' value
-  // is in the palette too, and mustn't take a drawn value's turn.
-  if near.has(unknown_code) {
-    turns = effort / samples.largest.offsets.size + Int(samples.edges is :filled(_))
-    for code in 0..min(samples.palette.size(), turns) { codes.add(code) }
-  }
-
-  codes.keys()
-}
-
-// Returns the neighbors of the first two samples that end differently, although their first
-// `shared` neighbors are the same.
-fn near_a_disagreement<T: Key + Copy + Owned>(samples: Samples<T>, shared: Size) -> List<Code>? {
-  proved require shared <= samples.largest.offsets.size
-  claim never panics
-  claim if result is some(near) {
-    (near.size == 0 or samples.largest.offsets.size > 0)
-      and every code in near { unknown_code <= code < samples.palette.size() }
-  }
-
-  var firsts = Map<List<Code>, Size>()
-  for i, sample in samples.distinct {
-    invariant every _, earlier in firsts { earlier < i }
-
-    first = samples.distinct[firsts.get_or_insert(sample.neighbors[..shared], i)]
-    if first.outcome != sample.outcome { return first.neighbors + sample.neighbors }
-  }
-
-  none
 }
 
 // Returns the family's smallest neighborhoods within the area that have this symmetry and fit.
@@ -549,10 +450,6 @@ fn Trial.positions(self, kept: [Size]) -> List<Size> {
   positions
 }
 
-pub spec fn Design.is_symmetric(self, symmetry: Symmetry) -> Bool {
-  @family.is_symmetric(@neighborhood, symmetry)
-}
-
 // A table with this symmetry fits some part of the area.
 pub spec fn a_table_fits<T: Key + Copy + Owned>(
   symmetry: Symmetry,
@@ -577,46 +474,4 @@ pub spec fn clearly_allow<T: Key + Copy + Owned>(
   edges: Edges<T>,
 ) -> Bool {
   a_table_fits(symmetry, examples, largest, edges) and decides_a_cell(examples, largest, edges)
-}
-
-pub spec fn Design.is_sound(
-  self,
-  examples: [Example<T>],
-  largest: Neighborhood,
-  edges: Edges<T>,
-) -> Bool {
-  is_minimal(@family, @symmetry, @neighborhood, examples, edges)
-    and @neighborhood.is_within(largest)
-    and @decides_a_cell == decides_a_cell(examples, @neighborhood, edges)
-}
-
-// The family fits this neighborhood, which has this symmetry, and a lookup table has the same one.
-// It doesn't fit without any one neighbor and that neighbor's turns and mirror images.
-pub spec fn is_minimal<T: Key + Copy + Owned>(
-  family: Family<T>,
-  symmetry: Symmetry,
-  neighborhood: Neighborhood,
-  examples: [Example<T>],
-  edges: Edges<T>,
-) -> Bool {
-  fits(family, examples, neighborhood, edges)
-    and symmetry.preserves(neighborhood.offsets)
-    and (if family is :lookup(own) { own == symmetry })
-    and every offset in neighborhood.offsets {
-      every rest: Neighborhood {
-        if is_rest(rest, neighborhood, symmetry, offset) { not fits(family, examples, rest, edges) }
-      }
-    }
-}
-
-// This is what's left of the whole without an offset, its turns and its mirror images.
-pub spec fn is_rest(
-  rest: Neighborhood,
-  whole: Neighborhood,
-  symmetry: Symmetry,
-  offset: Offset,
-) -> Bool {
-  every other: Offset {
-    rest.offsets.has(other) == (whole.offsets.has(other) and not symmetry.links(offset, other))
-  }
 }

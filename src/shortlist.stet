@@ -1,5 +1,6 @@
 // The shortest rule and its rivals, which fit the same examples.
 
+import ./designs { Design }
 import ./evidence { Example, Place, Transition, places, transition_at }
 import ./family { Situation }
 import ./grid { Edges, Grid }
@@ -8,7 +9,6 @@ import ./rule {
   Rule, a_drawn_picture_binds, a_shared_key_is_one_situation, neighbors_match_codes,
   steps_have_the_symmetry, tabulate,
 }
-import ./search { Design }
 import ./symmetry { Motion, Symmetry }
 
 pub type RuleCount = Size where it >= 1
