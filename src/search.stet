@@ -3,43 +3,22 @@
 
 part proofs/search
 
+import ./bounds { Bounds, bounds_from, is_large_search }
 import ./counted { counting_families }
-import ./designs { Design, is_rest, shortest }
+import ./designs { Design, shortest }
 import ./evidence {
   Example, Transition, decides_a_cell, fits, have_a_deciding_rule, have_no_conflict, transition_at,
 }
 import ./family { Family, some_symmetries_are_plain }
 import ./grid { Edges }
-import ./neighborhood { Neighborhood, Offset, offsets_are_distinct, same_offsets_are_equal }
+import ./neighborhood { Neighborhood }
 import ./samples { Samples }
-import ./subsets { minimal_subsets, without }
-import ./symmetry { Motion, Symmetry }
+import ./symmetry { Symmetry }
+import ./trial { a_table_fits, minimal_designs }
 
 // How many neighborhoods of each size are tried for each family and symmetry, nearest first. It
 // also limits the values that are tried as the counted one, where the examples don't narrow them.
 pub type Effort = Size where it >= 1
-
-// A family to try on the sets of neighbors that a symmetry keeps or drops together.
-type Trial<T: Key + Copy + Owned> {
-  samples: read Samples<T>,
-  family: Family<T>,
-  symmetry: Symmetry,
-  orbits: List<List<Size>>,
-}
-  claim @symmetry.has_orbits(@samples.largest.offsets, @orbits)
-  claim if @family is :lookup(symmetry) { symmetry == @symmetry }
-
-// Apart from the nearest shape of each size, a large search only tries those within these bounds.
-data Bounds {
-  orbits: Size,
-  situations: Size,
-  // A shape with no more cells than this may have any number of situations.
-  exempt_cells: Size = 0,
-}
-
-// A search takes a few seconds at this many distinct drawn cells, times counting families, times
-// the square of the neighborhood's size.
-const large_search = 6_000_000
 
 internal fn shortest_design<T: Key + Copy + Owned>(
   examples: [Example<T>],
@@ -232,7 +211,7 @@ fn designs_within<T: Key + Copy + Owned>(
   var designs = List<Design<T>>(), bounds = bounds_from(quick, samples.distinct.size)
   for family in families {
     for symmetry in Symmetry.all {
-      designs.append(designs_of(samples, area, family, symmetry, effort, bounds))
+      designs.append(minimal_designs(samples, area, family, symmetry, effort, bounds))
     }
   }
 
@@ -245,7 +224,7 @@ fn designs_within<T: Key + Copy + Owned>(
       }
     }
 
-    designs.append(designs_of(samples, area, :lookup(symmetry), symmetry, effort, bounds))
+    designs.append(minimal_designs(samples, area, :lookup(symmetry), symmetry, effort, bounds))
   }
 
   designs
@@ -256,15 +235,8 @@ fn needs_bounds<T: Key + Copy + Owned>(
   area: Neighborhood,
   effort: Effort,
 ) -> Bool {
-  claim never panics
-  claim if effort >= 300 and area.offsets.size <= 10 { not result }
-
-  // An effort that may cover every shape has to find the shortest rule, and all its rivals.
-  cells = area.offsets.size
-  may_cover_all = cells < 63 and (1 << cells) / (cells + 1) <= effort
-  if effort == 1 or may_cover_all { return false }
-  i128(samples.distinct.size) * counting_families(samples, effort).size
-    > large_search / cells / cells
+  families = counting_families(samples, effort)
+  is_large_search(samples.distinct.size, families.size, area.offsets.size, effort)
 }
 
 // Tries the counting families and a table, under one symmetry.
@@ -283,187 +255,10 @@ fn designs_under<T: Key + Copy + Owned>(
 
   var designs = List<Design<T>>()
   for family in families {
-    designs.append(designs_of(samples, area, family, symmetry, effort, bounds))
+    designs.append(minimal_designs(samples, area, family, symmetry, effort, bounds))
   }
 
-  designs + designs_of(samples, area, :lookup(symmetry), symmetry, effort, bounds)
-}
-
-// A shape that's far larger or longer than a rule that fits only helps if it happens to shrink to a
-// better one. Nearly all that fit are memorizing, and take many passes over the drawn cells.
-fn bounds_from<T: Key + Copy + Owned>(designs: [Design<T>], drawn: Size) -> Bounds? {
-  claim never panics
-
-  deciding = designs.filter(design => design.decides_a_cell)
-  if deciding.is_empty() { return none }
-  best = shortest(deciding)
-  size = max(10, 2 * best.neighborhood.offsets.size)
-
-  // A rule that isn't far shorter than the drawing may be memorizing too, so shapes of about its
-  // size are all tried.
-  if best.length > drawn / 16 {
-    return Bounds { orbits: size, situations: drawn / 16, exempt_cells: size }
-  }
-
-  Bounds { orbits: size, situations: 2 * best.length }
-}
-
-// Returns the family's smallest neighborhoods within the area that have this symmetry and fit.
-fn designs_of<T: Key + Copy + Owned>(
-  samples: Samples<T>,
-  area: Neighborhood,
-  family: Family<T>,
-  symmetry: Symmetry,
-  effort: Effort,
-  bounds: Bounds?,
-) -> List<Design<T>> {
-  proved require if family is :lookup(own) { own == symmetry }
-  proved require area.is_within(samples.largest)
-  claim never panics
-  claim if family is :lookup(_) and a_table_fits(symmetry, samples.examples, area, samples.edges) {
-    result.size > 0
-  }
-
-  claim every design in result { design.family == family }
-  claim every design in result { design.is_sound(samples.examples, area, samples.edges) }
-
-  trial = Trial {
-    samples,
-    family,
-    symmetry,
-    orbits: orbits_within(samples.largest, area, symmetry),
-  }
-
-  minimal = minimal_subsets(
-    trial.orbits.size,
-    effort,
-    bounds?.orbits else trial.orbits.size,
-    kept => trial.is_promising(kept, bounds),
-    kept => trial.design(kept) is not none,
-  )
-  prove every kept in minimal {
-    if trial.design(kept) is some(design) { design.is_sound(samples.examples, area, samples.edges) }
-  } by {
-    if trial.design(kept) is some(found) { no_orbit_is_spare(trial, kept, found) }
-  }
-
-  spec all: List<Size> = List.filled_by(trial.orbits.size, i => i)
-  prove every widest: Neighborhood {
-    if family is :lookup(_)
-        and a_table_fits(symmetry, samples.examples, area, samples.edges)
-        and trial.spans(all, widest) {
-      fits(family, samples.examples, widest, samples.edges)
-    }
-  } by {
-    the_widest_table_fits(trial, area, all, widest)
-  }
-
-  minimal.filter_map(kept => trial.design(kept))
-}
-
-fn orbits_within(
-  largest: Neighborhood,
-  area: Neighborhood,
-  symmetry: Symmetry,
-) -> List<List<Size>> {
-  claim never panics
-  claim symmetry.has_orbits(largest.offsets, result)
-  claim every orbit in result {
-    every position in orbit { area.offsets.has(largest.offsets[position]) }
-  }
-
-  claim every position, offset in largest.offsets {
-    if area.is_within(largest) and symmetry.stays_within(offset, area.offsets) {
-      any orbit in result { orbit.has(position) }
-    }
-  }
-
-  orbits = symmetry.orbits(largest)
-  if area == largest { return orbits }
-  orbits.filter(orbit => orbit.all(position => area.offsets.has(largest.offsets[position])))
-}
-
-// Tries a family on some of the orbits. Returns none if a situation would have two outcomes.
-fn Trial.design(self, kept: [Size]) -> Design<T>? {
-  require every i in kept { i < @orbits.size }
-  claim never panics
-  claim terminates
-  claim any neighborhood: Neighborhood { @spans(kept, neighborhood) }
-  claim every neighborhood: Neighborhood {
-    if @spans(kept, neighborhood) {
-      (result is not none) == fits(@family, @samples.examples, neighborhood, @samples.edges)
-    }
-  }
-
-  claim if result is some(design) {
-    design.family == @family
-      and design.symmetry == @symmetry
-      and @spans(kept, design.neighborhood)
-      and design.decides_a_cell
-        == decides_a_cell(@samples.examples, design.neighborhood, @samples.edges)
-  }
-
-  positions = @positions(kept)
-  neighborhood = @samples.largest.select(positions)
-  prove @spans(kept, neighborhood)
-  prove every other: Neighborhood {
-    if @spans(kept, other) { other == neighborhood }
-  } by {
-    same_offsets_are_equal(other, neighborhood)
-  }
-
-  tally = try @samples.tally(@family, positions, neighborhood)
-  Design {
-    family: @family,
-    symmetry: @symmetry,
-    neighborhood,
-    // An undecided cell has to cost something, or the shortest rule would decide hardly any.
-    length: tally.situations + kept.size + tally.undecided,
-    decides_a_cell: tally.situations > 0,
-  }
-}
-
-fn Trial.is_promising(self, kept: [Size], bounds: Bounds?) -> Bool {
-  require every i in kept { i < @orbits.size }
-  claim never panics
-  claim terminates
-
-  most = bounds else return true
-  positions = @positions(kept)
-  if positions.size <= most.exempt_cells { return true }
-  neighborhood = @samples.largest.select(positions)
-  prove @spans(kept, neighborhood)
-  @samples.tally(@family, positions, neighborhood, most.situations) is not none
-}
-
-fn Trial.positions(self, kept: [Size]) -> List<Size> {
-  proved require every i in kept { i < @orbits.size }
-  claim never panics
-  claim @samples.largest.has_positions(result)
-  claim every position: Size {
-    result.has(position) == any i in kept { @orbits[i].has(position) }
-  }
-
-  var positions = kept.flat_map(i => @orbits[i])
-  positions.sort()
-  positions.dedup()
-  positions
-}
-
-// A table with this symmetry fits some part of the area.
-pub spec fn a_table_fits<T: Key + Copy + Owned>(
-  symmetry: Symmetry,
-  examples: [Example<T>],
-  area: Neighborhood,
-  edges: Edges<T>,
-) -> Bool {
-  opaque
-
-  any kept: Neighborhood {
-    kept.is_within(area)
-      and symmetry.preserves(kept.offsets)
-      and fits(:lookup(symmetry), examples, kept, edges)
-  }
+  designs + minimal_designs(samples, area, :lookup(symmetry), symmetry, effort, bounds)
 }
 
 // The examples fit the symmetry, and a cell is fully observed, so every rule decides one.
