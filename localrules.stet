@@ -2,6 +2,7 @@
 
 pub module
 
+import ./src/bounds
 import ./src/designs
 import ./src/evidence
 import ./src/family
@@ -31,7 +32,7 @@ pub type Place = evidence.Place
 pub type Transition<T: Key + Copy + Owned> = evidence.Transition<T>
 pub type Conflict<T: Key + Copy + Owned> = evidence.Conflict<T>
 pub type Rule<T: Key + Copy + Owned> = rule.Rule<T>
-pub type Effort = search.Effort
+pub type Effort = bounds.Effort
 pub type Forecast<T: Key + Copy + Owned> = forecasting.Forecast<T>
 pub type Suggestion<T: Key + Copy + Owned> = forecasting.Suggestion<T>
 pub type ForecastCell = forecasting.ForecastCell

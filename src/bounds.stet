@@ -1,4 +1,4 @@
-// Says when a search is large, and which shapes it then passes over.
+// Limits a search: by its effort, and if it's large, by bounds on the shapes that it tries.
 //
 // A shape that's far larger or longer than a rule that fits only helps if it happens to shrink to a
 // better one. Nearly all that fit are memorizing, and take many passes over the drawn cells. The
@@ -6,12 +6,22 @@
 
 import ./designs { Design, shortest }
 
+// How many shapes of each size a search comes to, nearest first, for each family and symmetry. A
+// small search tries them all, and a large one passes over those outside its Bounds. It also limits
+// the values that are tried as the counted one, where the examples don't narrow them.
+pub type Effort = Size where it >= 1
+
 // Apart from the nearest shape of each size, a large search only tries those within these bounds.
 pub data Bounds {
   orbits: Size,
   situations: Size,
   // A shape with no more cells than this may have any number of situations.
   exempt_cells: Size = 0,
+}
+
+// Returns none if a shape with this many cells may have any number.
+internal fn Bounds.max_situations(self, cells: Size) -> Size? {
+  if cells <= @exempt_cells { none } else { @situations }
 }
 
 // A search takes a few seconds at this many distinct drawn cells, times counting families, times
@@ -31,19 +41,19 @@ const headroom = 2
 const trusted_ratio = 16
 
 // Takes the numbers of distinct drawn cells, of counting families and of allowed neighbors.
-internal fn is_large_search(drawn: Size, families: Size, cells: Size, effort: Size) -> Bool {
+internal fn is_large_search(drawn: Size, families: Size, cells: Size, effort: Effort) -> Bool {
   claim never panics
   claim if effort >= 300 and cells <= 10 { not result }
 
   // An effort of 1 has nothing to pass over, and one that covers every shape has to find the
   // shortest rule and all its rivals.
-  if effort <= 1 or may_cover_every_shape(cells, effort) { return false }
+  if effort == 1 or may_cover_every_shape(cells, effort) { return false }
   i128(drawn) * families > large_search / cells / cells
 }
 
 // The effort is spent on each size of shape, from 0 cells up to all of them. To cover the size that
 // has the most shapes, it has to cover their average. No effort covers more than an Int can count.
-fn may_cover_every_shape(cells: Size, effort: Size) -> Bool {
+fn may_cover_every_shape(cells: Size, effort: Effort) -> Bool {
   if cells >= 63 { return false }
   (shapes, sizes) = (1 << cells, cells + 1)
   shapes / sizes <= effort

@@ -1,12 +1,13 @@
 // Picks the counting families that a search tries, and so the values that a rule may count.
 
+import ./bounds { Effort }
 import ./family { Family }
 import ./palette { Code, unknown_code }
 import ./samples { Samples }
 
 internal fn counting_families<T: Key + Copy + Owned>(
   samples: Samples<T>,
-  effort: Size,
+  effort: Effort,
 ) -> List<Family<T>> {
   claim every family in result { family is not :lookup(_) }
 
@@ -24,7 +25,7 @@ internal fn counting_families<T: Key + Copy + Owned>(
 
 // A rule has to tell two cells that end differently apart, so the counted value is near one of them
 // unless their centers do that. That leaves few values to try, even among thousands of colors.
-fn codes_worth_counting<T: Key + Copy + Owned>(samples: Samples<T>, effort: Size) -> List<Code> {
+fn codes_worth_counting<T: Key + Copy + Owned>(samples: Samples<T>, effort: Effort) -> List<Code> {
   claim never panics
   claim every code in result { 0 <= code < samples.palette.size() }
 

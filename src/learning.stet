@@ -3,11 +3,12 @@
 // The last two steps have a `proved require`, so they're internal to this folder. If they were
 // public, each program that imports the package would have to run these proofs again.
 
+import ./bounds { Effort }
 import ./evidence { Conflict, Example, find_conflict }
 import ./grid { Edges }
 import ./neighborhood { Neighborhood }
 import ./rule { Rule, tabulate }
-import ./search { Effort, shortest_design, shortlisted_designs }
+import ./search { shortest_design, shortlisted_designs }
 import ./shortlist { RuleCount, Shortlist }
 import ./symmetry { Symmetry }
 

@@ -16,8 +16,16 @@ import ./symmetry { Symmetry }
 // A cell whose outcome is known, with a code for each offset of the largest neighborhood.
 pub data Sample { neighbors: List<Code>, outcome: Code }
 
-// How many situations a rule covers, and how many samples it can't decide.
-pub data Tally { situations: Size, undecided: Size }
+// What came of trying a family on a neighborhood.
+pub type Tally =
+  | fits(Fit)
+  // A situation would have two outcomes.
+  | clashes
+  // It gave up at too many situations, so the family may or may not fit.
+  | too_long
+
+// A rule's neighborhood, how many situations it covers, and how many samples it can't decide.
+pub data Fit { neighborhood: Neighborhood, situations: Size, undecided: Size }
 
 pub type Samples<T: Key + Copy + Owned> {
   pub readonly examples: [Example<T>],
@@ -70,27 +78,29 @@ pub fn Samples.new(examples: [Example<T>], largest: Neighborhood, edges: Edges<T
   Samples { examples, largest, edges, palette, distinct }
 }
 
-// Tries a family on a neighborhood, whose offsets are at these positions of the largest. Returns
-// none if a situation would have two outcomes, or if there would be too many situations.
+// Tries a family on the neighbors at these positions of the largest neighborhood.
 internal fn Samples.tally(
   self,
   family: Family<T>,
   positions: [Size],
-  neighborhood: Neighborhood,
-  max_situations: Size? = none,
-) -> Tally? {
-  proved require @selects(positions, neighborhood), family.suits(neighborhood)
+  max_situations: Size?,
+) -> Tally {
+  proved require @largest.has_positions(positions), family.suits(@largest.select(positions))
   claim never panics
   claim terminates
-  claim if result is some(tally) { tally.situations + tally.undecided <= @distinct.size }
-  claim if max_situations is none {
-    (result is not none) == fits(family, @examples, neighborhood, @edges)
+  claim match result {
+    :fits(fit) => {
+      fit.neighborhood == @largest.select(positions)
+        and fits(family, @examples, fit.neighborhood, @edges)
+        and (fit.situations > 0) == decides_a_cell(@examples, fit.neighborhood, @edges)
+        and fit.situations + fit.undecided <= @distinct.size
+    }
+    :clashes => not fits(family, @examples, @largest.select(positions), @edges)
+    :too_long => max_situations is not none
   }
 
-  claim if result is some(tally) {
-    (tally.situations > 0) == decides_a_cell(@examples, neighborhood, @edges)
-  }
-
+  neighborhood = @largest.select(positions)
+  prove @selects(positions, neighborhood)
   lens = Lens.new(family, neighborhood, @palette)
   proof lens_suits_its_neighborhood(lens, family, neighborhood, @palette)
   var outcomes = Map<Situation, Code>(), undecided = 0
@@ -117,15 +127,15 @@ internal fn Samples.tally(
       undecided += 1
     } else if outcomes.get_or_insert(lens.situation(codes), sample.outcome) != sample.outcome {
       proof a_clash_was_drawn(self, family, positions, neighborhood, lens)
-      return none
+      return :clashes
     } else if max_situations is some(most) and outcomes.size > most {
-      return none
+      return :too_long
     }
   }
 
   proof every_clash_is_met(self, family, positions, neighborhood, lens)
   proof known_samples_are_decided(self, positions, neighborhood)
-  Tally { situations: outcomes.size, undecided }
+  :fits(Fit { neighborhood, situations: outcomes.size, undecided })
 }
 
 // A drawn cell's view is its known neighbors. Returns the widest view that any rule fits, or none

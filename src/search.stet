@@ -3,7 +3,7 @@
 
 part proofs/search
 
-import ./bounds { Bounds, bounds_from, is_large_search }
+import ./bounds { Bounds, Effort, bounds_from, is_large_search }
 import ./counted { counting_families }
 import ./designs { Design, shortest }
 import ./evidence {
@@ -15,10 +15,6 @@ import ./neighborhood { Neighborhood }
 import ./samples { Samples }
 import ./symmetry { Symmetry }
 import ./trial { a_table_fits, minimal_designs }
-
-// How many neighborhoods of each size are tried for each family and symmetry, nearest first. It
-// also limits the values that are tried as the counted one, where the examples don't narrow them.
-pub type Effort = Size where it >= 1
 
 internal fn shortest_design<T: Key + Copy + Owned>(
   examples: [Example<T>],

@@ -1,5 +1,5 @@
 fn unbounded(count: Size, per_size: Size, fits: fn([Size]) -> Bool) -> List<List<Size>> {
-  minimal_subsets(count, per_size, count, _ => true, fits)
+  minimal_subsets(count, per_size, none, (subset, _) => fits(subset))
 }
 
 fn tried(count: Size, per_size: Size) -> List<List<Size>> {
@@ -29,8 +29,12 @@ test "a subset that's never tried directly is reached by shrinking a larger one"
   expect unbounded(70, 1, subset => subset.has(3) and subset.has(68)) == [[3, 68]]
 }
 
-test "a subset that's too large or isn't promising is passed over, unless it's its size's first" {
-  expect minimal_subsets(3, 10, 1, _ => true, subset => subset.size == 2) == [[0, 1]]
-  expect minimal_subsets(3, 10, 2, subset => subset[0] == 1, subset => subset.size == 2)
-    == [[0, 1], [1, 2]]
+test "a subset that's outside the bounds is passed over, unless it's its size's first" {
+  (one, two) = (Bounds { orbits: 1, situations: 0 }, Bounds { orbits: 2, situations: 0 })
+  expect minimal_subsets(3, 10, one, (subset, _) => subset.size == 2) == [[0, 1]]
+  found = minimal_subsets(3, 10, two, (subset, bounds) => {
+    subset.size == 2 and (bounds is none or subset[0] == 1)
+  })
+
+  expect found == [[0, 1], [1, 2]]
 }

@@ -2,13 +2,13 @@
 
 part proofs/trial
 
-import ./bounds { Bounds }
+import ./bounds { Bounds, Effort }
 import ./designs { Design, is_rest }
 import ./evidence { Example, Transition, decides_a_cell, fits, transition_at }
 import ./family { Family }
 import ./grid { Edges }
 import ./neighborhood { Neighborhood, Offset, offsets_are_distinct, same_offsets_are_equal }
-import ./samples { Samples }
+import ./samples { Samples, Tally }
 import ./subsets { minimal_subsets, without }
 import ./symmetry { Motion, Symmetry }
 
@@ -28,7 +28,7 @@ internal fn minimal_designs<T: Key + Copy + Owned>(
   area: Neighborhood,
   family: Family<T>,
   symmetry: Symmetry,
-  effort: Size,
+  effort: Effort,
   bounds: Bounds?,
 ) -> List<Design<T>> {
   proved require if family is :lookup(own) { own == symmetry }
@@ -51,9 +51,8 @@ internal fn minimal_designs<T: Key + Copy + Owned>(
   minimal = minimal_subsets(
     trial.orbits.size,
     effort,
-    bounds?.orbits else trial.orbits.size,
-    kept => trial.is_promising(kept, bounds),
-    kept => trial.design(kept) is not none,
+    bounds,
+    (kept, limits) => trial.tally(kept, limits) is :fits(_),
   )
   prove every kept in minimal {
     if trial.design(kept) is some(design) { design.is_sound(samples.examples, area, samples.edges) }
@@ -97,7 +96,7 @@ fn orbits_within(
   orbits.filter(orbit => orbit.all(position => area.offsets.has(largest.offsets[position])))
 }
 
-// Tries a family on some of the orbits. Returns none if a situation would have two outcomes.
+// Returns none if the family doesn't fit these orbits.
 fn Trial.design(self, kept: [Size]) -> Design<T>? {
   require every i in kept { i < @orbits.size }
   claim never panics
@@ -117,37 +116,47 @@ fn Trial.design(self, kept: [Size]) -> Design<T>? {
         == decides_a_cell(@samples.examples, design.neighborhood, @samples.edges)
   }
 
-  positions = @positions(kept)
-  neighborhood = @samples.largest.select(positions)
-  prove @spans(kept, neighborhood)
-  prove every other: Neighborhood {
-    if @spans(kept, other) { other == neighborhood }
-  } by {
-    same_offsets_are_equal(other, neighborhood)
-  }
-
-  tally = try @samples.tally(@family, positions, neighborhood)
+  :fits(fit) = @tally(kept, none) else return none
   Design {
     family: @family,
     symmetry: @symmetry,
-    neighborhood,
+    neighborhood: fit.neighborhood,
     // An undecided cell has to cost something, or the shortest rule would decide hardly any.
-    length: tally.situations + kept.size + tally.undecided,
-    decides_a_cell: tally.situations > 0,
+    length: fit.situations + kept.size + fit.undecided,
+    decides_a_cell: fit.situations > 0,
   }
 }
 
-fn Trial.is_promising(self, kept: [Size], bounds: Bounds?) -> Bool {
+// Tries the family on some of the orbits.
+fn Trial.tally(self, kept: [Size], bounds: Bounds?) -> Tally {
   require every i in kept { i < @orbits.size }
   claim never panics
   claim terminates
+  claim any neighborhood: Neighborhood { @spans(kept, neighborhood) }
+  claim if bounds is none { result is not :too_long }
+  claim every neighborhood: Neighborhood {
+    if @spans(kept, neighborhood) and result is not :too_long {
+      (result is :fits(_)) == fits(@family, @samples.examples, neighborhood, @samples.edges)
+    }
+  }
 
-  most = bounds else return true
+  claim if result is :fits(fit) {
+    @spans(kept, fit.neighborhood)
+      and (fit.situations > 0)
+        == decides_a_cell(@samples.examples, fit.neighborhood, @samples.edges)
+      and fit.situations + fit.undecided <= @samples.distinct.size
+  }
+
   positions = @positions(kept)
-  if positions.size <= most.exempt_cells { return true }
-  neighborhood = @samples.largest.select(positions)
-  prove @spans(kept, neighborhood)
-  @samples.tally(@family, positions, neighborhood, most.situations) is not none
+  spec shape = @samples.largest.select(positions)
+  prove @spans(kept, shape)
+  prove every other: Neighborhood {
+    if @spans(kept, other) { other == shape }
+  } by {
+    same_offsets_are_equal(other, shape)
+  }
+
+  @samples.tally(@family, positions, bounds?.max_situations(positions.size))
 }
 
 fn Trial.positions(self, kept: [Size]) -> List<Size> {

@@ -19,8 +19,8 @@ proof fn no_orbit_is_spare<T: Key + Copy + Owned>(
 ) {
   require every i in kept {
     i < trial.orbits.size
-      and trial.design(without(kept, i)) returns _
-      and trial.design(without(kept, i)) is none
+      and trial.tally(without(kept, i), none) returns _
+      and trial.tally(without(kept, i), none) is not :fits(_)
   }
 
   require trial.design(kept) == design
@@ -42,7 +42,7 @@ proof fn no_orbit_is_spare<T: Key + Copy + Owned>(
   } by {
     if kept.first_where(i => trial.keeps([i], offset)) is some(i) {
       dropping_an_orbit(trial, kept, i, offset)
-      prove trial.design(without(kept, i)) is none
+      prove trial.tally(without(kept, i), none) is :clashes
     }
   }
 }
