@@ -54,8 +54,10 @@ pub fn parse_grid(text: Str, unknown: Char = '?') -> Grid<Char> fails RaggedRow 
 // Returns a rule that fits the examples and looks no further than `largest`, or else two cells that
 // show that there's no such rule.
 //
-// The default effort tries every shape within ten cells, and every pair of cells in a 5 by 5
-// square. More may find a shorter rule, but never changes whether one is found.
+// The default effort tries every shape if `largest` has up to ten cells. Beyond that it comes to
+// the nearest `effort` shapes of each size, and a large search passes over those that are far
+// larger or longer than a rule that it finds quickly. More effort may find a shorter rule, but
+// never changes whether one is found.
 //
 // The rule is the best of those that have `symmetry`. If none of those fits, or none decides a
 // drawn cell while another rule does, it's the best of all, and `rule.has_symmetry` says so.

@@ -16,7 +16,7 @@ pub data Design<T: Key + Copy + Owned> {
 }
 
 // The shortest is first, and ties go to fewer cells, then the simpler family, then less symmetry.
-internal fn Design.rank(self) -> (Int, Int, Int, Int) {
+fn Design.rank(self) -> (Int, Int, Int, Int) {
   complexity = match @family {
     :counts => 0
     :center_and_counts => 1
@@ -33,12 +33,37 @@ internal fn shortest<T: Key + Copy + Owned>(designs: [Design<T>]) -> Design<T> {
   designs.min_by(design => design.rank()) else panic("there's a design")
 }
 
+// Ranks the designs that are at most `margin` longer than the best, and keeps each rule's best
+// form.
+internal fn best_and_rivals<T: Key + Copy + Owned>(
+  take designs: List<Design<T>>,
+  margin: Size,
+) -> List<Design<T>> {
+  proved require designs.size > 0
+  proved require every design in designs { design.family.suits(design.neighborhood) }
+  claim never panics
+  claim result.size > 0 and identical(result[0], shortest(old designs))
+  claim every design in result {
+    (old designs).has(design) and design.length <= result[0].length + margin
+  }
+
+  best = shortest(designs)
+  designs.retain(design => i128(design.length) - best.length <= margin)
+  designs.sort_by(design => design.rank())
+  var listed: List<Design<T>> = [best], seen = Set.of([best.identity()])
+  for design in take designs {
+    if seen.add(design.identity()) { listed.push(design) }
+  }
+
+  listed
+}
+
 internal fn Design.has_symmetry(self, symmetry: Symmetry) -> Bool {
   @family.has_symmetry(@neighborhood, symmetry)
 }
 
 // Designs with the same identity are one rule in different forms.
-internal fn Design.identity(self) -> (List<Offset>, Grouping<T>) {
+fn Design.identity(self) -> (List<Offset>, Grouping<T>) {
   proved require @family.suits(@neighborhood)
 
   (@neighborhood.offsets, @family.grouping(@neighborhood))

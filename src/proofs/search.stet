@@ -48,3 +48,9 @@ proof fn soundness_widens<T: Key + Copy + Owned>(samples: Samples<T>, view: Neig
 spec fn has_a_table<T: Key + Copy + Owned>(designs: [Design<T>], symmetry: Symmetry) -> Bool {
   any design in designs { design.family == :lookup(symmetry) }
 }
+
+spec fn Search.misses_no_table(self, designs: [Design<T>], symmetry: Symmetry) -> Bool {
+  if a_table_fits(symmetry, @samples.examples, @area, @samples.edges) {
+    has_a_table(designs, symmetry)
+  }
+}
