@@ -146,7 +146,8 @@ pub fn all_known<T: Key + Copy + Owned>(cells: [T?]) -> List<T>? {
   values
 }
 
-// These could be the neighbors of the cell at (x, y), if each unknown one is among the choices.
+// These could be the neighbors of the cell at (x, y), if each unknown one is in
+// `unknown_is_one_of`.
 pub spec fn Neighborhood.could_hold<T: Key + Copy + Owned>(
   self,
   neighbors: [T],
@@ -154,13 +155,13 @@ pub spec fn Neighborhood.could_hold<T: Key + Copy + Owned>(
   edges: Edges<T>,
   x: Size,
   y: Size,
-  choices: [T],
+  unknown_is_one_of: [T],
 ) -> Bool {
   neighbors.size == @offsets.size and every i, offset in @offsets {
     if grid.look(x + offset.x, y + offset.y, edges) is some(value) {
       neighbors[i] == value
     } else {
-      choices.has(neighbors[i])
+      unknown_is_one_of.has(neighbors[i])
     }
   }
 }

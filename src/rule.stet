@@ -4,10 +4,10 @@ part proofs/rule
 
 import ./evidence { Example, Place, Transition, fits, is_shown, places, transition_at }
 import ./family {
-  Family, Lens, Situation, a_stand_in_keeps_the_key, filling_leaves_fewer_holes, hole_has_a_source,
-  is_source, key_keeps_code, keys_follow_the_family, lens_suits_its_neighborhood,
+  Family, Lens, Situation, key_keeps_code, keys_follow_the_family, lens_suits_its_neighborhood,
   turned_codes_share_a_key,
 }
+import ./fillings { a_next_cell_is_no_guess, is_next_cell, settle_open_cells }
 import ./grid { Edges, Grid }
 import ./neighborhood { Neighborhood, Offset, all_known, center }
 import ./palette { Code, Palette, uncounted_code, unknown_code }
@@ -19,7 +19,7 @@ pub type Rule<T: Key + Copy + Owned> {
   pub readonly edges: Edges<T>,
   internal readonly palette: Palette<T>,
   internal readonly lens: Lens,
-  rows: Map<Situation, Transition<T>>,
+  internal readonly rows: Map<Situation, Transition<T>>,
   // The outcomes that were drawn for each situation that has unknown cells in it. These only ever
   // withhold a value.
   partly_observed: Map<Situation, Set<T>>,
@@ -30,18 +30,6 @@ pub type Rule<T: Key + Copy + Owned> {
       and @palette.has_all(row.neighbors)
       and situation == @lens.key(@palette.codes_of(row.neighbors))
   }
-
-// For each neighbor, what an unknown cell there can be, with one code for any that the rule merges.
-type Choices = List<List<Code>>
-
-// For each situation that a step has worked out, the outcome that all its fillings have, if any.
-type Agreed<T: Key + Copy + Owned> = Map<Situation, T?>
-
-type Progress<T: Key + Copy + Owned> = outcome(T?) | needs(Situation)
-
-// A step forgets what it has worked out past this many situations, since with a large table nearly
-// every cell can have its own.
-const max_remembered = 100_000
 
 // Fills in a family's table from every transition that's fully observed in this neighborhood. The
 // family has to fit them, so the panic below is proved never to happen. It needn't fit the other
@@ -194,7 +182,7 @@ internal fn Rule.situation(self, neighbors: [T]) -> Situation {
 }
 
 // The situation of the cell at (x, y), in which an unknown cell matches only another unknown one.
-fn Rule.situation_at(self, grid: Grid<T>, x: Size, y: Size) -> Situation {
+internal fn Rule.situation_at(self, grid: Grid<T>, x: Size, y: Size) -> Situation {
   claim result == @lens.key(@codes_at(grid, x, y)) and result.size == @neighborhood.offsets.size
 
   @lens.situation(@palette.encode_cells(@neighborhood.around(grid, @edges, x, y)))
@@ -229,13 +217,15 @@ pub fn Rule.neighbors(self, grid: Grid<T>, x: Size, y: Size) -> List<T>? {
 // neighbor that the rule looks at is unknown.
 //
 // An unknown cell could be anything, unless `unknown_is_one_of` lists what it can be. Then a cell
-// with unknown neighbors is still decided if the rule covers every possibility and they all agree,
+// with unknown neighbors is still decided if the rule gives every possibility the same outcome,
 // unless a cell in the same situation, unknown cells included, was drawn with another outcome.
 pub fn Rule.step(self, grid: Grid<T>, unknown_is_one_of: [T] = []) -> Grid<T> {
   claim never panics
   claim result.width == grid.width and result.height() == grid.height()
   claim every y in 0..grid.height() {
-    every x in 0..grid.width { @is_next(result.get(x, y), grid, x, y, unknown_is_one_of) }
+    every x in 0..grid.width {
+      is_next_cell(self, result.get(x, y), grid, x, y, unknown_is_one_of)
+    }
   }
 
   claim if unknown_is_one_of.is_empty() {
@@ -257,7 +247,10 @@ pub fn Rule.step(self, grid: Grid<T>, unknown_is_one_of: [T] = []) -> Grid<T> {
   }
 
   var next = Grid<T>.filled_by(grid.width, grid.height(), (x, y) => @explain(grid, x, y)?.outcome)
-  if not unknown_is_one_of.is_empty() { @settle_open_cells(edit next, grid, unknown_is_one_of) }
+  if not unknown_is_one_of.is_empty() {
+    settle_open_cells(self, edit next, grid, unknown_is_one_of)
+  }
+
   prove every y in 0..grid.height() {
     every x in 0..grid.width {
       if next.get(x, y) is some(outcome) {
@@ -273,131 +266,10 @@ pub fn Rule.step(self, grid: Grid<T>, unknown_is_one_of: [T] = []) -> Grid<T> {
   next
 }
 
-// Gives a value to each unknown cell of the next generation whose possibilities all agree.
-fn Rule.settle_open_cells(self, edit next: Grid<T>, grid: Grid<T>, unknown_is_one_of: [T]) {
-  proved require next.width == grid.width,
-    next.height() == grid.height(),
-    unknown_is_one_of.size > 0
-  proved require every y in 0..grid.height() {
-    every x in 0..grid.width { next.get(x, y) == @explain(grid, x, y)?.outcome }
-  }
-
-  claim never panics
-  claim next.width == grid.width and next.height() == grid.height()
-  claim every y in 0..grid.height() {
-    every x in 0..grid.width { @is_next(next.get(x, y), grid, x, y, unknown_is_one_of) }
-  }
-
-  choices = @choices(unknown_is_one_of)
-  var agreed = Agreed<T>()
-  for y in 0..grid.height() {
-    for x in 0..grid.width {
-      invariant next.width == grid.width and next.height() == grid.height()
-      invariant @vouches_for(agreed, choices)
-      invariant every row in 0..grid.height() {
-        every column in 0..grid.width {
-          cell = next.get(column, row)
-          if (row, column) < (y, x) {
-            @is_next(cell, grid, column, row, unknown_is_one_of)
-          } else {
-            cell == @explain(grid, column, row)?.outcome
-          }
-        }
-      }
-
-      if next.get(x, y) is not none { continue }
-      if agreed.size > max_remembered { agreed.clear() }
-      outcome = @agreed_outcome(@situation_at(grid, x, y), choices, edit agreed) else continue
-      if not @is_disputed(outcome, grid, x, y) { next.set(x, y, some(outcome)) }
-    }
-  }
-}
-
 // Whether a partly observed cell in the same situation was drawn with another outcome.
-fn Rule.is_disputed(self, outcome: T, grid: Grid<T>, x: Size, y: Size) -> Bool {
+internal fn Rule.is_disputed(self, outcome: T, grid: Grid<T>, x: Size, y: Size) -> Bool {
   @partly_observed.get(@partial_situation_at(grid, x, y)) is some(drawn)
     and drawn.any(other => other != outcome)
-}
-
-fn Rule.choices(self, unknown_is_one_of: [T]) -> Choices {
-  claim never panics
-  claim result.size == @neighborhood.offsets.size and every position, codes in result {
-    not codes.has(unknown_code) and every value in unknown_is_one_of {
-      codes.has(@lens.stand_in(position, @palette.code(value)))
-    }
-  }
-
-  listed = @palette.encode(unknown_is_one_of)
-  List.filled_by(@neighborhood.offsets.size, position => {
-    Set.of(listed.map(code => @lens.stand_in(position, code))).keys()
-  })
-}
-
-// Fills in the unknown cells one at a time. Each situation on the way is worked out once, and then
-// serves any other cell or filling that leads to it.
-fn Rule.agreed_outcome(self, start: Situation, choices: Choices, edit agreed: Agreed<T>) -> T? {
-  proved require start.size == @neighborhood.offsets.size, @vouches_for(agreed, choices)
-  claim never panics
-  claim @vouches_for(agreed, choices) and @is_agreed(result, start, choices)
-
-  var pending = List<Situation>()
-  loop {
-    invariant @vouches_for(agreed, choices)
-      and every waiting in pending { waiting.size == start.size }
-
-    if pending.is_empty() and agreed.get(start) is some(outcome) { return outcome }
-    situation = pending.pop() else start
-    match @combine_fillings(situation, choices, agreed) {
-      :outcome(outcome) => agreed[situation] = outcome
-      :needs(filled) => {
-        pending.push(situation)
-        pending.push(filled)
-      }
-    }
-  }
-}
-
-// Tries each choice for the first unknown cell, until one is uncovered, disagrees or has yet to be
-// worked out.
-fn Rule.combine_fillings(
-  self,
-  situation: Situation,
-  choices: Choices,
-  agreed: Agreed<T>,
-) -> Progress<T> {
-  proved require situation.size == @neighborhood.offsets.size, @vouches_for(agreed, choices)
-  claim never panics
-  claim match result {
-    :outcome(outcome) => @is_agreed(outcome, situation, choices)
-    :needs(filled) => filled.size == situation.size
-  }
-
-  hole = situation.find(unknown_code) else return :outcome(@rows.get(situation)?.outcome)
-  proof agreement_is_by_choices(self, situation, hole, choices)
-  var common: T? = none
-  for done, choice in choices[hole] {
-    invariant done > 0 or common is none
-    invariant done == 0
-      or (common is not none and every value: T {
-        (common == some(value)) == every earlier in choices[hole][..done] {
-          @agrees(@lens.key(situation.with_item_at(hole, earlier)), choices, value)
-        }
-      })
-
-    var codes = situation
-    codes[hole] = choice
-    filled = @lens.situation(codes)
-    outcome = if filled.has(unknown_code) {
-      agreed.get(filled) else return :needs(filled)
-    } else {
-      @rows.get(filled)?.outcome
-    }
-
-    if outcome is none or (common is not none and outcome != common) { return :outcome(none) }
-    common = outcome
-  }
-
-  :outcome(common)
 }
 
 Rule<T: Key + Copy + Owned + Shown> is Shown {
@@ -456,19 +328,19 @@ pub spec fn Rule.leaves_open(self, grid: Grid<T>, x: Size, y: Size) -> Bool {
   }
 }
 
-// Whatever the cell's unknown neighbors are among the choices, a row has this outcome.
+// Whatever the cell's unknown neighbors are in `unknown_is_one_of`, a row has this outcome.
 pub spec fn Rule.always_gives(
   self,
   outcome: T,
   grid: Grid<T>,
   x: Size,
   y: Size,
-  choices: [T],
+  unknown_is_one_of: [T],
 ) -> Bool {
   opaque
 
   every neighbors: List<T> {
-    if @neighborhood.could_hold(neighbors, grid, @edges, x, y, choices) {
+    if @neighborhood.could_hold(neighbors, grid, @edges, x, y, unknown_is_one_of) {
       @row_for(neighbors)?.outcome == some(outcome)
     }
   }

@@ -232,7 +232,7 @@ pub proof fn a_drawn_picture_binds_all<T: Key + Copy + Owned>(
   grid: Grid<T>,
   x: Size,
   y: Size,
-  choices: [T],
+  unknown_is_one_of: [T],
 ) {
   require shortlist.covers(examples), place.example < examples.size, grid.contains(x, y)
 
@@ -242,18 +242,18 @@ pub proof fn a_drawn_picture_binds_all<T: Key + Copy + Owned>(
     == shortlist.largest.around(example.before, shortlist.edges, place.x, place.y)
 
   claim if example.after.get(place.x, place.y) is some(outcome)
-      and shortlist.step(grid, choices) returns next {
+      and shortlist.step(grid, unknown_is_one_of) returns next {
     next.get(x, y) == some(outcome) or (next.get(x, y) is none and not shortlist.sees(grid, x, y))
   }
 
   prove every entry in shortlist.entries {
     if example.after.get(place.x, place.y) is some(outcome)
-        and entry.rule.step(grid, choices) returns next {
+        and entry.rule.step(grid, unknown_is_one_of) returns next {
       next.get(x, y) == some(outcome)
         or (next.get(x, y) is none and not entry.rule.sees(grid, x, y))
     }
   } by {
-    a_drawn_picture_binds(entry.rule, examples, place, grid, x, y, choices)
+    a_drawn_picture_binds(entry.rule, examples, place, grid, x, y, unknown_is_one_of)
   }
 }
 
@@ -329,26 +329,26 @@ pub proof fn agreed_steps_have_the_symmetry<T: Key + Copy + Owned>(
   symmetry: Symmetry,
   grid: Grid<T>,
   turned: Grid<T>,
-  choices: [T],
+  unknown_is_one_of: [T],
 ) {
   require shortlist.has_symmetry(symmetry)
 
-  claim if shortlist.step(grid, choices) returns next
-      and shortlist.step(turned, choices) returns turned_next {
+  claim if shortlist.step(grid, unknown_is_one_of) returns next
+      and shortlist.step(turned, unknown_is_one_of) returns turned_next {
     symmetry.turns_alike(grid, turned, next, turned_next)
   }
 
-  if shortlist.step(grid, choices) returns next
-      and shortlist.step(turned, choices) returns turned_next {
+  if shortlist.step(grid, unknown_is_one_of) returns next
+      and shortlist.step(turned, unknown_is_one_of) returns turned_next {
     prove every entry in shortlist.entries {
       symmetry.turns_alike(
         grid,
         turned,
-        entry.rule.step(grid, choices),
-        entry.rule.step(turned, choices),
+        entry.rule.step(grid, unknown_is_one_of),
+        entry.rule.step(turned, unknown_is_one_of),
       )
     } by {
-      steps_have_the_symmetry(entry.rule, symmetry, grid, turned, choices)
+      steps_have_the_symmetry(entry.rule, symmetry, grid, turned, unknown_is_one_of)
     }
 
     prove every motion: Motion {
@@ -364,8 +364,8 @@ pub proof fn agreed_steps_have_the_symmetry<T: Key + Copy + Owned>(
       spec cell = motion.destination(x, y, grid.width, grid.height())
       prove turned.contains(cell.0, cell.1)
       prove every entry in shortlist.entries {
-        entry.rule.step(turned, choices).get(cell.0, cell.1)
-          == entry.rule.step(grid, choices).get(x, y)
+        entry.rule.step(turned, unknown_is_one_of).get(cell.0, cell.1)
+          == entry.rule.step(grid, unknown_is_one_of).get(x, y)
       }
 
       prove every value: T {

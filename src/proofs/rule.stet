@@ -26,7 +26,7 @@ pub proof fn a_drawn_picture_binds<T: Key + Copy + Owned>(
   grid: Grid<T>,
   x: Size,
   y: Size,
-  choices: [T],
+  unknown_is_one_of: [T],
 ) {
   require rule.covers(examples), place.example < examples.size, grid.contains(x, y)
 
@@ -38,7 +38,7 @@ pub proof fn a_drawn_picture_binds<T: Key + Copy + Owned>(
   }
 
   claim if example.after.get(place.x, place.y) is some(outcome)
-      and rule.step(grid, choices) returns next {
+      and rule.step(grid, unknown_is_one_of) returns next {
     next.get(x, y) == some(outcome) or (next.get(x, y) is none and not rule.sees(grid, x, y))
   }
 
@@ -113,154 +113,7 @@ pub proof fn a_drawn_situation_has_a_row<T: Key + Copy + Owned>(
   }
 }
 
-// However the situation's unknown cells are filled in, first to last, its row has this outcome.
-spec fn Rule.agrees(self, situation: [Code], choices: [List<Code>], outcome: T) -> Bool {
-  decreases situation.count_of(unknown_code)
-
-  hole = situation.find(unknown_code) else return @rows.get(situation)?.outcome == some(outcome)
-  hole < choices.size and every choice in choices[hole] {
-    filled = @lens.key(situation.with_item_at(hole, choice))
-    filled.count_of(unknown_code) < situation.count_of(unknown_code)
-      and @agrees(filled, choices, outcome)
-  }
-}
-
-spec fn Rule.is_agreed(self, outcome: T?, situation: [Code], choices: [List<Code>]) -> Bool {
-  every value: T {
-    (outcome == some(value)) == @agrees(situation, choices, value)
-  }
-}
-
-spec fn Rule.can_choose_from(self, choices: [List<Code>]) -> Bool {
-  choices.size == @neighborhood.offsets.size
-    and every codes in choices { codes.size > 0 and not codes.has(unknown_code) }
-}
-
-spec fn Rule.vouches_for(self, agreed: Agreed<T>, choices: [List<Code>]) -> Bool {
-  opaque
-
-  @can_choose_from(choices)
-    and every situation, outcome in agreed { @is_agreed(outcome, situation, choices) }
-}
-
-// A step gives this to the cell at (x, y), whichever cells it has worked out before.
-pub spec fn Rule.is_next(self, cell: T?, grid: Grid<T>, x: Size, y: Size, listed: [T]) -> Bool {
-  opaque
-
-  plain = @explain(grid, x, y)?.outcome
-  if plain is not none or listed.size == 0 { return cell == plain }
-  @choices(listed) returns _ and every value: T {
-    (cell == some(value))
-      == (@agrees(@key_at(grid, x, y), @choices(listed), value)
-        and not @is_disputed(value, grid, x, y))
-  }
-}
-
-proof fn agreement_is_by_choices<T: Key + Copy + Owned>(
-  rule: Rule<T>,
-  situation: [Code],
-  hole: Size,
-  choices: [List<Code>],
-) {
-  require rule.can_choose_from(choices), situation.size == choices.size
-  require situation.find(unknown_code) == hole
-
-  claim every value: T {
-    rule.agrees(situation, choices, value) == every choice in choices[hole] {
-      rule.agrees(rule.lens.key(situation.with_item_at(hole, choice)), choices, value)
-    }
-  }
-
-  prove every choice in choices[hole] {
-    rule.lens.key(situation.with_item_at(hole, choice)).count_of(unknown_code)
-      < situation.count_of(unknown_code)
-  } by {
-    filling_leaves_fewer_holes(rule.lens, situation, hole, choice)
-  }
-}
-
-spec fn fills(filling: [Code], codes: [Code], choices: [Code]) -> Bool {
-  filling.size == codes.size and every i, code in codes {
-    if code == unknown_code { choices.has(filling[i]) } else { filling[i] == code }
-  }
-}
-
-// Fills in one unknown cell at a time, in step with the search, until it arrives at a row.
-proof fn filling_is_reached<T: Key + Copy + Owned>(
-  rule: Rule<T>,
-  listed: [Code],
-  choices: [List<Code>],
-  outcome: T,
-  codes: [Code],
-  filling: List<Code>,
-) {
-  spec key = rule.lens.key(codes)
-
-  require codes.size == choices.size == rule.neighborhood.offsets.size,
-    rule.agrees(key, choices, outcome)
-  require fills(filling, codes, listed), not listed.has(unknown_code)
-  require every position, stand_ins in choices {
-    every code in listed { stand_ins.has(rule.lens.stand_in(position, code)) }
-  }
-
-  decreases codes.count_of(unknown_code)
-
-  claim rule.rows.get(rule.lens.key(filling))?.outcome == some(outcome)
-
-  key_keeps_code(rule.lens, codes, unknown_code)
-  if key.find(unknown_code) is some(hole) {
-    hole_has_a_source(rule.lens, codes, hole)
-    if range_list(0, codes.size).first_where(at => is_source(rule.lens, codes, hole, at))
-        is some(at) {
-      a_stand_in_keeps_the_key(rule.lens, key, hole, filling[at])
-      prove choices[hole].has(rule.lens.stand_in(hole, filling[at]))
-      filling_is_reached(
-        rule,
-        listed,
-        choices,
-        outcome,
-        codes.with_item_at(at, filling[at]),
-        filling,
-      )
-    }
-  }
-}
-
-proof fn a_next_cell_is_no_guess<T: Key + Copy + Owned>(
-  rule: Rule<T>,
-  cell: T?,
-  grid: Grid<T>,
-  x: Size,
-  y: Size,
-  listed: [T],
-) {
-  require rule.is_next(cell, grid, x, y, listed)
-
-  claim if cell is some(outcome) {
-    rule.always_gives(outcome, grid, x, y, listed)
-  } else {
-    rule.leaves_open(grid, x, y)
-  }
-
-  if cell is some(outcome) and rule.explain(grid, x, y) is none {
-    prove every neighbors: List<T> {
-      if rule.neighborhood.could_hold(neighbors, grid, rule.edges, x, y, listed) {
-        rule.row_for(neighbors)?.outcome == some(outcome)
-      }
-    } by {
-      filling_is_reached(
-        rule,
-        rule.palette.codes_of(listed),
-        rule.choices(listed),
-        outcome,
-        rule.codes_at(grid, x, y),
-        rule.palette.codes_of(neighbors),
-      )
-    }
-  }
-}
-
-spec fn Rule.codes_at(self, grid: Grid<T>, x: Size, y: Size) -> [Code] {
+internal spec fn Rule.codes_at(self, grid: Grid<T>, x: Size, y: Size) -> [Code] {
   @neighborhood.offsets.map(offset => {
     if grid.look(x + offset.x, y + offset.y, @edges) is some(value) {
       @palette.code(value)
@@ -275,22 +128,23 @@ pub proof fn steps_have_the_symmetry<T: Key + Copy + Owned>(
   symmetry: Symmetry,
   grid: Grid<T>,
   turned: Grid<T>,
-  choices: [T],
+  unknown_is_one_of: [T],
 ) {
   require rule.has_symmetry(symmetry)
 
-  claim if rule.step(grid, choices) returns next
-      and rule.step(turned, choices) returns turned_next {
+  claim if rule.step(grid, unknown_is_one_of) returns next
+      and rule.step(turned, unknown_is_one_of) returns turned_next {
     symmetry.turns_alike(grid, turned, next, turned_next)
   }
 
-  if rule.step(grid, choices) returns next and rule.step(turned, choices) returns turned_next {
+  if rule.step(grid, unknown_is_one_of) returns next
+      and rule.step(turned, unknown_is_one_of) returns turned_next {
     prove every motion: Motion {
       if symmetry.includes(motion) and motion.turns(grid, turned) {
         motion.turns(next, turned_next)
       }
     } by {
-      steps_turn_with_the_grid(rule, symmetry, motion, grid, turned, choices)
+      steps_turn_with_the_grid(rule, symmetry, motion, grid, turned, unknown_is_one_of)
     }
   }
 }
@@ -301,16 +155,17 @@ proof fn steps_turn_with_the_grid<T: Key + Copy + Owned>(
   motion: Motion,
   grid: Grid<T>,
   turned: Grid<T>,
-  choices: [T],
+  unknown_is_one_of: [T],
 ) {
   require rule.has_symmetry(symmetry), symmetry.includes(motion), motion.turns(grid, turned)
 
-  claim if rule.step(grid, choices) returns next
-      and rule.step(turned, choices) returns turned_next {
+  claim if rule.step(grid, unknown_is_one_of) returns next
+      and rule.step(turned, unknown_is_one_of) returns turned_next {
     motion.turns(next, turned_next)
   }
 
-  if rule.step(grid, choices) returns next and rule.step(turned, choices) returns turned_next {
+  if rule.step(grid, unknown_is_one_of) returns next
+      and rule.step(turned, unknown_is_one_of) returns turned_next {
     prove every y in 0..grid.height() {
       every x in 0..grid.width {
         to = motion.destination(x, y, grid.width, grid.height())
@@ -325,7 +180,7 @@ proof fn steps_turn_with_the_grid<T: Key + Copy + Owned>(
         turned,
         (x, y),
         (cell.0, cell.1),
-        choices,
+        unknown_is_one_of,
         (next.get(x, y), turned_next.get(cell.0, cell.1)),
       )
     }
@@ -349,12 +204,12 @@ proof fn situations_decide<T: Key + Copy + Owned>(
   other: Grid<T>,
   from: (Size, Size),
   to: (Size, Size),
-  choices: [T],
+  unknown_is_one_of: [T],
   cells: (T?, T?),
 ) {
   require rule.sees_alike(grid, other, from, to)
-  require rule.is_next(cells.0, grid, from.0, from.1, choices)
-  require rule.is_next(cells.1, other, to.0, to.1, choices)
+  require is_next_cell(rule, cells.0, grid, from.0, from.1, unknown_is_one_of)
+  require is_next_cell(rule, cells.1, other, to.0, to.1, unknown_is_one_of)
 
   claim cells.0 == cells.1
 
