@@ -125,35 +125,50 @@ internal fn Lens.situation(self, take codes: List<Code>) -> Situation {
 
 // Lists the codes below `count` in order, with just the first of any that this position merges.
 internal fn Lens.codes_to_try(self, position: Size, count: Size) -> List<Code> {
-  if self is :count(counting) and counting.only is some(counted) and position >= counting.start {
-    uncounted = if counted == 0 { 1 } else { 0 }
-    var codes: List<Code> = [min(counted, uncounted), max(counted, uncounted)]
-    codes.retain(code => code < counting.palette_size)
-    for code in counting.palette_size..count { codes.push(code) }
-    return codes
+  counting = @counting_at(position) else return List.filled_by(count, code => code)
+  var codes = List<Code>(), code: Code = 0, has_uncounted = false
+  while code < count {
+    decreases count - code
+
+    codes.push(code)
+    if counting.stand_in(code) == uncounted_code { has_uncounted = true }
+    code = if has_uncounted { counting.skip_uncounted(code + 1) } else { code + 1 }
   }
 
-  List.filled_by(count, code => code)
+  codes
 }
 
 // Returns the same code for any that this position merges.
 internal fn Lens.stand_in(self, position: Size, code: Code) -> Code {
-  is_uncounted = self is :count(counting)
-    and counting.only is some(counted)
-    and position >= counting.start
-    and code != counted
-    and 0 <= code < counting.palette_size
-  if is_uncounted { uncounted_code } else { code }
+  @counting_at(position)?.stand_in(code) else code
+}
+
+// Returns none if the cell at this position keeps its place.
+fn Lens.counting_at(self, position: Size) -> Counting? {
+  if self is :count(counting) and position >= counting.start { counting } else { none }
+}
+
+// A count of one value merges the palette's other codes. A value outside the palette stays
+// distinct, since no example shows that it doesn't matter.
+//
+// Returns the first code from this one on that isn't merged, without going through a large palette.
+fn Counting.skip_uncounted(self, code: Code) -> Code {
+  counted = @only else return code
+  if not (0 <= code < @palette_size) { return code }
+  if code <= counted { counted } else { @palette_size }
+}
+
+fn Counting.stand_in(self, code: Code) -> Code {
+  claim result == @blur(code)
+
+  if @skip_uncounted(code) == code { code } else { uncounted_code }
 }
 
 fn Counting.situation(self, take codes: List<Code>) -> Situation {
   claim result == @key(old codes)
 
-  if @only is some(counted) {
-    // A value outside the palette stays distinct, since no example shows that it doesn't matter.
-    for edit code in codes[@start..] {
-      if code != counted and 0 <= code < @palette_size { code = uncounted_code }
-    }
+  if @only is not none {
+    for edit code in codes[@start..] { code = @stand_in(code) }
   }
 
   codes[@start..].sort()

@@ -31,6 +31,18 @@ test "counting one value ignores the others, but not the center or a value that'
   expect not is_same(family, "#../.o./...", each("##./.o./...", "#../.../...", "#x./.o./..."))
 }
 
+test "the codes to try are the first of each that make one situation" {
+  var palette = Palette<Int>.new(), seen = Set<Situation>()
+  palette.add_all(List.filled_by(each(0..=4), value => value))
+  family = each(Family<Int>.center_and_count_of(each(0..=4)), :counts, :lookup(:left_right))
+  lens = Lens.new(family, Neighborhood.row(1), palette)
+  (position, count) = (each(0..3), palette.size() + each(0..=2))
+  all: List<Code> = List.filled_by(count, code => code)
+  expect lens.codes_to_try(position, count) == all.filter(code => {
+    seen.add(lens.situation(List.filled_by(3, at => if at == position { code } else { 0 })))
+  })
+}
+
 test "a lookup table ignores only the motions of its symmetry" {
   original = "#o./.../..."
   (turned, mirrored) = ("..#/..o/...", ".o#/.../...")
