@@ -184,7 +184,7 @@ pub fn forecast_shortlist<T: Key + Copy + Owned>(
   }
 
   claim if max_questions > 0 and result.questions.is_empty() {
-    questions.all_were_tried(shortlist, start, result.generations)
+    not questions.steps_untried_cell(shortlist, start, result.generations)
   }
 
   questions.forecast(shortlist, start, generations, max_questions, unknown_is_one_of)

@@ -47,7 +47,7 @@ pub fn forecast<T: Key + Copy + Owned>(
 
   claim have_distinct_pictures(result.questions)
   claim if max_questions > 0 and result.questions.is_empty() {
-    all_were_tried(shortlist, start, result.generations)
+    not steps_untried_cell(shortlist, start, result.generations)
   }
 
   var generations = List<Grid<T>>()
@@ -77,14 +77,17 @@ fn questions_about<T: Key + Copy + Owned>(
     grid.width == start.width and grid.height() == start.height()
   }
 
-  claim every question in result { question.is_blocked(shortlist, start, generations) }
+  claim every question in result {
+    question.is_about_blocked_cell(shortlist, start, generations)
+  }
+
   claim have_distinct_pictures(result)
 
   palettes = shortlist.entries.map(entry => palette_in_play(entry.rule, start))
   var found = Map<List<Situation>, Question<T>>()
   for generation, after in generations {
     invariant every key, question in found {
-      question.is_blocked(shortlist, start, generations)
+      question.is_about_blocked_cell(shortlist, start, generations)
         and situations(shortlist, palettes, question.neighbors) == some(key)
     }
 
@@ -114,32 +117,21 @@ fn untried_question<T: Key + Copy + Owned>(
   generations: [Grid<T>],
 ) -> Question<T>? {
   claim if result is some(question) {
-    question.is_untried(shortlist, start, generations)
+    question.is_about_untried_cell(shortlist, start, generations)
   } else {
-    all_were_tried(shortlist, start, generations)
+    not steps_untried_cell(shortlist, start, generations)
   }
 
-  if not shortlist.overlooks_the_cell() { return none }
   for generation in 0..generations.size {
     // This is why the cell that's found is in the earliest generation that has one.
     invariant every earlier in 0..generation {
-      is_all_tried(shortlist, generations.get(earlier - 1) else start)
+      not shortlist.has_untried_cell(generations.get(earlier - 1) else start)
     }
 
     before = generations.get(generation - 1) else start
-    for y in 0..before.height() {
-      for x in 0..before.width {
-        invariant every row in 0..before.height() {
-          every column in 0..before.width {
-            if (row, column) < (y, x) { not shortlist.has_not_tried(before, column, row) }
-          }
-        }
-
-        if not shortlist.is_untried(before, x, y) { continue }
-        neighbors = shortlist.largest.around(before, shortlist.edges, x, y)
-        return Question.new(shortlist, neighbors, ForecastCell { generation, x, y })
-      }
-    }
+    (x, y) = shortlist.first_untried_cell(before) else continue
+    neighbors = shortlist.largest.around(before, shortlist.edges, x, y)
+    return Question.new(shortlist, neighbors, ForecastCell { generation, x, y })
   }
 
   none
@@ -206,12 +198,13 @@ pub spec fn Question.is_real(
   start: Grid<T>,
   generations: [Grid<T>],
 ) -> Bool {
-  @is_blocked(shortlist, start, generations) or @is_untried(shortlist, start, generations)
+  @is_about_blocked_cell(shortlist, start, generations)
+    or @is_about_untried_cell(shortlist, start, generations)
 }
 
 // The question has its first cell's picture, and that cell is unknown although every listed rule's
 // neighbors were known.
-spec fn Question.is_blocked(
+spec fn Question.is_about_blocked_cell(
   self,
   shortlist: Shortlist<T>,
   start: Grid<T>,
@@ -228,7 +221,7 @@ spec fn Question.is_blocked(
 }
 
 // The question has the picture of an untried cell, and blocks none.
-spec fn Question.is_untried(
+spec fn Question.is_about_untried_cell(
   self,
   shortlist: Shortlist<T>,
   start: Grid<T>,
@@ -238,25 +231,19 @@ spec fn Question.is_untried(
   before = generations.get(@first_blocked.generation - 1) else start
   @first_blocked.generation < generations.size
     and @blocked_cells == 0
-    and shortlist.has_not_tried(before, x, y)
+    and shortlist.is_untried(before, x, y)
     and @neighborhood == shortlist.largest
     and @neighbors == shortlist.largest.around(before, shortlist.edges, x, y)
 }
 
-// No grid that was stepped has an untried cell.
-pub spec fn all_were_tried<T: Key + Copy + Owned>(
+// The last generation is never stepped, so it doesn't count.
+pub spec fn steps_untried_cell<T: Key + Copy + Owned>(
   shortlist: Shortlist<T>,
   start: Grid<T>,
   generations: [Grid<T>],
 ) -> Bool {
-  every generation in 0..generations.size {
-    is_all_tried(shortlist, generations.get(generation - 1) else start)
-  }
-}
-
-spec fn is_all_tried<T: Key + Copy + Owned>(shortlist: Shortlist<T>, grid: Grid<T>) -> Bool {
-  every y in 0..grid.height() {
-    every x in 0..grid.width { not shortlist.has_not_tried(grid, x, y) }
+  any generation in 0..generations.size {
+    shortlist.has_untried_cell(generations.get(generation - 1) else start)
   }
 }
 

@@ -1,5 +1,7 @@
 // The shortest rule and its rivals, which fit the same examples.
 
+part proofs/shortlist
+
 import ./designs { Design }
 import ./evidence { Example, Place, Transition, places, transition_at }
 import ./family { Situation }
@@ -63,13 +65,9 @@ internal fn Shortlist.of_designs(
     length: design.length,
   })
 
-  is_cut_short = designs.size > max_rules
-  var shortlist = Shortlist { entries, is_cut_short, largest, edges, tried: Set() }
-  if shortlist.overlooks_the_cell() {
-    shortlist.tried = tried_values(shortlist.entries[0].rule, examples)
-  }
-
-  shortlist
+  first = entries[0].rule
+  tried = if overlooks_the_cell(first, largest) { tried_values(first, examples) } else { Set() }
+  Shortlist { entries, is_cut_short: designs.size > max_rules, largest, edges, tried }
 }
 
 fn tried_values<T: Key + Copy + Owned>(
@@ -78,19 +76,21 @@ fn tried_values<T: Key + Copy + Owned>(
 ) -> Set<(Situation, T)> {
   claim never panics
   claim every pair: (Situation, T) {
-    result.has(pair) == any drawn: Transition<T> { tries(drawn, pair, rule, examples) }
+    result.has(pair) == any drawn: Transition<T> { was_drawn_as(drawn, pair, rule, examples) }
   }
 
   var tried = Set<(Situation, T)>()
   cells = places(examples)
   for done, place in cells {
     invariant every pair in tried {
-      any drawn: Transition<T> { tries(drawn, pair, rule, examples) }
+      any drawn: Transition<T> { was_drawn_as(drawn, pair, rule, examples) }
     }
 
     invariant every pair: (Situation, T) {
       every drawn: Transition<T> {
-        if tries(drawn, pair, rule, examples) and cells[..done].has(drawn.place) { tried.has(pair) }
+        if was_drawn_as(drawn, pair, rule, examples) and cells[..done].has(drawn.place) {
+          tried.has(pair)
+        }
       }
     }
 
@@ -102,22 +102,39 @@ fn tried_values<T: Key + Copy + Owned>(
   tried
 }
 
-// Whether the first rule ignores the cell itself, although it was allowed to look there.
-internal fn Shortlist.overlooks_the_cell(self) -> Bool {
-  @largest.has_center() and not @entries[0].rule.neighborhood.has_center()
+// Whether the rule ignores the cell itself, although it was allowed to look there.
+fn overlooks_the_cell<T: Key + Copy + Owned>(rule: Rule<T>, largest: Neighborhood) -> Bool {
+  largest.has_center() and not rule.neighborhood.has_center()
 }
 
-// Whether this cell's largest neighborhood is all known, and no drawn cell that the first rule
-// decides in the same situation began with its value.
-internal fn Shortlist.is_untried(self, grid: Grid<T>, x: Size, y: Size) -> Bool {
-  proved require @overlooks_the_cell()
-  claim result == @has_not_tried(grid, x, y)
+// Returns the x and y of the first untried cell in reading order.
+internal fn Shortlist.first_untried_cell(self, grid: Grid<T>) -> (Size, Size)? {
+  claim if result is some(cell) {
+    @is_untried(grid, cell.0, cell.1)
+  } else {
+    not @has_untried_cell(grid)
+  }
 
   first = @entries[0].rule
-  value = grid.get(x, y) else return false
-  neighbors = first.neighbors(grid, x, y) else return false
-  not @tried.has((first.situation(neighbors), value))
-    and @largest.offsets.all(offset => grid.look(x + offset.x, y + offset.y, @edges) is not none)
+  if not overlooks_the_cell(first, @largest) { return none }
+  for y in 0..grid.height() {
+    for x in 0..grid.width {
+      invariant every row in 0..grid.height() {
+        every column in 0..grid.width {
+          if (row, column) < (y, x) { not @is_untried(grid, column, row) }
+        }
+      }
+
+      value = grid.get(x, y) else continue
+      neighbors = first.neighbors(grid, x, y) else continue
+      if @tried.has((first.situation(neighbors), value)) { continue }
+      if @largest.offsets.all(offset => grid.look(x + offset.x, y + offset.y, @edges) is not none) {
+        return (x, y)
+      }
+    }
+  }
+
+  none
 }
 
 // Whether every listed rule has this symmetry.
@@ -183,7 +200,7 @@ pub spec fn Shortlist.covers(self, examples: [Example<T>]) -> Bool {
 }
 
 // The rule decides this drawn cell in the pair's situation, and it began with the pair's value.
-spec fn tries<T: Key + Copy + Owned>(
+spec fn was_drawn_as<T: Key + Copy + Owned>(
   drawn: Transition<T>,
   pair: (Situation, T),
   rule: Rule<T>,
@@ -197,18 +214,20 @@ spec fn tries<T: Key + Copy + Owned>(
 pub spec fn Shortlist.knows_what_was_tried(self, examples: [Example<T>]) -> Bool {
   opaque
 
-  if @overlooks_the_cell() {
+  if overlooks_the_cell(@entries[0].rule, @largest) {
     every pair: (Situation, T) {
       @tried.has(pair)
-        == any drawn: Transition<T> { tries(drawn, pair, @entries[0].rule, examples) }
+        == any drawn: Transition<T> { was_drawn_as(drawn, pair, @entries[0].rule, examples) }
     }
   }
 }
 
-pub spec fn Shortlist.has_not_tried(self, grid: Grid<T>, x: Size, y: Size) -> Bool {
+// The first rule overlooks the cell, whose largest neighborhood is all known, and no drawn cell
+// that the rule decides in the same situation began with its value.
+pub spec fn Shortlist.is_untried(self, grid: Grid<T>, x: Size, y: Size) -> Bool {
   opaque
 
-  @overlooks_the_cell()
+  overlooks_the_cell(@entries[0].rule, @largest)
     and grid.contains(x, y)
     and (every offset in @largest.offsets {
       grid.look(x + offset.x, y + offset.y, @edges) is not none
@@ -218,159 +237,13 @@ pub spec fn Shortlist.has_not_tried(self, grid: Grid<T>, x: Size, y: Size) -> Bo
     }
 }
 
+pub spec fn Shortlist.has_untried_cell(self, grid: Grid<T>) -> Bool {
+  any y in 0..grid.height() {
+    any x in 0..grid.width { @is_untried(grid, x, y) }
+  }
+}
+
 // Every listed rule's neighbors are known around the cell at (x, y).
 pub spec fn Shortlist.sees(self, grid: Grid<T>, x: Size, y: Size) -> Bool {
   every entry in @entries { entry.rule.sees(grid, x, y) }
-}
-
-// A cell whose largest neighborhood looks like a drawn cell's gets its outcome or none, and none
-// only if a rule looks at an unknown neighbor.
-pub proof fn a_drawn_picture_binds_all<T: Key + Copy + Owned>(
-  shortlist: Shortlist<T>,
-  examples: [Example<T>],
-  place: Place,
-  grid: Grid<T>,
-  x: Size,
-  y: Size,
-  unknown_is_one_of: [T],
-) {
-  require shortlist.covers(examples), place.example < examples.size, grid.contains(x, y)
-
-  spec example = examples[place.example]
-
-  require shortlist.largest.around(grid, shortlist.edges, x, y)
-    == shortlist.largest.around(example.before, shortlist.edges, place.x, place.y)
-
-  claim if example.after.get(place.x, place.y) is some(outcome)
-      and shortlist.step(grid, unknown_is_one_of) returns next {
-    next.get(x, y) == some(outcome) or (next.get(x, y) is none and not shortlist.sees(grid, x, y))
-  }
-
-  prove every entry in shortlist.entries {
-    if example.after.get(place.x, place.y) is some(outcome)
-        and entry.rule.step(grid, unknown_is_one_of) returns next {
-      next.get(x, y) == some(outcome)
-        or (next.get(x, y) is none and not entry.rule.sees(grid, x, y))
-    }
-  } by {
-    a_drawn_picture_binds(entry.rule, examples, place, grid, x, y, unknown_is_one_of)
-  }
-}
-
-pub proof fn a_drawn_picture_was_tried<T: Key + Copy + Owned>(
-  shortlist: Shortlist<T>,
-  examples: [Example<T>],
-  place: Place,
-  grid: Grid<T>,
-  x: Size,
-  y: Size,
-) {
-  require shortlist.knows_what_was_tried(examples), place.example < examples.size
-
-  spec example = examples[place.example]
-
-  require example.after.get(place.x, place.y) is not none
-  require shortlist.largest.around(grid, shortlist.edges, x, y)
-    == shortlist.largest.around(example.before, shortlist.edges, place.x, place.y)
-
-  claim not shortlist.has_not_tried(grid, x, y)
-
-  spec first = shortlist.entries[0].rule
-  if shortlist.has_not_tried(grid, x, y) {
-    prove every offset in shortlist.largest.offsets {
-      grid.look(x + offset.x, y + offset.y, first.edges)
-        == example.before.look(place.x + offset.x, place.y + offset.y, first.edges)
-    }
-
-    prove grid.get(x, y) is not none and grid.get(x, y) == example.before.get(place.x, place.y)
-    prove transition_at(examples, first.neighborhood, first.edges, place) is not none
-    if transition_at(examples, first.neighborhood, first.edges, place) is some(drawn)
-        and grid.get(x, y) is some(value) {
-      neighbors_match_codes(first, grid, x, y)
-      prove first.neighbors(grid, x, y) == some(drawn.neighbors)
-      prove tries(drawn, (first.situation(drawn.neighbors), value), first, examples)
-      prove shortlist.tried.has((first.situation(drawn.neighbors), value))
-    }
-  }
-}
-
-pub proof fn a_tried_cell_was_drawn<T: Key + Copy + Owned>(
-  shortlist: Shortlist<T>,
-  examples: [Example<T>],
-  grid: Grid<T>,
-  x: Size,
-  y: Size,
-) {
-  spec first = shortlist.entries[0].rule
-
-  require shortlist.knows_what_was_tried(examples), first.comes_from(examples)
-
-  claim if shortlist.overlooks_the_cell()
-      and grid.contains(x, y)
-      and not shortlist.has_not_tried(grid, x, y)
-      and every offset in shortlist.largest.offsets {
-        grid.look(x + offset.x, y + offset.y, shortlist.edges) is not none
-      } {
-    first.neighbors(grid, x, y) is some(neighbors) and any drawn: Transition<T> {
-      drawn.was_drawn(examples, first.neighborhood, first.edges)
-        and first.family.treats_alike(first.neighborhood.offsets, neighbors, drawn.neighbors)
-        and drawn.own_value(examples) == grid.get(x, y)
-    }
-  }
-
-  neighbors_match_codes(first, grid, x, y)
-  if first.neighbors(grid, x, y) is some(neighbors) {
-    a_shared_key_is_one_situation(first, examples, neighbors)
-  }
-}
-
-pub proof fn agreed_steps_have_the_symmetry<T: Key + Copy + Owned>(
-  shortlist: Shortlist<T>,
-  symmetry: Symmetry,
-  grid: Grid<T>,
-  turned: Grid<T>,
-  unknown_is_one_of: [T],
-) {
-  require shortlist.has_symmetry(symmetry)
-
-  claim if shortlist.step(grid, unknown_is_one_of) returns next
-      and shortlist.step(turned, unknown_is_one_of) returns turned_next {
-    symmetry.turns_alike(grid, turned, next, turned_next)
-  }
-
-  if shortlist.step(grid, unknown_is_one_of) returns next
-      and shortlist.step(turned, unknown_is_one_of) returns turned_next {
-    prove every entry in shortlist.entries {
-      symmetry.turns_alike(
-        grid,
-        turned,
-        entry.rule.step(grid, unknown_is_one_of),
-        entry.rule.step(turned, unknown_is_one_of),
-      )
-    } by {
-      steps_have_the_symmetry(entry.rule, symmetry, grid, turned, unknown_is_one_of)
-    }
-
-    prove every motion: Motion {
-      every y in 0..grid.height() {
-        every x in 0..grid.width {
-          if symmetry.includes(motion) and motion.turns(grid, turned) {
-            to = motion.destination(x, y, grid.width, grid.height())
-            turned_next.get(to.0, to.1) == next.get(x, y)
-          }
-        }
-      }
-    } by {
-      spec cell = motion.destination(x, y, grid.width, grid.height())
-      prove turned.contains(cell.0, cell.1)
-      prove every entry in shortlist.entries {
-        entry.rule.step(turned, unknown_is_one_of).get(cell.0, cell.1)
-          == entry.rule.step(grid, unknown_is_one_of).get(x, y)
-      }
-
-      prove every value: T {
-        (turned_next.get(cell.0, cell.1) == some(value)) == (next.get(x, y) == some(value))
-      }
-    }
-  }
 }
