@@ -6,7 +6,7 @@ import ./src/bounds
 import ./src/designs
 import ./src/evidence
 import ./src/family
-import ./src/forecast as forecasting
+import ./src/forecast as forecasting { grid_before }
 import ./src/grid
 import ./src/learning
 import ./src/neighborhood
@@ -108,7 +108,7 @@ pub fn forecast<T: Key + Copy + Owned>(
 ) -> Forecast<T> {
   claim result.generations.size == generations and result.suggestions.size <= max_suggestions
   claim every i, next in result.generations {
-    next == learned.step(result.generations.get(i - 1) else start, unknown_is_one_of)
+    next == learned.step(grid_before(i, start, result.generations), unknown_is_one_of)
   }
 
   forecasting.forecast(learned, start, generations, max_suggestions, unknown_is_one_of)
@@ -176,7 +176,7 @@ pub fn forecast_shortlist<T: Key + Copy + Owned>(
 ) -> ShortlistForecast<T> {
   claim result.generations.size == generations and result.questions.size <= max_questions
   claim every i, next in result.generations {
-    next == shortlist.step(result.generations.get(i - 1) else start, unknown_is_one_of)
+    next == shortlist.step(grid_before(i, start, result.generations), unknown_is_one_of)
   }
 
   claim every question in result.questions {

@@ -9,6 +9,7 @@ import ./src/designs { is_rest }
 import ./src/evidence {
   Place, decides_a_cell, fits, have_a_deciding_rule, have_no_conflict, is_shown,
 }
+import ./src/forecast as forecasting { grid_before }
 import ./src/questions { have_distinct_pictures }
 import ./src/rule as rules
 import ./src/shortlist as shortlists
@@ -441,7 +442,7 @@ pub proof fn questions_go_on_while_a_cell_is_untried(
       ) returns made
       and made.questions.is_empty() {
     first = shortlist.entries[0].rule
-    before = made.generations.get(generation - 1) else request.start
+    before = grid_before(generation, request.start, made.generations)
     if not first.neighborhood.has_center() and lesson.sees_whole(before, x, y) {
       first.neighbors(before, x, y) is some(neighbors) and any drawn: Transition<Int> {
         drawn.was_drawn(lesson.examples, first.neighborhood, lesson.edges)
@@ -456,7 +457,7 @@ pub proof fn questions_go_on_while_a_cell_is_untried(
         shortlist, request.start, request.generations, request.max_suggestions,
         request.unknown_is_one_of,
       ) returns made {
-    spec before = made.generations.get(generation - 1) else request.start
+    spec before = grid_before(generation, request.start, made.generations)
     shortlists.a_tried_cell_was_drawn(shortlist, lesson.examples, before, x, y)
   }
 }
@@ -559,7 +560,7 @@ proof fn no_drawn_picture_is_asked(lesson: Lesson, place: Place, request: Reques
       and made.questions.get(i) is some(asked)
       and asked.neighbors == lesson.picture(place) {
     spec cell = asked.first_blocked
-    spec before = made.generations.get(cell.generation - 1) else request.start
+    spec before = grid_before(cell.generation, request.start, made.generations)
     shortlists.a_drawn_picture_binds_all(
       shortlist, lesson.examples, place, before, cell.x, cell.y, request.unknown_is_one_of,
     )

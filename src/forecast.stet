@@ -37,7 +37,7 @@ pub fn forecast<T: Key + Copy + Owned>(
 ) -> Forecast<T> {
   claim result.generations.size == generation_count
   claim every i, grid in result.generations {
-    grid == rule.step(result.generations.get(i - 1) else start, unknown_is_one_of)
+    grid == rule.step(grid_before(i, start, result.generations), unknown_is_one_of)
   }
 
   claim every suggestion in result.suggestions { suggestion.is_uncovered(rule) }
@@ -49,7 +49,7 @@ pub fn forecast<T: Key + Copy + Owned>(
 
   var generations = List<Grid<T>>(), gaps = Gaps<T> { palette: rule.palette, found: Map() }
   for generation in 0..generation_count {
-    before = generations.last() else start
+    before = grid_before(generation, start, generations)
     after = rule.step(before, unknown_is_one_of)
     gaps.add_blocked(rule, before, after, generation)
     generations.push(after)
@@ -62,6 +62,20 @@ pub fn forecast<T: Key + Copy + Owned>(
   suggestions.sort_by_int(suggestion => -suggestion.blocked_cells)
   suggestions.truncate(max_suggestions)
   Forecast { generations, suggestions }
+}
+
+// Returns the grid that this generation is stepped from.
+pub fn grid_before<T: Key + Copy + Owned>(
+  generation: Size,
+  start: Grid<T>,
+  generations: [Grid<T>],
+) -> read Grid<T> {
+  // Other claims read a forecast through this, so it's stated here without the trick below.
+  claim if generation == 0 { identical(result, start) }
+  claim if 0 < generation <= generations.size { identical(result, generations[generation - 1]) }
+
+  // Nothing is at -1, so the first generation gets the start.
+  generations.get(generation - 1) else start
 }
 
 // Counts the cells that became unknown although all their neighbors were known.

@@ -2,7 +2,7 @@
 
 import ./evidence { Example }
 import ./family { Situation }
-import ./forecast as forecasting { ForecastCell, values_in_play }
+import ./forecast as forecasting { ForecastCell, grid_before, values_in_play }
 import ./grid { Grid }
 import ./neighborhood { Neighborhood }
 import ./palette { Palette }
@@ -36,7 +36,7 @@ pub fn forecast<T: Key + Copy + Owned>(
 ) -> ShortlistForecast<T> {
   claim result.generations.size == generation_count
   claim every i, grid in result.generations {
-    before = result.generations.get(i - 1) else start
+    before = grid_before(i, start, result.generations)
     shortlist.step(before, unknown_is_one_of) returns _
       and grid == shortlist.step(before, unknown_is_one_of)
   }
@@ -51,8 +51,8 @@ pub fn forecast<T: Key + Copy + Owned>(
   }
 
   var generations = List<Grid<T>>()
-  for _ in 0..generation_count {
-    generations.push(shortlist.step(generations.last() else start, unknown_is_one_of))
+  for generation in 0..generation_count {
+    generations.push(shortlist.step(grid_before(generation, start, generations), unknown_is_one_of))
   }
 
   var questions = questions_about(shortlist, start, generations)
@@ -91,7 +91,7 @@ fn questions_about<T: Key + Copy + Owned>(
         and situations(shortlist, palettes, question.neighbors) == some(key)
     }
 
-    before = generations.get(generation - 1) else start
+    before = grid_before(generation, start, generations)
     for y, row in after.rows {
       for x, cell in row {
         if cell is not none { continue }
@@ -125,10 +125,10 @@ fn untried_question<T: Key + Copy + Owned>(
   for generation in 0..generations.size {
     // This is why the cell that's found is in the earliest generation that has one.
     invariant every earlier in 0..generation {
-      not shortlist.has_untried_cell(generations.get(earlier - 1) else start)
+      not shortlist.has_untried_cell(grid_before(earlier, start, generations))
     }
 
-    before = generations.get(generation - 1) else start
+    before = grid_before(generation, start, generations)
     (x, y) = shortlist.first_untried_cell(before) else continue
     neighbors = shortlist.largest.around(before, shortlist.edges, x, y)
     return Question.new(shortlist, neighbors, ForecastCell { generation, x, y })
@@ -212,7 +212,7 @@ spec fn Question.is_about_blocked_cell(
 ) -> Bool {
   (x, y) = (@first_blocked.x, @first_blocked.y)
   after = generations.get(@first_blocked.generation) else return false
-  before = generations.get(@first_blocked.generation - 1) else start
+  before = grid_before(@first_blocked.generation, start, generations)
   before.contains(x, y)
     and after.get(x, y) is none
     and shortlist.sees(before, x, y)
@@ -228,7 +228,7 @@ spec fn Question.is_about_untried_cell(
   generations: [Grid<T>],
 ) -> Bool {
   (x, y) = (@first_blocked.x, @first_blocked.y)
-  before = generations.get(@first_blocked.generation - 1) else start
+  before = grid_before(@first_blocked.generation, start, generations)
   @first_blocked.generation < generations.size
     and @blocked_cells == 0
     and shortlist.is_untried(before, x, y)
@@ -243,7 +243,7 @@ pub spec fn steps_untried_cell<T: Key + Copy + Owned>(
   generations: [Grid<T>],
 ) -> Bool {
   any generation in 0..generations.size {
-    shortlist.has_untried_cell(generations.get(generation - 1) else start)
+    shortlist.has_untried_cell(grid_before(generation, start, generations))
   }
 }
 
