@@ -109,18 +109,17 @@ spec fn Lesson.adds_answers(
 pub data Request {
   start: Grid<Int>,
   generations: Size,
-  max_suggestions: Size,
+  // This limits a rule's suggestions, or a shortlist's questions.
+  max_asked: Size,
   unknown_is_one_of: List<Int>,
 }
 
 fn Request.suggestions(self, rule: Rule<Int>) -> List<Suggestion<Int>> {
-  forecast(rule, @start, @generations, @max_suggestions, @unknown_is_one_of).suggestions
+  forecast(rule, @start, @generations, @max_asked, @unknown_is_one_of).suggestions
 }
 
 fn Request.questions(self, shortlist: Shortlist<Int>) -> List<Question<Int>> {
-  forecast_shortlist(
-    shortlist, @start, @generations, @max_suggestions, @unknown_is_one_of,
-  ).questions
+  forecast_shortlist(shortlist, @start, @generations, @max_asked, @unknown_is_one_of).questions
 }
 
 pub proof fn fully_observed_transitions_are_reproduced(lesson: Lesson, drawn: Transition<Int>) {
@@ -432,13 +431,12 @@ pub proof fn questions_go_on_while_a_cell_is_untried(
   x: Size,
   y: Size,
 ) {
-  require request.max_suggestions > 0, generation < request.generations
+  require request.max_asked > 0, generation < request.generations
   require lesson.largest.has_center()
 
   claim if lesson.shortlist() is some(shortlist)
       and forecast_shortlist(
-        shortlist, request.start, request.generations, request.max_suggestions,
-        request.unknown_is_one_of,
+        shortlist, request.start, request.generations, request.max_asked, request.unknown_is_one_of,
       ) returns made
       and made.questions.is_empty() {
     first = shortlist.entries[0].rule
@@ -454,8 +452,7 @@ pub proof fn questions_go_on_while_a_cell_is_untried(
 
   if lesson.shortlist() is some(shortlist)
       and forecast_shortlist(
-        shortlist, request.start, request.generations, request.max_suggestions,
-        request.unknown_is_one_of,
+        shortlist, request.start, request.generations, request.max_asked, request.unknown_is_one_of,
       ) returns made {
     spec before = grid_before(generation, request.start, made.generations)
     shortlists.a_tried_cell_was_drawn(shortlist, lesson.examples, before, x, y)
@@ -554,8 +551,7 @@ proof fn no_drawn_picture_is_asked(lesson: Lesson, place: Place, request: Reques
 
   if lesson.shortlist() is some(shortlist)
       and forecast_shortlist(
-        shortlist, request.start, request.generations, request.max_suggestions,
-        request.unknown_is_one_of,
+        shortlist, request.start, request.generations, request.max_asked, request.unknown_is_one_of,
       ) returns made
       and made.questions.get(i) is some(asked)
       and asked.neighbors == lesson.picture(place) {

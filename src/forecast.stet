@@ -55,7 +55,7 @@ pub fn forecast<T: Key + Copy + Owned>(
     generations.push(after)
   }
 
-  gaps.add_values_in_play(rule, start, unknown_is_one_of)
+  gaps.palette = with_values_in_play(take gaps.palette, rule, start, unknown_is_one_of)
   gaps.add_near_misses(rule, max_suggestions)
   var suggestions = gaps.found.values()
   proof gaps_are_distinct(gaps, rule)
@@ -100,19 +100,16 @@ fn Gaps.add_blocked(edit self, rule: Rule<T>, before: Grid<T>, after: Grid<T>, g
   }
 }
 
-// Extends the palette to every value that the pattern could meet.
-fn Gaps.add_values_in_play(edit self, rule: Rule<T>, start: Grid<T>, unknown_is_one_of: [T]) {
-  proved require @belong_to(rule)
-  claim @belong_to(rule)
-
-  @palette.add_all(values_in_play(rule, start, unknown_is_one_of))
-}
-
-internal fn values_in_play<T: Key + Copy + Owned>(
+// Extends a palette to every value that the pattern could meet. The rule's own would give every new
+// value the same code.
+internal fn with_values_in_play<T: Key + Copy + Owned>(
+  take palette: Palette<T>,
   rule: Rule<T>,
   start: Grid<T>,
   unknown_is_one_of: [T],
-) -> List<T> {
+) -> Palette<T> {
+  claim result.extends(old palette)
+
   var values = Set.of(rule.transitions().map(drawn => drawn.outcome))
   for row in start.rows { values.extend(row.filter_map(cell => cell)) }
   values.extend(unknown_is_one_of)
@@ -120,7 +117,8 @@ internal fn values_in_play<T: Key + Copy + Owned>(
     values.add(value)
   }
 
-  values.keys()
+  palette.add_all(values.keys())
+  palette
 }
 
 // Adds unseen situations that differ from a drawn one in a single cell, until there are enough.

@@ -2,7 +2,7 @@
 
 import ./evidence { Example }
 import ./family { Situation }
-import ./forecast as forecasting { ForecastCell, grid_before, values_in_play }
+import ./forecast as forecasting { ForecastCell, grid_before, with_values_in_play }
 import ./grid { Grid }
 import ./neighborhood { Neighborhood }
 import ./palette { Palette }
@@ -83,7 +83,8 @@ fn questions_about<T: Key + Copy + Owned>(
 
   claim have_distinct_pictures(result)
 
-  palettes = shortlist.entries.map(entry => palette_in_play(entry.rule, start))
+  palettes =
+    shortlist.entries.map(entry => with_values_in_play(entry.rule.palette, entry.rule, start, []))
   var found = Map<List<Situation>, Question<T>>()
   for generation, after in generations {
     invariant every key, question in found {
@@ -147,13 +148,6 @@ fn Question.new(
   })
 
   Question { neighborhood: shortlist.largest, neighbors, outcomes, first_blocked }
-}
-
-// Extends the rule's palette, which would give every new value the same code.
-fn palette_in_play<T: Key + Copy + Owned>(rule: Rule<T>, start: Grid<T>) -> Palette<T> {
-  var palette = rule.palette
-  palette.add_all(values_in_play(rule, start, []))
-  palette
 }
 
 // Returns what each rule sees in a largest neighborhood, or none if any looks at an unknown cell.

@@ -28,7 +28,7 @@ pub type Rule<T: Key + Copy + Owned> {
   claim every situation, row in @rows {
     row.neighbors.size == @neighborhood.offsets.size
       and @palette.has_all(row.neighbors)
-      and situation == @lens.key(@palette.codes_of(row.neighbors))
+      and situation == @key_of(row.neighbors)
   }
 
 // Fills in a family's table from every transition that's fully observed in this neighborhood. The
@@ -176,14 +176,14 @@ pub fn Rule.is_same_situation(self, one: [T], other: [T]) -> Bool {
 
 internal fn Rule.situation(self, neighbors: [T]) -> Situation {
   proved require neighbors.size == @neighborhood.offsets.size
-  claim result == @lens.key(@palette.codes_of(neighbors))
+  claim result == @key_of(neighbors)
 
   @lens.situation(@palette.encode(neighbors))
 }
 
 // The situation of the cell at (x, y), in which an unknown cell matches only another unknown one.
 internal fn Rule.situation_at(self, grid: Grid<T>, x: Size, y: Size) -> Situation {
-  claim result == @lens.key(@codes_at(grid, x, y)) and result.size == @neighborhood.offsets.size
+  claim result == @key_at(grid, x, y) and result.size == @neighborhood.offsets.size
 
   @lens.situation(@palette.encode_cells(@neighborhood.around(grid, @edges, x, y)))
 }
@@ -298,9 +298,7 @@ internal spec fn Rule.key_at(self, grid: Grid<T>, x: Size, y: Size) -> [Code] {
   @lens.key(@codes_at(grid, x, y))
 }
 
-pub spec fn Rule.row_for(self, neighbors: [T]) -> Transition<T>? {
-  @rows.get(@lens.key(@palette.codes_of(neighbors)))
-}
+pub spec fn Rule.row_for(self, neighbors: [T]) -> Transition<T>? { @rows.get(@key_of(neighbors)) }
 
 // The family treats these neighbors alike, and they have as many of each value that's new to the
 // rule.

@@ -194,7 +194,7 @@ spec fn Rule.sees_alike(
   from: (Size, Size),
   to: (Size, Size),
 ) -> Bool {
-  @lens.key(@codes_at(grid, from.0, from.1)) == @lens.key(@codes_at(other, to.0, to.1))
+  @key_at(grid, from.0, from.1) == @key_at(other, to.0, to.1)
     and @partial_situation_at(grid, from.0, from.1) == @partial_situation_at(other, to.0, to.1)
 }
 
