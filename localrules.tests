@@ -1,12 +1,8 @@
 import ./src/drawings { frame, frames }
-
-fn learned(texts: [Str], largest: Neighborhood, edges: Edges<Char>) -> Rule<Char> {
-  :rule(found) = learn(frames(texts), largest, edges) else panic("no rule fits")
-  found
-}
+import ./tests/support/learned { above, itself, left, right, rule_from, rule_in }
 
 test "a moving dot keeps moving" {
-  drift = learned([".#...", "..#.."], Neighborhood.row(1), :wrap)
+  drift = rule_from(frames([".#...", "..#.."]), Neighborhood.row(1), :wrap)
   expect drift.step(frame("....#")) == frame("#....")
 }
 
@@ -18,15 +14,16 @@ test "a dot that outruns the neighborhood is a conflict" {
 }
 
 test "neighbors that are always unknown are dropped, so the rest still teach the rule" {
-  drift = learned([".#....", "..#..."], Neighborhood.square(1), :unknown)
-  expect drift.neighborhood.offsets == [Offset { x: -1, y: 0 }]
+  drift = rule_from(frames([".#....", "..#..."]), Neighborhood.square(1), :unknown)
+  expect drift.neighborhood.offsets == [left]
   expect drift.step(frame("..#.#.")) == frame("?..#.#")
 }
 
 test "with no evidence, every cell is unknown" {
-  expect learned([], Neighborhood.square(1), :wrap).step(frame(".#")) == frame("??")
-  expect learned([".#", "??"], Neighborhood.square(1), :wrap).step(frame(".#")) == frame("??")
-  expect learned(["", ""], Neighborhood.square(1), :wrap).step(frame(".#")) == frame("??")
+  expect rule_from(frames([]), Neighborhood.square(1), :wrap).step(frame(".#")) == frame("??")
+  expect rule_from(frames([".#", "??"]), Neighborhood.square(1), :wrap).step(frame(".#"))
+    == frame("??")
+  expect rule_from(frames(["", ""]), Neighborhood.square(1), :wrap).step(frame(".#")) == frame("??")
 }
 
 test "an optional cell that holds none is known" {
@@ -40,18 +37,19 @@ test "an optional cell that holds none is known" {
 test "the most distant offset works, and so does a neighborhood without its center" {
   // 2^56 leaves 1 when it's divided by 3.
   distant = Neighborhood.of([Offset { x: 1 << 56, y: -(1 << 56) }])
-  shift = learned(["abc", "bca"], distant, :wrap)
+  shift = rule_from(frames(["abc", "bca"]), distant, :wrap)
   expect forecast(shift, frame("bca"), 2).generations == [frame("cab"), frame("abc")]
 }
 
 test "with no neighbors at all, only a constant fits" {
-  expect learned(["ab", "cc"], Neighborhood.of([]), :wrap).step(frame("x?")) == frame("cc")
+  expect rule_from(frames(["ab", "cc"]), Neighborhood.of([]), :wrap).step(frame("x?"))
+    == frame("cc")
   answer = learn(frames(["ab", "cd"]), Neighborhood.of([]), :wrap)
   expect answer is :conflict(conflict) and conflict.picture() == frame("?")
 }
 
 fn on_ring(before: Str, after: Str) -> Rule<Char> {
-  learned([before, after], Neighborhood.row(1), :wrap)
+  rule_from(frames([before, after]), Neighborhood.row(1), :wrap)
 }
 
 const dot_or_hash: List<Char> = ['.', '#']
@@ -63,7 +61,7 @@ test "listing what unknown cells can be doesn't overwrite a drawn cell" {
 
 test "nor does it overwrite a drawn cell that was itself unknown before" {
   before = "..#./.#../..?./.#.#"
-  rule = learned([before, "..../..../..#./...."], Neighborhood.square(1), :filled('.'))
+  rule = rule_from(frames([before, "..../..../..#./...."]), Neighborhood.square(1), :filled('.'))
   expect rule.step(frame(before), dot_or_hash) == frame("..../..../..?./....")
 }
 
@@ -85,7 +83,7 @@ test "it never supplies a value, and withholds none if it agrees or its outcome 
 test "two neighbors that wrap to the same unknown cell are filled in separately" {
   rule = on_ring("...#.###", "#.#..#.#")
   expect rule.family == :counts
-  expect rule.neighborhood.offsets == [Offset { x: -1, y: 0 }, Offset { x: 1, y: 0 }]
+  expect rule.neighborhood.offsets == [left, right]
   expect rule.step(frame(each("..", "#."))) == frame("..")
   expect rule.step(frame("?."), dot_or_hash) == frame(".?")
 }
@@ -93,23 +91,22 @@ test "two neighbors that wrap to the same unknown cell are filled in separately"
 test "one value's count can be shorter than a center that decides the outcome alone" {
   rule = on_ring("#o.", ".##")
   expect rule.family == :center_and_count_of('.')
-  expect rule.neighborhood.offsets == [Offset { x: -1, y: 0 }]
+  expect rule.neighborhood.offsets == [left]
 }
 
 test "the counted value needn't be near two cells that the rule can't decide" {
-  left = Neighborhood.of([Offset { x: -1, y: 0 }])
   examples = frames(["?a?a", "?.?#"]) + frames(["a?b?c?d?", "?.?.?.?#"])
 
   // There are six values and one neighbor, so an effort of 6 is enough to try them all.
-  answer = learn(examples, left, :wrap, effort: each(6, 300))
+  answer = learn(examples, Neighborhood.of([left]), :wrap, effort: each(6, 300))
   expect answer is :rule(rule) and rule.family == :center_and_count_of('d')
 }
 
 test "a rule that covers no situation says what to draw" {
-  above = Neighborhood.of([Offset { x: 0, y: -1 }])
-  result = forecast(learned(["..", ".#"], above, :unknown), frame(".#"), 1)
+  largest = Neighborhood.of([above])
+  result = forecast(rule_from(frames(["..", ".#"]), largest, :unknown), frame(".#"), 1)
   expect result.suggestions.map(each => each.picture()) == [frame("./?/?"), frame("#/?/?")]
-  expect forecast(learned([], above, :wrap), frame(".#"), 0).suggestions.size == 1
+  expect forecast(rule_from(frames([]), largest, :wrap), frame(".#"), 0).suggestions.size == 1
 }
 
 test "a new value is suggested even if it's only listed, or only beside unknown cells" {
@@ -123,8 +120,7 @@ test "a new value is suggested even if it's only listed, or only beside unknown 
 test "a scrolling picture with a color for each cell is forecast in good time" {
   before = Grid<Int>.filled_by(200, 200, (x, y) => 200 * y + x)
   after = Grid<Int>.filled_by(200, 200, (x, y) => before.look(x - 1, y, :wrap))
-  answer = learn([Example.new(before, after)], Neighborhood.of([Offset { x: -1, y: 0 }]), :wrap)
-  :rule(scroll) = answer else panic("no rule fits")
+  scroll = rule_in(learn([Example.new(before, after)], Neighborhood.of([left]), :wrap))
   result = forecast(scroll, before, 1)
   expect result.generations == [after] and result.suggestions.is_empty()
 }
@@ -147,13 +143,10 @@ test "a conflict can be printed however far its neighbor is" {
     ]
 }
 
-fn with_unknown_edges(texts: [Str], largest: Neighborhood, effort: Effort) -> Rule<Char> {
-  :rule(found) = learn(frames(texts), largest, :unknown, effort) else panic("no rule fits")
-  found
-}
-
 test "rule 30 is found on one row, although the cells above and below are unknown" {
-  rule = with_unknown_edges(["...#.###..", "..##.#..#."], Neighborhood.square(1), each(1, 300))
+  rule = rule_in(
+    learn(frames(["...#.###..", "..##.#..#."]), Neighborhood.square(1), :unknown, each(1, 300))
+  )
   expect rule.step(frame("...#.###..")) == frame("?.##.#..#?")
   expect rule.family == :lookup(:asymmetric) and rule.neighborhood == Neighborhood.row(1)
   expect rule.transitions().size == 8
@@ -163,38 +156,38 @@ test "rule 30 is found on one row, although the cells above and below are unknow
 
 test "rule 30 is found on one column" {
   before = "./././#/./#/#/#/./."
-  rule = learned([before, "././#/#/./#/././#/."], Neighborhood.diamond(1), :unknown)
+  rule = rule_from(frames([before, "././#/#/./#/././#/."]), Neighborhood.diamond(1), :unknown)
   expect rule.neighborhood == Neighborhood.diamond(1).filter(offset => offset.x == 0)
   expect rule.step(frame(before)) == frame("?/./#/#/./#/././#/?")
 }
 
 test "a rule loses if its neighbors are never known together" {
   (before, after) = (".##./###./..../#.#.", "##.#/#..#/..../#.##")
-  rule = learned([before, after], Neighborhood.row(2), :unknown)
+  rule = rule_from(frames([before, after]), Neighborhood.row(2), :unknown)
   expect rule.family == :lookup(:asymmetric) and rule.neighborhood == Neighborhood.row(1)
   expect rule.transitions().size == 6
   expect rule.step(frame(before)) == frame("?#.?/?..?/?..?/?.#?")
-  hasty = with_unknown_edges([before, after], Neighborhood.row(2), 1)
+  hasty = rule_in(learn(frames([before, after]), Neighborhood.row(2), :unknown, 1))
   expect hasty.step(frame(before)) != frame("????/????/????/????")
 }
 
 test "a rule loses if smudges hide its neighbors from every drawn cell" {
   rule = on_ring("..?.#?#.?##?", "?.??#??.??.?")
   expect rule.family == :center_and_counts and rule.transitions().size == 4
-  expect rule.neighborhood.offsets == [Offset { x: 0, y: 0 }, Offset { x: -1, y: 0 }]
+  expect rule.neighborhood.offsets == [itself, left]
   expect rule.step(frame("..?.#?#.?##?")) == frame("?.??#??.??.?")
 }
 
 test "a longer rule doesn't win by deciding more cells" {
-  rule = learned(["#..#..##", ".##.####"], Neighborhood.row(1), :unknown)
+  rule = rule_from(frames(["#..#..##", ".##.####"]), Neighborhood.row(1), :unknown)
   expect rule.family == :counts
-  expect rule.neighborhood.offsets == [Offset { x: -1, y: 0 }, Offset { x: 1, y: 0 }]
+  expect rule.neighborhood.offsets == [left, right]
   expect rule.step(frame("#..#..##")) == frame("?##.###?")
 }
 
 test "it isn't a conflict if the only rules that fit decide nothing" {
-  rule = learned(["....", ".#.."], Neighborhood.square(1), :unknown)
-  expect rule.family == :counts and rule.neighborhood.offsets == [Offset { x: 0, y: -1 }]
+  rule = rule_from(frames(["....", ".#.."]), Neighborhood.square(1), :unknown)
+  expect rule.family == :counts and rule.neighborhood.offsets == [above]
   expect rule.transitions().is_empty() and rule.step(frame("....")) == frame("????")
   expect learn(frames(["....", ".#.."]), Neighborhood.row(1), :unknown) is :conflict(conflict)
     and conflict.first.place == Place { example: 0, x: 1, y: 0 }

@@ -2,6 +2,7 @@
 
 import localrules { Example, Grid, Neighborhood, Rule, learn }
 import random
+import ./support/learned { rule_in }
 
 pub fn soup<T: Key + Copy + Owned>(side: Size, values: [T], seed: Int) -> Grid<T> {
   var rng = random.new(seed), grid = Grid<T>.filled_by(side, side, (_, _) => none)
@@ -32,8 +33,7 @@ pub fn rediscover<T: Key + Copy + Owned>(
   next: pure fn([T]) -> T,
 ) -> Rule<T> {
   examples = [Example.new(start, evolve(start, next))]
-  :rule(rule) = learn(examples, Neighborhood.square(radius), :wrap) else panic("no rule fits")
-  rule
+  rule_in(learn(examples, Neighborhood.square(radius), :wrap))
 }
 
 pub fn life(block: [Bool]) -> Bool {

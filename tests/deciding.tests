@@ -6,6 +6,7 @@ import /src/drawings { frames }
 import ./automata { evolve }
 import ./model { Ink, Puzzle }
 import ./shortest { is_shortest, shapes }
+import ./support/learned { rule_in }
 
 // A thin drawing with many smudges, so that many sets of neighbors are never known together.
 pub fn smudged_strip(seed: Int) -> Puzzle {
@@ -111,7 +112,7 @@ test "on one long row, a square gives what a row does" (number: Elementary, seed
   before = long_row(seed)
   after = evolve(before, block => (number >> (4 * block[3] + 2 * block[4] + block[5])) & 1)
   examples = [Example.new(before, after)]
-  :rule(wanted) = learn(examples, Neighborhood.row(1), :unknown) else panic("no rule fits")
+  wanted = rule_in(learn(examples, Neighborhood.row(1), :unknown))
   for (radius, effort) in [(1, 300), (1, 1), (3, 1)] {
     expect learn(examples, Neighborhood.square(radius), :unknown, effort) is :rule(rule)
       and rule.neighborhood == wanted.neighborhood

@@ -4,6 +4,7 @@ import localrules {
   Example, Grid, Neighborhood, Offset, Symmetry, forecast, learn, learn_shortlist,
 }
 import ./automata { Wire, evolve, life, rediscover, soup, wireworld }
+import ./support/learned { rule_in }
 
 test "Life is found inside a larger neighborhood, and carries over to another grid" {
   set_time_limit(120s)
@@ -22,8 +23,7 @@ test "Life is found when cells are missing from both grids, and so is what's pas
     after.set(i * 5 % 32, i, none)
   }
 
-  answer = learn([Example.new(before, after)], Neighborhood.square(2), :unknown)
-  :rule(rule) = answer else panic("no rule fits")
+  rule = rule_in(learn([Example.new(before, after)], Neighborhood.square(2), :unknown))
   expect rule.family == :center_and_counts and rule.neighborhood == Neighborhood.square(1)
 }
 
@@ -72,8 +72,7 @@ test "each of the 256 elementary automata keeps exactly the cells that it depend
   start = Grid<Int>.filled_by(8, 1, (x, _) => [0, 0, 0, 1, 0, 1, 1, 1][x])
   for number in 0..256 {
     after = evolve(start, block => (number >> (4 * block[3] + 2 * block[4] + block[5])) & 1)
-    answer = learn([Example.new(start, after)], Neighborhood.row(1), :wrap)
-    :rule(rule) = answer else panic("no rule fits")
+    rule = rule_in(learn([Example.new(start, after)], Neighborhood.row(1), :wrap))
     expect rule.step(start) == after
     for (x, bit) in [(-1, 4), (0, 2), (1, 1)] {
       flips = List.filled_by(8, pattern => ((number >> pattern) ^ (number >> (pattern ^ bit))) & 1)

@@ -1,108 +1,81 @@
 // Rules and shortlists that were learned with a named symmetry.
 
 import localrules {
-  Edges, Example, Family, Grid, Neighborhood, Offset, Place, Rule, Shortlist, ShortlistForecast,
-  Symmetry, forecast, forecast_shortlist, learn, learn_shortlist,
+  Example, Family, Grid, Neighborhood, Place, Rule, Symmetry, forecast, forecast_shortlist, learn,
+  learn_shortlist,
 }
 import /src/drawings { frame, frames }
 import ./rivals { any_puzzle }
-
-data Drawing {
-  examples: List<Example<Char>>,
-  largest: Neighborhood = Neighborhood.row(1),
-  edges: Edges<Char> = :filled('.'),
-}
-
-fn Drawing.rule(self, symmetry: Symmetry) -> Rule<Char> {
-  :rule(rule) = learn(@examples, @largest, @edges, symmetry: symmetry) else panic("no rule fits")
-  rule
-}
-
-fn Drawing.shortlist(self, symmetry: Symmetry) -> Shortlist<Char> {
-  answer = learn_shortlist(@examples, @largest, @edges, symmetry: symmetry)
-  :shortlist(found) = answer else panic("no rule fits")
-  found
+import ./support/learned {
+  above, asked, below, itself, left, right, rule_from, rule_in, shortlist_from, summary,
 }
 
 fn form(rule: Rule<Char>) -> (Family<Char>, Neighborhood) { (rule.family, rule.neighborhood) }
 
-fn summary(shortlist: Shortlist<Char>) -> List<(Family<Char>, Neighborhood, Int)> {
-  shortlist.entries.map(entry => (entry.rule.family, entry.rule.neighborhood, entry.length))
-}
-
-fn asked(result: ShortlistForecast<Char>) -> List<Text> {
-  result.questions.map(each => "{each.picture()} {each.blocked_cells}".replace("\n", "/"))
-}
-
-const itself = Offset { x: 0, y: 0 }
-const left = Offset { x: -1, y: 0 }
-const right = Offset { x: 1, y: 0 }
-const above = Offset { x: 0, y: -1 }
-const below = Offset { x: 0, y: 1 }
+const block = Neighborhood.square(1)
 const sides = Neighborhood.of([left, right, above, below])
 const dot = "...../...../..#../...../....."
 
-fn corner() -> Drawing {
-  Drawing { examples: frames(["#../.../...", ".#./#../..."]), largest: Neighborhood.square(1) }
-}
+fn corner() -> List<Example<Char>> { frames(["#../.../...", ".#./#../..."]) }
 
 test "one corner is enough to spread in every direction" {
-  lopsided = corner().rule(:asymmetric)
+  lopsided = rule_from(corner(), block)
   expect form(lopsided) == (:counts, Neighborhood.of([above, left]))
   expect lopsided.step(frame(dot)) == frame("...../...../...#./..#../.....")
-  even = corner().rule(:full)
+  even = rule_from(corner(), block, symmetry: :full)
   expect form(even) == (:counts, sides)
   expect even.step(frame(dot)) == frame("...../..#../.#.#./..#../.....")
 }
 
 test "the rivals have the symmetry too, and turned cells are one question" {
-  shortlist = corner().shortlist(:full)
+  shortlist = shortlist_from(corner(), block, symmetry: :full)
   expect summary(shortlist) == [(:counts, sides, 3), (:lookup(:full), sides, 3)]
   result = forecast_shortlist(shortlist, frame(dot), 2)
   expect result.generations[1] == frame("..#../.?.?./#.?.#/.?.?./..#..")
-  expect asked(result) == [".../..#/.#. 4", ".#./#.#/.#. 1"]
+  expect asked(result) == [".../..#/.#. 4 ??", ".#./#.#/.#. 1 ??"]
 }
 
 test "only a rival with the symmetry makes a list cut short" {
-  Drawing { examples, largest, edges } = corner()
   (room, is_cut_short) = each((1, true), (2, false))
-  expect learn_shortlist(examples, largest, edges, max_rules: room, symmetry: :full)
+  expect learn_shortlist(corner(), block, :filled('.'), max_rules: room, symmetry: :full)
       is :shortlist(shortlist)
     and shortlist.is_cut_short == is_cut_short
 }
 
 test "a rule that already has the symmetry is kept" {
-  expect form(corner().rule(:diagonal)) == (:counts, Neighborhood.of([above, left]))
+  expect form(rule_from(corner(), block, symmetry: :diagonal))
+    == (:counts, Neighborhood.of([above, left]))
 }
 
 test "a mirror spreads a row both ways" {
-  (drawing, row) = (Drawing { examples: frames(["#....", "##...", "###.."]) }, Neighborhood.row(1))
-  expect forecast(drawing.rule(:asymmetric), frame("...#..."), 2).generations
+  (examples, row) = (frames(["#....", "##...", "###.."]), Neighborhood.row(1))
+  expect forecast(rule_from(examples), frame("...#..."), 2).generations
     == [frame("...##.."), frame("...###.")]
-  shortlist = drawing.shortlist(:left_right)
+  shortlist = shortlist_from(examples, symmetry: :left_right)
   expect summary(shortlist) == [(:counts, row, 5), (:center_and_counts, row, 6)]
   result = forecast_shortlist(shortlist, frame("...#..."), 2)
-  expect result.generations == [frame("..###.."), frame(".##?##.")] and asked(result) == ["### 1"]
+  expect result.generations == [frame("..###.."), frame(".##?##.")]
+    and asked(result) == ["### 1 ??"]
 }
 
-fn stripes() -> Drawing { Drawing { examples: frames([".#.#", "#.#."]), edges: :wrap } }
+fn stripes() -> List<Example<Char>> { frames([".#.#", "#.#."]) }
 
 test "a mirror leaves out the rules that look one way" {
-  shortlist = stripes().shortlist(:left_right)
+  shortlist = shortlist_from(stripes(), edges: :wrap, symmetry: :left_right)
   expect summary(shortlist)
     == [(:counts, Neighborhood.of([itself]), 3), (:counts, Neighborhood.of([left, right]), 3)]
   result = forecast_shortlist(shortlist, frame("..#..."), 1)
-  expect result.generations == [frame("??.???")] and asked(result) == ["... 3", "..# 2"]
+  expect result.generations == [frame("??.???")] and asked(result) == ["... 3 #.", "..# 2 #?"]
 }
 
 test "every rule on a row has the top-bottom mirror" {
-  listed = summary(stripes().shortlist(:top_bottom))
-  expect listed.size == 4 and listed == summary(stripes().shortlist(:asymmetric))
+  listed = summary(shortlist_from(stripes(), edges: :wrap, symmetry: :top_bottom))
+  expect listed.size == 4 and listed == summary(shortlist_from(stripes(), edges: :wrap))
 }
 
 test "the largest neighborhood needn't have the symmetry" {
   largest = Neighborhood.row(2).filter(offset => offset.x <= 1)
-  rule = Drawing { examples: frames(["#....", ".#..."]), largest }.rule(:left_right)
+  rule = rule_from(frames(["#....", ".#..."]), largest, symmetry: :left_right)
   expect form(rule) == (:counts, Neighborhood.of([left, right]))
   expect rule.step(frame("...#...")) == frame("..#.#..")
 }
@@ -112,11 +85,10 @@ test "two frames of Life give Life, and not a rule that fits by luck" {
     Grid<Char>.filled_by(13, 13, (x, y) => small.get(x - 5, y - 5) else '.')
   })
 
-  drawing = Drawing { examples: Example.of_frames(grids), largest: Neighborhood.square(2) }
-  lucky = drawing.shortlist(:asymmetric).entries[0]
+  (examples, largest) = (Example.of_frames(grids), Neighborhood.square(2))
+  lucky = shortlist_from(examples, largest).entries[0]
   expect lucky.rule.family == :counts and lucky.length == 7 and not lucky.rule.has_symmetry(:full)
-  block = Neighborhood.square(1)
-  expect summary(drawing.shortlist(:full))
+  expect summary(shortlist_from(examples, largest, symmetry: :full))
     == [(:center_and_counts, block, 11), (:lookup(:full), block, 13)]
 }
 
@@ -130,16 +102,16 @@ test "a symmetry doesn't change which conflict is shown" {
 }
 
 test "drawings that rule the symmetry out get the rules that lack it, and no conflict" {
-  drawing = Drawing { examples: frames(["..#..", "...#."]) }
-  rule = drawing.rule(:left_right)
+  examples = frames(["..#..", "...#."])
+  rule = rule_from(examples, symmetry: :left_right)
   expect form(rule) == (:counts, Neighborhood.of([left])) and not rule.has_symmetry(:left_right)
-  shortlist = drawing.shortlist(:left_right)
-  expect summary(shortlist) == summary(drawing.shortlist(:asymmetric))
+  shortlist = shortlist_from(examples, symmetry: :left_right)
+  expect summary(shortlist) == summary(shortlist_from(examples))
   expect not shortlist.has_symmetry(:left_right)
 }
 
 test "a row can't be turned, so naming every symmetry doesn't even give a mirror" {
-  rule = Drawing { examples: frames(["#....", "##...", "###.."]) }.rule(:full)
+  rule = rule_from(frames(["#....", "##...", "###.."]), symmetry: :full)
   expect form(rule) == (:counts, Neighborhood.of([itself, left]))
   expect not rule.has_symmetry(each(:full, :left_right))
   expect rule.step(frame("...#...")) == frame("...##..")
@@ -147,7 +119,7 @@ test "a row can't be turned, so naming every symmetry doesn't even give a mirror
 
 test "a symmetric rule that decides no drawn cell loses to a lopsided one that does" {
   // Every cell has an unknown one on one side, so a rule on both sides fits and decides nothing.
-  rule = Drawing { examples: frames(["../#.", "?./?#"]), edges: :unknown }.rule(:left_right)
+  rule = rule_from(frames(["../#.", "?./?#"]), edges: :unknown, symmetry: :left_right)
   expect form(rule) == (:counts, Neighborhood.of([left])) and rule.transitions().size == 2
 }
 
@@ -163,7 +135,7 @@ test "at any effort, the rule only changes to gain the symmetry" (seed: Int, sym
     match learn(examples, largest, edges, effort) {
       :conflict(conflict) => expect answer is :conflict(same) and same == conflict
       :rule(usual) => {
-        :rule(rule) = answer else panic("a rule fits")
+        rule = rule_in(answer)
         is_same = rule.family == usual.family and rule.neighborhood == usual.neighborhood
         expect is_same == (usual.has_symmetry(symmetry) or not rule.has_symmetry(symmetry))
       }

@@ -4,6 +4,7 @@ import localrules { Grid, Shortlist, Symmetry, learn, learn_shortlist }
 import ./deciding { smudged_strip }
 import ./model { Ink, Puzzle, is_same, lists, probes, random_puzzle }
 import ./shortest { Candidate, drawn_inks, in_the_running, scribble }
+import ./support/learned { shortlist_in }
 
 pub fn any_puzzle(seed: Int) -> Puzzle {
   match seed.floor_mod(3) {
@@ -88,7 +89,7 @@ test "at any effort, the first rule is the one that's learned alone" (seed: Int)
     match learn(puzzle.examples, puzzle.largest, puzzle.edges, effort) {
       :conflict(conflict) => expect answer is :conflict(same) and same == conflict
       :rule(rule) => {
-        :shortlist(shortlist) = answer else panic("a rule fits")
+        shortlist = shortlist_in(answer)
         first = shortlist.entries[0].rule
         expect first.family == rule.family and first.neighborhood == rule.neighborhood
         expect first.transitions() == rule.transitions()
