@@ -1,7 +1,8 @@
 // The claims are proved for Int cells, so check that other types get the same answers.
 
 import localrules { Edges, Example, Grid, forecast, forecast_shortlist, learn, learn_shortlist }
-import ./model { Ink, Puzzle, random_puzzle }
+import ./model { Ink, Puzzle }
+import ./support/puzzles { random_puzzle }
 
 fn relabel<T: Key + Copy + Owned>(grid: Grid<Ink>, labels: [T]) -> Grid<T> {
   Grid<T>.filled_by(grid.width, grid.height(), (x, y) => some(labels[try grid.get(x, y)]))

@@ -1,39 +1,13 @@
 // A rule can fit just by looking at unknown cells. It mustn't win over one that decides something.
 
-import localrules { Edges, Example, Grid, Neighborhood, Offset, Symmetry, learn }
+import localrules { Example, Grid, Neighborhood, Offset, Symmetry, learn }
 import random
 import /src/drawings { frames }
-import ./automata { evolve }
-import ./model { Ink, Puzzle }
+import ./model { Puzzle }
 import ./shortest { is_shortest, shapes }
+import ./support/automata { evolve }
 import ./support/learned { rule_in }
-
-// A thin drawing with many smudges, so that many sets of neighbors are never known together.
-pub fn smudged_strip(seed: Int) -> Puzzle {
-  var rng = random.new(seed), grids = List<Grid<Ink>>()
-  (long, short) = (6 + rng.below(12), 1 + rng.below(2))
-  (width, height) = if rng.below(2) == 0 { (long, short) } else { (short, long) }
-  for ink_count in [2 + rng.below(3), 2] {
-    var grid = Grid<Ink>.filled_by(width, height, (_, _) => none)
-    unknown_percent = 20 * rng.below(4)
-    for y in 0..height {
-      for x in 0..width {
-        if rng.below(100) >= unknown_percent { grid.set(x, y, rng.below(ink_count)) }
-      }
-    }
-
-    grids.push(grid)
-  }
-
-  scattered = List.filled_by(6, _ => Offset { x: rng.below(5) - 2, y: rng.below(3) - 1 })
-  neighborhoods = [Neighborhood.row(2), Neighborhood.diamond(1), Neighborhood.of(scattered)]
-  Puzzle {
-    examples: Example.of_frames(grids),
-    largest: neighborhoods[rng.below(3)],
-    edges: [Edges<Ink>.wrap, :unknown, :unknown][rng.below(3)],
-    start: grids[1],
-  }
-}
+import ./support/puzzles { smudged_cells, smudged_strip }
 
 test "at any effort, the rule decides a drawn cell if any rule that fits does" (seed: Int) {
   puzzle = smudged_strip(seed)
@@ -53,22 +27,6 @@ test "at any effort, the rule decides a drawn cell if any rule that fits does" (
     expect puzzle.drawn([]).any(cell => next.get(cell.x, cell.y) == cell.outcome) == is_possible
     expect rule.transitions().is_empty() == not is_possible
   }
-}
-
-// Lone cells with smudges near them, so that a symmetric rule has to look past the smudges.
-fn smudged_cells(seed: Int) -> Puzzle {
-  var rng = random.new(seed), examples = List<Example<Ink>>()
-  for _ in 0..2 + rng.below(8) {
-    var before = Grid<Ink>.filled_by(7, 1, (_, _) => none), after = before
-    for x, unknown_percent in [5, 15, 40, 15, 40, 15, 5] {
-      if rng.below(100) >= unknown_percent { before.set(x, 0, Int(rng.below(4) == 0)) }
-    }
-
-    after.set(3, 0, rng.below(2))
-    examples.push(Example.new(before, after))
-  }
-
-  Puzzle { examples, largest: Neighborhood.row(3), edges: :unknown, start: examples[0].before }
 }
 
 fn fitting_tables(puzzle: Puzzle, symmetry: Symmetry) -> List<List<Offset>> {

@@ -3,7 +3,7 @@
 import localrules {
   Example, Grid, Neighborhood, Offset, Symmetry, forecast, learn, learn_shortlist,
 }
-import ./automata { Wire, evolve, life, rediscover, soup, wireworld }
+import ./support/automata { Wire, evolve, life, rediscover, soup, wireworld }
 import ./support/learned { rule_in }
 
 test "Life is found inside a larger neighborhood, and carries over to another grid" {

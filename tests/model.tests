@@ -3,7 +3,8 @@
 
 import localrules { Edges, Example, Family, Grid, Neighborhood, Offset, Rule, Shortlist, Symmetry }
 import random
-import ./automata { evolve, soup }
+import ./support/automata { evolve, soup }
+import ./support/puzzles { lists, random_puzzle }
 
 pub type Ink = Int where 0 <= it <= 4
 
@@ -19,7 +20,7 @@ pub data Puzzle {
 
 pub const inks: List<Ink> = [0, 1, 2, 3, 4]
 
-fn cell_at(grid: Grid<Ink>, edges: Edges<Ink>, x: Int, y: Int) -> Ink? {
+pub fn cell_at(grid: Grid<Ink>, edges: Edges<Ink>, x: Int, y: Int) -> Ink? {
   is_inside = 0 <= x < grid.width and 0 <= y < grid.rows.size
   if is_inside or edges is :wrap {
     return grid.rows[y.floor_mod(grid.rows.size)][x.floor_mod(grid.width)]
@@ -187,57 +188,6 @@ pub fn Puzzle.step(self, rule: Rule<Ink>, grid: Grid<Ink>, choices: [Ink]) -> Li
   }))
 }
 
-fn random_grid(edit rng: random.Rng, ink_count: Int) -> Grid<Ink> {
-  var grid = Grid<Ink>.filled_by(1 + rng.below(6), 1 + rng.below(6), (_, _) => none)
-  unknown_percent = 6 * rng.below(3)
-  for y in 0..grid.height() {
-    for x in 0..grid.width {
-      if rng.below(100) >= unknown_percent { grid.set(x, y, rng.below(ink_count)) }
-    }
-  }
-
-  grid
-}
-
-// Each outcome is a function of a weighted sum of neighbors, so that every family gets its turn. A
-// few are then erased or replaced by noise.
-pub fn random_puzzle(seed: Int) -> Puzzle {
-  var rng = random.new(seed), examples = List<Example<Ink>>()
-  ink_count = 2 + rng.below(2)
-  edges = [Edges<Ink>.wrap, :unknown, :filled(rng.below(3))][rng.below(3)]
-  scattered = List.filled_by(5, _ => Offset { x: rng.below(5) - 2, y: rng.below(3) - 1 })
-  shapes = [
-    Neighborhood.square(1),
-    Neighborhood.diamond(1),
-    Neighborhood.row(2),
-    Neighborhood.of(scattered),
-  ]
-  largest = shapes[rng.below(4)]
-  terms = largest.offsets.map(offset => (offset, rng.below(3)))
-  scores = [0, 1, rng.below(3)]
-  for _ in 0..1 + rng.below(2) {
-    before = random_grid(edit rng, ink_count)
-    var after = before
-    for y in 0..before.height() {
-      for x in 0..before.width {
-        sum = terms.sum(
-          ((to, weight)) => weight * scores[cell_at(before, edges, x + to.x, y + to.y) else 0]
-        )
-        after.set(x, y, match rng.below(60) {
-          0 => rng.below(3)
-          1..=3 => none
-          else => sum % ink_count
-        })
-      }
-    }
-
-    examples.push(Example.new(before, after))
-  }
-
-  start_inks = ink_count + rng.below(4 - ink_count)
-  Puzzle { examples, largest, edges, start: random_grid(edit rng, start_inks) }
-}
-
 pub fn Puzzle.rule(self) -> Rule<Ink>? {
   if localrules.learn(@examples, @largest, @edges, symmetry: @symmetry) is :rule(rule) {
     rule
@@ -304,9 +254,6 @@ test "a cell gets a value exactly when the drawn cells decide it" (seed: Int) {
   expect rule.step(puzzle.start).rows == puzzle.step(rule, puzzle.start, [])
   expect rule.step(puzzle.start, [0, 1]).rows == puzzle.step(rule, puzzle.start, [0, 1])
 }
-
-// What unknown cells can be: each set of inks, and a list that repeats one.
-pub const lists: List<List<Ink>> = [[0], [1], [2], [0, 1], [2, 0], [1, 2], [0, 1, 2], [1, 0, 1]]
 
 test "no list contradicts a drawn cell, or changes one that's decided without it" (seed: Int) {
   puzzle = random_puzzle(seed)

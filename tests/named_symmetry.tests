@@ -5,10 +5,10 @@ import localrules {
   learn_shortlist,
 }
 import /src/drawings { frame, frames }
-import ./rivals { any_puzzle }
 import ./support/learned {
   above, asked, below, itself, left, right, rule_from, rule_in, shortlist_from, summary,
 }
+import ./support/puzzles { any_puzzle }
 
 fn form(rule: Rule<Char>) -> (Family<Char>, Neighborhood) { (rule.family, rule.neighborhood) }
 

@@ -2,9 +2,10 @@
 
 import localrules { ForecastCell, Grid, Offset, Rule, forecast_shortlist }
 import random
-import ./model { Ink, Puzzle, cells_around, inks, is_same, lists, outcome_of }
-import ./rivals { agreed_step, any_puzzle }
+import ./model { Ink, Puzzle, cells_around, inks, is_same, outcome_of }
+import ./rivals { agreed_step }
 import ./suggestions { is_same_question }
+import ./support/puzzles { any_puzzle, list_for, lists }
 
 // A forecast's cell, with its largest neighborhood and the neighbors that each rule keeps.
 data Seen { cell: ForecastCell, picture: List<Ink?>, kept: List<List<Ink>> }
@@ -45,12 +46,10 @@ fn is_untried(puzzle: Puzzle, first: Rule<Ink>, seen: Seen) -> Bool {
   })
 }
 
-fn choices_for(seed: Int) -> List<Ink> { lists.get(seed.floor_mod(2 * lists.size)) else [] }
-
 test "each generation is stepped from the agreed one before it" (seed: Int) {
   puzzle = any_puzzle(seed)
   shortlist = puzzle.shortlist() else return
-  choices = choices_for(seed)
+  choices = list_for(seed)
   first = agreed_step(puzzle, shortlist, puzzle.start, choices)
   expect forecast_shortlist(shortlist, puzzle.start, 2, 5, choices).generations
     == [first, agreed_step(puzzle, shortlist, first, choices)]
@@ -58,7 +57,7 @@ test "each generation is stepped from the agreed one before it" (seed: Int) {
 
 fn check_questions(puzzle: Puzzle, seed: Int) {
   shortlist = puzzle.shortlist() else return
-  result = forecast_shortlist(shortlist, puzzle.start, 3, 1 << 56, choices_for(seed))
+  result = forecast_shortlist(shortlist, puzzle.start, 3, 1 << 56, list_for(seed))
   rules = shortlist.entries.map(entry => entry.rule)
   drawn = rules.map(rule => puzzle.drawn(rule.neighborhood.offsets))
   indexes = List.filled_by(rules.size, i => i)
@@ -87,7 +86,7 @@ fn check_questions(puzzle: Puzzle, seed: Int) {
     expect question.outcomes == indexes.map(i => outcome_of(rules[i], drawn[i], first.kept[i]))
   }
 
-  usual = forecast_shortlist(shortlist, puzzle.start, 3, unknown_is_one_of: choices_for(seed))
+  usual = forecast_shortlist(shortlist, puzzle.start, 3, unknown_is_one_of: list_for(seed))
   expect usual.questions.map(each => each.first_blocked)
     == groups.first_items(5).map(group => group[0].cell)
 }
@@ -127,7 +126,7 @@ test "any answers stick, round after round, and cause no conflict" (seed: Int) {
       }
     }
 
-    result = forecast_shortlist(shortlist, puzzle.start, 2, 1 + rng.below(20), choices_for(seed))
+    result = forecast_shortlist(shortlist, puzzle.start, 2, 1 + rng.below(20), list_for(seed))
     grids.push(result.generations[0])
     for question in result.questions {
       expect not answers.has(question.neighbors)

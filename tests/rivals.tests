@@ -1,18 +1,10 @@
 // Checks which rules a shortlist holds, and their order, against every rule that fits.
 
 import localrules { Grid, Shortlist, Symmetry, learn, learn_shortlist }
-import ./deciding { smudged_strip }
-import ./model { Ink, Puzzle, is_same, lists, probes, random_puzzle }
-import ./shortest { Candidate, drawn_inks, in_the_running, scribble }
+import ./model { Ink, Puzzle, is_same, probes }
+import ./shortest { Candidate, drawn_inks, in_the_running }
 import ./support/learned { shortlist_in }
-
-pub fn any_puzzle(seed: Int) -> Puzzle {
-  match seed.floor_mod(3) {
-    0 => scribble(seed)
-    1 => smudged_strip(seed)
-    else => random_puzzle(seed)
-  }
-}
+import ./support/puzzles { any_puzzle, lists }
 
 fn are_one_rule(one: Candidate, other: Candidate) -> Bool {
   if one.offsets != other.offsets { return false }

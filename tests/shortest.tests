@@ -2,8 +2,8 @@
 // says to.
 
 import localrules { Edges, Example, Family, Grid, Neighborhood, Offset, Symmetry }
-import random
-import ./model { Ink, Puzzle, cells_around, has_symmetry, images, inks, is_same, random_puzzle }
+import ./model { Ink, Puzzle, cells_around, has_symmetry, images, inks, is_same }
+import ./support/puzzles { random_puzzle, scribble }
 
 // The length, the number of cells, how complex the family is and how many motions the symmetry has.
 pub type Rank = (Int, Int, Int, Int)
@@ -94,40 +94,6 @@ pub fn is_shortest(puzzle: Puzzle) -> Bool {
   rule = puzzle.rule() else return all.is_empty()
   best = all.map(candidate => candidate.rank).min() else return false
   all.has(Candidate { family: rule.family, offsets: rule.neighborhood.offsets, rank: best })
-}
-
-// A few cells with no rule behind them, so that many rules fit and often tie.
-pub fn scribble(seed: Int) -> Puzzle {
-  var rng = random.new(seed)
-  ink_count = 2 + rng.below(4)
-  (width, height) = (2 + rng.below(5), 1 + rng.below(2))
-  var grids = List<Grid<Ink>>()
-  for count in [ink_count, 2 + rng.below(2)] {
-    var grid = Grid<Ink>.filled_by(width, height, (_, _) => none)
-    unknown_percent = 20 * rng.below(2)
-    for y in 0..height {
-      for x in 0..width {
-        if rng.below(100) >= unknown_percent { grid.set(x, y, rng.below(count)) }
-      }
-    }
-
-    grids.push(grid)
-  }
-
-  scattered = List.filled_by(4, _ => Offset { x: rng.below(3) - 1, y: rng.below(3) - 1 })
-  neighborhoods = [
-    Neighborhood.row(1),
-    Neighborhood.row(2),
-    Neighborhood.diamond(1),
-    Neighborhood.of(scattered),
-  ]
-
-  Puzzle {
-    examples: Example.of_frames(grids),
-    largest: neighborhoods[rng.below(4)],
-    edges: [Edges<Ink>.wrap, :unknown, :filled(rng.below(ink_count))][rng.below(3)],
-    start: grids[1],
-  }
 }
 
 test "no rule is shorter than the one that's learned from a scribble" (seed: Int) {

@@ -5,7 +5,7 @@ import localrules {
   learn_shortlist,
 }
 import /src/drawings { frame, frames }
-import ./automata { evolve, life }
+import ./support/automata { evolve, life }
 import ./support/learned { asked, itself, left, right, shortlist_from, shortlist_in, summary }
 
 const all_three = Neighborhood.row(1)

@@ -1,8 +1,8 @@
 // Checks which situations are suggested although they block no cell, against a slow model.
 
 import localrules { Neighborhood, Offset, Rule, forecast }
-import ./model { Drawn, Ink, Puzzle, inks, is_same, outcome_of, random_puzzle, shows }
-import ./shortest { scribble }
+import ./model { Drawn, Ink, Puzzle, inks, is_same, outcome_of, shows }
+import ./support/puzzles { random_puzzle, scribble }
 
 // The values that a forecast could meet.
 fn inks_in_play(puzzle: Puzzle, rule: Rule<Ink>, listed: [Ink]) -> List<Ink> {

@@ -2,7 +2,7 @@
 
 import localrules { Example, Grid, Neighborhood, Rule, learn }
 import random
-import ./support/learned { rule_in }
+import ./learned { rule_in }
 
 pub fn soup<T: Key + Copy + Owned>(side: Size, values: [T], seed: Int) -> Grid<T> {
   var rng = random.new(seed), grid = Grid<T>.filled_by(side, side, (_, _) => none)
