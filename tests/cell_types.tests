@@ -1,7 +1,7 @@
 // The claims are proved for Int cells, so check that other types get the same answers.
 
 import localrules { Edges, Example, Grid, forecast, forecast_shortlist, learn, learn_shortlist }
-import ./model { Ink, Puzzle }
+import ./model/steps { Ink, Puzzle }
 import ./support/puzzles { random_puzzle }
 
 fn relabel<T: Key + Copy + Owned>(grid: Grid<Ink>, labels: [T]) -> Grid<T> {

@@ -3,8 +3,8 @@
 import localrules { Example, Grid, Neighborhood, Offset, Symmetry, learn }
 import random
 import /src/drawings { frames }
-import ./model { Puzzle }
-import ./shortest { is_shortest, shapes }
+import ./model/ranking { is_shortest, shapes }
+import ./model/steps { Puzzle }
 import ./support/automata { evolve }
 import ./support/learned { rule_in }
 import ./support/puzzles { smudged_cells, smudged_strip }

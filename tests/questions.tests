@@ -1,58 +1,18 @@
 // Checks a shortlist's forecasts and questions against a slow model.
 
-import localrules { ForecastCell, Grid, Offset, Rule, forecast_shortlist }
+import localrules { Grid, forecast_shortlist }
 import random
-import ./model { Ink, Puzzle, cells_around, inks, is_same, outcome_of }
-import ./rivals { agreed_step }
-import ./suggestions { is_same_question }
+import ./model/forecasts { Seen, is_blocked, is_same_question, is_untried, seen_in }
+import ./model/steps { Ink, Puzzle, agreed_step, cells_around, inks, outcome_of }
 import ./support/puzzles { any_puzzle, list_for, lists }
-
-// A forecast's cell, with its largest neighborhood and the neighbors that each rule keeps.
-data Seen { cell: ForecastCell, picture: List<Ink?>, kept: List<List<Ink>> }
-
-// Lists the cells around which every rule's neighbors are known.
-fn seen_in(puzzle: Puzzle, rules: [Rule<Ink>], generations: [Grid<Ink>]) -> List<Seen> {
-  var all = List<Seen>()
-  for generation, after in generations {
-    before = generations.get(generation - 1) else puzzle.start
-    for y, row in after.rows {
-      for x in 0..row.size {
-        kept =
-          rules.map(rule => cells_around(before, puzzle.edges, rule.neighborhood.offsets, x, y))
-        if kept.any(cells => cells.has(none)) { continue }
-        all.push(Seen {
-          cell: ForecastCell { generation, x, y },
-          picture: cells_around(before, puzzle.edges, puzzle.largest.offsets, x, y),
-          kept: kept.map(cells => cells.filter_map(cell => cell)),
-        })
-      }
-    }
-  }
-
-  all
-}
-
-fn is_blocked(cell: ForecastCell, generations: [Grid<Ink>]) -> Bool {
-  generations[cell.generation].rows[cell.y][cell.x] is none
-}
-
-fn is_untried(puzzle: Puzzle, first: Rule<Ink>, seen: Seen) -> Bool {
-  (itself, kept) = (Offset { x: 0, y: 0 }, first.neighborhood.offsets)
-  middle = puzzle.largest.offsets.find(itself) else return false
-  if kept.has(itself) or seen.picture.has(none) { return false }
-  not puzzle.drawn(kept).any(drawn => {
-    puzzle.examples[drawn.example].before.rows[drawn.y][drawn.x] == seen.picture[middle]
-      and is_same(first.family, kept, drawn.neighbors, seen.kept[0])
-  })
-}
 
 test "each generation is stepped from the agreed one before it" (seed: Int) {
   puzzle = any_puzzle(seed)
   shortlist = puzzle.shortlist() else return
-  choices = list_for(seed)
-  first = agreed_step(puzzle, shortlist, puzzle.start, choices)
-  expect forecast_shortlist(shortlist, puzzle.start, 2, 5, choices).generations
-    == [first, agreed_step(puzzle, shortlist, first, choices)]
+  unknown_is_one_of = list_for(seed)
+  first = agreed_step(puzzle, shortlist, puzzle.start, unknown_is_one_of)
+  expect forecast_shortlist(shortlist, puzzle.start, 2, 5, unknown_is_one_of).generations
+    == [first, agreed_step(puzzle, shortlist, first, unknown_is_one_of)]
 }
 
 fn check_questions(puzzle: Puzzle, seed: Int) {

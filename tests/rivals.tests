@@ -1,32 +1,15 @@
 // Checks which rules a shortlist holds, and their order, against every rule that fits.
 
-import localrules { Grid, Shortlist, Symmetry, learn, learn_shortlist }
-import ./model { Ink, Puzzle, is_same, probes }
-import ./shortest { Candidate, drawn_inks, in_the_running }
+import localrules { Symmetry, learn, learn_shortlist }
+import ./model/ranking { Candidate, are_one_rule, rival_forms }
+import ./model/steps { Ink, Puzzle, agreed_step }
 import ./support/learned { shortlist_in }
 import ./support/puzzles { any_puzzle, lists }
-
-fn are_one_rule(one: Candidate, other: Candidate) -> Bool {
-  if one.offsets != other.offsets { return false }
-  all = probes(one.offsets.size)
-  one.family == other.family or all.all(a => all.all(b => {
-    is_same(one.family, one.offsets, a, b) == is_same(other.family, one.offsets, a, b)
-  }))
-}
-
-// Every form of every rule that belongs on a shortlist, best first.
-fn wanted(puzzle: Puzzle, margin: Size) -> List<Candidate> {
-  can_count_one = drawn_inks(puzzle).size >= 3
-  all = in_the_running(puzzle)
-    .filter(each => can_count_one or each.family is not :center_and_count_of(_))
-    .sorted_by(each => each.rank)
-  all.filter(each => each.rank.0 <= all[0].rank.0 + margin)
-}
 
 type Margin = Int where 0 <= it <= 6
 
 fn check_rivals(puzzle: Puzzle, margin: Margin) {
-  forms = wanted(puzzle, margin)
+  forms = rival_forms(puzzle, margin)
   answer = learn_shortlist(
     puzzle.examples,
     puzzle.largest,
@@ -96,24 +79,13 @@ test "the puzzles reach lone rules, and lists that are cut short" {
     and shortlists.any(each => each.is_cut_short)
 }
 
-pub fn agreed_step(
-  puzzle: Puzzle,
-  shortlist: Shortlist<Ink>,
-  grid: Grid<Ink>,
-  choices: [Ink],
-) -> Grid<Ink> {
-  steps = shortlist.entries.map(entry => puzzle.step(entry.rule, grid, choices))
-  Grid<Ink>.filled_by(grid.width, grid.height(), (x, y) => {
-    if Set.of(steps.map(rows => rows[y][x])).keys() is [only] { only } else { none }
-  })
-}
-
 test "a cell gets a value exactly when every listed rule gives it that value" (seed: Int) {
   puzzle = any_puzzle(seed)
   shortlist = puzzle.shortlist() else return
-  for choices in [List<Ink>(), lists[seed.floor_mod(lists.size)]] {
+  for unknown_is_one_of in [List<Ink>(), lists[seed.floor_mod(lists.size)]] {
     for grid in [puzzle.start, puzzle.examples[0].before] {
-      expect shortlist.step(grid, choices) == agreed_step(puzzle, shortlist, grid, choices)
+      expect shortlist.step(grid, unknown_is_one_of)
+        == agreed_step(puzzle, shortlist, grid, unknown_is_one_of)
     }
   }
 }

@@ -1,7 +1,7 @@
 // Checks which symmetries a rule has, and that its steps then follow a grid's turns and flips.
 
 import localrules { Grid, Offset, Symmetry }
-import ./model { Ink, Puzzle, has_symmetry, images }
+import ./model/steps { Ink, Puzzle, has_symmetry, images }
 import ./support/puzzles { any_puzzle, list_for }
 
 // Returns the grid after each of the symmetry's turns and flips.
@@ -38,11 +38,11 @@ test "a rule has a symmetry just if its motions leave every situation the same" 
 test "a symmetric rule steps a turned grid to the turned step" (seed: Int, symmetry: Symmetry) {
   puzzle = any_puzzle(seed)
   shortlist = puzzle.shortlist() else return
-  choices = list_for(seed)
+  unknown_is_one_of = list_for(seed)
   for entry in shortlist.entries.filter(entry => entry.rule.has_symmetry(symmetry)) {
     for grid in [puzzle.start, puzzle.examples[0].before] {
-      expect turns(grid, symmetry).map(turned => entry.rule.step(turned, choices))
-        == turns(entry.rule.step(grid, choices), symmetry)
+      expect turns(grid, symmetry).map(turned => entry.rule.step(turned, unknown_is_one_of))
+        == turns(entry.rule.step(grid, unknown_is_one_of), symmetry)
     }
   }
 }
@@ -51,9 +51,9 @@ test "so does a shortlist that was learned with the symmetry" (seed: Int, symmet
   puzzle = Puzzle { ..any_puzzle(seed), symmetry }
   shortlist = puzzle.shortlist() else return
   if not shortlist.has_symmetry(symmetry) { return }
-  choices = list_for(seed)
+  unknown_is_one_of = list_for(seed)
   for grid in [puzzle.start, puzzle.examples[0].before] {
-    expect turns(grid, symmetry).map(turned => shortlist.step(turned, choices))
-      == turns(shortlist.step(grid, choices), symmetry)
+    expect turns(grid, symmetry).map(turned => shortlist.step(turned, unknown_is_one_of))
+      == turns(shortlist.step(grid, unknown_is_one_of), symmetry)
   }
 }

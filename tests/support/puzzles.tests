@@ -2,7 +2,7 @@
 
 import localrules { Edges, Example, Grid, Neighborhood, Offset }
 import random
-import /tests/model { Ink, Puzzle, cell_at }
+import /tests/model/steps { Ink, Puzzle, cell_at }
 
 pub fn any_puzzle(seed: Int) -> Puzzle {
   match seed.floor_mod(3) {
