@@ -1,16 +1,19 @@
+// Single rules that were worked out by hand. tests/shortlist.tests has the shortlists.
+
 import ./src/drawings { frame, frames }
 import ./tests/support/learned { above, itself, left, right, rule_from, rule_in }
+
+fn on_ring(before: Str, after: Str) -> Rule<Char> {
+  rule_from(frames([before, after]), Neighborhood.row(1), :wrap)
+}
+
+const dot_or_hash: List<Char> = ['.', '#']
+
+// --- Learning and stepping
 
 test "a moving dot keeps moving" {
   drift = rule_from(frames([".#...", "..#.."]), Neighborhood.row(1), :wrap)
   expect drift.step(frame("....#")) == frame("#....")
-}
-
-test "a dot that outruns the neighborhood is a conflict" {
-  answer = learn(frames(["#.....", "..#..."]), Neighborhood.row(1), :wrap)
-  expect answer is :conflict(conflict)
-    and conflict.first.place.x == 2
-    and conflict.second.place.x == 3
 }
 
 test "neighbors that are always unknown are dropped, so the rest still teach the rule" {
@@ -48,45 +51,34 @@ test "with no neighbors at all, only a constant fits" {
   expect answer is :conflict(conflict) and conflict.picture() == frame("?")
 }
 
-fn on_ring(before: Str, after: Str) -> Rule<Char> {
-  rule_from(frames([before, after]), Neighborhood.row(1), :wrap)
+// --- Conflicts
+
+test "a dot that outruns the neighborhood is a conflict" {
+  answer = learn(frames(["#.....", "..#..."]), Neighborhood.row(1), :wrap)
+  expect answer is :conflict(conflict)
+    and conflict.first.place.x == 2
+    and conflict.second.place.x == 3
 }
 
-const dot_or_hash: List<Char> = ['.', '#']
-
-test "listing what unknown cells can be doesn't overwrite a drawn cell" {
-  expect on_ring(".#.#?.", "####..").step(frame(".#.#?."), dot_or_hash) == frame("####??")
-  expect on_ring("..###?", "#.###.").step(frame("..###?"), dot_or_hash) == frame("?.###?")
+test "a conflict can be printed however far its neighbor is" {
+  distant = Neighborhood.of([Offset { x: 1 << 56, y: 0 }])
+  expect learn(frames(["aa", "ab"]), distant, :wrap) is :conflict(conflict)
+    and "{conflict}".lines() == [
+      "a cell with a at (72057594037927936, 0) from it",
+      "becomes a at (0, 0) in example 0, but b at (1, 0) in example 0",
+    ]
 }
 
-test "nor does it overwrite a drawn cell that was itself unknown before" {
-  before = "..#./.#../..?./.#.#"
-  rule = rule_from(frames([before, "..../..../..#./...."]), Neighborhood.square(1), :filled('.'))
-  expect rule.step(frame(before), dot_or_hash) == frame("..../..../..?./....")
+test "it isn't a conflict if the only rules that fit decide nothing" {
+  rule = rule_from(frames(["....", ".#.."]), Neighborhood.square(1), :unknown)
+  expect rule.family == :counts and rule.neighborhood.offsets == [above]
+  expect rule.transitions().is_empty() and rule.step(frame("....")) == frame("????")
+  expect learn(frames(["....", ".#.."]), Neighborhood.row(1), :unknown) is :conflict(conflict)
+    and conflict.first.place == Place { example: 0, x: 1, y: 0 }
+    and conflict.second.place == Place { example: 0, x: 2, y: 0 }
 }
 
-test "a cell drawn beside an unknown one withholds a value in a forecast from another grid" {
-  result = forecast(on_ring(".#.#?.", "####.."), frame("?..#.."), 1, unknown_is_one_of: dot_or_hash)
-  expect result.generations == [frame("??####")]
-}
-
-test "it withholds a value wherever the rule counts the situation as the same" {
-  // The rule counts a cell and its left neighbor, so #? and ?# are one situation.
-  expect on_ring("..###?", "#.###.").step(frame("#?#..."), dot_or_hash) == frame("#??#..")
-}
-
-test "it never supplies a value, and withholds none if it agrees or its outcome is unknown" {
-  rule = on_ring("..###?", each("#.####", "#.###?"))
-  expect rule.step(frame("..###?"), dot_or_hash) == frame("?.####")
-}
-
-test "two neighbors that wrap to the same unknown cell are filled in separately" {
-  rule = on_ring("...#.###", "#.#..#.#")
-  expect rule.family == :counts
-  expect rule.neighborhood.offsets == [left, right]
-  expect rule.step(frame(each("..", "#."))) == frame("..")
-  expect rule.step(frame("?."), dot_or_hash) == frame(".?")
-}
+// --- Counting one value
 
 test "one value's count can be shorter than a center that decides the outcome alone" {
   rule = on_ring("#o.", ".##")
@@ -102,46 +94,7 @@ test "the counted value needn't be near two cells that the rule can't decide" {
   expect answer is :rule(rule) and rule.family == :center_and_count_of('d')
 }
 
-test "a rule that covers no situation says what to draw" {
-  largest = Neighborhood.of([above])
-  result = forecast(rule_from(frames(["..", ".#"]), largest, :unknown), frame(".#"), 1)
-  expect result.suggestions.map(each => each.picture()) == [frame("./?/?"), frame("#/?/?")]
-  expect forecast(rule_from(frames([]), largest, :wrap), frame(".#"), 0).suggestions.size == 1
-}
-
-test "a new value is suggested even if it's only listed, or only beside unknown cells" {
-  rule = on_ring("...#.###", "#.######")
-  (start, list) = each(("..#?#..", ".#x"), ("..#?x?#..", ".#"))
-  result = forecast(rule, frame(start), 1, unknown_is_one_of: list.char_list())
-  expect result.suggestions.map(each => each.neighbors.sorted()).sorted()
-    == ["##x", "#.x", "..x"].map(text => text.char_list())
-}
-
-test "a scrolling picture with a color for each cell is forecast in good time" {
-  before = Grid<Int>.filled_by(200, 200, (x, y) => 200 * y + x)
-  after = Grid<Int>.filled_by(200, 200, (x, y) => before.look(x - 1, y, :wrap))
-  scroll = rule_in(learn([Example.new(before, after)], Neighborhood.of([left]), :wrap))
-  result = forecast(scroll, before, 1)
-  expect result.generations == [after] and result.suggestions.is_empty()
-}
-
-test "a cell drawn beside an unknown one withholds a value, whatever uncounted value is there too" {
-  // A cell becomes # between two of them. No other cell is drawn beside an x.
-  pairs = frames(["...o.oo.#.o#o#.##.#o#.oo.o..#oo#..o.#", "............#.#..#.#................."])
-  answer = learn(pairs + frames([each("o.?", "x.?"), "?#?"]), Neighborhood.row(1), :wrap)
-  expect answer is :rule(rule)
-    and rule.family == :center_and_count_of('#')
-    and rule.step(frame("..?"), dot_or_hash) == frame("??.")
-}
-
-test "a conflict can be printed however far its neighbor is" {
-  distant = Neighborhood.of([Offset { x: 1 << 56, y: 0 }])
-  expect learn(frames(["aa", "ab"]), distant, :wrap) is :conflict(conflict)
-    and "{conflict}".lines() == [
-      "a cell with a at (72057594037927936, 0) from it",
-      "becomes a at (0, 0) in example 0, but b at (1, 0) in example 0",
-    ]
-}
+// --- Deciding a drawn cell
 
 test "rule 30 is found on one row, although the cells above and below are unknown" {
   rule = rule_in(
@@ -185,16 +138,77 @@ test "a longer rule doesn't win by deciding more cells" {
   expect rule.step(frame("#..#..##")) == frame("?##.###?")
 }
 
-test "it isn't a conflict if the only rules that fit decide nothing" {
-  rule = rule_from(frames(["....", ".#.."]), Neighborhood.square(1), :unknown)
-  expect rule.family == :counts and rule.neighborhood.offsets == [above]
-  expect rule.transitions().is_empty() and rule.step(frame("....")) == frame("????")
-  expect learn(frames(["....", ".#.."]), Neighborhood.row(1), :unknown) is :conflict(conflict)
-    and conflict.first.place == Place { example: 0, x: 1, y: 0 }
-    and conflict.second.place == Place { example: 0, x: 2, y: 0 }
+// --- Listing what unknown cells can be
+
+test "listing what unknown cells can be doesn't overwrite a drawn cell" {
+  expect on_ring(".#.#?.", "####..").step(frame(".#.#?."), dot_or_hash) == frame("####??")
+  expect on_ring("..###?", "#.###.").step(frame("..###?"), dot_or_hash) == frame("?.###?")
 }
 
-test "an answer may not stick, but a cell drawn with its whole neighborhood does" {
+test "listing what unknown cells can be doesn't overwrite a drawn cell that was unknown before" {
+  before = "..#./.#../..?./.#.#"
+  rule = rule_from(frames([before, "..../..../..#./...."]), Neighborhood.square(1), :filled('.'))
+  expect rule.step(frame(before), dot_or_hash) == frame("..../..../..?./....")
+}
+
+test "a cell drawn beside an unknown one withholds a value in a forecast from another grid" {
+  result = forecast(on_ring(".#.#?.", "####.."), frame("?..#.."), 1, unknown_is_one_of: dot_or_hash)
+  expect result.generations == [frame("??####")]
+}
+
+test "a cell drawn beside an unknown one withholds a value wherever the situation is the same" {
+  // The rule counts a cell and its left neighbor, so #? and ?# are one situation.
+  expect on_ring("..###?", "#.###.").step(frame("#?#..."), dot_or_hash) == frame("#??#..")
+}
+
+test "a cell drawn beside an unknown one withholds a value, whatever uncounted value is there too" {
+  // A cell becomes # between two of them. No other cell is drawn beside an x.
+  pairs = frames(["...o.oo.#.o#o#.##.#o#.oo.o..#oo#..o.#", "............#.#..#.#................."])
+  answer = learn(pairs + frames([each("o.?", "x.?"), "?#?"]), Neighborhood.row(1), :wrap)
+  expect answer is :rule(rule)
+    and rule.family == :center_and_count_of('#')
+    and rule.step(frame("..?"), dot_or_hash) == frame("??.")
+}
+
+test "a partly observed cell supplies no value, and withholds none if it agrees or is undrawn" {
+  rule = on_ring("..###?", each("#.####", "#.###?"))
+  expect rule.step(frame("..###?"), dot_or_hash) == frame("?.####")
+}
+
+test "two neighbors that wrap to the same unknown cell are filled in separately" {
+  rule = on_ring("...#.###", "#.#..#.#")
+  expect rule.family == :counts
+  expect rule.neighborhood.offsets == [left, right]
+  expect rule.step(frame(each("..", "#."))) == frame("..")
+  expect rule.step(frame("?."), dot_or_hash) == frame(".?")
+}
+
+// --- Suggestions
+
+test "a rule that covers no situation says what to draw" {
+  largest = Neighborhood.of([above])
+  result = forecast(rule_from(frames(["..", ".#"]), largest, :unknown), frame(".#"), 1)
+  expect result.suggestions.map(each => each.picture()) == [frame("./?/?"), frame("#/?/?")]
+  expect forecast(rule_from(frames([]), largest, :wrap), frame(".#"), 0).suggestions.size == 1
+}
+
+test "a new value is suggested even if it's only listed, or only beside unknown cells" {
+  rule = on_ring("...#.###", "#.######")
+  (start, list) = each(("..#?#..", ".#x"), ("..#?x?#..", ".#"))
+  result = forecast(rule, frame(start), 1, unknown_is_one_of: list.char_list())
+  expect result.suggestions.map(each => each.neighbors.sorted()).sorted()
+    == ["##x", "#.x", "..x"].map(text => text.char_list())
+}
+
+test "a scrolling picture with a color for each cell is forecast in good time" {
+  before = Grid<Int>.filled_by(200, 200, (x, y) => 200 * y + x)
+  after = Grid<Int>.filled_by(200, 200, (x, y) => before.look(x - 1, y, :wrap))
+  scroll = rule_in(learn([Example.new(before, after)], Neighborhood.of([left]), :wrap))
+  result = forecast(scroll, before, 1)
+  expect result.generations == [after] and result.suggestions.is_empty()
+}
+
+test "a suggestion's answer may not stick, but a cell drawn with its whole neighborhood does" {
   rule = on_ring(".o/##", "o./oo")
   expect rule.step(frame(".#x")) == frame("?.o")
   asked = forecast(rule, frame(".#x"), 1).suggestions[0]

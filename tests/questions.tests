@@ -56,7 +56,7 @@ test "the questions are the blocked cells, grouped and ranked, or else an untrie
 }
 
 // Few forecasts have an untried cell and no blocked one, until some questions have been answered.
-test "so they are after each round of answers that agree with the first rule" (seed: Int) {
+test "the questions match the model after each round of the first rule's answers" (seed: Int) {
   var puzzle = any_puzzle(seed)
   for _ in 0..5 {
     shortlist = puzzle.shortlist() else return

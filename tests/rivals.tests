@@ -43,11 +43,15 @@ test "each rival is listed once, in its best form and in order" (seed: Int, marg
   check_rivals(any_puzzle(seed), margin)
 }
 
-test "so is each rival that has a named symmetry" (seed: Int, margin: Margin, symmetry: Symmetry) {
+test "each symmetric rival is listed once, in order" (
+  seed: Int,
+  margin: Margin,
+  symmetry: Symmetry,
+) {
   check_rivals(Puzzle { ..any_puzzle(seed), symmetry }, margin)
 }
 
-test "by default, it's the first twenty rules within a margin of two" (seed: Int) {
+test "by default, a shortlist is the first twenty rules within a margin of two" (seed: Int) {
   puzzle = any_puzzle(seed)
   shortlist = puzzle.shortlist() else return
   expect learn_shortlist(puzzle.examples, puzzle.largest, puzzle.edges, 300, 2, 1 << 56)

@@ -10,7 +10,9 @@ test "no rule is shorter than the one that's learned from a scribble" (seed: Int
   expect is_shortest(scribble(seed))
 }
 
-test "nor is one shorter when the drawing has a rule behind it" (seed: Int) {
+test "no rule is shorter than the one that's learned from a drawing with a rule behind it" (
+  seed: Int,
+) {
   expect is_shortest(random_puzzle(seed))
 }
 

@@ -230,7 +230,7 @@ test "a rule that ignores the cell itself asks about the first value that it has
   expect result.questions[0].first_blocked == ForecastCell { generation: 0, x, y: 0 }
 }
 
-test "it doesn't if each value was tried, no question is allowed, or no rule may see the cell" {
+test "no value is asked about if each was tried, no question is allowed, or no rule may see it" {
   sides = Neighborhood.row(1).filter(offset => offset.x != 0)
   expect asked(forecast_shortlist(shortlist_from(blank()), frame("....."), 1)).is_empty()
   expect asked(forecast_shortlist(shortlist_from(blank()), frame(".#x#."), 1, 0)).is_empty()

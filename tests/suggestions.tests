@@ -66,7 +66,7 @@ test "every unseen situation next to a drawn one is suggested" (
   }
 }
 
-test "so is some situation, if none was drawn" (seed: Int, unknown_is_one_of: List<Ink>) {
+test "some situation is suggested if none was drawn" (seed: Int, unknown_is_one_of: List<Ink>) {
   // No drawing is tall enough for this neighbor to be known.
   largest = Neighborhood.of([Offset { x: 0, y: 6 }])
   puzzle = Puzzle { ..random_puzzle(seed), largest, edges: :unknown }

@@ -47,7 +47,7 @@ test "a symmetric rule steps a turned grid to the turned step" (seed: Int, symme
   }
 }
 
-test "so does a shortlist that was learned with the symmetry" (seed: Int, symmetry: Symmetry) {
+test "a symmetric shortlist's step turns with the grid" (seed: Int, symmetry: Symmetry) {
   puzzle = Puzzle { ..any_puzzle(seed), symmetry }
   shortlist = puzzle.shortlist() else return
   if not shortlist.has_symmetry(symmetry) { return }
