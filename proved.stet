@@ -12,6 +12,7 @@ import ./src/evidence {
 import ./src/forecast as forecasting { grid_before }
 import ./src/questions { have_distinct_pictures }
 import ./src/rule as rules
+import ./src/search
 import ./src/shortlist as shortlists
 
 pub data Lesson {
@@ -467,6 +468,10 @@ pub proof fn a_rule_that_has_the_symmetry_is_kept(lesson: Lesson) {
       ) returns answer {
     answer is :rule(rule) and identical(rule, usual)
   }
+
+  search.a_symmetric_winner_is_kept(
+    lesson.examples, lesson.largest, lesson.edges, lesson.effort, lesson.symmetry,
+  )
 }
 
 pub proof fn rivals_have_the_symmetry_too(lesson: Lesson) {

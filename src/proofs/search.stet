@@ -54,3 +54,37 @@ spec fn Search.misses_no_table(self, designs: [Design<T>], symmetry: Symmetry) -
     has_a_table(designs, symmetry)
   }
 }
+
+pub proof fn a_symmetric_winner_is_kept<T: Key + Copy + Owned>(
+  examples: List<Example<T>>,
+  largest: Neighborhood,
+  edges: Edges<T>,
+  effort: Effort,
+  symmetry: Symmetry,
+) {
+  claim if have_no_conflict(examples, largest, edges)
+      and shortest_design(examples, largest, edges, effort, :asymmetric) returns usual
+      and usual.is_symmetric(symmetry)
+      and shortest_design(examples, largest, edges, effort, symmetry) returns named {
+    identical(named, usual)
+  }
+
+  if have_no_conflict(examples, largest, edges)
+      and Samples.new(examples, largest, edges) returns samples {
+    a_symmetric_contender_still_wins(samples, effort, symmetry)
+  }
+}
+
+proof fn a_symmetric_contender_still_wins<T: Key + Copy + Owned>(
+  samples: Samples<T>,
+  effort: Effort,
+  symmetry: Symmetry,
+) {
+  require have_no_conflict(samples.examples, samples.largest, samples.edges)
+
+  claim if contenders(samples, effort, :asymmetric) returns usual
+      and shortest(usual).is_symmetric(symmetry)
+      and contenders(samples, effort, symmetry) returns named {
+    identical(shortest(named), shortest(usual))
+  }
+}
