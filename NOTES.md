@@ -9,7 +9,7 @@ README.md defines the terms. "The rule" is the one that `learn` returns, or any 
 3. I'm only told that no rule fits if I drew two identical neighborhoods with different outcomes,
    and I'm shown both.
 4. No cell is guessed. A new cell has a value only if I drew its situation with that outcome, and
-   is otherwise marked unknown. A shortlist gives it a value only if every rule on it gives that one.
+   is otherwise marked unknown. A shortlist gives it a value only if all its rules give that one.
 5. The rule looks only at neighbors that I allowed, and couldn't do without any one of them. A
    symmetric rule keeps or drops a neighbor together with its mirror images and turns, and couldn't
    do without any one such set. Dropping several together is sought only as far as the effort
