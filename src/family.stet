@@ -112,7 +112,8 @@ internal fn Lens.new<T: Key + Copy + Owned>(
   }
 }
 
-internal fn Lens.situation(self, take codes: List<Code>) -> Situation {
+// It's inline because the search calls it for each drawn cell in each shape.
+internal inline fn Lens.situation(self, take codes: List<Code>) -> Situation {
   proved require @suits(codes.size)
   claim never panics
   claim result == @key(old codes) and result.size == old codes.size
@@ -154,8 +155,8 @@ fn Lens.counting_at(self, position: Size) -> Counting? {
 // Returns the first code from this one on that isn't merged, without going through a large palette.
 fn Counting.skip_uncounted(self, code: Code) -> Code {
   counted = @only else return code
-  if not (0 <= code < @palette_size) { return code }
-  if code <= counted { counted } else { @palette_size }
+  if code == counted or not (0 <= code < @palette_size) { return code }
+  if code < counted { counted } else { @palette_size }
 }
 
 fn Counting.stand_in(self, code: Code) -> Code {
