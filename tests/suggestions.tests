@@ -1,4 +1,4 @@
-// Checks which situations are suggested although they block no cell, against a slow model.
+// Checks which situations are suggested, and the cells that they block, against a slow model.
 
 import localrules { Neighborhood, Offset, Rule, forecast }
 import ./model/forecasts { inks_in_play, is_same_question }
