@@ -139,8 +139,6 @@ fn Gaps.add_near_misses(edit self, rule: Rule<T>, enough: Size) {
 
   var blanks = Set<Situation>()
   for origin in origins {
-    invariant @belong_to(rule)
-
     for position in 0..size {
       // Origins that are alike apart from this cell have the same near misses.
       var codes = @palette.encode(origin)

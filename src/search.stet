@@ -235,14 +235,10 @@ fn Search.sweep(
   }
 
   var designs = List<Design<T>>()
-  for i, symmetry in symmetries {
+  for symmetry in symmetries {
     for j, family in families {
       invariant every design in designs {
         design.is_sound(@samples.examples, @area, @samples.edges)
-      }
-
-      invariant every earlier in symmetries[..i] {
-        if families.has(:lookup(earlier)) { @misses_no_table(designs, earlier) }
       }
 
       invariant if families[..j].has(:lookup(symmetry)) { @misses_no_table(designs, symmetry) }

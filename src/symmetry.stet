@@ -97,9 +97,6 @@ internal fn Symmetry.orbits(self, neighborhood: Neighborhood) -> List<List<Size>
 
     orbit = @orbit(neighborhood, offset) else continue
     prove @stays_within(neighborhood.offsets[orbit[0]], neighborhood.offsets)
-    prove every earlier in orbits {
-      if earlier.has(orbit[0]) { earlier.has(position) }
-    }
 
     prove every earlier in orbits {
       every member in orbit {

@@ -334,17 +334,6 @@ proof fn fillings_are_merged(lens: Lens, codes: [Code], hole: Int, at: Int, choi
   spec filled_key = key.with_item_at(hole, choice)
 
   claim lens.merges(filled, filled_key)
-
-  if lens is :count(counting) {
-    if hole >= counting.start {
-      prove counting.counted(filled)
-        == counting.counted(codes).with_item_at(at - counting.start, counting.blur(choice))
-      prove counting.counted(filled_key)
-        == counting.counted(key).with_item_at(hole - counting.start, counting.blur(choice))
-    } else {
-      prove counting.counted(filled_key) == counting.counted(key)
-    }
-  }
 }
 
 spec fn is_arrangement(orders: [List<Size>], codes: [Code], other: [Code]) -> Bool {

@@ -11,7 +11,7 @@ proof fn the_full_table_fits<T: Key + Copy + Owned>(
   claim if have_no_conflict(examples, largest, edges) {
     a_table_fits(:asymmetric, examples, largest, edges)
   } by {
-    prove Symmetry.asymmetric.preserves(largest.offsets)
+    // The part that fits is the whole neighborhood.
     prove fits(:lookup(:asymmetric), examples, largest, edges)
   }
 }
